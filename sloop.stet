@@ -1,0 +1,1 @@
+// Sails a heavy wooden sloop through wind and tide, for a game that's written in C.
