@@ -1,1 +1,79 @@
 // Sails a heavy wooden sloop through wind and tide, for a game that's written in C.
+
+import ./src/conditions { Conditions }
+import ./src/hull { Hull }
+import ./src/motion { Motion }
+import ./src/problems { Problem, check }
+
+// The boat always moves in steps of this size, so the game's frame rate can't change her track.
+const step_time = 5ms
+
+// The boat at the end of a call of `advance`. Speeds are in meters a second.
+pub data Report {
+  // How long she has sailed, in microseconds.
+  time: Duration,
+  motion: Motion,
+  speed_over_ground: F64,
+  // Her speed ahead through the water. It's negative when she has sternway.
+  headway: F64,
+}
+
+pub type Boat {
+  hull: Hull,
+  motion: Motion,
+  time: Duration = 0s,
+  // Time that the game has passed in, and that didn't fill a step.
+  spare_time: Duration = 0s,
+}
+
+// Puts a boat on the water. She keeps her own copy of the tables.
+export fn Boat.new(hull: Hull, start: Motion) -> Boat fails Problem {
+  hull.check()
+  start.check()
+  Boat { hull, motion: Motion { ..start, heading: start.heading.floor_mod(360.0) } }
+}
+
+// Sails on for `elapsed` microseconds, which may be 0. Bad input is refused before anything
+// changes. After `runaway`, the boat is as her last good step left her.
+export fn Boat.advance(edit self, conditions: Conditions, elapsed: Duration) -> Report
+    fails Problem {
+  conditions.check()
+  check(:elapsed_time, elapsed.float_seconds())
+
+  var remaining = @spare_time + elapsed
+  while remaining >= step_time {
+    @step(conditions)
+    remaining -= step_time
+  }
+
+  @spare_time = remaining
+  @report(conditions)
+}
+
+fn Boat.step(edit self, conditions: Conditions) fails Problem {
+  @motion = @next_motion(conditions)
+  @time += step_time
+}
+
+fn Boat.next_motion(self, conditions: Conditions) -> Motion fails Problem {
+  load = @hull.water_load(@motion.stream(conditions.current()))
+  next = @motion.after(step_time.float_seconds(), load, @hull.mass, @hull.inertia())
+
+  // Tables that are each in range can still describe an impossible boat, such as a dinghy with a
+  // ship's keel, whose motion grows with every step.
+  next.check() catch _ { fail Problem.runaway }
+  next
+}
+
+fn Boat.headway(self, conditions: Conditions) -> F64 {
+  @motion.aboard(@motion.velocity - conditions.current()).y
+}
+
+fn Boat.report(self, conditions: Conditions) -> Report {
+  Report {
+    time: @time,
+    motion: @motion,
+    speed_over_ground: @motion.speed(),
+    headway: @headway(conditions),
+  }
+}

@@ -1,0 +1,83 @@
+// What the water does to the hull.
+
+import vectors { vec2 }
+
+import ./motion { Load, Stream, Vector }
+import ./problems { Problem, check }
+
+const water_density = 1025.0
+
+// The force in newtons that it takes to tow the hull straight ahead at a speed in meters a second.
+pub data ResistanceRow { speed: F64, force: F64 }
+
+pub data Hull {
+  // In kilograms, with her crew and the water that she drags along.
+  mass: F64,
+  // From bow to stern, in meters.
+  length: F64,
+  // The underwater profile as it's seen from the side, without the rudder, in square meters.
+  keel_area: F64,
+  // How far the center of that profile is ahead of the middle of the hull, in meters.
+  keel_ahead: F64,
+  // Begins with a row of zeros. Past the last row, the force grows with the square of the speed.
+  resistance: List<ResistanceRow>,
+}
+
+pub fn Hull.check(self) fails Problem {
+  check(:mass, @mass)
+  check(:length, @length)
+  check(:area, @keel_area)
+  check(:place_aboard, @keel_ahead)
+  for row in @resistance {
+    check(:boat_speed, row.speed)
+    check(:resistance, row.force)
+  }
+
+  rows = @resistance
+  if rows.size < 2 or rows[0].speed != 0.0 or rows[0].force != 0.0 { fail :bad_resistance_table }
+  for i in 1..rows.size {
+    if rows[i].speed <= rows[i - 1].speed or rows[i].force == 0.0 { fail :bad_resistance_table }
+  }
+}
+
+// Returns her moment of inertia in a turn. A yacht's radius of gyration is about a quarter of her
+// length, and the water that swings with her adds a little.
+pub fn Hull.inertia(self) -> F64 { @mass * (0.28 * @length).powi(2) }
+
+fn Hull.resistance_at(self, speed: F64) -> F64 {
+  next = @resistance.partition_point(row => row.speed <= speed)
+  below = @resistance[next - 1]
+  above = @resistance.get(next) else return below.force * (speed / below.speed).powi(2)
+  below.force + (above.force - below.force) * ((speed - below.speed) / (above.speed - below.speed))
+}
+
+// Returns the force on a flat blade whose face looks along `normal`. Water that runs along the
+// blade makes it bite, by `lift_slope`. Without that it only has the drag of a plate.
+fn blade_force(flow: Vector, normal: Vector, area: F64, lift_slope: F64) -> Vector {
+  across = flow.dot(normal)
+  along = flow.cross(normal)
+  grip = lift_slope * along.abs() + plate_drag * across.abs()
+  normal * (0.5 * water_density * area * grip * across)
+}
+
+const plate_drag = 1.1
+const keel_lift_slope = 1.0
+
+// The keel is taken in strips, at these fractions of the hull's length from its center. They meet
+// the water differently as she swings, which is what makes a long keel slow to turn.
+const keel_strips = [-0.3, -0.1, 0.1, 0.3]
+
+// Returns the hull's resistance, and the keel's hold against leeway and turning.
+pub fn Hull.water_load(self, water: Stream) -> Load {
+  along = water.at_middle.y
+  var load = Load { force: vec2(0.0, @resistance_at(along.abs()).copysign(along)), torque: 0.0 }
+
+  strip_area = @keel_area / F64(keel_strips.size)
+  for fraction in keel_strips {
+    point = vec2(0.0, @keel_ahead + fraction * @length)
+    force = blade_force(water.at(point), vec2(1.0, 0.0), strip_area, keel_lift_slope)
+    load += Load.at(point, force)
+  }
+
+  load
+}

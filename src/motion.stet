@@ -1,0 +1,83 @@
+// How a rigid boat moves on a plane.
+//
+// On the chart, x is east and y is north. Aboard, x is to starboard and y is ahead, measured from
+// the middle of the hull. In both, an angle is in degrees clockwise from y.
+
+import vectors { Vec2, vec2 }
+
+import ./problems { check }
+
+pub type Vector = Vec2<F64>
+
+// Where a boat is, and how she's moving.
+pub data Motion {
+  // The middle of the hull, in meters east (x) and north (y).
+  position: Vector,
+  // Where the bow points, in degrees clockwise from north.
+  heading: F64,
+  // Over the ground, in meters a second east (x) and north (y).
+  velocity: Vector,
+  // In degrees a second. A turn to starboard is positive.
+  turn_rate: F64,
+}
+
+// A force in the boat's own directions, in newtons, and its clockwise torque about her middle.
+pub data Load { force: Vector, torque: F64 }
+
+pub Load is vector
+
+pub const no_load = Load { force: vec2(0.0, 0.0), torque: 0.0 }
+
+pub fn Load.at(point: Vector, force: Vector) -> Load { Load { force, torque: force.cross(point) } }
+
+// Returns the unit vector that points along an angle.
+pub fn direction(angle: F64) -> Vector { vec2(angle.to_radians().sin(), angle.to_radians().cos()) }
+
+pub fn Motion.check(self) {
+  check(:position, @position.x)
+  check(:position, @position.y)
+  check(:bearing, @heading)
+  check(:boat_speed, @speed())
+  check(:turn_rate, @turn_rate)
+}
+
+// Returns the speed over the ground.
+pub fn Motion.speed(self) -> F64 { @velocity.length() }
+
+// Turns a vector from the chart's directions into the boat's.
+pub fn Motion.aboard(self, vector: Vector) -> Vector {
+  ahead = direction(@heading)
+  vec2(vector.cross(ahead), vector.dot(ahead))
+}
+
+// Turns a vector from the boat's directions into the chart's.
+pub fn Motion.on_chart(self, vector: Vector) -> Vector {
+  ahead = direction(@heading)
+  ahead * vector.y - ahead.perpendicular() * vector.x
+}
+
+// How air or water streams past a boat, in her own directions.
+pub data Stream { at_middle: Vector, radians_per_second: F64 }
+
+// Returns what the boat feels of air or water that has this velocity over the ground.
+pub fn Motion.stream(self, fluid: Vector) -> Stream {
+  Stream { at_middle: @aboard(fluid - @velocity), radians_per_second: @turn_rate.to_radians() }
+}
+
+// Returns the flow past a point aboard, which includes that point's swing as the boat turns.
+pub fn Stream.at(self, point: Vector) -> Vector {
+  @at_middle + point.perpendicular() * @radians_per_second
+}
+
+// Returns the motion after a load has acted for a short time.
+pub fn Motion.after(self, seconds: F64, load: Load, mass: F64, inertia: F64) -> Motion {
+  velocity = @velocity + @on_chart(load.force) * (seconds / mass)
+  turn_rate = @turn_rate + (load.torque * seconds / inertia).to_degrees()
+
+  Motion {
+    position: @position + velocity * seconds,
+    heading: (@heading + turn_rate * seconds).floor_mod(360.0),
+    velocity,
+    turn_rate,
+  }
+}

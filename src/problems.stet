@@ -1,0 +1,38 @@
+// What the library refuses, and why.
+
+// The ranges are far wider than any sloop needs. They catch a NaN, an unset field or a wrong unit.
+pub table Quantity | low: F64 | high: F64 | unit: Str {
+  position         | -1e7     | 1e7       | "m"
+  bearing          | -1e6     | 1e6       | "degrees"
+  boat_speed       | 0.0      | 50.0      | "m/s"
+  turn_rate        | -720.0   | 720.0     | "degrees/s"
+  elapsed_time     | 0.0      | 3600.0    | "s"
+  current_speed    | 0.0      | 10.0      | "m/s"
+  mass             | 50.0     | 1e7       | "kg"
+  length           | 1.0      | 100.0     | "m"
+  area             | 0.0      | 1e4       | "square meters"
+  place_aboard     | -100.0   | 100.0     | "m"
+  resistance       | 0.0      | 1e9       | "N"
+}
+
+pub type Problem = out_of_range(Quantity) | bad_resistance_table | runaway
+
+pub Problem is Shown {
+  fn text(self) -> Text {
+    match self {
+      :out_of_range(it) => "{it.name} must be from {it.low} to {it.high} {it.unit}"
+      :bad_resistance_table =>
+        "a resistance table needs a row of zeros, then rows of rising speed and positive force"
+      :runaway => "the boat's motion left the range that can be simulated, so check her tables"
+    }
+  }
+}
+
+// Says what's wrong, in English.
+export fn Problem.message(self) -> Text { "{self}" }
+
+pub fn check(quantity: Quantity, value: F64) fails Problem {
+  claim succeeds == (quantity.low <= value <= quantity.high)
+
+  if not quantity.low <= value <= quantity.high { fail :out_of_range(quantity) }
+}
