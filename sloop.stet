@@ -10,8 +10,8 @@ const step_time = 5ms
 
 // The boat at the end of a call of `advance`. Speeds are in meters a second.
 pub data Report {
-  // How long she has sailed, in microseconds.
-  time: Duration,
+  // How long she has sailed, in seconds.
+  time: F64,
   motion: Motion,
   speed_over_ground: F64,
   // Her speed ahead through the water. It's negative when she has sternway.
@@ -33,14 +33,14 @@ export fn Boat.new(hull: Hull, start: Motion) -> Boat fails Problem {
   Boat { hull, motion: Motion { ..start, heading: start.heading.floor_mod(360.0) } }
 }
 
-// Sails on for `elapsed` microseconds, which may be 0. Bad input is refused before anything
-// changes. After `runaway`, the boat is as her last good step left her.
-export fn Boat.advance(edit self, conditions: Conditions, elapsed: Duration) -> Report
-    fails Problem {
+// Sails on for some seconds, which may be 0 and are rounded to a microsecond. Bad input is refused
+// before anything changes. After `runaway`, the boat is as her last good step left her.
+export fn Boat.advance(edit self, conditions: Conditions, seconds: F64) -> Report fails Problem {
   conditions.check()
-  check(:elapsed_time, elapsed.float_seconds())
+  check(:elapsed_time, seconds)
 
-  var remaining = @spare_time + elapsed
+  microseconds = (seconds * 1e6).round().to_int() else panic("the time was just checked")
+  var remaining = @spare_time + microseconds * 1us
   while remaining >= step_time {
     @step(conditions)
     remaining -= step_time
@@ -71,7 +71,7 @@ fn Boat.headway(self, conditions: Conditions) -> F64 {
 
 fn Boat.report(self, conditions: Conditions) -> Report {
   Report {
-    time: @time,
+    time: @time.float_seconds(),
     motion: @motion,
     speed_over_ground: @motion.speed(),
     headway: @headway(conditions),
