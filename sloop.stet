@@ -8,6 +8,12 @@ import ./src/problems { Problem, check }
 // The boat always moves in steps of this size, so the game's frame rate can't change her track.
 const step_time = 5ms
 
+// What the student is doing.
+pub data Controls {
+  // The blade's angle in degrees. With headway, a positive one turns her to starboard.
+  rudder: F64 = 0.0,
+}
+
 // The boat at the end of a call of `advance`. Speeds are in meters a second.
 pub data Report {
   // How long she has sailed, in seconds.
@@ -35,14 +41,20 @@ export fn Boat.new(hull: Hull, start: Motion) -> Boat fails Problem {
 
 // Sails on for some seconds, which may be 0 and are rounded to a microsecond. Bad input is refused
 // before anything changes. After `runaway`, the boat is as her last good step left her.
-export fn Boat.advance(edit self, conditions: Conditions, seconds: F64) -> Report fails Problem {
+export fn Boat.advance(
+  edit self,
+  conditions: Conditions,
+  controls: Controls,
+  seconds: F64,
+) -> Report fails Problem {
   conditions.check()
+  check(:rudder_angle, controls.rudder)
   check(:elapsed_time, seconds)
 
   microseconds = (seconds * 1e6).round().to_int() else panic("the time was just checked")
   var remaining = @spare_time + microseconds * 1us
   while remaining >= step_time {
-    @step(conditions)
+    @step(conditions, controls)
     remaining -= step_time
   }
 
@@ -50,13 +62,14 @@ export fn Boat.advance(edit self, conditions: Conditions, seconds: F64) -> Repor
   @report(conditions)
 }
 
-fn Boat.step(edit self, conditions: Conditions) fails Problem {
-  @motion = @next_motion(conditions)
+fn Boat.step(edit self, conditions: Conditions, controls: Controls) fails Problem {
+  @motion = @next_motion(conditions, controls)
   @time += step_time
 }
 
-fn Boat.next_motion(self, conditions: Conditions) -> Motion fails Problem {
-  load = @hull.water_load(@motion.stream(conditions.current()))
+fn Boat.next_motion(self, conditions: Conditions, controls: Controls) -> Motion fails Problem {
+  water = @motion.stream(conditions.current())
+  load = @hull.water_load(water) + @hull.rudder_load(water, controls.rudder)
   next = @motion.after(step_time.float_seconds(), load, @hull.mass, @hull.inertia())
 
   // Tables that are each in range can still describe an impossible boat, such as a dinghy with a

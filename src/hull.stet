@@ -2,7 +2,7 @@
 
 import vectors { vec2 }
 
-import ./motion { Load, Stream, Vector }
+import ./motion { Load, Stream, Vector, direction, no_load }
 import ./problems { Problem, check }
 
 const water_density = 1025.0
@@ -19,6 +19,8 @@ pub data Hull {
   keel_area: F64,
   // How far the center of that profile is ahead of the middle of the hull, in meters.
   keel_ahead: F64,
+  // In square meters. The rudder hangs at the stern.
+  rudder_area: F64,
   // Begins with a row of zeros. Past the last row, the force grows with the square of the speed.
   resistance: List<ResistanceRow>,
 }
@@ -28,6 +30,7 @@ pub fn Hull.check(self) fails Problem {
   check(:length, @length)
   check(:area, @keel_area)
   check(:place_aboard, @keel_ahead)
+  check(:area, @rudder_area)
   for row in @resistance {
     check(:boat_speed, row.speed)
     check(:resistance, row.force)
@@ -62,6 +65,7 @@ fn blade_force(flow: Vector, normal: Vector, area: F64, lift_slope: F64) -> Vect
 
 const plate_drag = 1.1
 const keel_lift_slope = 1.0
+const rudder_lift_slope = 2.2
 
 // The keel is taken in strips, at these fractions of the hull's length from its center. They meet
 // the water differently as she swings, which is what makes a long keel slow to turn.
@@ -80,4 +84,20 @@ pub fn Hull.water_load(self, water: Stream) -> Load {
   }
 
   load
+}
+
+// Returns the flow past the rudder. The stern's swing is part of it.
+pub fn Hull.flow_at_rudder(self, water: Stream) -> Vector { water.at(@stern()) }
+
+fn Hull.stern(self) -> Vector { vec2(0.0, @length * -0.5) }
+
+// Returns what the rudder does at an angle. A positive one turns her to starboard when she has
+// headway, and to port when she has sternway.
+pub fn Hull.rudder_load(self, water: Stream, angle: F64) -> Load {
+  // **Steerage.**
+  claim if @flow_at_rudder(water) == vec2(0.0, 0.0) { identical(result, no_load) }
+
+  flow = @flow_at_rudder(water)
+  if flow == vec2(0.0, 0.0) { return no_load }
+  Load.at(@stern(), blade_force(flow, direction(90.0 - angle), @rudder_area, rudder_lift_slope))
 }

@@ -8,6 +8,7 @@ pub table Quantity | low: F64 | high: F64 | unit: Str {
   turn_rate        | -720.0   | 720.0     | "degrees/s"
   elapsed_time     | 0.0      | 3600.0    | "s"
   current_speed    | 0.0      | 10.0      | "m/s"
+  rudder_angle     | -90.0    | 90.0      | "degrees"
   mass             | 50.0     | 1e7       | "kg"
   length           | 1.0      | 100.0     | "m"
   area             | 0.0      | 1e4       | "square meters"

@@ -21,6 +21,7 @@ pub fn hull() -> Hull {
     length: 7.6,
     keel_area: 6.0,
     keel_ahead: 0.2,
+    rudder_area: 0.55,
     resistance: rows.map(((speed, force)) => ResistanceRow { speed, force }),
   }
 }

@@ -17,6 +17,7 @@ static const sloop_Hull hull = {
     .length = 7.6,
     .keel_area = 6,
     .keel_ahead = 0.2,
+    .rudder_area = 0.55,
     .resistance = LIST(resistance),
 };
 

@@ -15,6 +15,7 @@
   } while (0)
 
 static const sloop_Conditions calm = {0};
+static const sloop_Controls idle = {0};
 
 static sloop_Boat launch(sloop_Motion start) {
   sloop_BoatOrProblem made = sloop_Boat_new(&hull, &start);
@@ -22,8 +23,9 @@ static sloop_Boat launch(sloop_Motion start) {
   return made.ok;
 }
 
-static sloop_Report advance(sloop_Boat *boat, sloop_Conditions conditions, double seconds) {
-  sloop_ReportOrProblem result = sloop_Boat_advance(boat, &conditions, seconds);
+static sloop_Report advance(sloop_Boat *boat, sloop_Conditions conditions, sloop_Controls controls,
+                            double seconds) {
+  sloop_ReportOrProblem result = sloop_Boat_advance(boat, &conditions, &controls, seconds);
   EXPECT(result.kind == sloop_ReportOrProblem_ok);
   return result.ok;
 }
@@ -40,8 +42,8 @@ static void test_frame_rate_does_not_change_the_track(void) {
   sloop_Conditions ebb = {.current_toward = 120, .current_speed = 0.5};
   sloop_Boat smooth = launch(start), jerky = launch(start);
 
-  for (int frame = 0; frame < 1280; frame++) advance(&smooth, ebb, 1.0 / 64);
-  sloop_Report a = advance(&smooth, ebb, 0), b = advance(&jerky, ebb, 20);
+  for (int frame = 0; frame < 1280; frame++) advance(&smooth, ebb, idle, 1.0 / 64);
+  sloop_Report a = advance(&smooth, ebb, idle, 0), b = advance(&jerky, ebb, idle, 20);
   EXPECT(a.time == 20 && b.time == a.time && a.motion.position.y > 10);
   EXPECT(memcmp(&a.motion, &b.motion, sizeof a.motion) == 0);
 
@@ -49,18 +51,33 @@ static void test_frame_rate_does_not_change_the_track(void) {
   sloop_drop_Boat(&jerky);
 }
 
+static void test_the_rudder_needs_water_moving_past_it(void) {
+  sloop_Conditions flood = {.current_speed = 1.5};
+  sloop_Controls hard_over = idle;
+  hard_over.rudder = 35;
+  sloop_Boat carried = launch((sloop_Motion){.velocity = {0, 1.5}});
+  sloop_Boat coasting = launch((sloop_Motion){.velocity = {0, 1.5}});
+
+  EXPECT(advance(&carried, flood, hard_over, 5).motion.heading == 0);
+  double heading = advance(&coasting, calm, hard_over, 5).motion.heading;
+  EXPECT(heading > 10 && heading < 90);
+
+  sloop_drop_Boat(&carried);
+  sloop_drop_Boat(&coasting);
+}
+
 static void test_bad_input_is_refused_and_the_game_goes_on(void) {
   sloop_Boat boat = launch((sloop_Motion){.velocity = {0, 2}});
   sloop_ReportOrProblem result =
-      sloop_Boat_advance(&boat, &(sloop_Conditions){.current_speed = NAN}, 1);
+      sloop_Boat_advance(&boat, &(sloop_Conditions){.current_speed = NAN}, &idle, 1);
   EXPECT(result.kind == sloop_ReportOrProblem_failed);
   EXPECT(says(result.failed, "current_speed must be from 0 to 10 m/s"));
 
-  result = sloop_Boat_advance(&boat, &calm, -1);
+  result = sloop_Boat_advance(&boat, &calm, &idle, -1);
   EXPECT(result.kind == sloop_ReportOrProblem_failed);
   EXPECT(result.failed.out_of_range == sloop_Quantity_elapsed_time);
 
-  EXPECT(advance(&boat, calm, 1).time == 1);
+  EXPECT(advance(&boat, calm, idle, 1).time == 1);
   sloop_drop_Boat(&boat);
 }
 
@@ -69,13 +86,14 @@ static void test_the_boat_keeps_her_own_tables(void) {
   sloop_ResistanceRow saved[COUNT(resistance)];
   memcpy(saved, resistance, sizeof saved);
   memset(resistance, 0, sizeof saved);
-  EXPECT(advance(&boat, calm, 10).headway < 1.5);
+  EXPECT(advance(&boat, calm, idle, 10).headway < 1.5);
   memcpy(resistance, saved, sizeof saved);
   sloop_drop_Boat(&boat);
 }
 
 int main(void) {
   test_frame_rate_does_not_change_the_track();
+  test_the_rudder_needs_water_moving_past_it();
   test_bad_input_is_refused_and_the_game_goes_on();
   test_the_boat_keeps_her_own_tables();
   puts("The C tests passed.");
