@@ -3,6 +3,11 @@
 import ./motion { Vector, direction }
 import ./problems { check }
 
+pub const air_density = 1.225
+
+// In meters a second. Less wind than this is a calm, which has no direction and stirs no sail.
+pub const least_wind = 0.1
+
 // The wind and the tide where the boat is now.
 pub data Conditions {
   // Where the current flows to, in degrees clockwise from north.

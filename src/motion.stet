@@ -33,6 +33,12 @@ pub fn Load.at(point: Vector, force: Vector) -> Load { Load { force, torque: for
 // Returns the unit vector that points along an angle.
 pub fn direction(angle: F64) -> Vector { vec2(angle.to_radians().sin(), angle.to_radians().cos()) }
 
+// Returns the same angle, from -180 to 180.
+pub fn within_half_turn(angle: F64) -> F64 { angle - 360.0 * (angle / 360.0).round() }
+
+// Returns the angle that a flow comes from, from -180 to 180.
+pub fn angle_from(flow: Vector) -> F64 { (-flow.x).atan2(-flow.y).to_degrees() }
+
 pub fn Motion.check(self) {
   check(:position, @position.x)
   check(:position, @position.y)

@@ -14,9 +14,14 @@ pub table Quantity | low: F64 | high: F64 | unit: Str {
   area             | 0.0      | 1e4       | "square meters"
   place_aboard     | -100.0   | 100.0     | "m"
   resistance       | 0.0      | 1e9       | "N"
+  size_of_rig      | 0.0      | 100.0     | "m"
+  sail_angle       | 0.0      | 90.0      | "degrees"
+  hoist            | 0.0      | 1.0       | "of the sail"
+  lift             | -5.0     | 5.0       | "as a coefficient"
+  drag             | 0.0      | 5.0       | "as a coefficient"
 }
 
-pub type Problem = out_of_range(Quantity) | bad_resistance_table | runaway
+pub type Problem = out_of_range(Quantity) | bad_resistance_table | bad_sail_table | runaway
 
 pub Problem is Shown {
   fn text(self) -> Text {
@@ -24,6 +29,7 @@ pub Problem is Shown {
       :out_of_range(it) => "{it.name} must be from {it.low} to {it.high} {it.unit}"
       :bad_resistance_table =>
         "a resistance table needs a row of zeros, then rows of rising speed and positive force"
+      :bad_sail_table => "a sail table must rise from 0 to 180 degrees, with no lift at either end"
       :runaway => "the boat's motion left the range that can be simulated, so check her tables"
     }
   }

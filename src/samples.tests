@@ -4,6 +4,7 @@ import vectors { vec2 }
 
 import ./hull { Hull, ResistanceRow }
 import ./motion { Motion, direction }
+import ./sail { Sail, SailRow }
 
 pub fn hull() -> Hull {
   rows = [
@@ -23,6 +24,32 @@ pub fn hull() -> Hull {
     keel_ahead: 0.2,
     rudder_area: 0.55,
     resistance: rows.map(((speed, force)) => ResistanceRow { speed, force }),
+  }
+}
+
+fn canvas() -> List<SailRow> {
+  rows = [
+    (0.0, 0.0, 0.08),
+    (5.0, 0.1, 0.08),
+    (15.0, 0.95, 0.15),
+    (25.0, 1.3, 0.3),
+    (35.0, 1.25, 0.5),
+    (60.0, 0.75, 0.95),
+    (90.0, 0.0, 1.2),
+    (135.0, -0.7, 0.7),
+    (180.0, 0.0, 0.1),
+  ]
+  rows.map(((attack, lift, drag)) => SailRow { attack, lift, drag })
+}
+
+pub fn mainsail() -> Sail {
+  Sail {
+    area: 22.0,
+    pivot_ahead: 1.6,
+    center_aft: 2.2,
+    center_height: 4.5,
+    luff_angle: 12.0,
+    coefficients: canvas(),
   }
 }
 
