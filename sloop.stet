@@ -1,18 +1,18 @@
 // Sails a heavy wooden sloop through wind and tide, for a game that's written in C.
 
 import ./src/conditions { Conditions }
-import ./src/hull { Hull }
+import ./src/controls { Controls }
+import ./src/hull { Hull, wind_fraction_on_deck }
 import ./src/motion { Motion }
 import ./src/problems { Problem, check }
+import ./src/rig { Rig }
+import ./src/sail { Sail, SailState }
 
 // The boat always moves in steps of this size, so the game's frame rate can't change her track.
 const step_time = 5ms
 
-// What the student is doing.
-pub data Controls {
-  // The blade's angle in degrees. With headway, a positive one turns her to starboard.
-  rudder: F64 = 0.0,
-}
+// What a boat is built of.
+pub data Design { hull: Hull, sails: List<Sail> }
 
 // The boat at the end of a call of `advance`. Speeds are in meters a second.
 pub data Report {
@@ -26,17 +26,24 @@ pub data Report {
 
 pub type Boat {
   hull: Hull,
+  rig: Rig,
   motion: Motion,
+  sail_states: List<SailState> = [],
   time: Duration = 0s,
   // Time that the game has passed in, and that didn't fill a step.
   spare_time: Duration = 0s,
 }
 
 // Puts a boat on the water. She keeps her own copy of the tables.
-export fn Boat.new(hull: Hull, start: Motion) -> Boat fails Problem {
-  hull.check()
+export fn Boat.new(design: Design, start: Motion) -> Boat fails Problem {
+  design.hull.check()
+  rig = Rig.new(design.sails)
   start.check()
-  Boat { hull, motion: Motion { ..start, heading: start.heading.floor_mod(360.0) } }
+  Boat {
+    hull: design.hull,
+    rig,
+    motion: Motion { ..start, heading: start.heading.floor_mod(360.0) },
+  }
 }
 
 // Sails on for some seconds, which may be 0 and are rounded to a microsecond. Bad input is refused
@@ -49,6 +56,7 @@ export fn Boat.advance(
 ) -> Report fails Problem {
   conditions.check()
   check(:rudder_angle, controls.rudder)
+  @rig.check_trims(controls.trims)
   check(:elapsed_time, seconds)
 
   microseconds = (seconds * 1e6).round().to_int() else panic("the time was just checked")
@@ -59,8 +67,13 @@ export fn Boat.advance(
   }
 
   @spare_time = remaining
+  @sail_states = @set_sails(conditions, controls)
   @report(conditions)
 }
+
+// Returns each sail as the last `advance` left it, or nothing before the first. The slice lasts
+// until the next `advance`.
+export fn Boat.sails(self) -> [SailState] { @sail_states }
 
 fn Boat.step(edit self, conditions: Conditions, controls: Controls) fails Problem {
   @motion = @next_motion(conditions, controls)
@@ -69,13 +82,22 @@ fn Boat.step(edit self, conditions: Conditions, controls: Controls) fails Proble
 
 fn Boat.next_motion(self, conditions: Conditions, controls: Controls) -> Motion fails Problem {
   water = @motion.stream(conditions.current())
-  load = @hull.water_load(water) + @hull.rudder_load(water, controls.rudder)
+  air = @motion.stream(conditions.slowed_wind(wind_fraction_on_deck))
+  load = @hull.water_load(water)
+    + @hull.rudder_load(water, controls.rudder)
+    + @hull.windage_load(air)
+    + @rig.load(@set_sails(conditions, controls))
+
   next = @motion.after(step_time.float_seconds(), load, @hull.mass, @hull.inertia())
 
   // Tables that are each in range can still describe an impossible boat, such as a dinghy with a
   // ship's keel, whose motion grows with every step.
   next.check() catch _ { fail Problem.runaway }
   next
+}
+
+fn Boat.set_sails(self, conditions: Conditions, controls: Controls) -> List<SailState> {
+  @rig.set(@motion, conditions, controls.trims)
 }
 
 fn Boat.headway(self, conditions: Conditions) -> F64 {

@@ -1,12 +1,40 @@
 import vectors { vec2 }
 
 import ./src/hull { ResistanceRow }
-import ./src/samples { under_way }
+import ./src/motion { within_half_turn }
+import ./src/sail { Trim }
+import ./src/samples { sheeted, under_way }
 
 const calm = Conditions {}
-const idle = Controls {}
+const idle = samples.lowered()
 
-fn launch(start: Motion) -> Boat { Boat.new(samples.hull(), start) }
+const breeze = Conditions { wind_from: 0.0, wind_speed: 6.0 }
+
+fn launch_hull(hull: Hull, start: Motion) -> Boat {
+  Boat.new(Design { hull, sails: samples.sails() }, start)
+}
+
+fn launch(start: Motion) -> Boat { launch_hull(samples.hull(), start) }
+
+// A hull that the air has no hold on, for the tests of what the water does alone.
+fn sleek_hull() -> Hull { Hull { ..samples.hull(), windage_area: 0.0 } }
+
+// Holds a course for some seconds, as a helmsman would.
+fn Boat.steer(
+  edit self,
+  course: F64,
+  conditions: Conditions,
+  controls: Controls,
+  seconds: Int,
+) -> Report {
+  for _ in 0..seconds * 10 {
+    error = within_half_turn(course - @motion.heading)
+    rudder = (3.0 * error - 2.0 * @motion.turn_rate).clamp(-35.0, 35.0)
+    _ = @advance(conditions, Controls { ..controls, rudder }, 0.1)
+  }
+
+  @report(conditions)
+}
 
 // Coasting and drifting
 
@@ -15,7 +43,7 @@ test "she coasts as the equation for a drag in proportion to speed says" {
     ResistanceRow { speed: 0.0, force: 0.0 },
     ResistanceRow { speed: 5.0, force: 900.0 },
   ]
-  var boat = Boat.new(Hull { ..samples.hull(), resistance }, under_way(90.0, 2.0))
+  var boat = launch_hull(Hull { ..sleek_hull(), resistance }, under_way(90.0, 2.0))
 
   // 3,600 kg against 180 N for each m/s slows by a factor of e in 20 s.
   report = boat.advance(calm, idle, 20.0)
@@ -32,7 +60,7 @@ test "the keel stops a sideways slide far sooner than she loses her way" {
 }
 
 test "she ends up drifting with the current" {
-  var boat = launch(under_way(each(0.0, 45.0, 90.0, 270.0), 0.0))
+  var boat = launch_hull(sleek_hull(), under_way(each(0.0, 45.0, 90.0, 270.0), 0.0))
   report = boat.advance(Conditions { current_toward: 90.0, current_speed: 1.0 }, idle, 900.0)
   expect (report.motion.velocity - vec2(1.0, 0.0)).length() < 0.01
   expect report.headway.abs() < 0.01
@@ -50,16 +78,17 @@ test "the rudder does nothing while she drifts with the tide" (
 ) {
   tide = Conditions { current_toward, current_speed: each(0.0, 2.0) }
   start = Motion { ..under_way(heading, 0.0), velocity: tide.current() }
-  var steered = launch(start), left_alone = launch(start)
+  var steered = launch_hull(sleek_hull(), start), left_alone = copy steered
   for rudder in rudders {
-    expect steered.advance(tide, Controls { rudder }, 0.1) == left_alone.advance(tide, idle, 0.1)
+    expect steered.advance(tide, Controls { ..idle, rudder }, 0.1)
+      == left_alone.advance(tide, idle, 0.1)
   }
 }
 
 // Returns her rate of turn a moment after the helm is put over.
 fn response(speed: F64, conditions: Conditions, rudder: F64) -> F64 {
-  var boat = launch(under_way(0.0, speed))
-  boat.advance(conditions, Controls { rudder }, 0.5).motion.turn_rate
+  var boat = launch_hull(sleek_hull(), under_way(0.0, speed))
+  boat.advance(conditions, Controls { ..idle, rudder }, 0.5).motion.turn_rate
 }
 
 test "she answers the helm with headway, and the other way with sternway" {
@@ -85,9 +114,50 @@ test "working the tiller only ever slows her" (rudders: List<Rudder>) {
   var boat = launch(under_way(0.0, each(-1.0, 0.1, 3.0)))
   for rudder in rudders {
     before = energy(boat.hull, boat.motion)
-    report = boat.advance(calm, Controls { rudder }, 0.5)
+    report = boat.advance(calm, Controls { ..idle, rudder }, 0.5)
     expect energy(boat.hull, report.motion) < before
   }
+}
+
+// Sailing
+
+test "she sails on every point of sail, fastest on a reach" {
+  speeds = [(50.0, 15.0), (90.0, 45.0), (180.0, 85.0)].map(((course, sheet)) => {
+    var boat = launch(under_way(course, 1.0))
+    report = boat.steer(course, breeze, sheeted(sheet), 120)
+    expect within_half_turn(report.motion.heading - course).abs() < 5.0
+    expect boat.sails().all(sail => sail.flapping == 0.0)
+    report.headway
+  })
+
+  expect speeds.all(speed => 1.6 < speed < 3.2) and speeds.max() == speeds[1]
+}
+
+test "she can't sail into the wind" {
+  var boat = launch(under_way(0.0, 2.0))
+  controls = sheeted(each(0.0, 15.0, 90.0))
+  expect boat.steer(0.0, breeze, controls, 10).headway < 1.5
+  expect boat.sails().all(sail => sail.flapping > 0.9)
+
+  // She carries her way for about four lengths, and then gathers sternway.
+  stopped = boat.steer(0.0, breeze, controls, 40)
+  expect stopped.headway < 0.0 and 25.0 < stopped.motion.position.y < 40.0
+}
+
+test "the mainsail alone turns her toward the wind, and the jib alone away from it" {
+  for eased, is_luffing in [false, true] {
+    var boat = launch(under_way(70.0, 1.5)), controls = sheeted(25.0)
+    controls.trims[eased].sheet = 90.0
+    heading = boat.advance(breeze, controls, 8.0).motion.heading
+    expect if is_luffing { heading < 65.0 } else { heading > 75.0 }
+    expect boat.sails()[eased].flapping == 1.0 and boat.sails()[1 - eased].flapping == 0.0
+  }
+}
+
+test "a backed jib pushes her bow off when she's stopped head to wind" {
+  var boat = launch(under_way(0.0, 0.0))
+  trims = [Trim { sheet: 90.0 }, Trim { sheet: 35.0, hold: :to_port }]
+  expect 40.0 < boat.advance(breeze, Controls { trims }, 15.0).motion.heading < 120.0
 }
 
 // Bad input
@@ -100,13 +170,18 @@ test "a bad number is refused, and the boat is left as she was" {
   expect boat.advance(calm, idle, each(-0.001, 3601.0, F64.nan())) fails :out_of_range(
     :elapsed_time
   )
-  expect boat.advance(calm, Controls { rudder: 91.0 }, 1.0) fails :out_of_range(:rudder_angle)
+  expect boat.advance(calm, Controls { ..idle, rudder: 91.0 }, 1.0) fails :out_of_range(
+    :rudder_angle
+  )
+  expect boat.advance(Conditions { wind_speed: -1.0 }, idle, 1.0) fails :out_of_range(:wind_speed)
+  expect boat.advance(calm, sheeted(F64.nan()), 1.0) fails :out_of_range(:sail_angle)
+  expect boat.advance(calm, Controls { trims: [] }, 1.0) fails :wrong_trim_count
   expect boat == before
 }
 
 test "an impossible boat fails, and keeps her last good motion" {
   hull = Hull { ..samples.hull(), mass: 50.0, keel_area: 1000.0 }
-  var boat = Boat.new(hull, Motion { ..under_way(0.0, 2.0), turn_rate: 1.0 })
+  var boat = launch_hull(hull, Motion { ..under_way(0.0, 2.0), turn_rate: 1.0 })
   expect boat.advance(calm, idle, 1.0) fails :runaway
   boat.advance(calm, idle, 0.0).motion.check()
 }

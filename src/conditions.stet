@@ -10,6 +10,10 @@ pub const least_wind = 0.1
 
 // The wind and the tide where the boat is now.
 pub data Conditions {
+  // Where the wind comes from, in degrees clockwise from north.
+  wind_from: F64 = 0.0,
+  // In meters a second over the ground, at a height of 10 m.
+  wind_speed: F64 = 0.0,
   // Where the current flows to, in degrees clockwise from north.
   current_toward: F64 = 0.0,
   // In meters a second.
@@ -17,9 +21,22 @@ pub data Conditions {
 }
 
 pub fn Conditions.check(self) {
+  check(:bearing, @wind_from)
+  check(:wind_speed, @wind_speed)
   check(:bearing, @current_toward)
   check(:current_speed, @current_speed)
 }
 
 // Returns the water's velocity over the ground.
 pub fn Conditions.current(self) -> Vector { direction(@current_toward) * @current_speed }
+
+// Returns the air's velocity relative to the water. Sailors call this the true wind.
+pub fn Conditions.wind_over_water(self) -> Vector {
+  direction(@wind_from) * -@wind_speed - @current()
+}
+
+// Returns the air's velocity over the ground, where the sea's friction has left a fraction of the
+// true wind.
+pub fn Conditions.slowed_wind(self, fraction: F64) -> Vector {
+  @current() + @wind_over_water() * fraction
+}

@@ -1,7 +1,8 @@
-// What the water does to the hull.
+// What the water and the air do to the hull.
 
 import vectors { vec2 }
 
+import ./conditions { air_density }
 import ./motion { Load, Stream, Vector, direction, no_load }
 import ./problems { Problem, check }
 
@@ -21,6 +22,8 @@ pub data Hull {
   keel_ahead: F64,
   // In square meters. The rudder hangs at the stern.
   rudder_area: F64,
+  // The drag area of her topsides, spars and rigging, in square meters.
+  windage_area: F64,
   // Begins with a row of zeros. Past the last row, the force grows with the square of the speed.
   resistance: List<ResistanceRow>,
 }
@@ -31,6 +34,7 @@ pub fn Hull.check(self) fails Problem {
   check(:area, @keel_area)
   check(:place_aboard, @keel_ahead)
   check(:area, @rudder_area)
+  check(:area, @windage_area)
   for row in @resistance {
     check(:boat_speed, row.speed)
     check(:resistance, row.force)
@@ -69,7 +73,7 @@ const rudder_lift_slope = 2.2
 
 // The keel is taken in strips, at these fractions of the hull's length from its center. They meet
 // the water differently as she swings, which is what makes a long keel slow to turn.
-const keel_strips = [-0.3, -0.1, 0.1, 0.3]
+const keel_strips = [-0.21, -0.07, 0.07, 0.21]
 
 // Returns the hull's resistance, and the keel's hold against leeway and turning.
 pub fn Hull.water_load(self, water: Stream) -> Load {
@@ -100,4 +104,14 @@ pub fn Hull.rudder_load(self, water: Stream, angle: F64) -> Load {
   flow = @flow_at_rudder(water)
   if flow == vec2(0.0, 0.0) { return no_load }
   Load.at(@stern(), blade_force(flow, direction(90.0 - angle), @rudder_area, rudder_lift_slope))
+}
+
+// The fraction of the wind at 10 m that blows on the hull and spars.
+pub const wind_fraction_on_deck = 0.8
+
+// The mast and the high bow put the windage forward, so with no way on her bow blows off.
+pub fn Hull.windage_load(self, air: Stream) -> Load {
+  center = vec2(0.0, 0.15 * @length)
+  flow = air.at(center)
+  Load.at(center, flow * (0.5 * air_density * @windage_area * flow.length()))
 }

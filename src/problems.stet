@@ -7,6 +7,7 @@ pub table Quantity | low: F64 | high: F64 | unit: Str {
   boat_speed       | 0.0      | 50.0      | "m/s"
   turn_rate        | -720.0   | 720.0     | "degrees/s"
   elapsed_time     | 0.0      | 3600.0    | "s"
+  wind_speed       | 0.0      | 50.0      | "m/s"
   current_speed    | 0.0      | 10.0      | "m/s"
   rudder_angle     | -90.0    | 90.0      | "degrees"
   mass             | 50.0     | 1e7       | "kg"
@@ -21,7 +22,12 @@ pub table Quantity | low: F64 | high: F64 | unit: Str {
   drag             | 0.0      | 5.0       | "as a coefficient"
 }
 
-pub type Problem = out_of_range(Quantity) | bad_resistance_table | bad_sail_table | runaway
+pub type Problem =
+  | out_of_range(Quantity)
+  | bad_resistance_table
+  | bad_sail_table
+  | wrong_trim_count
+  | runaway
 
 pub Problem is Shown {
   fn text(self) -> Text {
@@ -30,6 +36,7 @@ pub Problem is Shown {
       :bad_resistance_table =>
         "a resistance table needs a row of zeros, then rows of rising speed and positive force"
       :bad_sail_table => "a sail table must rise from 0 to 180 degrees, with no lift at either end"
+      :wrong_trim_count => "the controls need one trim for each sail"
       :runaway => "the boat's motion left the range that can be simulated, so check her tables"
     }
   }

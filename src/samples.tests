@@ -2,9 +2,10 @@
 
 import vectors { vec2 }
 
+import ./controls { Controls }
 import ./hull { Hull, ResistanceRow }
 import ./motion { Motion, direction }
-import ./sail { Sail, SailRow }
+import ./sail { Sail, SailRow, Trim }
 
 pub fn hull() -> Hull {
   rows = [
@@ -21,8 +22,9 @@ pub fn hull() -> Hull {
     mass: 3600.0,
     length: 7.6,
     keel_area: 6.0,
-    keel_ahead: 0.2,
-    rudder_area: 0.55,
+    keel_ahead: 0.5,
+    rudder_area: 0.65,
+    windage_area: 2.5,
     resistance: rows.map(((speed, force)) => ResistanceRow { speed, force }),
   }
 }
@@ -45,12 +47,26 @@ fn canvas() -> List<SailRow> {
 pub fn mainsail() -> Sail {
   Sail {
     area: 22.0,
-    pivot_ahead: 1.6,
+    pivot_ahead: 1.3,
     center_aft: 2.2,
     center_height: 4.5,
     luff_angle: 12.0,
     coefficients: canvas(),
   }
+}
+
+// The mainsail, and then the jib.
+pub fn sails() -> List<Sail> {
+  [
+    mainsail(),
+    Sail { ..mainsail(), area: 8.0, pivot_ahead: 4.2, center_aft: 1.1, center_height: 3.2 },
+  ]
+}
+
+pub fn sheeted(sheet: F64) -> Controls { Controls { trims: [Trim { sheet }, Trim { sheet }] } }
+
+pub fn lowered() -> Controls {
+  Controls { trims: List.filled(2, Trim { sheet: 0.0, hoist: 0.0 }) }
 }
 
 // A boat at the origin that's going where she points.

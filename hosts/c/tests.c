@@ -15,10 +15,12 @@
   } while (0)
 
 static const sloop_Conditions calm = {0};
-static const sloop_Controls idle = {0};
+static const sloop_Conditions north_wind = {.wind_speed = 6};
+static sloop_Trim lowered[SAIL_COUNT];
+static const sloop_Controls idle = {.trims = LIST(lowered)};
 
 static sloop_Boat launch(sloop_Motion start) {
-  sloop_BoatOrProblem made = sloop_Boat_new(&hull, &start);
+  sloop_BoatOrProblem made = sloop_Boat_new(&old_sloop, &start);
   EXPECT(made.kind == sloop_BoatOrProblem_ok);
   return made.ok;
 }
@@ -52,18 +54,31 @@ static void test_frame_rate_does_not_change_the_track(void) {
 }
 
 static void test_the_rudder_needs_water_moving_past_it(void) {
-  sloop_Conditions flood = {.current_speed = 1.5};
+  // The air moves with the tide, so nothing pushes her through the water.
+  sloop_Conditions flood = {.wind_from = 180, .wind_speed = 1.5, .current_speed = 1.5};
   sloop_Controls hard_over = idle;
   hard_over.rudder = 35;
   sloop_Boat carried = launch((sloop_Motion){.velocity = {0, 1.5}});
   sloop_Boat coasting = launch((sloop_Motion){.velocity = {0, 1.5}});
 
-  EXPECT(advance(&carried, flood, hard_over, 5).motion.heading == 0);
+  EXPECT(fabs(remainder(advance(&carried, flood, hard_over, 5).motion.heading, 360)) < 1e-12);
   double heading = advance(&coasting, calm, hard_over, 5).motion.heading;
   EXPECT(heading > 10 && heading < 90);
 
   sloop_drop_Boat(&carried);
   sloop_drop_Boat(&coasting);
+}
+
+static void test_each_sail_has_its_own_trim(void) {
+  sloop_Trim trims[] = {[MAINSAIL] = {.sheet = 45, .hoist = 1}, [JIB] = {.sheet = 90, .hoist = 1}};
+  sloop_Boat boat = launch((sloop_Motion){.heading = 90, .velocity = {2, 0}});
+  EXPECT(advance(&boat, north_wind, (sloop_Controls){.trims = LIST(trims)}, 1).headway > 2);
+
+  sloop_SailStateSlice set = sloop_Boat_sails(&boat);
+  EXPECT(set.size == SAIL_COUNT);
+  EXPECT(set.data[MAINSAIL].flapping == 0 && set.data[MAINSAIL].boom_angle == 45);
+  EXPECT(set.data[JIB].flapping == 1 && set.data[JIB].wind_angle < -45);
+  sloop_drop_Boat(&boat);
 }
 
 static void test_bad_input_is_refused_and_the_game_goes_on(void) {
@@ -94,6 +109,7 @@ static void test_the_boat_keeps_her_own_tables(void) {
 int main(void) {
   test_frame_rate_does_not_change_the_track();
   test_the_rudder_needs_water_moving_past_it();
+  test_each_sail_has_its_own_trim();
   test_bad_input_is_refused_and_the_game_goes_on();
   test_the_boat_keeps_her_own_tables();
   puts("The C tests passed.");

@@ -1,0 +1,29 @@
+import ./samples { under_way }
+
+const north_wind = Conditions { wind_from: 0.0, wind_speed: 4.0 }
+
+// Returns what a sail feels at the height where the wind is measured.
+fn felt(motion: Motion, conditions: Conditions) -> SailState {
+  rig = Rig.new([Sail { ..samples.mainsail(), center_height: 10.0 }])
+  rig.set(motion, conditions, [Trim { sheet: 45.0 }])[0]
+}
+
+test "her own speed draws the wind ahead" {
+  state = felt(under_way(270.0, 3.0), north_wind)
+  expect state.wind_speed.is_near(5.0, 1e-9) and state.wind_angle.is_near(53.13, 0.01)
+}
+
+test "a tide that carries her through still air makes a wind" {
+  state = felt(under_way(90.0, 1.5), Conditions { current_toward: 90.0, current_speed: 1.5 })
+  expect state.wind_speed.is_near(1.5, 1e-9) and state.wind_angle.is_near(0.0, 1e-9)
+}
+
+test "a lower sail feels less wind, and a turn swings the jib one way and the mainsail the other" {
+  rig = Rig.new(samples.sails())
+  trims = samples.sheeted(20.0).trims
+  still = rig.set(under_way(0.0, 0.0), north_wind, trims)
+  expect 3.0 < still[1].wind_speed < still[0].wind_speed < 4.0
+
+  turning = rig.set(Motion { ..under_way(0.0, 0.0), turn_rate: 20.0 }, north_wind, trims)
+  expect turning[0].wind_angle < -2.0 and turning[1].wind_angle > 10.0
+}
