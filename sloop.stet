@@ -1,12 +1,14 @@
 // Sails a heavy wooden sloop through wind and tide, for a game that's written in C.
 
-import ./src/conditions { Conditions }
+import ./src/conditions { Conditions, least_wind }
 import ./src/controls { Controls }
 import ./src/hull { Hull, wind_fraction_on_deck }
-import ./src/motion { Motion }
+import ./src/logbook { Entry, Event }
+import ./src/motion { Motion, angle_from }
 import ./src/problems { Problem, check }
 import ./src/rig { Rig }
 import ./src/sail { Sail, SailState }
+import ./src/turns { Sighting, TurnWatch }
 
 // The boat always moves in steps of this size, so the game's frame rate can't change her track.
 const step_time = 5ms
@@ -22,6 +24,8 @@ pub data Report {
   speed_over_ground: F64,
   // Her speed ahead through the water. It's negative when she has sternway.
   headway: F64,
+  // Whether she's head to wind with no headway.
+  is_in_irons: Bool,
 }
 
 pub type Boat {
@@ -29,6 +33,8 @@ pub type Boat {
   rig: Rig,
   motion: Motion,
   sail_states: List<SailState> = [],
+  turns: TurnWatch = TurnWatch.new(),
+  entries: List<Entry> = [],
   time: Duration = 0s,
   // Time that the game has passed in, and that didn't fill a step.
   spare_time: Duration = 0s,
@@ -75,9 +81,35 @@ export fn Boat.advance(
 // until the next `advance`.
 export fn Boat.sails(self) -> [SailState] { @sail_states }
 
+// Returns every maneuver so far, oldest first. Entries are only ever added. The slice lasts until
+// the next `advance`.
+export fn Boat.log(self) -> [Entry] { @entries }
+
 fn Boat.step(edit self, conditions: Conditions, controls: Controls) fails Problem {
   @motion = @next_motion(conditions, controls)
   @time += step_time
+  @watch_turns(conditions)
+}
+
+fn Boat.watch_turns(edit self, conditions: Conditions) {
+  sighting = @sighting(conditions) else return
+  if @turns.observe(sighting) is some(turn) { @record(turn) }
+}
+
+// Returns how she lies to the wind, or none in a calm.
+fn Boat.sighting(self, conditions: Conditions) -> Sighting? {
+  wind = conditions.wind_over_water()
+  if wind.length() < least_wind { return none }
+  Sighting { wind_angle: angle_from(@motion.aboard(wind)), has_headway: @headway(conditions) > 0.0 }
+}
+
+fn Boat.record(edit self, event: Event) {
+  @entries.push(Entry {
+    time: @time.float_seconds(),
+    event,
+    position: @motion.position,
+    speed_over_ground: @motion.speed(),
+  })
 }
 
 fn Boat.next_motion(self, conditions: Conditions, controls: Controls) -> Motion fails Problem {
@@ -97,7 +129,7 @@ fn Boat.next_motion(self, conditions: Conditions, controls: Controls) -> Motion 
 }
 
 fn Boat.set_sails(self, conditions: Conditions, controls: Controls) -> List<SailState> {
-  @rig.set(@motion, conditions, controls.trims)
+  @rig.set(@motion, conditions, controls.trims, @turns.windward)
 }
 
 fn Boat.headway(self, conditions: Conditions) -> F64 {
@@ -110,5 +142,6 @@ fn Boat.report(self, conditions: Conditions) -> Report {
     motion: @motion,
     speed_over_ground: @motion.speed(),
     headway: @headway(conditions),
+    is_in_irons: @sighting(conditions) is some(sighting) and sighting.is_in_irons(),
   }
 }

@@ -2,7 +2,7 @@ import vectors { vec2 }
 
 import ./src/hull { ResistanceRow }
 import ./src/motion { within_half_turn }
-import ./src/sail { Trim }
+import ./src/sail { Hold, Trim }
 import ./src/samples { sheeted, under_way }
 
 const calm = Conditions {}
@@ -158,6 +158,70 @@ test "a backed jib pushes her bow off when she's stopped head to wind" {
   var boat = launch(under_way(0.0, 0.0))
   trims = [Trim { sheet: 90.0 }, Trim { sheet: 35.0, hold: :to_port }]
   expect 40.0 < boat.advance(breeze, Controls { trims }, 15.0).motion.heading < 120.0
+}
+
+// Turning through the wind
+
+fn Boat.events(self) -> List<Event> { @log().map(entry => entry.event) }
+
+test "with way on she tacks, and it's logged once" {
+  var boat = launch(under_way(50.0, 2.3))
+  report = boat.steer(310.0, breeze, sheeted(15.0), 60)
+  expect report.headway > 2.0 and boat.events() == [:tacked(:starboard)]
+  expect 8.0 < boat.log()[0].time < 20.0 and boat.log()[0].speed_over_ground < 1.3
+}
+
+test "a timid tack leaves her in irons, and a backed jib gets her out on either side" {
+  var boat = launch(under_way(50.0, 2.0))
+  report = boat.steer(0.0, breeze, sheeted(15.0), 50)
+  expect report.is_in_irons and boat.events() == []
+
+  (hold, course, expected) = each<(Hold, F64, Event)>(
+    (:to_port, 70.0, :failed_tack(:port)),
+    (:to_starboard, 290.0, :tacked(:starboard)),
+  )
+
+  _ = boat.advance(
+    breeze,
+    Controls { trims: [Trim { sheet: 90.0 }, Trim { sheet: 35.0, hold }] },
+    15.0,
+  )
+  expect not boat.steer(course, breeze, sheeted(30.0), 60).is_in_irons
+  expect boat.events() == [expected]
+}
+
+test "a wind that crosses her bow ten times in stays makes one tack" {
+  var boat = launch(under_way(50.0, 2.5)), crossings = 0, was_to_port = true
+  _ = boat.steer(0.0, breeze, sheeted(15.0), 8)
+  for i in 0..10 {
+    shifted = Conditions { ..breeze, wind_from: if i % 2 == 0 { 25.0 } else { -15.0 } }
+    _ = boat.steer(0.0, shifted, sheeted(15.0), 1)
+    is_to_port = boat.sails()[0].wind_angle < 0.0
+    if is_to_port != was_to_port { crossings += 1 }
+    was_to_port = is_to_port
+  }
+
+  _ = boat.steer(300.0, breeze, sheeted(20.0), 90)
+  expect crossings == 10 and boat.events() == [:tacked(:starboard)]
+}
+
+test "the boom stays put by the lee, and crosses when the gybe is logged" {
+  var boat = launch(under_way(160.0, 2.0))
+  for course in [188.0, 172.0, 188.0] {
+    _ = boat.steer(course, breeze, sheeted(80.0), 20)
+    expect boat.sails()[0].boom_angle == 80.0 and boat.events() == []
+  }
+
+  for course in [210.0, 172.0] {
+    _ = boat.steer(course, breeze, sheeted(80.0), 20)
+    expect boat.sails()[0].boom_angle == -80.0 and boat.events() == [:gybed(:starboard)]
+  }
+}
+
+test "a turn in a flat calm isn't a turn through the wind" {
+  var boat = launch(under_way(50.0, 3.0))
+  expect boat.steer(300.0, calm, idle, 60).motion.heading.is_near(300.0, 5.0)
+  expect boat.events() == []
 }
 
 // Bad input

@@ -4,6 +4,7 @@ import ./conditions { Conditions }
 import ./motion { Load, Motion, no_load }
 import ./problems { Problem }
 import ./sail { Sail, SailState, Trim }
+import ./turns { Side }
 
 pub type Rig { sails: List<Rigged> }
 
@@ -26,11 +27,17 @@ pub fn Rig.check_trims(self, trims: [Trim]) fails Problem {
 }
 
 // Returns how each sail sets.
-pub fn Rig.set(self, motion: Motion, conditions: Conditions, trims: [Trim]) -> List<SailState> {
+pub fn Rig.set(
+  self,
+  motion: Motion,
+  conditions: Conditions,
+  trims: [Trim],
+  windward: Side? = none,
+) -> List<SailState> {
   List.filled_by(@sails.size, i => {
     Rigged { sail, wind_fraction } = @sails[i]
     air = motion.stream(conditions.slowed_wind(wind_fraction))
-    sail.set_in(air.at(sail.middle()), trims[i])
+    sail.set_in(air.at(sail.middle()), trims[i], windward)
   })
 }
 

@@ -5,6 +5,7 @@ import vectors { vec2 }
 import ./conditions { air_density, least_wind }
 import ./motion { Load, Vector, angle_from, direction, within_half_turn }
 import ./problems { Problem, check }
+import ./turns { Side }
 
 // A sail's coefficients of lift and drag at an angle of attack in degrees.
 pub data SailRow { attack: F64, lift: F64, drag: F64 }
@@ -89,9 +90,14 @@ fn Sail.coefficients_at(self, attack: F64) -> (F64, F64) {
   (below.lift + (above.lift - below.lift) * part, below.drag + (above.drag - below.drag) * part)
 }
 
-// A sheet can only pull, so a free sail streams with the wind until the sheet stops it.
-fn Trim.boom_angle(self, wind_angle: F64) -> F64 {
+// A sheet can only pull, so a free sail streams with the wind until the sheet stops it. With the
+// wind aft it stays to leeward, even a little by the lee, until the boat gybes.
+fn Trim.boom_angle(self, wind_angle: F64, windward: Side?) -> F64 {
+  is_wind_aft = wind_angle.abs() > 90.0
+
   match @hold {
+    :free if is_wind_aft and windward == :port => @sheet
+    :free if is_wind_aft and windward == :starboard => -@sheet
     :free => (-wind_angle).clamp(-@sheet, @sheet)
     :to_port => -@sheet
     :to_starboard => @sheet
@@ -104,10 +110,10 @@ fn Sail.flapping(self, attack: F64) -> F64 {
 }
 
 // Returns how the sail sets when the air flows past it like this.
-pub fn Sail.set_in(self, flow: Vector, trim: Trim) -> SailState {
+pub fn Sail.set_in(self, flow: Vector, trim: Trim, windward: Side? = none) -> SailState {
   wind_angle = angle_from(flow)
   wind_speed = flow.length()
-  boom_angle = trim.boom_angle(wind_angle)
+  boom_angle = trim.boom_angle(wind_angle, windward)
   attack = within_half_turn(wind_angle + boom_angle)
 
   (lift, drag) = @coefficients_at(attack.abs())

@@ -81,6 +81,17 @@ static void test_each_sail_has_its_own_trim(void) {
   sloop_drop_Boat(&boat);
 }
 
+static void test_a_tack_is_logged_once(void) {
+  sloop_Trim trims[] = {{.sheet = 15, .hoist = 1}, {.sheet = 15, .hoist = 1}};
+  sloop_Boat boat = launch((sloop_Motion){.heading = 45, .velocity = {1.7, 1.7}});
+  advance(&boat, north_wind, (sloop_Controls){.rudder = -30, .trims = LIST(trims)}, 20);
+
+  sloop_EntrySlice log = sloop_Boat_log(&boat);
+  EXPECT(log.size == 1 && log.data[0].event.kind == sloop_Event_tacked);
+  EXPECT(log.data[0].event.tacked == sloop_Side_starboard);
+  sloop_drop_Boat(&boat);
+}
+
 static void test_bad_input_is_refused_and_the_game_goes_on(void) {
   sloop_Boat boat = launch((sloop_Motion){.velocity = {0, 2}});
   sloop_ReportOrProblem result =
@@ -110,6 +121,7 @@ int main(void) {
   test_frame_rate_does_not_change_the_track();
   test_the_rudder_needs_water_moving_past_it();
   test_each_sail_has_its_own_trim();
+  test_a_tack_is_logged_once();
   test_bad_input_is_refused_and_the_game_goes_on();
   test_the_boat_keeps_her_own_tables();
   puts("The C tests passed.");

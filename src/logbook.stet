@@ -1,0 +1,19 @@
+// The log of maneuvers.
+
+import ./motion { Vector }
+import ./turns { Side }
+
+pub type Event =
+  // The side is the one that the wind comes over afterward.
+  | tacked(Side)
+  | gybed(Side)
+  // She came head to wind, and then sailed off on the same side as before.
+  | failed_tack(Side)
+
+pub data Entry {
+  // In seconds since the boat was made.
+  time: F64,
+  event: Event,
+  position: Vector,
+  speed_over_ground: F64,
+}
