@@ -1,10 +1,11 @@
 // Sails a heavy wooden sloop through wind and tide, for a game that's written in C.
 
+import ./src/chart { Chart }
 import ./src/conditions { Conditions, least_wind }
 import ./src/controls { Controls }
 import ./src/hull { Hull, wind_fraction_on_deck }
 import ./src/logbook { Entry, Event }
-import ./src/motion { Motion, angle_from }
+import ./src/motion { Motion, Vector, angle_from }
 import ./src/problems { Problem, check }
 import ./src/rig { Rig }
 import ./src/sail { Sail, SailState }
@@ -12,6 +13,10 @@ import ./src/turns { Sighting, TurnWatch }
 
 // The boat always moves in steps of this size, so the game's frame rate can't change her track.
 const step_time = 5ms
+
+// She's aground until she has this many meters under her keel, or is a length from where she last
+// touched. So bumping along the bottom is one grounding.
+const clearance_to_float_off = 0.1
 
 // What a boat is built of.
 pub data Design { hull: Hull, sails: List<Sail> }
@@ -26,14 +31,21 @@ pub data Report {
   headway: F64,
   // Whether she's head to wind with no headway.
   is_in_irons: Bool,
+  // The least water under her keel, in meters. It's negative if the tide has left her.
+  clearance: F64,
+  is_aground: Bool,
+  is_off_chart: Bool,
 }
 
 pub type Boat {
   hull: Hull,
   rig: Rig,
+  chart: Chart,
   motion: Motion,
   sail_states: List<SailState> = [],
   turns: TurnWatch = TurnWatch.new(),
+  // Where she last touched the bottom, or none if she's afloat.
+  touched_at: Vector? = none,
   entries: List<Entry> = [],
   time: Duration = 0s,
   // Time that the game has passed in, and that didn't fill a step.
@@ -41,13 +53,15 @@ pub type Boat {
 }
 
 // Puts a boat on the water. She keeps her own copy of the tables.
-export fn Boat.new(design: Design, start: Motion) -> Boat fails Problem {
+export fn Boat.new(design: Design, chart: Chart, start: Motion) -> Boat fails Problem {
   design.hull.check()
   rig = Rig.new(design.sails)
+  chart.check()
   start.check()
   Boat {
     hull: design.hull,
     rig,
+    chart,
     motion: Motion { ..start, heading: start.heading.floor_mod(360.0) },
   }
 }
@@ -86,9 +100,36 @@ export fn Boat.sails(self) -> [SailState] { @sail_states }
 export fn Boat.log(self) -> [Entry] { @entries }
 
 fn Boat.step(edit self, conditions: Conditions, controls: Controls) fails Problem {
-  @motion = @next_motion(conditions, controls)
+  next = @next_motion(conditions, controls)
   @time += step_time
+  @move_or_ground(next, conditions.tide_height)
   @watch_turns(conditions)
+}
+
+// The bottom stops her dead, just short of where she'd touch. So she can be backed off again, but
+// not once the tide has dropped.
+fn Boat.move_or_ground(edit self, next: Motion, tide_height: F64) {
+  if @floats_at(@motion, tide_height) and @floats_at(next, tide_height) {
+    @motion = next
+    if @touched_at is some(place) and @is_clear_of(place, tide_height) {
+      @touched_at = none
+      @record(:floated_off)
+    }
+  } else {
+    // The entry comes first, so that it has the speed at which she struck.
+    if @touched_at is none { @record(:ran_aground) }
+    @touched_at = @motion.position
+    @motion = @motion.stopped()
+  }
+}
+
+fn Boat.is_clear_of(self, touched_at: Vector, tide_height: F64) -> Bool {
+  @chart.clearance(@hull, @motion, tide_height) >= clearance_to_float_off
+    or (@motion.position - touched_at).length() >= @hull.length
+}
+
+fn Boat.floats_at(self, motion: Motion, tide_height: F64) -> Bool {
+  @chart.clearance(@hull, motion, tide_height) >= 0.0
 }
 
 fn Boat.watch_turns(edit self, conditions: Conditions) {
@@ -100,7 +141,10 @@ fn Boat.watch_turns(edit self, conditions: Conditions) {
 fn Boat.sighting(self, conditions: Conditions) -> Sighting? {
   wind = conditions.wind_over_water()
   if wind.length() < least_wind { return none }
-  Sighting { wind_angle: angle_from(@motion.aboard(wind)), has_headway: @headway(conditions) > 0.0 }
+
+  // A current can run past a boat that's aground, but she isn't sailing.
+  has_headway = @touched_at is none and @headway(conditions) > 0.0
+  Sighting { wind_angle: angle_from(@motion.aboard(wind)), has_headway }
 }
 
 fn Boat.record(edit self, event: Event) {
@@ -143,5 +187,8 @@ fn Boat.report(self, conditions: Conditions) -> Report {
     speed_over_ground: @motion.speed(),
     headway: @headway(conditions),
     is_in_irons: @sighting(conditions) is some(sighting) and sighting.is_in_irons(),
+    clearance: @chart.clearance(@hull, @motion, conditions.tide_height),
+    is_aground: @touched_at is not none,
+    is_off_chart: not @chart.covers(@motion.position),
   }
 }

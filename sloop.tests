@@ -11,7 +11,7 @@ const idle = samples.lowered()
 const breeze = Conditions { wind_from: 0.0, wind_speed: 6.0 }
 
 fn launch_hull(hull: Hull, start: Motion) -> Boat {
-  Boat.new(Design { hull, sails: samples.sails() }, start)
+  Boat.new(Design { hull, sails: samples.sails() }, samples.deep_water(), start)
 }
 
 fn launch(start: Motion) -> Boat { launch_hull(samples.hull(), start) }
@@ -222,6 +222,65 @@ test "a turn in a flat calm isn't a turn through the wind" {
   var boat = launch(under_way(50.0, 3.0))
   expect boat.steer(300.0, calm, idle, 60).motion.heading.is_near(300.0, 5.0)
   expect boat.events() == []
+}
+
+// Running aground
+
+const design = Design { hull: samples.hull(), sails: samples.sails() }
+
+// The bottom rises to the north, and is 1.4 m down at y = 26.
+const beach = Chart { southwest: vec2(0.0, 0.0), spacing: 50.0, columns: 1, depths: [4.0, -1.0] }
+const onshore = Conditions { wind_from: 180.0, wind_speed: 6.0 }
+
+fn beached() -> Boat {
+  var boat = Boat.new(design, beach, under_way(0.0, 2.0))
+  _ = boat.steer(0.0, onshore, sheeted(80.0), 60)
+  boat
+}
+
+test "she stops where her bow finds the bottom, and it's logged once" {
+  boat = beached()
+  report = boat.report(onshore)
+  expect report.is_aground and report.speed_over_ground < 0.01 and 0.0 <= report.clearance < 0.01
+  expect report.motion.position.y.is_near(26.0 - 3.8, 0.05)
+  expect boat.events() == [:ran_aground] and boat.log()[0].speed_over_ground > 1.5
+}
+
+test "an offshore wind blows her off, unless the tide has dropped" {
+  var boat = beached()
+  stuck = boat.motion.position
+  report = boat.advance(Conditions { ..breeze, tide_height: -0.2 }, idle, 60.0)
+  expect report.is_aground and report.motion.position == stuck and report.clearance < -0.19
+
+  expect not boat.advance(breeze, idle, 20.0).is_aground
+  expect boat.motion.position.y < stuck.y - 1.0 and boat.events() == [:ran_aground, :floated_off]
+}
+
+test "bumping up the beach on a rising tide is one grounding" {
+  var boat = beached()
+  for second in 0..120 {
+    _ = boat.advance(Conditions { ..onshore, tide_height: F64(second) * 0.001 }, sheeted(80.0), 1.0)
+  }
+
+  expect boat.motion.position.y > 23.0 and boat.events() == [:ran_aground]
+}
+
+test "lifted off a flat with an inch to spare, she's afloat once she has sailed a length" {
+  var boat = Boat.new(design, Chart { ..beach, depths: [1.0] }, under_way(0.0, 0.0))
+  lifted = Conditions { ..onshore, tide_height: 0.425 }
+  expect boat.advance(onshore, sheeted(80.0), 10.0).is_aground
+  expect not boat.steer(0.0, lifted, sheeted(80.0), 30).is_aground
+  expect boat.events() == [:ran_aground, :floated_off]
+  expect boat.log()[1].position.length().is_near(7.6, 0.02)
+}
+
+test "a long frame doesn't carry her over a narrow ledge, but a high tide does" {
+  depths = List.filled_by(60, row => if row == 30 { 0.0 } else { 9.0 })
+  ledge = Chart { southwest: vec2(0.0, 0.0), spacing: 0.5, columns: 1, depths }
+  tide_height = each(0.0, 1.5)
+  var boat = Boat.new(design, ledge, under_way(0.0, 3.0))
+  report = boat.advance(Conditions { tide_height }, idle, 60.0)
+  expect (report.motion.position.y > 20.0) == (tide_height > 1.4)
 }
 
 // Bad input

@@ -18,6 +18,8 @@ pub data Conditions {
   current_toward: F64 = 0.0,
   // In meters a second.
   current_speed: F64 = 0.0,
+  // In meters above the chart's datum.
+  tide_height: F64 = 0.0,
 }
 
 pub fn Conditions.check(self) {
@@ -25,6 +27,7 @@ pub fn Conditions.check(self) {
   check(:wind_speed, @wind_speed)
   check(:bearing, @current_toward)
   check(:current_speed, @current_speed)
+  check(:tide_height, @tide_height)
 }
 
 // Returns the water's velocity over the ground.

@@ -16,6 +16,8 @@ pub data Hull {
   mass: F64,
   // From bow to stern, in meters.
   length: F64,
+  // In meters. She's taken to draw this much along her whole length.
+  draft: F64,
   // The underwater profile as it's seen from the side, without the rudder, in square meters.
   keel_area: F64,
   // How far the center of that profile is ahead of the middle of the hull, in meters.
@@ -31,6 +33,7 @@ pub data Hull {
 pub fn Hull.check(self) fails Problem {
   check(:mass, @mass)
   check(:length, @length)
+  check(:draft, @draft)
   check(:area, @keel_area)
   check(:place_aboard, @keel_ahead)
   check(:area, @rudder_area)

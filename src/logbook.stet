@@ -9,6 +9,8 @@ pub type Event =
   | gybed(Side)
   // She came head to wind, and then sailed off on the same side as before.
   | failed_tack(Side)
+  | ran_aground
+  | floated_off
 
 pub data Entry {
   // In seconds since the boat was made.

@@ -50,6 +50,10 @@ pub fn Motion.check(self) {
 // Returns the speed over the ground.
 pub fn Motion.speed(self) -> F64 { @velocity.length() }
 
+pub fn Motion.stopped(self) -> Motion {
+  Motion { ..self, velocity: vec2(0.0, 0.0), turn_rate: 0.0 }
+}
+
 // Turns a vector from the chart's directions into the boat's.
 pub fn Motion.aboard(self, vector: Vector) -> Vector {
   ahead = direction(@heading)

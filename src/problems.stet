@@ -9,12 +9,16 @@ pub table Quantity | low: F64 | high: F64 | unit: Str {
   elapsed_time     | 0.0      | 3600.0    | "s"
   wind_speed       | 0.0      | 50.0      | "m/s"
   current_speed    | 0.0      | 10.0      | "m/s"
+  tide_height      | -50.0    | 50.0      | "m"
   rudder_angle     | -90.0    | 90.0      | "degrees"
   mass             | 50.0     | 1e7       | "kg"
   length           | 1.0      | 100.0     | "m"
   area             | 0.0      | 1e4       | "square meters"
   place_aboard     | -100.0   | 100.0     | "m"
   resistance       | 0.0      | 1e9       | "N"
+  draft            | 0.0      | 100.0     | "m"
+  depth            | -1e4     | 2e4       | "m"
+  spacing          | 0.1      | 1e7       | "m"
   size_of_rig      | 0.0      | 100.0     | "m"
   sail_angle       | 0.0      | 90.0      | "degrees"
   hoist            | 0.0      | 1.0       | "of the sail"
@@ -26,6 +30,7 @@ pub type Problem =
   | out_of_range(Quantity)
   | bad_resistance_table
   | bad_sail_table
+  | bad_chart_shape
   | wrong_trim_count
   | runaway
 
@@ -36,6 +41,7 @@ pub Problem is Shown {
       :bad_resistance_table =>
         "a resistance table needs a row of zeros, then rows of rising speed and positive force"
       :bad_sail_table => "a sail table must rise from 0 to 180 degrees, with no lift at either end"
+      :bad_chart_shape => "a chart needs at least one row of depths, and every row must be full"
       :wrong_trim_count => "the controls need one trim for each sail"
       :runaway => "the boat's motion left the range that can be simulated, so check her tables"
     }

@@ -2,6 +2,7 @@
 
 import vectors { vec2 }
 
+import ./chart { Chart }
 import ./controls { Controls }
 import ./hull { Hull, ResistanceRow }
 import ./motion { Motion, direction }
@@ -21,6 +22,7 @@ pub fn hull() -> Hull {
   Hull {
     mass: 3600.0,
     length: 7.6,
+    draft: 1.4,
     keel_area: 6.0,
     keel_ahead: 0.5,
     rudder_area: 0.65,
@@ -67,6 +69,10 @@ pub fn sheeted(sheet: F64) -> Controls { Controls { trims: [Trim { sheet }, Trim
 
 pub fn lowered() -> Controls {
   Controls { trims: List.filled(2, Trim { sheet: 0.0, hoist: 0.0 }) }
+}
+
+pub fn deep_water() -> Chart {
+  Chart { southwest: vec2(0.0, 0.0), spacing: 1.0, columns: 1, depths: [20.0] }
 }
 
 // A boat at the origin that's going where she points.

@@ -1,4 +1,5 @@
-// A 25-foot sloop, as the game would supply her. The numbers are estimates, and not measurements.
+// A 25-foot sloop and her cove, as the game would supply them.
+// The numbers are estimates, and not measurements.
 #ifndef OLD_SLOOP_H
 #define OLD_SLOOP_H
 
@@ -30,6 +31,7 @@ static const sloop_Design old_sloop = {
     .hull = {
         .mass = 3600,
         .length = 7.6,
+        .draft = 1.4,
         .keel_area = 6,
         .keel_ahead = 0.5,
         .rudder_area = 0.65,
@@ -38,5 +40,17 @@ static const sloop_Design old_sloop = {
     },
     .sails = LIST(sails),
 };
+
+// A cove that's 400 m square, with the shore to the north and a ledge to the east.
+static double depths[] = {
+    12, 12, 12, 12, 12,  // south
+    10, 10, 10, 9,  6,   //
+    8,  8,  8,  6,  -1,  //
+    4,  5,  5,  4,  2,   //
+    -2, -1, -1, -2, -3,  // north
+};
+
+static const sloop_Chart cove = {
+    .southwest = {-200, -200}, .spacing = 100, .columns = 5, .depths = LIST(depths)};
 
 #endif

@@ -20,7 +20,7 @@ static sloop_Trim lowered[SAIL_COUNT];
 static const sloop_Controls idle = {.trims = LIST(lowered)};
 
 static sloop_Boat launch(sloop_Motion start) {
-  sloop_BoatOrProblem made = sloop_Boat_new(&old_sloop, &start);
+  sloop_BoatOrProblem made = sloop_Boat_new(&old_sloop, &cove, &start);
   EXPECT(made.kind == sloop_BoatOrProblem_ok);
   return made.ok;
 }
@@ -92,6 +92,18 @@ static void test_a_tack_is_logged_once(void) {
   sloop_drop_Boat(&boat);
 }
 
+static void test_the_tide_sets_her_on_the_ledge(void) {
+  sloop_Boat boat = launch((sloop_Motion){.position = {100, 0}});
+  sloop_Conditions flood = {.current_toward = 90, .current_speed = 1};
+  sloop_Report report = advance(&boat, flood, idle, 300);
+  EXPECT(report.is_aground && !report.is_off_chart && report.motion.position.x < 170);
+
+  flood.tide_height = 3;
+  report = advance(&boat, flood, idle, 300);
+  EXPECT(!report.is_aground && report.is_off_chart);
+  sloop_drop_Boat(&boat);
+}
+
 static void test_bad_input_is_refused_and_the_game_goes_on(void) {
   sloop_Boat boat = launch((sloop_Motion){.velocity = {0, 2}});
   sloop_ReportOrProblem result =
@@ -122,6 +134,7 @@ int main(void) {
   test_the_rudder_needs_water_moving_past_it();
   test_each_sail_has_its_own_trim();
   test_a_tack_is_logged_once();
+  test_the_tide_sets_her_on_the_ledge();
   test_bad_input_is_refused_and_the_game_goes_on();
   test_the_boat_keeps_her_own_tables();
   puts("The C tests passed.");

@@ -1,0 +1,42 @@
+import ./samples { under_way }
+
+const small = Chart {
+  southwest: vec2(100.0, 200.0),
+  spacing: 10.0,
+  columns: 3,
+  depths: [1.0, 2.0, 3.0, 5.0, 6.0, 9.0],
+}
+
+test "depths slope between the soundings, in rows from the south" {
+  expect small.depth_at(vec2(100.0, 200.0)) == 1.0
+  expect small.depth_at(vec2(120.0, 200.0)) == 3.0
+  expect small.depth_at(vec2(100.0, 210.0)) == 5.0
+  expect small.depth_at(vec2(102.5, 200.0)) == 1.25
+  expect small.depth_at(vec2(115.0, 205.0)) == 5.0
+}
+
+test "off the chart, the depth is that of the nearest edge" {
+  expect small.depth_at(vec2(-1e7, 205.0)) == 3.0 and small.depth_at(vec2(1e7, 1e7)) == 9.0
+  expect small.covers(vec2(120.0, 210.0)) and small.covers(vec2(100.0, 200.0))
+  for place in [vec2(99.0, 205.0), vec2(121.0, 205.0), vec2(110.0, 199.0), vec2(110.0, 211.0)] {
+    expect not small.covers(place)
+  }
+}
+
+test "a rock is felt anywhere along the keel" {
+  var depths = List.filled(21, 5.0)
+  depths[10] = 0.0
+  chart = Chart { southwest: vec2(-10.0, 0.0), spacing: 1.0, columns: 21, depths }
+
+  for tenths in -37..=37 {
+    motion = Motion { ..under_way(90.0, 0.0), position: vec2(F64(tenths) / 10.0, 0.0) }
+    expect chart.clearance(samples.hull(), motion, 0.0) < 0.0
+  }
+}
+
+test "a chart that isn't a grid of depths is refused" {
+  expect Chart { ..small, columns: each(Int.min_value(), 0, 4, 7) }.check() fails :bad_chart_shape
+  expect Chart { ..small, depths: [] }.check() fails :bad_chart_shape
+  expect Chart { ..small, depths: [1.0, F64.nan(), 1.0] }.check() fails :out_of_range(:depth)
+  expect Chart { ..small, spacing: 0.0 }.check() fails :out_of_range(:spacing)
+}
