@@ -5,6 +5,7 @@ import ./src/conditions { Conditions, least_wind }
 import ./src/controls { Controls }
 import ./src/hull { Hull, wind_fraction_on_deck }
 import ./src/logbook { Entry, Event }
+import ./src/mooring { Foredeck, Mooring, Pickup }
 import ./src/motion { Motion, Vector, angle_from }
 import ./src/problems { Problem, check }
 import ./src/rig { Rig }
@@ -21,6 +22,9 @@ const clearance_to_float_off = 0.1
 // What a boat is built of.
 pub data Design { hull: Hull, sails: List<Sail> }
 
+// Where she sails.
+pub data Harbor { chart: Chart, mooring: Mooring }
+
 // The boat at the end of a call of `advance`. Speeds are in meters a second.
 pub data Report {
   // How long she has sailed, in seconds.
@@ -35,17 +39,22 @@ pub data Report {
   clearance: F64,
   is_aground: Bool,
   is_off_chart: Bool,
+  // In meters from the bow.
+  distance_to_buoy: F64,
+  is_moored: Bool,
 }
 
 pub type Boat {
   hull: Hull,
   rig: Rig,
   chart: Chart,
+  mooring: Mooring,
   motion: Motion,
   sail_states: List<SailState> = [],
   turns: TurnWatch = TurnWatch.new(),
   // Where she last touched the bottom, or none if she's afloat.
   touched_at: Vector? = none,
+  pickup: Pickup = :free,
   entries: List<Entry> = [],
   time: Duration = 0s,
   // Time that the game has passed in, and that didn't fill a step.
@@ -53,15 +62,17 @@ pub type Boat {
 }
 
 // Puts a boat on the water. She keeps her own copy of the tables.
-export fn Boat.new(design: Design, chart: Chart, start: Motion) -> Boat fails Problem {
+export fn Boat.new(design: Design, harbor: Harbor, start: Motion) -> Boat fails Problem {
   design.hull.check()
   rig = Rig.new(design.sails)
-  chart.check()
+  harbor.chart.check()
+  harbor.mooring.check()
   start.check()
   Boat {
     hull: design.hull,
     rig,
-    chart,
+    chart: harbor.chart,
+    mooring: harbor.mooring,
     motion: Motion { ..start, heading: start.heading.floor_mod(360.0) },
   }
 }
@@ -104,6 +115,7 @@ fn Boat.step(edit self, conditions: Conditions, controls: Controls) fails Proble
   @time += step_time
   @move_or_ground(next, conditions.tide_height)
   @watch_turns(conditions)
+  @tend_mooring(controls.foredeck)
 }
 
 // The bottom stops her dead, just short of where she'd touch. So she can be backed off again, but
@@ -142,10 +154,19 @@ fn Boat.sighting(self, conditions: Conditions) -> Sighting? {
   wind = conditions.wind_over_water()
   if wind.length() < least_wind { return none }
 
-  // A current can run past a boat that's aground, but she isn't sailing.
-  has_headway = @touched_at is none and @headway(conditions) > 0.0
+  // A current can run past a boat that's aground or moored, but she isn't sailing.
+  has_headway = @touched_at is none and @pickup != :moored and @headway(conditions) > 0.0
   Sighting { wind_angle: angle_from(@motion.aboard(wind)), has_headway }
 }
+
+fn Boat.tend_mooring(edit self, order: Foredeck) {
+  (pickup, event) = @mooring.tend(@pickup, order, @distance_to_buoy(), @motion.speed())
+  @pickup = pickup
+  if pickup == :moored { @turns.forget_tack() }
+  if event is some(happened) { @record(happened) }
+}
+
+fn Boat.distance_to_buoy(self) -> F64 { @mooring.from_bow(@hull, @motion).length() }
 
 fn Boat.record(edit self, event: Event) {
   @entries.push(Entry {
@@ -159,11 +180,12 @@ fn Boat.record(edit self, event: Event) {
 fn Boat.next_motion(self, conditions: Conditions, controls: Controls) -> Motion fails Problem {
   water = @motion.stream(conditions.current())
   air = @motion.stream(conditions.slowed_wind(wind_fraction_on_deck))
-  load = @hull.water_load(water)
+  var load = @hull.water_load(water)
     + @hull.rudder_load(water, controls.rudder)
     + @hull.windage_load(air)
     + @rig.load(@set_sails(conditions, controls))
 
+  if @pickup == :moored { load += @mooring.pennant_load(@hull, @motion) }
   next = @motion.after(step_time.float_seconds(), load, @hull.mass, @hull.inertia())
 
   // Tables that are each in range can still describe an impossible boat, such as a dinghy with a
@@ -190,5 +212,7 @@ fn Boat.report(self, conditions: Conditions) -> Report {
     clearance: @chart.clearance(@hull, @motion, conditions.tide_height),
     is_aground: @touched_at is not none,
     is_off_chart: not @chart.covers(@motion.position),
+    distance_to_buoy: @distance_to_buoy(),
+    is_moored: @pickup == :moored,
   }
 }

@@ -8,10 +8,11 @@ import ./src/samples { sheeted, under_way }
 const calm = Conditions {}
 const idle = samples.lowered()
 
+const harbor = Harbor { chart: samples.deep_water(), mooring: samples.mooring() }
 const breeze = Conditions { wind_from: 0.0, wind_speed: 6.0 }
 
 fn launch_hull(hull: Hull, start: Motion) -> Boat {
-  Boat.new(Design { hull, sails: samples.sails() }, samples.deep_water(), start)
+  Boat.new(Design { hull, sails: samples.sails() }, harbor, start)
 }
 
 fn launch(start: Motion) -> Boat { launch_hull(samples.hull(), start) }
@@ -232,8 +233,12 @@ const design = Design { hull: samples.hull(), sails: samples.sails() }
 const beach = Chart { southwest: vec2(0.0, 0.0), spacing: 50.0, columns: 1, depths: [4.0, -1.0] }
 const onshore = Conditions { wind_from: 180.0, wind_speed: 6.0 }
 
+fn launch_over(chart: Chart, start: Motion) -> Boat {
+  Boat.new(design, Harbor { ..harbor, chart }, start)
+}
+
 fn beached() -> Boat {
-  var boat = Boat.new(design, beach, under_way(0.0, 2.0))
+  var boat = launch_over(beach, under_way(0.0, 2.0))
   _ = boat.steer(0.0, onshore, sheeted(80.0), 60)
   boat
 }
@@ -266,7 +271,7 @@ test "bumping up the beach on a rising tide is one grounding" {
 }
 
 test "lifted off a flat with an inch to spare, she's afloat once she has sailed a length" {
-  var boat = Boat.new(design, Chart { ..beach, depths: [1.0] }, under_way(0.0, 0.0))
+  var boat = launch_over(Chart { ..beach, depths: [1.0] }, under_way(0.0, 0.0))
   lifted = Conditions { ..onshore, tide_height: 0.425 }
   expect boat.advance(onshore, sheeted(80.0), 10.0).is_aground
   expect not boat.steer(0.0, lifted, sheeted(80.0), 30).is_aground
@@ -278,9 +283,67 @@ test "a long frame doesn't carry her over a narrow ledge, but a high tide does" 
   depths = List.filled_by(60, row => if row == 30 { 0.0 } else { 9.0 })
   ledge = Chart { southwest: vec2(0.0, 0.0), spacing: 0.5, columns: 1, depths }
   tide_height = each(0.0, 1.5)
-  var boat = Boat.new(design, ledge, under_way(0.0, 3.0))
+  var boat = launch_over(ledge, under_way(0.0, 3.0))
   report = boat.advance(Conditions { tide_height }, idle, 60.0)
   expect (report.motion.position.y > 20.0) == (tide_height > 1.4)
+}
+
+// The mooring, which is 30 m north of the start
+
+const reaching = Controls { ..sheeted(90.0), foredeck: :pick_up }
+
+test "shooting into the wind, she falls short, catches the buoy or overruns it" {
+  (speed, expected) =
+    each<(F64, List<Event>)>((1.2, []), (1.9, [:caught_mooring]), (3.0, [:missed_mooring]))
+  var boat = launch(under_way(0.0, speed))
+  _ = boat.steer(0.0, breeze, reaching, 45)
+  expect boat.events() == expected
+}
+
+test "the speed that counts is over the ground, and not through the water" {
+  start = Motion { ..under_way(0.0, 1.0), position: vec2(0.0, 23.0) }
+  var carried = launch(start)
+  report = carried.advance(Conditions { current_speed: 1.0 }, reaching, 10.0)
+  expect report.headway.abs() < 0.1 and carried.events() == [:missed_mooring]
+
+  var stemming = launch(Motion { ..start, position: vec2(0.0, 25.0), velocity: vec2(0.0, 0.2) })
+  foul_tide = Conditions { current_toward: 180.0, current_speed: 1.5 }
+  held = stemming.advance(foul_tide, reaching, 0.1)
+  expect held.headway > 1.5 and held.is_moored
+}
+
+test "reach is from the bow" {
+  heading = each(0.0, 90.0, 180.0)
+  var boat = launch(Motion { ..under_way(heading, 0.0), position: vec2(-3.0, 30.0) })
+  expect boat.advance(calm, reaching, 1.0).is_moored == (heading == 90.0)
+}
+
+fn moored() -> Boat {
+  var boat = launch(Motion { ..under_way(0.0, 0.0), position: vec2(0.0, 26.0) })
+  _ = boat.advance(breeze, reaching, 1.0)
+  boat
+}
+
+test "on the mooring she swings to the tide, and no turn is logged" {
+  var boat = moored()
+  for current_toward in [270.0, 30.0, 150.0, 270.0] {
+    tide = Conditions { wind_speed: 2.0, current_toward, current_speed: 1.5 }
+    report = boat.advance(tide, idle, 300.0)
+    expect report.is_moored and report.distance_to_buoy < 2.1
+    expect within_half_turn(report.motion.heading - current_toward).abs() > 160.0
+  }
+
+  expect boat.events() == [:caught_mooring]
+}
+
+test "she casts off on either tack without a turn" {
+  var boat = launch(Motion { ..under_way(45.0, 0.3), position: vec2(-2.7, 27.3) })
+  _ = boat.advance(breeze, reaching, 120.0)
+  trims = [Trim { sheet: 90.0 }, Trim { sheet: 35.0, hold: :to_starboard }]
+  _ = boat.advance(breeze, Controls { trims, foredeck: :cast_off }, 30.0)
+  report = boat.steer(280.0, breeze, sheeted(40.0), 60)
+  expect not report.is_moored and report.headway > 2.0
+  expect boat.events() == [:caught_mooring, :cast_off]
 }
 
 // Bad input

@@ -1,5 +1,6 @@
 // What the student does.
 
+import ./mooring { Foredeck }
 import ./sail { Trim }
 
 pub data Controls {
@@ -7,4 +8,5 @@ pub data Controls {
   rudder: F64 = 0.0,
   // One for each sail, in the order that the boat was given them.
   trims: List<Trim>,
+  foredeck: Foredeck = :stand_by,
 }

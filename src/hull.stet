@@ -50,6 +50,9 @@ pub fn Hull.check(self) fails Problem {
   }
 }
 
+pub fn Hull.bow(self) -> Vector { vec2(0.0, @length * 0.5) }
+fn Hull.stern(self) -> Vector { vec2(0.0, @length * -0.5) }
+
 // Returns her moment of inertia in a turn. A yacht's radius of gyration is about a quarter of her
 // length, and the water that swings with her adds a little.
 pub fn Hull.inertia(self) -> F64 { @mass * (0.28 * @length).powi(2) }
@@ -95,8 +98,6 @@ pub fn Hull.water_load(self, water: Stream) -> Load {
 
 // Returns the flow past the rudder. The stern's swing is part of it.
 pub fn Hull.flow_at_rudder(self, water: Stream) -> Vector { water.at(@stern()) }
-
-fn Hull.stern(self) -> Vector { vec2(0.0, @length * -0.5) }
 
 // Returns what the rudder does at an angle. A positive one turns her to starboard when she has
 // headway, and to port when she has sternway.

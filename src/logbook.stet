@@ -11,6 +11,10 @@ pub type Event =
   | failed_tack(Side)
   | ran_aground
   | floated_off
+  | caught_mooring
+  // The crew had the buoy within reach, but she was too fast.
+  | missed_mooring
+  | cast_off
 
 pub data Entry {
   // In seconds since the boat was made.

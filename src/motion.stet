@@ -79,6 +79,9 @@ pub fn Stream.at(self, point: Vector) -> Vector {
   @at_middle + point.perpendicular() * @radians_per_second
 }
 
+// Returns the velocity over the ground of a point aboard, in the boat's directions.
+pub fn Motion.velocity_of(self, point: Vector) -> Vector { -@stream(vec2(0.0, 0.0)).at(point) }
+
 // Returns the motion after a load has acted for a short time.
 pub fn Motion.after(self, seconds: F64, load: Load, mass: F64, inertia: F64) -> Motion {
   velocity = @velocity + @on_chart(load.force) * (seconds / mass)

@@ -19,6 +19,7 @@ pub table Quantity | low: F64 | high: F64 | unit: Str {
   draft            | 0.0      | 100.0     | "m"
   depth            | -1e4     | 2e4       | "m"
   spacing          | 0.1      | 1e7       | "m"
+  reach            | 0.0      | 1000.0    | "m"
   size_of_rig      | 0.0      | 100.0     | "m"
   sail_angle       | 0.0      | 90.0      | "degrees"
   hoist            | 0.0      | 1.0       | "of the sail"

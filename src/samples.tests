@@ -5,6 +5,7 @@ import vectors { vec2 }
 import ./chart { Chart }
 import ./controls { Controls }
 import ./hull { Hull, ResistanceRow }
+import ./mooring { Mooring }
 import ./motion { Motion, direction }
 import ./sail { Sail, SailRow, Trim }
 
@@ -73,6 +74,10 @@ pub fn lowered() -> Controls {
 
 pub fn deep_water() -> Chart {
   Chart { southwest: vec2(0.0, 0.0), spacing: 1.0, columns: 1, depths: [20.0] }
+}
+
+pub fn mooring() -> Mooring {
+  Mooring { position: vec2(0.0, 30.0), reach: 2.0, speed_limit: 0.5 }
 }
 
 // A boat at the origin that's going where she points.

@@ -40,6 +40,9 @@ pub type TurnWatch {
 
 pub fn TurnWatch.new() -> TurnWatch { TurnWatch {} }
 
+// She leaves a mooring on whichever side she likes, and that isn't a turn.
+pub fn TurnWatch.forget_tack(edit self) { @last_tack = none }
+
 // Returns the turn that has just ended, if any.
 pub fn TurnWatch.observe(edit self, sighting: Sighting) -> Event? {
   side = windward_side(@windward, sighting.wind_angle)

@@ -50,7 +50,9 @@ static double depths[] = {
     -2, -1, -1, -2, -3,  // north
 };
 
-static const sloop_Chart cove = {
-    .southwest = {-200, -200}, .spacing = 100, .columns = 5, .depths = LIST(depths)};
+static const sloop_Harbor cove = {
+    .chart = {.southwest = {-200, -200}, .spacing = 100, .columns = 5, .depths = LIST(depths)},
+    .mooring = {.position = {0, 60}, .reach = 2, .speed_limit = 0.5},
+};
 
 #endif

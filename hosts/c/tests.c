@@ -104,6 +104,21 @@ static void test_the_tide_sets_her_on_the_ledge(void) {
   sloop_drop_Boat(&boat);
 }
 
+static void test_only_a_slow_boat_catches_the_mooring(void) {
+  sloop_Controls reaching = idle;
+  reaching.foredeck = sloop_Foredeck_pick_up;
+  sloop_Boat slow = launch((sloop_Motion){.position = {0, 52}, .velocity = {0, 0.45}});
+  sloop_Boat fast = launch((sloop_Motion){.position = {0, 52}, .velocity = {0, 1}});
+
+  EXPECT(advance(&slow, calm, reaching, 30).is_moored);
+  EXPECT(!advance(&fast, calm, reaching, 30).is_moored);
+  sloop_EntrySlice log = sloop_Boat_log(&fast);
+  EXPECT(log.size == 1 && log.data[0].event.kind == sloop_Event_missed_mooring);
+
+  sloop_drop_Boat(&slow);
+  sloop_drop_Boat(&fast);
+}
+
 static void test_bad_input_is_refused_and_the_game_goes_on(void) {
   sloop_Boat boat = launch((sloop_Motion){.velocity = {0, 2}});
   sloop_ReportOrProblem result =
@@ -135,6 +150,7 @@ int main(void) {
   test_each_sail_has_its_own_trim();
   test_a_tack_is_logged_once();
   test_the_tide_sets_her_on_the_ledge();
+  test_only_a_slow_boat_catches_the_mooring();
   test_bad_input_is_refused_and_the_game_goes_on();
   test_the_boat_keeps_her_own_tables();
   puts("The C tests passed.");
