@@ -34,11 +34,42 @@ pub fn Rig.set(
   trims: [Trim],
   windward: Side? = none,
 ) -> List<SailState> {
-  List.filled_by(@sails.size, i => {
-    Rigged { sail, wind_fraction } = @sails[i]
-    air = motion.stream(conditions.slowed_wind(wind_fraction))
-    sail.set_in(air.at(sail.middle()), trims[i], windward)
+  flows = @sails.map(rigged => {
+    motion.stream(conditions.slowed_wind(rigged.wind_fraction)).at(rigged.sail.middle())
   })
+
+  var states = List.filled_by(@sails.size, i => @sails[i].sail.set_in(flows[i], trims[i], windward))
+  for i, rigged in @sails {
+    shadow = @shadow_on(i, states, trims)
+    if shadow > 0.0 {
+      states[i] = rigged.sail.set_in(flows[i] * (1.0 - shadow), trims[i], windward)
+    }
+  }
+
+  states
+}
+
+// A sail's shadow begins when the wind is this many degrees off the bow, and dead downwind it takes
+// this fraction of the wind.
+const shadow_angle = 135.0
+const deepest_shadow = 0.7
+
+// Returns the fraction of its wind that a sail loses to one that's behind it on the same side.
+fn Rig.shadow_on(self, index: Size, states: [SailState], trims: [Trim]) -> F64 {
+  (sail, state) = (@sails[index].sail, states[index])
+  alignment = (state.wind_angle.abs() - shadow_angle) / (180.0 - shadow_angle)
+  area = sail.area * trims[index].hoist
+  if alignment <= 0.0 or area == 0.0 { return 0.0 }
+
+  var covered = 0.0
+  for i, other in @sails {
+    boom_angle = states[i].boom_angle
+    if other.sail.pivot_ahead < sail.pivot_ahead and boom_angle * state.boom_angle > 0.0 {
+      covered = max(covered, other.sail.area * trims[i].hoist * boom_angle.to_radians().sin().abs())
+    }
+  }
+
+  deepest_shadow * alignment * min(covered / area, 1.0)
 }
 
 pub fn Rig.load(self, states: [SailState]) -> Load {

@@ -27,3 +27,18 @@ test "a lower sail feels less wind, and a turn swings the jib one way and the ma
   turning = rig.set(Motion { ..under_way(0.0, 0.0), turn_rate: 20.0 }, north_wind, trims)
   expect turning[0].wind_angle < -2.0 and turning[1].wind_angle > 10.0
 }
+
+// Returns the wind on the mainsail and on the jib, for a boat that's stopped on the port tack.
+fn wind_speeds(heading: F64, mainsail: Trim, jib: Trim) -> (F64, F64) {
+  states = Rig.new(samples.sails()).set(under_way(heading, 0.0), north_wind, [mainsail, jib], :port)
+  (states[0].wind_speed, states[1].wind_speed)
+}
+
+test "on a run the mainsail blankets the jib, unless it's lowered or they're wing and wing" {
+  eased = Trim { sheet: 80.0 }
+  (clear_main, clear_jib) = wind_speeds(120.0, eased, eased)
+  (main, jib) = wind_speeds(180.0, eased, eased)
+  expect main.is_near(clear_main, 1e-9) and jib.is_near(0.3 * clear_jib, 1e-9)
+  expect wind_speeds(180.0, eased, Trim { ..eased, hold: :to_port }).1.is_near(clear_jib, 1e-9)
+  expect wind_speeds(180.0, Trim { ..eased, hoist: 0.0 }, eased).1.is_near(clear_jib, 1e-9)
+}
