@@ -10,3 +10,18 @@ compile() {
 
 compile tests
 dist/tests
+
+# Runs the lesson with some room to shoot in, and checks its exit code and a line of its output.
+lesson() {
+  status=0
+  dist/lesson "$1" > dist/lesson.txt || status=$?
+  [ "$status" = "$2" ] && grep -q "$3" dist/lesson.txt && [ "$(grep -c 'came about' dist/lesson.txt)" = 1 ] || {
+    cat dist/lesson.txt
+    exit 1
+  }
+}
+
+compile lesson
+lesson 20 0 'caught the mooring'
+lesson 10 1 'missed the mooring, too fast'
+lesson 30 1 'Not moored, and 9 m'
