@@ -1,15 +1,17 @@
 // Sails a heavy wooden sloop through wind and tide, for a game that's written in C.
 
+import vectors { vec2 }
+
 import ./src/chart { Chart }
 import ./src/conditions { Conditions, least_wind }
 import ./src/controls { Controls }
 import ./src/hull { Hull, wind_fraction_on_deck }
 import ./src/logbook { Entry, Event }
 import ./src/mooring { Foredeck, Mooring, Pickup }
-import ./src/motion { Motion, Vector, angle_from }
+import ./src/motion { Load, Motion, Vector, angle_from, no_load }
 import ./src/problems { Problem, check }
 import ./src/rig { Rig }
-import ./src/sail { Sail, SailState }
+import ./src/sail { Sail, SailState, Trim }
 import ./src/turns { Sighting, TurnWatch }
 
 // The boat always moves in steps of this size, so the game's frame rate can't change her track.
@@ -85,6 +87,9 @@ export fn Boat.advance(
   controls: Controls,
   seconds: F64,
 ) -> Report fails Problem {
+  // **Same sailing, same result.** Only a runaway can fail after something has changed.
+  claim if fails and not fails Problem.runaway { identical(self, old self) }
+
   conditions.check()
   check(:rudder_angle, controls.rudder)
   @rig.check_trims(controls.trims)
@@ -98,7 +103,7 @@ export fn Boat.advance(
   }
 
   @spare_time = remaining
-  @sail_states = @set_sails(conditions, controls)
+  @sail_states = @set_sails(conditions, controls.trims)
   @report(conditions)
 }
 
@@ -111,11 +116,40 @@ export fn Boat.sails(self) -> [SailState] { @sail_states }
 export fn Boat.log(self) -> [Entry] { @entries }
 
 fn Boat.step(edit self, conditions: Conditions, controls: Controls) fails Problem {
+  // **Pickup.**
+  claim if succeeds and old @pickup != :moored {
+    (@pickup == :moored)
+      == (controls.foredeck == :pick_up
+        and @distance_to_buoy() <= @mooring.reach
+        and @motion.speed() < @mooring.speed_limit)
+  }
+
+  claim if old @pickup == :moored and controls.foredeck != :cast_off { @pickup == :moored }
+
+  // **The bottom is solid.**
+  claim identical(@motion.position, old @motion.position)
+      and identical(@motion.heading, old @motion.heading)
+    or @chart.clearance(@hull, @motion, conditions.tide_height) >= 0.0
+
+  // **One turn, one entry.** The log gains a turn exactly when she's sailing on a new tack.
+  claim @entries.size >= old @entries.size
+    and identical(@entries[..old @entries.size], old @entries)
+  claim if @pickup != :moored {
+    turns_in(@entries)
+      == turns_in(old @entries) + if @turns.has_turned_since(old @turns) { 1 } else { 0 }
+  }
+
+  claim if fails { identical(self, old self) }
+
   next = @next_motion(conditions, controls)
   @time += step_time
   @move_or_ground(next, conditions.tide_height)
   @watch_turns(conditions)
   @tend_mooring(controls.foredeck)
+}
+
+spec fn turns_in(entries: [Entry]) -> Int {
+  entries.count(entry => entry.event is :tacked(_) | :gybed(_))
 }
 
 // The bottom stops her dead, just short of where she'd touch. So she can be backed off again, but
@@ -177,15 +211,28 @@ fn Boat.record(edit self, event: Event) {
   })
 }
 
-fn Boat.next_motion(self, conditions: Conditions, controls: Controls) -> Motion fails Problem {
+fn Boat.load(self, conditions: Conditions, controls: Controls) -> Load {
+  // **Steerage.** With no water moving past the rudder, it adds nothing to the other loads.
+  claim if @hull.flow_at_rudder(@motion.stream(conditions.current())) == vec2(0.0, 0.0) {
+    identical(result, @load_without_rudder(conditions, controls.trims) + no_load)
+  }
+
+  water = @motion.stream(conditions.current())
+  @load_without_rudder(conditions, controls.trims) + @hull.rudder_load(water, controls.rudder)
+}
+
+fn Boat.load_without_rudder(self, conditions: Conditions, trims: [Trim]) -> Load {
   water = @motion.stream(conditions.current())
   air = @motion.stream(conditions.slowed_wind(wind_fraction_on_deck))
-  var load = @hull.water_load(water)
-    + @hull.rudder_load(water, controls.rudder)
+  pennant = if @pickup == :moored { @mooring.pennant_load(@hull, @motion) } else { no_load }
+  @hull.water_load(water)
     + @hull.windage_load(air)
-    + @rig.load(@set_sails(conditions, controls))
+    + @rig.load(@set_sails(conditions, trims))
+    + pennant
+}
 
-  if @pickup == :moored { load += @mooring.pennant_load(@hull, @motion) }
+fn Boat.next_motion(self, conditions: Conditions, controls: Controls) -> Motion fails Problem {
+  load = @load(conditions, controls)
   next = @motion.after(step_time.float_seconds(), load, @hull.mass, @hull.inertia())
 
   // Tables that are each in range can still describe an impossible boat, such as a dinghy with a
@@ -194,8 +241,8 @@ fn Boat.next_motion(self, conditions: Conditions, controls: Controls) -> Motion 
   next
 }
 
-fn Boat.set_sails(self, conditions: Conditions, controls: Controls) -> List<SailState> {
-  @rig.set(@motion, conditions, controls.trims, @turns.windward)
+fn Boat.set_sails(self, conditions: Conditions, trims: [Trim]) -> List<SailState> {
+  @rig.set(@motion, conditions, trims, @turns.windward)
 }
 
 fn Boat.headway(self, conditions: Conditions) -> F64 {

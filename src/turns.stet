@@ -43,8 +43,21 @@ pub fn TurnWatch.new() -> TurnWatch { TurnWatch {} }
 // She leaves a mooring on whichever side she likes, and that isn't a turn.
 pub fn TurnWatch.forget_tack(edit self) { @last_tack = none }
 
+pub spec fn TurnWatch.has_turned_since(self, before: TurnWatch) -> Bool {
+  before.last_tack is some(was) and @last_tack is some(now) and was != now
+}
+
 // Returns the turn that has just ended, if any.
 pub fn TurnWatch.observe(edit self, sighting: Sighting) -> Event? {
+  // **One turn, one entry.**
+  claim (result is some(:tacked(_) | :gybed(_))) == @has_turned_since(old self)
+
+  // Wavering within 15 degrees of dead downwind doesn't take her off the tack that she's on.
+  claim if sighting.wind_angle.abs() > 165.0
+      and old (@last_tack is not none and @windward == @last_tack) {
+    @last_tack == old @last_tack and @windward == old @windward
+  }
+
   side = windward_side(@windward, sighting.wind_angle)
   if @windward != side { @crossed_astern = sighting.wind_angle.abs() > 90.0 }
   @windward = side
@@ -69,4 +82,47 @@ fn TurnWatch.turn_ending_on(self, side: Side) -> Event? {
 fn windward_side(before: Side?, wind_angle: F64) -> Side {
   if wind_angle.abs() > gybing_angle and before is some(side) { return side }
   if wind_angle < 0.0 { :port } else { :starboard }
+}
+
+// The rest is for proofs. It spells the angles out, so that it doesn't share the code's slips.
+
+// Whether she's plainly sailing with the wind over a side.
+spec fn is_sailing_on(side: Side, sighting: Sighting) -> Bool {
+  off_bow = if side == :starboard { sighting.wind_angle } else { -sighting.wind_angle }
+  sighting.has_headway and 35.0 <= off_bow <= 165.0
+}
+
+// Whether she's too near the wind, or too slow, to be sailing on either side.
+spec fn is_wavering(sighting: Sighting) -> Bool {
+  not sighting.has_headway or -35.0 < sighting.wind_angle < 35.0
+}
+
+// **One turn, one entry.** She starts out sailing on one side, and then wavers for any length of
+// time, before and after any spells of sailing on the other. That's one turn if she ever sailed on
+// the other side, and none if she didn't.
+pub fn wavering_is_one_turn(
+  edit watch: TurnWatch,
+  from: Side,
+  start: Sighting,
+  rest: [Sighting],
+) -> Int {
+  spec to = if from == :port { Side.starboard } else { Side.port }
+  proved require is_sailing_on(from, start)
+  proved require every sighting in rest { is_wavering(sighting) or is_sailing_on(to, sighting) }
+
+  claim result == if (any sighting in rest { is_sailing_on(to, sighting) }) { 1 } else { 0 }
+
+  var turns = 0
+  _ = watch.observe(start)
+  for at, sighting in rest {
+    invariant if (any done in rest[..at] { is_sailing_on(to, done) }) {
+      turns == 1 and watch.last_tack == to
+    } else {
+      turns == 0 and watch.last_tack == from
+    }
+
+    if watch.observe(sighting) is some(:tacked(_) | :gybed(_)) { turns += 1 }
+  }
+
+  turns
 }
