@@ -144,6 +144,27 @@ static void test_the_boat_keeps_her_own_tables(void) {
   sloop_drop_Boat(&boat);
 }
 
+static void test_the_longest_call_on_a_large_fine_chart(void) {
+  enum { SIDE = 2000 };
+  double *soundings = malloc(sizeof(double) * SIDE * SIDE);
+  EXPECT(soundings);
+  for (int i = 0; i < SIDE * SIDE; i++) soundings[i] = 10 + i % 7;
+
+  sloop_Harbor bay = cove;
+  bay.chart = (sloop_Chart){.southwest = {-1000, -1000}, .spacing = 1, .columns = SIDE,
+                            .depths = {.data = soundings, .size = SIDE * SIDE}};
+  sloop_Motion start = {.heading = 90, .velocity = {2, 0}};
+  sloop_BoatOrProblem made = sloop_Boat_new(&old_sloop, &bay, &start);
+  free(soundings);
+  EXPECT(made.kind == sloop_BoatOrProblem_ok);
+
+  sloop_Trim trims[] = {{.sheet = 30, .hoist = 1}, {.sheet = 30, .hoist = 1}};
+  sloop_Controls circling = {.rudder = 30, .trims = LIST(trims)};
+  sloop_Report report = advance(&made.ok, north_wind, circling, 3600);
+  EXPECT(report.time == 3600 && !report.is_aground && sloop_Boat_log(&made.ok).size > 20);
+  sloop_drop_Boat(&made.ok);
+}
+
 int main(void) {
   test_frame_rate_does_not_change_the_track();
   test_the_rudder_needs_water_moving_past_it();
@@ -153,5 +174,6 @@ int main(void) {
   test_only_a_slow_boat_catches_the_mooring();
   test_bad_input_is_refused_and_the_game_goes_on();
   test_the_boat_keeps_her_own_tables();
+  test_the_longest_call_on_a_large_fine_chart();
   puts("The C tests passed.");
 }

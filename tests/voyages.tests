@@ -1,0 +1,160 @@
+// Generated voyages, checked through the public calls alone.
+
+import vectors { vec2 }
+
+import ../sloop { Boat, Design, Harbor }
+import ../src/chart { Chart }
+import ../src/conditions { Conditions }
+import ../src/controls { Controls }
+import ../src/hull { Hull, ResistanceRow }
+import ../src/mooring { Foredeck, Mooring }
+import ../src/motion { within_half_turn }
+import ../src/sail { Hold, Sail, Trim }
+import ../src/samples { under_way }
+import ../src/turns { Side }
+
+type Degrees = Int where 0 <= it <= 359
+type Percent = Int where 0 <= it <= 100
+type Helm = Int where -90 <= it <= 90
+
+data Setting { sheet: Percent, hoist: Percent, hold: Hold }
+
+data Leg {
+  wind_from: Degrees,
+  wind: Percent,
+  current_toward: Degrees,
+  current: Percent,
+  tide: Percent,
+  rudder: Helm,
+  settings: [Setting; 2],
+  foredeck: Foredeck,
+}
+
+fn part(percent: Percent, whole: F64) -> F64 { F64(percent) / 100.0 * whole }
+
+// Up to a hurricane, against a tide of ten knots.
+fn Leg.conditions(self) -> Conditions {
+  Conditions {
+    wind_from: F64(@wind_from),
+    wind_speed: part(@wind, 50.0),
+    current_toward: F64(@current_toward),
+    current_speed: part(@current, 5.0),
+    tide_height: part(@tide, 3.0),
+  }
+}
+
+fn Leg.controls(self) -> Controls {
+  trims = @settings.map(it => Trim {
+    sheet: part(it.sheet, 90.0),
+    hoist: part(it.hoist, 1.0),
+    hold: it.hold,
+  })
+
+  Controls { rudder: F64(@rudder), trims, foredeck: @foredeck }
+}
+
+const design = Design { hull: samples.hull(), sails: samples.sails() }
+
+// A pool that's small enough for a short voyage to find both the bank and the buoy.
+const pool = Harbor {
+  chart: Chart {
+    southwest: vec2(-20.0, -20.0),
+    spacing: 20.0,
+    columns: 3,
+    depths: [0.0, 0.0, 0.0, 0.0, 5.0, 5.0, 0.0, 0.0, 0.0],
+  },
+  mooring: Mooring { position: vec2(0.0, 6.0), reach: 2.0, speed_limit: 0.5 },
+}
+
+test "in any weather, the frame rate changes neither the track nor the log" (legs: [Leg; 4]) {
+  var whole = Boat.new(design, pool, under_way(0.0, 0.4)), framed = copy whole
+  for leg in legs {
+    (conditions, controls) = (leg.conditions(), leg.controls())
+    for seconds in [0.0167, 0.0003, 0.0, 0.983] {
+      _ = framed.advance(conditions, controls, seconds)
+    }
+
+    expect framed.advance(conditions, controls, 1.0) == whole.advance(conditions, controls, 2.0)
+    expect framed.log() == whole.log() and framed.sails() == whole.sails()
+  }
+}
+
+test "in any weather, the log agrees with the report" (legs: [Leg; 4]) {
+  var boat = Boat.new(design, pool, under_way(0.0, 0.4))
+  for leg in legs {
+    report = boat.advance(leg.conditions(), leg.controls(), 3.0)
+    events = boat.log().map(entry => entry.event)
+    groundings = events.count(it => it == :ran_aground) - events.count(it => it == :floated_off)
+    catches = events.count(it => it == :caught_mooring) - events.count(it => it == :cast_off)
+    expect groundings == if report.is_aground { 1 } else { 0 }
+    expect catches == if report.is_moored { 1 } else { 0 }
+    expect report.clearance >= 0.0 or report.is_aground
+    expect boat.log().all(entry => entry.event != :caught_mooring or entry.speed_over_ground < 0.5)
+  }
+}
+
+const open_sea = Harbor { chart: samples.deep_water(), mooring: samples.mooring() }
+
+test "in a flat calm, no work at the sheets or the tiller gets her moving" (legs: List<Leg>) {
+  var boat = Boat.new(design, open_sea, under_way(30.0, 0.0))
+  for leg in legs {
+    expect boat.advance(Conditions {}, leg.controls(), 0.1).motion == under_way(30.0, 0.0)
+  }
+}
+
+// The count of circles comes from the heading alone, and knows nothing of how turns are detected.
+test "sailing in circles logs a tack and a gybe for each, in turn" {
+  rudder = each(-30.0, 30.0)
+  var boat = Boat.new(design, open_sea, under_way(90.0, 2.5)), heading = 90.0, swung = 0.0
+  for _ in 0..3000 {
+    if swung.abs() >= 3.0 * 360.0 { break }
+    sheet = within_half_turn(heading).abs() / 2.0
+      - if within_half_turn(heading).abs() > 20.0 { 10.0 } else { 0.0 }
+    controls = Controls { ..samples.sheeted(sheet), rudder }
+    now = boat.advance(Conditions { wind_speed: 6.0 }, controls, 0.2).motion.heading
+    (swung, heading) = (swung + within_half_turn(now - heading), now)
+  }
+
+  expect swung.abs() >= 3.0 * 360.0 and boat.log().size == 6
+  for i, entry in boat.log() {
+    side: Side = if i % 2 == 0 { :starboard } else { :port }
+    expect entry.event == if (i % 2 == 0) == (rudder < 0.0) { :tacked(side) } else { :gybed(side) }
+  }
+}
+
+// A panic would end the game, so even an absurd boat has to be sailed or refused.
+test "any boat whose numbers are in range sails or runs away" (picks: [Bool; 13], leg: Leg) {
+  lows = [50.0, 1.0, 0.0, 0.0, -100.0, 0.0, 0.0, 1e-300, 1e-300, 0.0, -100.0, 0.0, 0.0]
+  highs = [1e7, 100.0, 1.0, 1e4, 100.0, 1e4, 1e4, 50.0, 1e9, 1e4, 100.0, 100.0, 90.0]
+  n = List.filled_by(13, i => if picks[i] { highs[i] } else { lows[i] })
+
+  hull = Hull {
+    mass: n[0],
+    length: n[1],
+    draft: n[2],
+    keel_area: n[3],
+    keel_ahead: n[4],
+    rudder_area: n[5],
+    windage_area: n[6],
+    resistance: [
+      ResistanceRow { speed: 0.0, force: 0.0 },
+      ResistanceRow { speed: n[7], force: n[8] },
+    ],
+  }
+
+  sail = Sail {
+    ..samples.mainsail(),
+    area: n[9],
+    pivot_ahead: n[10],
+    center_aft: n[11],
+    center_height: n[11],
+    luff_angle: n[12],
+  }
+
+  var boat = Boat.new(Design { hull, sails: [sail, samples.mainsail()] }, pool, under_way(0.0, 0.4))
+  _ = boat.advance(leg.conditions(), leg.controls(), 0.2) catch :runaway {}
+
+  report = boat.advance(leg.conditions(), leg.controls(), 0.0)
+  expect report.motion.position.is_finite() and report.headway.is_finite()
+  expect boat.sails().all(state => state.force.is_finite() and 0.0 <= state.flapping <= 1.0)
+}
