@@ -22,3 +22,21 @@
 5. **The bottom is solid.** I never sail on through water that's shallower than my keel.
 6. **Same sailing, same result.** The game's frame rate doesn't change where I end up, and a bad
    number from the game is refused and doesn't spoil my boat.
+
+## Other rules
+- Turns are judged by the wind over the water. A wind shift that puts her on the other tack is
+  logged like any other turn. Under 0.1 m/s of that wind, no turn is judged.
+- A failed tack is logged when she has come within 20° of the wind and then sails off on the same
+  side. The library can't tell that from a shot at the buoy that's given up.
+- No turn is logged while she's aground or moored, nor for the first tack that she sails on after
+  starting or casting off.
+- A sail flaps only if it's hoisted, feels at least 0.1 m/s, and meets that wind at less than its
+  luff angle. Lower sails feel less wind, and on a run a sail blankets those ahead on its side.
+- A buoy at exactly the reach is caught, and a boat at exactly the set speed is too fast.
+- A miss is logged when the crew tried for a buoy within reach, she was too fast, and it's then a
+  meter out of reach. Falling short logs nothing.
+- Moored, she swings on a pennant that's as long as the reach, and stretches a little.
+- The bottom stops her dead. She can be blown or backed off, unless the tide has dropped since.
+- She's aground until there's 10 cm under her keel, or she's a length from where she last touched.
+- Off the chart she sails on, over the depth of its nearest edge, and the report says so.
+- Time that doesn't fill a 5 ms step is carried to the next call. One call covers at most an hour.
