@@ -96,10 +96,12 @@ int main(int argc, char **argv) {
     sloop_EntrySlice log = sloop_Boat_log(boat);
     for (; entries_shown < log.size; entries_shown++) {
       sloop_Entry entry = log.data[entries_shown];
-      printf("%4.0f s  * %s, at %.1f kn\n", entry.time, describe(entry.event), entry.speed_over_ground / KNOT);
+      printf("%4.0f s  * %s, at %.1f kn\n", entry.time, describe(entry.event),
+             entry.speed_over_ground / KNOT);
     }
 
-    bool has_missed = log.size > 0 && log.data[log.size - 1].event.kind == sloop_Event_missed_mooring;
+    bool has_missed =
+        log.size > 0 && log.data[log.size - 1].event.kind == sloop_Event_missed_mooring;
     bool has_stopped = stage == SHOOTING && report.headway <= 0;
     if (report.is_moored || report.is_aground || has_missed || has_stopped) break;
   }
