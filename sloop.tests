@@ -225,6 +225,53 @@ test "a turn in a flat calm isn't a turn through the wind" {
   expect boat.events() == []
 }
 
+// Pinching
+
+// Expects exactly these entries, each within half a second of its time.
+fn Boat.expect_log(self, expected: [(Event, F64)]) {
+  expect @events() == expected.map(((event, _)) => event)
+  for i, (_, time) in expected { expect @log()[i].time.is_near(time, 0.5) }
+}
+
+fn pinched_onto_starboard() -> Boat {
+  var boat = launch(under_way(45.0, 2.0))
+  _ = boat.steer(45.0, breeze, sheeted(8.0), 20)
+  _ = boat.steer(330.0, breeze, sheeted(8.0), 90)
+  boat
+}
+
+test "a student who pinches has each tack logged" {
+  var boat = pinched_onto_starboard()
+  for course in [30.0, 330.0, 30.0] { _ = boat.steer(course, breeze, sheeted(8.0), 90) }
+  boat.expect_log([
+    (:tacked(:starboard), 43.3),
+    (:tacked(:port), 134.9),
+    (:tacked(:starboard), 225.0),
+    (:tacked(:port), 315.0),
+  ])
+}
+
+test "bearing away after a pinched tack adds nothing" {
+  var boat = pinched_onto_starboard()
+  _ = boat.steer(300.0, breeze, sheeted(15.0), 60)
+  boat.expect_log([(:tacked(:starboard), 43.3)])
+}
+
+test "the first tack that she sails on can be a pinched one" {
+  var boat = launch(under_way(30.0, 1.4))
+  _ = boat.steer(30.0, breeze, sheeted(8.0), 60)
+  _ = boat.steer(300.0, breeze, sheeted(15.0), 90)
+  boat.expect_log([(:tacked(:starboard), 74.0)])
+}
+
+test "coasting past the wind with her sheets free isn't a tack" {
+  var boat = launch(under_way(50.0, 2.5))
+  _ = boat.steer(50.0, breeze, sheeted(15.0), 1)
+  report = boat.steer(333.0, breeze, sheeted(90.0), 32)
+  expect report.headway > 0.0 and 329.0 < report.motion.heading < 340.0
+  expect boat.events() == []
+}
+
 // Running aground
 
 const design = Design { hull: samples.hull(), sails: samples.sails() }
