@@ -141,10 +141,11 @@ fn Boat.step(edit self, conditions: Conditions, controls: Controls) fails Proble
 
   claim if fails { identical(self, old self) }
 
-  next = @next_motion(conditions, controls)
+  sail_load = @rig.load(@set_sails(conditions, controls.trims))
+  next = @next_motion(conditions, sail_load, controls.rudder)
   @time += step_time
   @move_or_ground(next, conditions.tide_height)
-  @watch_turns(conditions)
+  @watch_turns(conditions, sail_load)
   @tend_mooring(controls.foredeck)
 }
 
@@ -178,19 +179,22 @@ fn Boat.floats_at(self, motion: Motion, tide_height: F64) -> Bool {
   @chart.clearance(@hull, motion, tide_height) >= 0.0
 }
 
-fn Boat.watch_turns(edit self, conditions: Conditions) {
-  sighting = @sighting(conditions) else return
-  if @turns.observe(sighting) is some(turn) { @record(turn) }
+fn Boat.watch_turns(edit self, conditions: Conditions, sail_load: Load) {
+  if @turns.observe(@sighting(conditions, sail_load)) is some(turn) { @record(turn) }
 }
 
 // Returns how she lies to the wind, or none in a calm.
-fn Boat.sighting(self, conditions: Conditions) -> Sighting? {
+fn Boat.sighting(self, conditions: Conditions, sail_load: Load) -> Sighting? {
   wind = conditions.wind_over_water()
   if wind.length() < least_wind { return none }
 
   // A current can run past a boat that's aground or moored, but she isn't sailing.
   has_headway = @touched_at is none and @pickup != :moored and @headway(conditions) > 0.0
-  Sighting { wind_angle: angle_from(@motion.aboard(wind)), has_headway }
+  Sighting {
+    wind_angle: angle_from(@motion.aboard(wind)),
+    has_headway,
+    is_pulled_ahead: sail_load.force.y > 0.0,
+  }
 }
 
 fn Boat.tend_mooring(edit self, order: Foredeck) {
@@ -211,28 +215,26 @@ fn Boat.record(edit self, event: Event) {
   })
 }
 
-fn Boat.load(self, conditions: Conditions, controls: Controls) -> Load {
+fn Boat.load(self, conditions: Conditions, sail_load: Load, rudder: F64) -> Load {
   // **Steerage.** With no water moving past the rudder, it adds nothing to the other loads.
   claim if @hull.flow_at_rudder(@motion.stream(conditions.current())) == vec2(0.0, 0.0) {
-    identical(result, @load_without_rudder(conditions, controls.trims) + no_load)
+    identical(result, @load_without_rudder(conditions, sail_load) + no_load)
   }
 
   water = @motion.stream(conditions.current())
-  @load_without_rudder(conditions, controls.trims) + @hull.rudder_load(water, controls.rudder)
+  @load_without_rudder(conditions, sail_load) + @hull.rudder_load(water, rudder)
 }
 
-fn Boat.load_without_rudder(self, conditions: Conditions, trims: [Trim]) -> Load {
+fn Boat.load_without_rudder(self, conditions: Conditions, sail_load: Load) -> Load {
   water = @motion.stream(conditions.current())
   air = @motion.stream(conditions.slowed_wind(wind_fraction_on_deck))
   pennant = if @pickup == :moored { @mooring.pennant_load(@hull, @motion) } else { no_load }
-  @hull.water_load(water)
-    + @hull.windage_load(air)
-    + @rig.load(@set_sails(conditions, trims))
-    + pennant
+  @hull.water_load(water) + @hull.windage_load(air) + sail_load + pennant
 }
 
-fn Boat.next_motion(self, conditions: Conditions, controls: Controls) -> Motion fails Problem {
-  load = @load(conditions, controls)
+fn Boat.next_motion(self, conditions: Conditions, sail_load: Load, rudder: F64) -> Motion
+    fails Problem {
+  load = @load(conditions, sail_load, rudder)
   next = @motion.after(step_time.float_seconds(), load, @hull.mass, @hull.inertia())
 
   // Tables that are each in range can still describe an impossible boat, such as a dinghy with a
@@ -250,12 +252,13 @@ fn Boat.headway(self, conditions: Conditions) -> F64 {
 }
 
 fn Boat.report(self, conditions: Conditions) -> Report {
+  sighting = @sighting(conditions, @rig.load(@sail_states))
   Report {
     time: @time.float_seconds(),
     motion: @motion,
     speed_over_ground: @motion.speed(),
     headway: @headway(conditions),
-    is_in_irons: @sighting(conditions) is some(sighting) and sighting.is_in_irons(),
+    is_in_irons: sighting is some(seen) and seen.is_in_irons(),
     clearance: @chart.clearance(@hull, @motion, conditions.tide_height),
     is_aground: @touched_at is not none,
     is_off_chart: not @chart.covers(@motion.position),

@@ -19,6 +19,8 @@ pub data Sighting {
   // Where the true wind comes from, from -180 to 180 degrees off the bow. Starboard is positive.
   wind_angle: F64,
   has_headway: Bool,
+  // Whether her sails' forces, added up, pull her ahead.
+  is_pulled_ahead: Bool,
 }
 
 pub fn Sighting.is_in_irons(self) -> Bool { @is_head_to_wind() and not @has_headway }
@@ -47,17 +49,20 @@ pub spec fn TurnWatch.has_turned_since(self, before: TurnWatch) -> Bool {
   before.last_tack is some(was) and @last_tack is some(now) and was != now
 }
 
-// Returns the turn that has just ended, if any.
-pub fn TurnWatch.observe(edit self, sighting: Sighting) -> Event? {
+// Takes each step's sighting, which is none in a calm. Returns the turn that has just ended, if
+// any.
+pub fn TurnWatch.observe(edit self, seen: Sighting?) -> Event? {
   // **One turn, one entry.**
   claim (result is some(:tacked(_) | :gybed(_))) == @has_turned_since(old self)
 
   // Wavering within 15 degrees of dead downwind doesn't take her off the tack that she's on.
-  claim if sighting.wind_angle.abs() > 165.0
+  claim if seen is some(it)
+      and it.wind_angle.abs() > 165.0
       and old (@last_tack is not none and @windward == @last_tack) {
     @last_tack == old @last_tack and @windward == old @windward
   }
 
+  sighting = try seen
   side = windward_side(@windward, sighting.wind_angle)
   if @windward != side { @crossed_astern = sighting.wind_angle.abs() > 90.0 }
   @windward = side
@@ -84,44 +89,64 @@ fn windward_side(before: Side?, wind_angle: F64) -> Side {
   if wind_angle < 0.0 { :port } else { :starboard }
 }
 
-// The rest is for proofs. It spells the angles out, so that it doesn't share the code's slips.
+// The rest is for proofs. It spells the angles and the time out, so that it doesn't share the
+// code's slips. A voyage has a sighting for each 5 ms step, which is none in a calm.
 
-// Whether she's plainly sailing with the wind over a side.
-spec fn is_sailing_on(side: Side, sighting: Sighting) -> Bool {
-  off_bow = if side == :starboard { sighting.wind_angle } else { -sighting.wind_angle }
-  sighting.has_headway and 35.0 <= off_bow <= 165.0
+// Whether she has headway, with the wind at least this far off the bow on a side.
+spec fn has_way_on(side: Side, least_angle: F64, sighting: Sighting?) -> Bool {
+  seen = sighting else return false
+  off_bow = if side == :starboard { seen.wind_angle } else { -seen.wind_angle }
+  seen.has_headway and least_angle <= off_bow <= 165.0
 }
 
-// Whether she's too near the wind, or too slow, to be sailing on either side.
-spec fn is_wavering(sighting: Sighting) -> Bool {
-  not sighting.has_headway or -35.0 < sighting.wind_angle < 35.0
+spec fn is_drawing_on(side: Side, sighting: Sighting?) -> Bool {
+  has_way_on(side, 20.0, sighting) and sighting is some(seen) and seen.is_pulled_ahead
 }
 
-// **One turn, one entry.** She starts out sailing on one side, and then wavers for any length of
-// time, before and after any spells of sailing on the other. That's one turn if she ever sailed on
-// the other side, and none if she didn't.
+// Whether her sails have drawn on a side for the 15 seconds that end with a step.
+spec fn has_drawn_on(side: Side, voyage: [Sighting?], at: Int) -> Bool {
+  2999 <= at < voyage.size and every step in at - 2999..=at { is_drawing_on(side, voyage[step]) }
+}
+
+spec fn is_sailing_on(side: Side, voyage: [Sighting?], at: Int) -> Bool {
+  0 <= at < voyage.size and has_way_on(side, 35.0, voyage[at]) or has_drawn_on(side, voyage, at)
+}
+
+// Whether she's becalmed, too slow or too near the wind, and hasn't drawn for long on either side.
+spec fn is_wavering(voyage: [Sighting?], at: Int) -> Bool {
+  if has_drawn_on(:port, voyage, at) or has_drawn_on(:starboard, voyage, at) { return false }
+  if not 0 <= at < voyage.size { return false }
+  seen = voyage[at] else return true
+  not seen.has_headway or -35.0 < seen.wind_angle < 35.0
+}
+
+// **One turn, one entry.** At the step `start` she's sailing on one side, pinched or not. Then she
+// wavers for any length of time, before and after any spells of sailing on the other. That's one
+// turn if she ever sailed on the other side, and none if she didn't.
 pub fn wavering_is_one_turn(
   edit watch: TurnWatch,
   from: Side,
-  start: Sighting,
-  rest: [Sighting],
+  voyage: [Sighting?],
+  start: Size,
 ) -> Int {
   spec to = if from == :port { Side.starboard } else { Side.port }
-  proved require is_sailing_on(from, start)
-  proved require every sighting in rest { is_wavering(sighting) or is_sailing_on(to, sighting) }
+  proved require is_sailing_on(from, voyage, start)
+  proved require every at in start + 1..voyage.size {
+    is_wavering(voyage, at) or is_sailing_on(to, voyage, at)
+  }
 
-  claim result == if (any sighting in rest { is_sailing_on(to, sighting) }) { 1 } else { 0 }
+  claim result
+    == if (any at in start + 1..voyage.size { is_sailing_on(to, voyage, at) }) { 1 } else { 0 }
 
   var turns = 0
-  _ = watch.observe(start)
-  for at, sighting in rest {
-    invariant if (any done in rest[..at] { is_sailing_on(to, done) }) {
+  for at, sighting in voyage {
+    invariant if (any done in start + 1..at { is_sailing_on(to, voyage, done) }) {
       turns == 1 and watch.last_tack == to
     } else {
-      turns == 0 and watch.last_tack == from
+      turns == 0 and (at <= start or watch.last_tack == from)
     }
 
-    if watch.observe(sighting) is some(:tacked(_) | :gybed(_)) { turns += 1 }
+    if watch.observe(sighting) is some(:tacked(_) | :gybed(_)) and at > start { turns += 1 }
   }
 
   turns

@@ -1,7 +1,5 @@
 // Returns the turns of a boat that has headway throughout.
-fn turns(wind_angles: [F64]) -> List<Event> {
-  turns_in(wind_angles.map(wind_angle => Sighting { wind_angle, has_headway: true }))
-}
+fn turns(wind_angles: [F64]) -> List<Event> { turns_in(wind_angles.map(moving)) }
 
 fn turns_in(sightings: [Sighting]) -> List<Event> {
   var watch = TurnWatch.new(), found = List<Event>()
@@ -35,8 +33,13 @@ test "the first tack that she sails on isn't a turn" {
   expect turns([-175.0, -150.0]) == []
 }
 
-fn stopped(wind_angle: F64) -> Sighting { Sighting { wind_angle, has_headway: false } }
-fn moving(wind_angle: F64) -> Sighting { Sighting { wind_angle, has_headway: true } }
+fn stopped(wind_angle: F64) -> Sighting {
+  Sighting { wind_angle, has_headway: false, is_pulled_ahead: true }
+}
+
+fn moving(wind_angle: F64) -> Sighting {
+  Sighting { wind_angle, has_headway: true, is_pulled_ahead: true }
+}
 
 test "in irons, no swing counts until she has headway again" {
   swings = [moving(45.0), stopped(0.0), stopped(-70.0), stopped(70.0), stopped(-70.0)]
@@ -64,4 +67,62 @@ test "each tack is logged once, however the bow wavers" (tacks: List<(List<Waver
   }
 
   expect turns(angles) == expected
+}
+
+// A model, from the rule's words
+
+table Heading  | off_bow: F64 {
+  head_to_wind | 19.9
+  pinched_hard | 20.0
+  pinched      | 34.9
+  full         | 35.0
+}
+
+type Hindrance = calm | no_headway | no_pull
+type Fives = Int where 1 <= it <= 4
+
+// She holds a heading for some multiple of 5 seconds.
+data Spell { side: Side, heading: Heading, hindrance: Hindrance?, fives: Fives }
+
+fn Spell.sighting(self) -> Sighting? {
+  if @hindrance == :calm { return none }
+  Sighting {
+    wind_angle: if @side == :port { -@heading.off_bow } else { @heading.off_bow },
+    has_headway: @hindrance != :no_headway,
+    is_pulled_ahead: @hindrance != :no_pull,
+  }
+}
+
+// Returns what should be logged, and at which step. There's a spell for each 5 seconds.
+fn modeled_log(spells: [Spell]) -> List<(Event, Int)> {
+  var log = List<(Event, Int)>(), tack: Side? = none, has_luffed = false
+  for i, spell in spells {
+    if spell.hindrance != :calm and spell.heading == :head_to_wind { has_luffed = true }
+
+    is_full = spell.heading == :full and spell.hindrance is none | some(:no_pull)
+    has_drawn = i >= 2 and spells[i - 2..i + 1].all(it => {
+      it.side == spell.side and it.heading != :head_to_wind and it.hindrance is none
+    })
+
+    if not is_full and not has_drawn { continue }
+
+    step = if is_full { i * 1000 } else { i * 1000 + 999 }
+    if tack is some(side) and side != spell.side { log.push((:tacked(spell.side), step)) }
+    if tack == spell.side and has_luffed { log.push((:failed_tack(spell.side), step)) }
+    (tack, has_luffed) = (spell.side, false)
+  }
+
+  log
+}
+
+test "each tack and failed tack is logged at the step when she's first sailing" (
+  voyage: [Spell; 12],
+) {
+  spells = voyage.flat_map(spell => List.filled(spell.fives, spell))
+  var watch = TurnWatch.new(), log = List<(Event, Int)>()
+  for step in 0..spells.size * 1000 {
+    if watch.observe(spells[step / 1000].sighting()) is some(turn) { log.push((turn, step)) }
+  }
+
+  expect log == modeled_log(spells)
 }
