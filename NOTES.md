@@ -1,14 +1,7 @@
 # Notes
 
 ## Open questions
-- **When is a turn through the wind complete?** The spec doesn't say. Here a tack is complete once
-  the bow is 35° off the wind on the new side and the boat has headway. A bow that swings that far
-  each way, with headway, has tacked each time. Any smaller swing is wavering.
-- **Is a gybe a turn through the wind?** It's taken to be one, and is logged as a gybe. The booms
-  cross when the wind is 15° past the stern, and any smaller swing is wavering.
-- **Where is reach measured from?** From the bow, where the crew stands with the boathook.
-- **What do the society's tables look like?** None were given, so their columns are our own choice,
-  and the sample boat's numbers are estimates for a 25-foot sloop.
+None.
 
 ## Rules that must always hold
 1. **Steerage.** My rudder does nothing unless water is moving past it, however fast the tide
@@ -16,7 +9,8 @@
 2. **Pickup.** I catch the mooring only when it's within reach and I'm below the set speed over the
    ground. If I try for it then, I do catch it.
 3. **One turn, one entry.** Each turn that I complete through the wind is in the log exactly once,
-   however much the bow wavers. A tack that failed is never logged as completed.
+   even if I pinch, and however much the bow wavers. A tack that failed is never logged as
+   completed.
 4. **No engine.** Only wind and tide drive the boat. I can't gain speed by working the tiller, or
    sail straight into the wind.
 5. **The bottom is solid.** I never sail on through water that's shallower than my keel.
@@ -26,13 +20,16 @@
 ## Other rules
 - Turns are judged by the wind over the water. A wind shift that puts her on the other tack is
   logged like any other turn. Under 0.1 m/s of that wind, no turn is judged.
-- A failed tack is logged when she has come within 20° of the wind and then sails off on the same
+- A gybe is a turn. The booms cross when the wind is 15° past the stern, and any smaller swing is
+  wavering. If she has no headway then, it's logged when she's next sailing, pinched or not.
+- A failed tack is logged when she has come within 20° of the wind and is next sailing on the same
   side. The library can't tell that from a shot at the buoy that's given up.
 - No turn is logged while she's aground or moored, nor for the first tack that she sails on after
   starting or casting off.
 - A sail flaps only if it's hoisted, feels at least 0.1 m/s, and meets that wind at less than its
   luff angle. Lower sails feel less wind, and on a run a sail blankets those ahead on its side.
-- A buoy at exactly the reach is caught, and a boat at exactly the set speed is too fast.
+- Reach is measured from the bow. A buoy at exactly the reach is caught, and a boat at exactly the
+  set speed is too fast.
 - A miss is logged when the crew tried for a buoy within reach, she was too fast, and it's then a
   meter out of reach. Falling short logs nothing.
 - Moored, she swings on a pennant that's as long as the reach, and stretches a little.

@@ -8,14 +8,11 @@ import ./src/controls { Controls }
 import ./src/hull { Hull, wind_fraction_on_deck }
 import ./src/logbook { Entry, Event }
 import ./src/mooring { Foredeck, Mooring, Pickup }
-import ./src/motion { Load, Motion, Vector, angle_from, no_load }
+import ./src/motion { Load, Motion, Vector, angle_from, no_load, step_time }
 import ./src/problems { Problem, check }
 import ./src/rig { Rig }
 import ./src/sail { Sail, SailState, Trim }
 import ./src/turns { Sighting, TurnWatch }
-
-// The boat always moves in steps of this size, so the game's frame rate can't change her track.
-const step_time = 5ms
 
 // She's aground until she has this many meters under her keel, or is a length from where she last
 // touched. So bumping along the bottom is one grounding.

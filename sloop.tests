@@ -272,6 +272,34 @@ test "coasting past the wind with her sheets free isn't a tack" {
   expect boat.events() == []
 }
 
+test "a moment of calm, or with no sail up, starts the 15 seconds again" {
+  (conditions, controls) = each((calm, sheeted(8.0)), (breeze, idle))
+  var boat = launch(under_way(45.0, 2.0))
+  _ = boat.steer(45.0, breeze, sheeted(8.0), 20)
+  _ = boat.steer(330.0, breeze, sheeted(8.0), 20)
+  _ = boat.advance(conditions, controls, 0.005)
+  _ = boat.steer(330.0, breeze, sheeted(8.0), 30)
+  boat.expect_log([(:tacked(:starboard), 55.0)])
+}
+
+test "aground with her sails drawing and the tide running past, she isn't pinching" {
+  var boat = launch(under_way(0.0, 2.0))
+  _ = boat.advance(Conditions { ..breeze, wind_from: 315.0 }, sheeted(8.0), 0.1)
+
+  // Over the water, this wind is 28 degrees off the starboard bow.
+  ebb = Conditions {
+    ..breeze,
+    wind_from: 26.0,
+    current_toward: 180.0,
+    current_speed: 0.5,
+    tide_height: -19.0,
+  }
+
+  report = boat.advance(ebb, sheeted(8.0), 20.0)
+  expect report.headway > 0.0 and boat.sails().all(sail => sail.force.y > 0.0)
+  expect boat.events() == [:ran_aground]
+}
+
 // Running aground
 
 const design = Design { hull: samples.hull(), sails: samples.sails() }

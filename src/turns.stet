@@ -4,10 +4,13 @@
 // It's counted when the boat is next sailing, if that's on the other side.
 
 import ./logbook { Event }
+import ./motion { step_time }
 
-// In degrees off the wind. The gap between these two is what absorbs a wavering bow.
+// In degrees off the wind. Between these two she's either wavering or pinching. It's pinching, and
+// so she's sailing, once her sails have drawn for this long on one side.
 const head_to_wind_angle = 20.0
 const sailing_angle = 35.0
+const pinching_time = 15s
 
 // The booms stay where they are until the wind is this far round from the bow on the other side,
 // which is 15 degrees past the stern.
@@ -27,7 +30,11 @@ pub fn Sighting.is_in_irons(self) -> Bool { @is_head_to_wind() and not @has_head
 
 fn Sighting.is_head_to_wind(self) -> Bool { @wind_angle.abs() < head_to_wind_angle }
 
-fn Sighting.is_sailing(self) -> Bool { @has_headway and @wind_angle.abs() >= sailing_angle }
+fn Sighting.is_plainly_sailing(self) -> Bool { @has_headway and @wind_angle.abs() >= sailing_angle }
+
+fn Sighting.is_drawing(self) -> Bool {
+  @has_headway and @is_pulled_ahead and not @is_head_to_wind()
+}
 
 pub type TurnWatch {
   // The side that the wind comes over, away from the booms.
@@ -38,7 +45,10 @@ pub type TurnWatch {
   crossed_astern: Bool = false,
   // Whether she has been head to wind since she was last sailing.
   has_luffed: Bool = false,
+  // How long her sails have drawn on this side without a break, up to `pinching_time`.
+  drawing_time: Duration = 0s,
 }
+  claim 0s <= @drawing_time <= pinching_time
 
 pub fn TurnWatch.new() -> TurnWatch { TurnWatch {} }
 
@@ -62,13 +72,26 @@ pub fn TurnWatch.observe(edit self, seen: Sighting?) -> Event? {
     @last_tack == old @last_tack and @windward == old @windward
   }
 
-  sighting = try seen
+  sighting = seen else {
+    @drawing_time = 0s
+    return none
+  }
+
   side = windward_side(@windward, sighting.wind_angle)
-  if @windward != side { @crossed_astern = sighting.wind_angle.abs() > 90.0 }
+  if @windward != side {
+    (@crossed_astern, @drawing_time) = (sighting.wind_angle.abs() > 90.0, 0s)
+  }
+
   @windward = side
 
+  @drawing_time = if sighting.is_drawing() {
+    min(@drawing_time + step_time, pinching_time)
+  } else {
+    0s
+  }
+
   if sighting.is_head_to_wind() { @has_luffed = true }
-  if not sighting.is_sailing() { return none }
+  if not sighting.is_plainly_sailing() and @drawing_time < pinching_time { return none }
 
   turn = @turn_ending_on(side)
   (@last_tack, @has_luffed) = (side, false)
@@ -140,6 +163,14 @@ pub fn wavering_is_one_turn(
 
   var turns = 0
   for at, sighting in voyage {
+    // The watch has counted every step of drawing. Once she's been on the other side, it has also
+    // forgotten whatever came before the voyage.
+    invariant has_counted(watch, :port, voyage, at) and has_counted(watch, :starboard, voyage, at)
+    invariant if at > start and (watch.windward != from or watch.last_tack != from) {
+      watch.windward is some(side)
+        and watch.drawing_time.micros() <= 5000 * steps_drawing_on(side, voyage, at)
+    }
+
     invariant if (any done in start + 1..at { is_sailing_on(to, voyage, done) }) {
       turns == 1 and watch.last_tack == to
     } else {
@@ -150,4 +181,22 @@ pub fn wavering_is_one_turn(
   }
 
   turns
+}
+
+// Returns for how many steps in a row her sails have drawn on a side, before the step `end`.
+spec fn steps_drawing_on(side: Side, voyage: [Sighting?], end: Int) -> Int {
+  claim 0 <= result <= max(end, 0)
+  claim if end <= voyage.size {
+    every step in end - result..end { is_drawing_on(side, voyage[step]) }
+  }
+
+  claim if result < end <= voyage.size { not is_drawing_on(side, voyage[end - result - 1]) }
+
+  if not 0 < end <= voyage.size or not is_drawing_on(side, voyage[end - 1]) { return 0 }
+  steps_drawing_on(side, voyage, end - 1) + 1
+}
+
+spec fn has_counted(watch: TurnWatch, side: Side, voyage: [Sighting?], end: Int) -> Bool {
+  steps = steps_drawing_on(side, voyage, end)
+  steps == 0 or watch.windward == side and watch.drawing_time.micros() >= 5000 * min(steps, 3000)
 }
