@@ -363,6 +363,54 @@ test "a long frame doesn't carry her over a narrow ledge, but a high tide does" 
   expect (report.motion.position.y > 20.0) == (tide_height > 1.4)
 }
 
+// A rock at the origin with 1 m over it, among soundings of 9 m.
+fn rock(spacing: F64) -> Chart {
+  depths = List.filled_by(49, i => if i == 24 { 1.0 } else { 9.0 })
+  Chart { southwest: vec2(-3.0, -3.0) * spacing, spacing, columns: 7, depths }
+}
+
+// The air moves with the tide, so she drifts east without turning.
+fn set_east(speed: F64) -> Conditions {
+  Conditions { wind_from: 270.0, wind_speed: speed, current_toward: 90.0, current_speed: speed }
+}
+
+fn drifting_east(position: Vector, speed: F64) -> Motion {
+  Motion { position, heading: 0.0, velocity: vec2(speed, 0.0), turn_rate: 0.0 }
+}
+
+test "the tide sets her sideways onto a rock" {
+  var boat = launch_over(rock(10.0), drifting_east(vec2(-10.0, 1.0), 0.5))
+  report = boat.advance(set_east(0.5), idle, 40.0)
+  expect report.is_aground and report.motion.position.x.is_near(-0.5, 0.02)
+  expect boat.events() == [:ran_aground]
+}
+
+test "she drifts past a rock that her stern clears, or over one that the tide covers" {
+  (y, tide_height) = each((4.5, 0.0), (1.0, 0.5))
+  var boat = launch_over(rock(10.0), drifting_east(vec2(-10.0, y), 0.5))
+  report = boat.advance(Conditions { ..set_east(0.5), tide_height }, idle, 40.0)
+  expect report.motion.position.x.is_near(10.0, 0.02) and boat.events() == []
+}
+
+test "put on top of a rock, she's aground by its full height" {
+  var boat = launch_over(rock(10.0), Motion { ..under_way(0.0, 0.0), position: vec2(0.0, 1.0) })
+  report = boat.advance(calm, idle, 1.0)
+  expect report.is_aground and report.clearance.is_near(-0.4, 0.01)
+}
+
+test "she's aground on a saddle between four soundings" {
+  saddle = Chart {
+    southwest: vec2(0.0, 0.0),
+    spacing: 10.0,
+    columns: 2,
+    depths: [9.0, -6.3, -6.3, 9.0],
+  }
+
+  var boat = launch_over(saddle, Motion { ..under_way(45.0, 0.0), position: vec2(5.7, 5.7) })
+  report = boat.advance(calm, idle, 1.0)
+  expect report.is_aground and report.clearance.is_near(-0.05, 0.01)
+}
+
 // The mooring, which is 30 m north of the start
 
 const reaching = Controls { ..sheeted(90.0), foredeck: :pick_up }
