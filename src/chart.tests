@@ -1,3 +1,4 @@
+import ./motion { direction }
 import ./samples { under_way }
 
 const small = Chart {
@@ -32,6 +33,35 @@ test "a rock is felt anywhere along the keel" {
     motion = Motion { ..under_way(90.0, 0.0), position: vec2(F64(tenths) / 10.0, 0.0) }
     expect chart.clearance(samples.hull(), motion, 0.0) < 0.0
   }
+}
+
+type Depth = Int where 0 <= it <= 9
+type Degrees = Int where 0 <= it <= 359
+
+// In hundredths of the spacing. It reaches past each edge of a chart that's 6 by 5.
+type Offset = Int where -100 <= it <= 600
+
+test "the clearance is the least water along the keel, on any bottom and at any heading" (
+  depths: [Depth; 30],
+  east: Offset,
+  north: Offset,
+  heading: Degrees,
+) {
+  (spacing, length) = each((0.1, 1.0), (1.5, 7.6), (10.0, 7.6), (40.0, 100.0))
+  southwest = vec2(-70.0, 300.0)
+  chart = Chart { southwest, spacing, columns: 6, depths: depths.map(depth => F64(depth)) }
+  position = southwest + vec2(F64(east), F64(north)) * (spacing / 100.0)
+
+  // These soundings are so close that they find the top to 4 mm, which leaves 6 of the centimeter.
+  var least = F64.infinity()
+  for i in -10_000..=10_000 {
+    place = position + direction(F64(heading)) * (length * F64(i) / 20_000.0)
+    least = min(least, chart.depth_at(place))
+  }
+
+  hull = Hull { ..samples.hull(), length }
+  clearance = chart.clearance(hull, Motion { ..under_way(F64(heading), 0.0), position }, 0.5)
+  expect clearance.is_near(least + 0.5 - 1.4, 0.006)
 }
 
 test "a chart that isn't a grid of depths is refused" {
