@@ -45,8 +45,7 @@ fn lines_around(at: F64, count: Int) -> (Int, Int, F64) {
   (before, min(before + 1, count - 1), inside - F64(before))
 }
 
-fn Chart.depth_at(self, place: Vector) -> F64 {
-  at = @on_grid(place)
+fn Chart.depth_on_grid(self, at: Vector) -> F64 {
   (west, east, across) = lines_around(at.x, @columns)
   (south, north, up) = lines_around(at.y, @rows())
 
@@ -58,14 +57,45 @@ fn Chart.depth_at(self, place: Vector) -> F64 {
 
 // Returns the least water under the keel, which is negative if she's sitting on the bottom.
 pub fn Chart.clearance(self, hull: Hull, motion: Motion, tide_height: F64) -> F64 {
-  keel = motion.on_chart(vec2(0.0, hull.length))
+  to_bow = motion.on_chart(hull.bow())
+  (stern, bow) = (@on_grid(motion.position - to_bow), @on_grid(motion.position + to_bow))
+  @least_depth_along(stern, bow) + tide_height - hull.draft
+}
 
-  // The keel is sounded more finely than the chart, so that no charted rock passes between.
-  gaps = (4.0 * hull.length / @spacing).ceil().to_int() else panic("both were checked")
-  var least = F64.infinity()
-  for i in 0..=gaps {
-    least = min(least, @depth_at(motion.position + keel * (F64(i) / F64(gaps) - 0.5)))
+// Returns the least depth on a straight line between two places on the grid. Within a square, the
+// bottom under the line is a parabola, so the line is cut at each grid line that it crosses.
+fn Chart.least_depth_along(self, from: Vector, to: Vector) -> F64 {
+  run = to - from
+
+  // These are fractions of the way along.
+  var start = 0.0
+  var next_column = to_next_line(from.x, run.x), next_row = to_next_line(from.y, run.y)
+
+  var start_depth = @depth_on_grid(from), least = start_depth
+  while start < 1.0 {
+    end = min(min(next_column, next_row), 1.0)
+    middle_depth = @depth_on_grid(from + run * ((start + end) / 2.0))
+    end_depth = @depth_on_grid(from + run * end)
+    least = min(least, least_of_parabola(start_depth, middle_depth, end_depth))
+
+    if end == next_column { next_column += 1.0 / run.x.abs() }
+    if end == next_row { next_row += 1.0 / run.y.abs() }
+    (start, start_depth) = (end, end_depth)
   }
 
-  least + tide_height - hull.draft
+  least
+}
+
+// Returns how much of a run it takes to reach the next grid line. That's infinite for a run of 0.
+fn to_next_line(at: F64, run: F64) -> F64 {
+  line = if run > 0.0 { at.floor() + 1.0 } else { at.ceil() - 1.0 }
+  ((line - at) / run).abs()
+}
+
+// Returns the least value on a stretch of a parabola, from its values at the ends and halfway.
+fn least_of_parabola(start: F64, middle: F64, end: F64) -> F64 {
+  // At the fraction t of the way, it's start - fall * t + bend * t * t.
+  bend = 2.0 * (start + end - 2.0 * middle)
+  fall = bend + (start - end)
+  if 0.0 < fall < 2.0 * bend { start - fall * fall / (4.0 * bend) } else { min(start, end) }
 }

@@ -8,6 +8,8 @@ const small = Chart {
   depths: [1.0, 2.0, 3.0, 5.0, 6.0, 9.0],
 }
 
+fn Chart.depth_at(self, place: Vector) -> F64 { @depth_on_grid(@on_grid(place)) }
+
 test "depths slope between the soundings, in rows from the south" {
   expect small.depth_at(vec2(100.0, 200.0)) == 1.0
   expect small.depth_at(vec2(120.0, 200.0)) == 3.0
