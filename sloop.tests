@@ -392,6 +392,14 @@ test "she drifts past a rock that her stern clears, or over one that the tide co
   expect report.motion.position.x.is_near(10.0, 0.02) and boat.events() == []
 }
 
+// Her keel would hit only the top centimeter's width of this rock, and she moves 1.5 cm in a step.
+test "a fast tide doesn't carry her over a pinnacle between two steps" {
+  start = vec2(-1.0 - F64(each(0..15)) / 1000.0, 1.0)
+  var boat = launch_over(rock(0.1), drifting_east(start, 3.0))
+  report = boat.advance(set_east(3.0), idle, 1.0)
+  expect report.is_aground and report.motion.position.x < 0.0
+}
+
 test "put on top of a rock, she's aground by its full height" {
   var boat = launch_over(rock(10.0), Motion { ..under_way(0.0, 0.0), position: vec2(0.0, 1.0) })
   report = boat.advance(calm, idle, 1.0)
