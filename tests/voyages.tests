@@ -1,5 +1,6 @@
 // Generated voyages, checked through the public calls alone.
 
+import random
 import vectors { vec2 }
 
 import ../sloop { Boat, Design, Harbor }
@@ -8,7 +9,7 @@ import ../src/conditions { Conditions }
 import ../src/controls { Controls }
 import ../src/hull { Hull, ResistanceRow }
 import ../src/mooring { Foredeck, Mooring }
-import ../src/motion { within_half_turn }
+import ../src/motion { Motion, within_half_turn }
 import ../src/sail { Hold, Sail, Trim }
 import ../src/samples { under_way }
 import ../src/turns { Side }
@@ -157,4 +158,54 @@ test "any boat whose numbers are in range sails or runs away" (picks: [Bool; 13]
   report = boat.advance(leg.conditions(), leg.controls(), 0.0)
   expect report.motion.position.is_finite() and report.headway.is_finite()
   expect boat.sails().all(state => state.force.is_finite() and 0.0 <= state.flapping <= 1.0)
+}
+
+// A bottom that's 9 m deep and strewn with pinnacles, at the finest spacing that a chart can have.
+fn reef(edit rng: random.Rng) -> Chart {
+  var depths = List.filled(90 * 90, 9.0)
+  for _ in 0..80 { depths[rng.below(90 * 90)] = rng.float() * 9.0 }
+  Chart { southwest: vec2(-4.5, -4.5), spacing: 0.1, columns: 90, depths }
+}
+
+// Returns the least clearance at many places on the way, which is at most 2 cm too much.
+fn sounded_on_the_way(chart: Chart, from: Motion, to: Motion, tide_height: F64) -> F64 {
+  var least = F64.infinity()
+  for i in 0..=400 {
+    position = from.position.mix(to.position, F64(i) / 400.0)
+    heading = from.heading + within_half_turn(to.heading - from.heading) * F64(i) / 400.0
+    least =
+      min(least, chart.clearance(design.hull, Motion { ..from, position, heading }, tide_height))
+  }
+
+  least
+}
+
+type Speed = Int where -7 <= it <= 7
+
+test "however she moves, she grounds just when some part of her keel would touch" (
+  seed: u32,
+  heading: Degrees,
+  east: Speed,
+  north: Speed,
+  turn_rate: Helm,
+) {
+  var rng = random.new(seed)
+  for _ in 0..4 {
+    chart = reef(edit rng)
+    position = vec2(rng.float(), rng.float()) - vec2(0.5, 0.5)
+    velocity = vec2(F64(east), F64(north))
+    start = Motion { position, heading: F64(heading), velocity, turn_rate: F64(turn_rate) }
+    var in_deep_water = Boat.new(design, open_sea, start)
+    next = in_deep_water.advance(Conditions {}, samples.lowered(), 0.005).motion
+
+    // The tide just floats her at both ends of the step, so it's the way between that decides.
+    tide_height =
+      0.03 - min(chart.clearance(design.hull, start, 0.0), chart.clearance(design.hull, next, 0.0))
+    least = sounded_on_the_way(chart, start, next, tide_height)
+
+    var boat = Boat.new(design, Harbor { ..open_sea, chart }, start)
+    report = boat.advance(Conditions { tide_height }, samples.lowered(), 0.005)
+    expect if report.is_aground { least < 0.02 } else { least > -0.01 and report.motion == next }
+    expect sounded_on_the_way(chart, start, report.motion, tide_height) > -0.01
+  }
 }
