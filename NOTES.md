@@ -13,7 +13,8 @@ None.
    completed.
 4. **No engine.** Only wind and tide drive the boat. I can't gain speed by working the tiller, or
    sail straight into the wind.
-5. **The bottom is solid.** I never sail on through water that's shallower than my keel.
+5. **The bottom is solid.** No part of my keel passes over a bottom that's shallower than I draw,
+   whichever way I'm moving.
 6. **Same sailing, same result.** The game's frame rate doesn't change where I end up, and a bad
    number from the game is refused and doesn't spoil my boat.
 

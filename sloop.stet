@@ -127,6 +127,7 @@ fn Boat.step(edit self, conditions: Conditions, controls: Controls) fails Proble
   claim identical(@motion.position, old @motion.position)
       and identical(@motion.heading, old @motion.heading)
     or @chart.clearance(@hull, @motion, conditions.tide_height) >= 0.0
+      and @chart.is_passable(@hull, old @motion, @motion, conditions.tide_height)
 
   // **One turn, one entry.** The log gains a turn exactly when she's sailing on a new tack.
   claim @entries.size >= old @entries.size
@@ -153,7 +154,9 @@ spec fn turns_in(entries: [Entry]) -> Int {
 // The bottom stops her dead, just short of where she'd touch. So she can be backed off again, but
 // not once the tide has dropped.
 fn Boat.move_or_ground(edit self, next: Motion, tide_height: F64) {
-  if @floats_at(@motion, tide_height) and @floats_at(next, tide_height) {
+  claim turns_in(@entries) == turns_in(old @entries)
+
+  if @chart.is_passable(@hull, @motion, next, tide_height) {
     @motion = next
     if @touched_at is some(place) and @is_clear_of(place, tide_height) {
       @touched_at = none
@@ -170,10 +173,6 @@ fn Boat.move_or_ground(edit self, next: Motion, tide_height: F64) {
 fn Boat.is_clear_of(self, touched_at: Vector, tide_height: F64) -> Bool {
   @chart.clearance(@hull, @motion, tide_height) >= clearance_to_float_off
     or (@motion.position - touched_at).length() >= @hull.length
-}
-
-fn Boat.floats_at(self, motion: Motion, tide_height: F64) -> Bool {
-  @chart.clearance(@hull, motion, tide_height) >= 0.0
 }
 
 fn Boat.watch_turns(edit self, conditions: Conditions, sail_load: Load) {

@@ -1,5 +1,6 @@
 // The depth of the water.
 
+import arrays
 import vectors { vec2 }
 
 import ./hull { Hull }
@@ -57,10 +58,67 @@ fn Chart.depth_on_grid(self, at: Vector) -> F64 {
 
 // Returns the least water under the keel, which is negative if she's sitting on the bottom.
 pub fn Chart.clearance(self, hull: Hull, motion: Motion, tide_height: F64) -> F64 {
-  to_bow = motion.on_chart(hull.bow())
-  (stern, bow) = (@on_grid(motion.position - to_bow), @on_grid(motion.position + to_bow))
-  @least_depth_along(stern, bow) + tide_height - hull.draft
+  (stern, bow) = @keel_on_grid(hull, motion)
+  clearance_over(@least_depth_along(stern, bow), hull, tide_height)
 }
+
+// Returns whether every part of the keel clears the bottom from the start of a step to its end.
+pub fn Chart.is_passable(self, hull: Hull, from: Motion, to: Motion, tide_height: F64) -> Bool {
+  claim if result {
+    @clearance(hull, from, tide_height) >= 0.0 and @clearance(hull, to, tide_height) >= 0.0
+  }
+
+  (stern, bow) = @keel_on_grid(hull, from)
+  (next_stern, next_bow) = @keel_on_grid(hull, to)
+
+  // The bottom only peaks at a sounding. So the top of the patch that the keel sweeps is either
+  // somewhere on its outline, or a sounding inside it.
+  outline = [(stern, bow), (next_stern, next_bow), (bow, next_bow), (stern, next_stern)]
+  outline.all(
+    ((start, end)) => clearance_over(@least_depth_along(start, end), hull, tide_height) >= 0.0
+  ) and clearance_over(@least_sounding_inside(outline), hull, tide_height) >= 0.0
+}
+
+fn clearance_over(depth: F64, hull: Hull, tide_height: F64) -> F64 {
+  depth + tide_height - hull.draft
+}
+
+// Returns where the stern and the bow are.
+fn Chart.keel_on_grid(self, hull: Hull, motion: Motion) -> (Vector, Vector) {
+  to_bow = motion.on_chart(hull.bow())
+  (@on_grid(motion.position - to_bow), @on_grid(motion.position + to_bow))
+}
+
+// Returns the least sounding inside an outline on the grid, or infinity if there's none. The
+// outline crosses itself when she pivots.
+fn Chart.least_sounding_inside(self, outline: [(Vector, Vector); 4]) -> F64 {
+  var south = F64.infinity(), north = -F64.infinity()
+  for (from, to) in outline {
+    (south, north) = (min(south, min(from.y, to.y)), max(north, max(from.y, to.y)))
+  }
+
+  var least = F64.infinity()
+  for row in first_line_from(south, @rows())..first_line_from(north, @rows()) {
+    y = F64(row)
+    var crossings = arrays.map(outline, ((from, to)) => {
+      if (from.y <= y) == (to.y <= y) { return F64.infinity() }
+      from.x + (to.x - from.x) * ((y - from.y) / (to.y - from.y))
+    })
+
+    // From west to east, the row goes into the outline at one crossing, and out at the next.
+    crossings.sort()
+    for (west, east) in [(crossings[0], crossings[1]), (crossings[2], crossings[3])] {
+      for column in first_line_from(west, @columns)..first_line_from(east, @columns) {
+        least = min(least, @depths[row * @columns + column])
+      }
+    }
+  }
+
+  least
+}
+
+// Returns the first of some grid lines that's at or past a coordinate, or their count if none is.
+fn first_line_from(at: F64, count: Int) -> Int { at.ceil().to_int_clamped(0, count) }
 
 // Returns the least depth on a straight line between two places on the grid. Within a square, the
 // bottom under the line is a parabola, so the line is cut at each grid line that it crosses.
