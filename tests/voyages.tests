@@ -9,7 +9,7 @@ import ../src/conditions { Conditions }
 import ../src/controls { Controls }
 import ../src/hull { Hull, ResistanceRow }
 import ../src/mooring { Foredeck, Mooring }
-import ../src/motion { Motion, within_half_turn }
+import ../src/motion { Motion, Vector, within_half_turn }
 import ../src/sail { Hold, Sail, Trim }
 import ../src/samples { under_way }
 import ../src/turns { Side }
@@ -160,11 +160,17 @@ test "any boat whose numbers are in range sails or runs away" (picks: [Bool; 13]
   expect boat.sails().all(state => state.force.is_finite() and 0.0 <= state.flapping <= 1.0)
 }
 
-// A bottom that's 9 m deep and strewn with pinnacles, at the finest spacing that a chart can have.
-fn reef(edit rng: random.Rng) -> Chart {
-  var depths = List.filled(90 * 90, 9.0)
-  for _ in 0..80 { depths[rng.below(90 * 90)] = rng.float() * 9.0 }
-  Chart { southwest: vec2(-4.5, -4.5), spacing: 0.1, columns: 90, depths }
+// Returns a bottom that's 9 m deep, at the finest spacing that a chart can have. It has a pinnacle
+// at the sounding that's nearest to each of some places.
+fn reef(places: [Vector], edit rng: random.Rng) -> Chart {
+  var depths = List.filled(100 * 100, 9.0)
+  for place in places {
+    column = (place.x * 10.0).round().to_int() else panic("it's finite")
+    row = (place.y * 10.0).round().to_int() else panic("it's finite")
+    depths[(row + 50) * 100 + column + 50] = rng.float() * 9.0
+  }
+
+  Chart { southwest: vec2(-5.0, -5.0), spacing: 0.1, columns: 100, depths }
 }
 
 // Returns the least clearance at many places on the way, which is at most 2 cm too much.
@@ -190,11 +196,14 @@ test "however she moves, she grounds just when some part of her keel would touch
   turn_rate: Helm,
 ) {
   var rng = random.new(seed)
-  for _ in 0..4 {
-    chart = reef(edit rng)
+
+  // A rock lies off her bow, off her stern or anywhere between, or there are several.
+  reefs: List<List<F64>> = [[3.8], [-3.8], [7.6 * rng.float() - 3.8], [-3.0, -0.1, 0.1, 2.0]]
+  for rocks_ahead in reefs {
     position = vec2(rng.float(), rng.float()) - vec2(0.5, 0.5)
     velocity = vec2(F64(east), F64(north))
     start = Motion { position, heading: F64(heading), velocity, turn_rate: F64(turn_rate) }
+    chart = reef(rocks_ahead.map(ahead => position + start.on_chart(vec2(0.0, ahead))), edit rng)
     var in_deep_water = Boat.new(design, open_sea, start)
     next = in_deep_water.advance(Conditions {}, samples.lowered(), 0.005).motion
 
