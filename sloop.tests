@@ -400,6 +400,15 @@ test "a fast tide doesn't carry her over a pinnacle between two steps" {
   expect report.is_aground and report.motion.position.x < 0.0
 }
 
+test "striking a steep rock is one grounding" {
+  heading = each(0.0, 90.0)
+  position = vec2(-5.0 - F64(each(0..5)) * 0.003, 0.0)
+  var boat = launch_over(rock(0.5), Motion { ..drifting_east(position, 3.0), heading })
+  report = boat.advance(set_east(3.0), idle, 3.0)
+  expect report.is_aground and boat.events() == [:ran_aground]
+  expect boat.log()[0].speed_over_ground.is_near(3.0, 0.01)
+}
+
 test "put on top of a rock, she's aground by its full height" {
   var boat = launch_over(rock(10.0), Motion { ..under_way(0.0, 0.0), position: vec2(0.0, 1.0) })
   report = boat.advance(calm, idle, 1.0)
