@@ -216,5 +216,8 @@ test "however she moves, she grounds just when some part of her keel would touch
     report = boat.advance(Conditions { tide_height }, samples.lowered(), 0.005)
     expect if report.is_aground { least < 0.02 } else { least > -0.01 and report.motion == next }
     expect sounded_on_the_way(chart, start, report.motion, tide_height) > -0.01
+
+    // With 10 cm under her keel she isn't aground, so that can't be where she stops.
+    if report.is_aground { expect report.clearance < 0.1 }
   }
 }
