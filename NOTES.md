@@ -36,7 +36,8 @@ None.
 - Moored, she swings on a pennant that's as long as the reach, and stretches a little.
 - The clearance is the least water anywhere along her keel, from bow to stern, over the chart's
   sloping bottom. It's right to a centimeter, and grounding goes by it.
-- The bottom stops her dead. She can be blown or backed off, unless the tide has dropped since.
+- The bottom stops her dead, with less than 10 cm under her keel. She can be blown or backed off,
+  unless the tide has dropped since.
 - She's aground until there's 10 cm under her keel, or she's a length from where she last touched.
 - Off the chart she sails on, over the depth of its nearest edge, and the report says so.
 - Time that doesn't fill a 5 ms step is carried to the next call. One call covers at most an hour.

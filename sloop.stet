@@ -165,9 +165,33 @@ fn Boat.move_or_ground(edit self, next: Motion, tide_height: F64) {
   } else {
     // The entry comes first, so that it has the speed at which she struck.
     if @touched_at is none { @record(:ran_aground) }
+    @motion = @stopped_short_of(next, tide_height)
     @touched_at = @motion.position
-    @motion = @motion.stopped()
   }
+}
+
+// Returns where the bottom stops her on the way to `next`. On a steep rock the step can begin with
+// plenty under her keel. Then she goes part of the way, or she'd count as floating off at once.
+fn Boat.stopped_short_of(self, next: Motion, tide_height: F64) -> Motion {
+  claim identical(result, @motion.stopped())
+    or @chart.is_passable(@hull, @motion, result, tide_height)
+
+  var stop = @motion.stopped(), reached = 0.0, blocked = 1.0
+  for _ in 0..40 {
+    invariant identical(stop, @motion.stopped())
+      or @chart.is_passable(@hull, @motion, stop, tide_height)
+
+    if @chart.clearance(@hull, stop, tide_height) < clearance_to_float_off { break }
+    halfway = (reached + blocked) / 2.0
+    nearer = @motion.stopped_part_way(next, halfway)
+    if @chart.is_passable(@hull, @motion, nearer, tide_height) {
+      (stop, reached) = (nearer, halfway)
+    } else {
+      blocked = halfway
+    }
+  }
+
+  stop
 }
 
 fn Boat.is_clear_of(self, touched_at: Vector, tide_height: F64) -> Bool {

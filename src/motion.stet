@@ -57,6 +57,12 @@ pub fn Motion.stopped(self) -> Motion {
   Motion { ..self, velocity: vec2(0.0, 0.0), turn_rate: 0.0 }
 }
 
+// Returns her at rest, a fraction of the way to where a step would take her.
+pub fn Motion.stopped_part_way(self, next: Motion, fraction: F64) -> Motion {
+  heading = (@heading + within_half_turn(next.heading - @heading) * fraction).floor_mod(360.0)
+  Motion { ..@stopped(), position: @position.mix(next.position, fraction), heading }
+}
+
 // Turns a vector from the chart's directions into the boat's.
 pub fn Motion.aboard(self, vector: Vector) -> Vector {
   ahead = direction(@heading)
