@@ -53,6 +53,36 @@ static void test_frame_rate_does_not_change_the_track(void) {
   sloop_drop_Boat(&jerky);
 }
 
+// Sails in deep water for an hour, and checks her clock after each frame.
+static sloop_Vec2F64 position_after_an_hour(int frames_a_second) {
+  double depth = 20;
+  sloop_Harbor sea = cove;
+  sea.chart = (sloop_Chart){.spacing = 100, .columns = 1, .depths = {.data = &depth, .size = 1}};
+  sloop_Motion start = {.heading = 90, .velocity = {2, 0}};
+  sloop_BoatOrProblem made = sloop_Boat_new(&old_sloop, &sea, &start);
+  EXPECT(made.kind == sloop_BoatOrProblem_ok);
+
+  sloop_Trim trims[] = {{.sheet = 45, .hoist = 1}, {.sheet = 45, .hoist = 1}};
+  sloop_Controls controls = {.rudder = 3, .trims = LIST(trims)};
+  sloop_Report report = {0};
+  for (int frame = 1; frame <= 3600 * frames_a_second; frame++) {
+    report = advance(&made.ok, north_wind, controls, 1.0 / frames_a_second);
+    EXPECT(fabs(report.time - (double)frame / frames_a_second) <= 0.005);
+  }
+
+  sloop_drop_Boat(&made.ok);
+  return report.motion.position;
+}
+
+static void test_her_clock_keeps_time_for_an_hour_at_any_frame_rate(void) {
+  sloop_Vec2F64 expected = position_after_an_hour(1);
+  int rates[] = {30, 60, 144, 997, 1000};
+  for (size_t i = 0; i < COUNT(rates); i++) {
+    sloop_Vec2F64 position = position_after_an_hour(rates[i]);
+    EXPECT(hypot(position.x - expected.x, position.y - expected.y) <= 0.02);
+  }
+}
+
 static void test_the_rudder_needs_water_moving_past_it(void) {
   // The air moves with the tide, so nothing pushes her through the water.
   sloop_Conditions flood = {.wind_from = 180, .wind_speed = 1.5, .current_speed = 1.5};
@@ -167,6 +197,7 @@ static void test_the_longest_call_on_a_large_fine_chart(void) {
 
 int main(void) {
   test_frame_rate_does_not_change_the_track();
+  test_her_clock_keeps_time_for_an_hour_at_any_frame_rate();
   test_the_rudder_needs_water_moving_past_it();
   test_each_sail_has_its_own_trim();
   test_a_tack_is_logged_once();
