@@ -96,6 +96,25 @@ test "in any weather, the log agrees with the report" (legs: [Leg; 4]) {
 
 const open_sea = Harbor { chart: samples.deep_water(), mooring: samples.mooring() }
 
+type FrameRate = Int where 1 <= it <= 1000
+
+test "at any frame rates, her clock and her place are within a step of the game's time" (
+  rates: [FrameRate; 3],
+) {
+  (breeze, controls) = (Conditions { wind_speed: 6.0 }, samples.sheeted(45.0))
+  var framed = Boat.new(design, open_sea, under_way(90.0, 2.0)), whole = copy framed, total = 0.0
+  for rate in rates {
+    for _ in 0..min(5 * rate, 999) {
+      total += 1.0 / F64(rate)
+      expect framed.advance(breeze, controls, 1.0 / F64(rate)).time.is_near(total, 0.005)
+    }
+  }
+
+  (a, b) = (framed.advance(breeze, controls, 0.0), whole.advance(breeze, controls, total))
+  step = max(a.speed_over_ground, b.speed_over_ground) * 0.005
+  expect (a.motion.position - b.motion.position).length() <= step + 1e-9
+}
+
 test "in a flat calm, no work at the sheets or the tiller gets her moving" (legs: List<Leg>) {
   var boat = Boat.new(design, open_sea, under_way(30.0, 0.0))
   for leg in legs {
