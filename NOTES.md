@@ -15,8 +15,8 @@ None.
    sail straight into the wind.
 5. **The bottom is solid.** No part of my keel passes over a bottom that's shallower than I draw,
    whichever way I'm moving.
-6. **Same sailing, same result.** The game's frame rate doesn't change where I end up, and a bad
-   number from the game is refused and doesn't spoil my boat.
+6. **Same sailing, same result.** The game's frame rate changes where I end up by one step at most,
+   and a bad number from the game is refused and doesn't spoil my boat.
 
 ## Other rules
 - Turns are judged by the wind over the water. A wind shift that puts her on the other tack is
@@ -40,4 +40,5 @@ None.
   unless the tide has dropped since.
 - She's aground until there's 10 cm under her keel, or she's a length from where she last touched.
 - Off the chart she sails on, over the depth of its nearest edge, and the report says so.
-- Time that doesn't fill a 5 ms step is carried to the next call. One call covers at most an hour.
+- Time that doesn't fill a 5 ms step is carried to the next call, so her clock stays within one step
+  of the total that the game has passed in. One call covers at most an hour.

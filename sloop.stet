@@ -58,6 +58,8 @@ pub type Boat {
   time: Duration = 0s,
   // Time that the game has passed in, and that didn't fill a step.
   spare_time: Duration = 0s,
+  // What was lost or gained by rounding that to a microsecond, from -0.5 up to 0.5 of one.
+  spare_microsecond: F64 = 0.0,
 }
 
 // Puts a boat on the water. She keeps her own copy of the tables.
@@ -76,8 +78,9 @@ export fn Boat.new(design: Design, harbor: Harbor, start: Motion) -> Boat fails 
   }
 }
 
-// Sails on for some seconds, which may be 0 and are rounded to a microsecond. Bad input is refused
-// before anything changes. After `runaway`, the boat is as her last good step left her.
+// Sails on for some seconds, which may be 0. Time that doesn't fill a step is kept for the next
+// call. Bad input is refused before anything changes. After `runaway`, the boat is as her last good
+// step left her.
 export fn Boat.advance(
   edit self,
   conditions: Conditions,
@@ -92,14 +95,17 @@ export fn Boat.advance(
   @rig.check_trims(controls.trims)
   check(:elapsed_time, seconds)
 
-  microseconds = (seconds * 1e6).round().to_int() else panic("the time was just checked")
+  // Rounding lets 0.3 s fill 60 steps, though its float is a little short. What's rounded off is
+  // carried too, or it would add up over many frames.
+  exact = seconds * 1e6 + @spare_microsecond
+  microseconds = exact.round_half_ceiling().to_int() else panic("the time was just checked")
   var remaining = @spare_time + microseconds * 1us
   while remaining >= step_time {
     @step(conditions, controls)
     remaining -= step_time
   }
 
-  @spare_time = remaining
+  (@spare_time, @spare_microsecond) = (remaining, exact - F64(microseconds))
   @sail_states = @set_sails(conditions, controls.trims)
   @report(conditions)
 }
