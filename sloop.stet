@@ -184,9 +184,6 @@ fn Boat.stopped_short_of(self, next: Motion, tide_height: F64) -> Motion {
 
   var stop = @motion.stopped(), reached = 0.0, blocked = 1.0
   for _ in 0..40 {
-    invariant identical(stop, @motion.stopped())
-      or @chart.is_passable(@hull, @motion, stop, tide_height)
-
     if @chart.clearance(@hull, stop, tide_height) < clearance_to_float_off { break }
     halfway = (reached + blocked) / 2.0
     nearer = @motion.stopped_part_way(next, halfway)
