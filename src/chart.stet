@@ -1,6 +1,5 @@
 // The depth of the water.
 
-import arrays
 import vectors { vec2 }
 
 import ./hull { Hull }
@@ -100,10 +99,11 @@ fn Chart.least_sounding_inside(self, outline: [(Vector, Vector); 4]) -> F64 {
   var least = F64.infinity()
   for row in first_line_from(south, @rows())..first_line_from(north, @rows()) {
     y = F64(row)
-    var crossings = arrays.map(outline, ((from, to)) => {
-      if (from.y <= y) == (to.y <= y) { return F64.infinity() }
-      from.x + (to.x - from.x) * ((y - from.y) / (to.y - from.y))
-    })
+    var crossings = [F64.infinity(); 4]
+    for i, (from, to) in outline {
+      if (from.y <= y) == (to.y <= y) { continue }
+      crossings[i] = from.x + (to.x - from.x) * ((y - from.y) / (to.y - from.y))
+    }
 
     // From west to east, the row goes into the outline at one crossing, and out at the next.
     crossings.sort()
