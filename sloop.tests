@@ -3,7 +3,7 @@ import vectors { vec2 }
 import ./src/hull { ResistanceRow }
 import ./src/motion { within_half_turn }
 import ./src/sail { Hold, Trim }
-import ./src/samples { sheeted, under_way }
+import ./src/samples { carried, in_a_tide, sheeted, under_way }
 
 const calm = Conditions {}
 const idle = samples.lowered()
@@ -300,6 +300,57 @@ test "aground with her sails drawing and the tide running past, she isn't pinchi
   expect boat.events() == [:ran_aground]
 }
 
+// Sailing in a tide
+
+// She tacks, pinches back, misses stays, and bears away to gybe.
+fn every_turn_in(current: Vector) -> Boat {
+  conditions = in_a_tide(breeze, current)
+  var boat = launch(carried(under_way(50.0, 2.3), current))
+  for (course, sheet, seconds) in [(310.0, 15.0, 40), (30.0, 8.0, 50), (10.0, 15.0, 10)] {
+    _ = boat.steer(course, conditions, sheeted(sheet), seconds)
+  }
+
+  for (course, sheet) in [(70.0, 30.0), (160.0, 80.0), (220.0, 80.0)] {
+    _ = boat.steer(course, conditions, sheeted(sheet), 30)
+  }
+
+  boat
+}
+
+test "in a tide, each turn is logged when it would be in still water" {
+  current = each(vec2(3.0, 0.0), vec2(-3.0, 0.0), vec2(0.0, 3.0), vec2(0.5, -6.0))
+  (still, swept) = (every_turn_in(vec2(0.0, 0.0)), every_turn_in(current))
+  expect still.events()
+    == [:tacked(:starboard), :tacked(:port), :failed_tack(:port), :gybed(:starboard)]
+  expect swept.events() == still.events()
+  for i, entry in still.log() {
+    expect swept.log()[i].time.is_near(entry.time, 0.006)
+    expect (swept.log()[i].position - entry.position - current * entry.time).length() < 0.05
+  }
+}
+
+test "in still air, the tide makes a wind that she can sail and tack in" {
+  flood = Conditions { current_toward: 0.0, current_speed: 5.0 }
+  var boat = launch(carried(under_way(50.0, 2.0), vec2(0.0, 5.0)))
+  expect boat.steer(50.0, flood, sheeted(15.0), 60).headway > 1.7
+  expect boat.steer(310.0, flood, sheeted(15.0), 60).headway > 1.7
+  expect boat.events() == [:tacked(:starboard)]
+}
+
+test "a wind that only keeps up with the tide is a calm, and no turn is logged" {
+  var boat = launch(carried(under_way(50.0, 3.0), vec2(0.0, -2.0)))
+  ebb = Conditions { wind_speed: 2.0, current_toward: 180.0, current_speed: 2.0 }
+  expect boat.steer(300.0, ebb, idle, 60).motion.heading.is_near(300.0, 5.0)
+  expect boat.events() == []
+}
+
+test "she's in irons by her way through the water, whichever way the tide takes her" {
+  (headway, north) = each((-0.2, 2.0), (0.5, -2.0))
+  var boat = launch(under_way(0.0, headway + north))
+  report = boat.advance(in_a_tide(breeze, vec2(0.0, north)), idle, 0.1)
+  expect report.headway.is_near(headway, 0.01) and report.is_in_irons == (headway < 0.0)
+}
+
 // Running aground
 
 const design = Design { hull: samples.hull(), sails: samples.sails() }
@@ -442,9 +493,9 @@ test "shooting into the wind, she falls short, catches the buoy or overruns it" 
 
 test "the speed that counts is over the ground, and not through the water" {
   start = Motion { ..under_way(0.0, 1.0), position: vec2(0.0, 23.0) }
-  var carried = launch(start)
-  report = carried.advance(Conditions { current_speed: 1.0 }, reaching, 10.0)
-  expect report.headway.abs() < 0.1 and carried.events() == [:missed_mooring]
+  var drifting = launch(start)
+  report = drifting.advance(Conditions { current_speed: 1.0 }, reaching, 10.0)
+  expect report.headway.abs() < 0.1 and drifting.events() == [:missed_mooring]
 
   var stemming = launch(Motion { ..start, position: vec2(0.0, 25.0), velocity: vec2(0.0, 0.2) })
   foul_tide = Conditions { current_toward: 180.0, current_speed: 1.5 }

@@ -3,10 +3,11 @@
 import vectors { vec2 }
 
 import ./chart { Chart }
+import ./conditions { Conditions }
 import ./controls { Controls }
 import ./hull { Hull, ResistanceRow }
 import ./mooring { Mooring }
-import ./motion { Motion, direction }
+import ./motion { Motion, Vector, direction }
 import ./sail { Sail, SailRow, Trim }
 
 pub fn hull() -> Hull {
@@ -83,4 +84,22 @@ pub fn mooring() -> Mooring {
 // A boat at the origin that's going where she points.
 pub fn under_way(heading: F64, speed: F64) -> Motion {
   Motion { position: vec2(0.0, 0.0), heading, velocity: direction(heading) * speed, turn_rate: 0.0 }
+}
+
+// Returns the weather in which the water moves at a velocity, and the air moves with it. So the
+// wind over the water is the one that `still` has.
+pub fn in_a_tide(still: Conditions, current: Vector) -> Conditions {
+  upwind = direction(still.wind_from) * still.wind_speed - current
+  Conditions {
+    wind_from: upwind.x.atan2(upwind.y).to_degrees(),
+    wind_speed: upwind.length(),
+    current_toward: current.x.atan2(current.y).to_degrees(),
+    current_speed: current.length(),
+    tide_height: still.tide_height,
+  }
+}
+
+// Returns the same motion through the water, when that water moves at a velocity.
+pub fn carried(motion: Motion, current: Vector) -> Motion {
+  Motion { ..motion, velocity: motion.velocity + current }
 }

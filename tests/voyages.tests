@@ -11,7 +11,7 @@ import ../src/hull { Hull, ResistanceRow }
 import ../src/mooring { Foredeck, Mooring }
 import ../src/motion { Motion, Vector, within_half_turn }
 import ../src/sail { Hold, Sail, Trim }
-import ../src/samples { under_way }
+import ../src/samples { carried, in_a_tide, under_way }
 import ../src/turns { Side }
 
 type Degrees = Int where 0 <= it <= 359
@@ -95,6 +95,38 @@ test "in any weather, the log agrees with the report" (legs: [Leg; 4]) {
 }
 
 const open_sea = Harbor { chart: samples.deep_water(), mooring: samples.mooring() }
+
+// In tenths of a meter a second, so the tide runs at up to 19 knots.
+type Drift = Int where -70 <= it <= 70
+
+// A boat that's afloat can't tell that the water and the air are both moving.
+test "a steady tide carries her along, and changes nothing else" (
+  legs: [Leg; 4],
+  heading: Degrees,
+  east: Drift,
+  north: Drift,
+) {
+  // The fraction keeps her off the exact angles at which a rounding error would swing a boom.
+  start = under_way(F64(heading) + 0.37, 1.5)
+  current = vec2(F64(east), F64(north)) / 10.0
+  var still = Boat.new(design, open_sea, start)
+  var swept = Boat.new(design, open_sea, carried(start, current))
+  for leg in legs {
+    wind = Conditions { wind_from: F64(leg.wind_from), wind_speed: part(leg.wind, 12.0) }
+    controls = Controls { ..leg.controls(), foredeck: :stand_by }
+    a = still.advance(wind, controls, 1.0)
+    b = swept.advance(in_a_tide(wind, current), controls, 1.0)
+
+    expect (b.motion.position - a.motion.position - current * a.time).length() < 1e-6
+    expect within_half_turn(b.motion.heading - a.motion.heading).abs() < 1e-6
+    expect b.headway.is_near(a.headway, 1e-6) and b.is_in_irons == a.is_in_irons
+    expect swept.log().map(it => (it.time, it.event)) == still.log().map(it => (it.time, it.event))
+    for i, sail in swept.sails() {
+      expect (sail.force - still.sails()[i].force).length() < 1e-3
+      expect sail.flapping.is_near(still.sails()[i].flapping, 1e-6)
+    }
+  }
+}
 
 type FrameRate = Int where 1 <= it <= 1000
 
