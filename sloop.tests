@@ -537,6 +537,32 @@ test "she casts off on either tack without a turn" {
   expect boat.events() == [:caught_mooring, :cast_off]
 }
 
+// This crew can catch the buoy at any moment, and the slack pennant lets her sail on.
+fn launch_within_reach(start: Motion) -> Boat {
+  mooring = Mooring { ..samples.mooring(), reach: 1000.0, speed_limit: 50.0 }
+  Boat.new(design, Harbor { ..harbor, mooring }, start)
+}
+
+test "being moored, even for one step, starts the 15 seconds of pinching again" {
+  (seconds, turns) = each<(Int, List<Event>)>((10, []), (16, [:tacked(:starboard)]))
+  var boat = launch_within_reach(under_way(30.0, 1.8))
+  _ = boat.steer(30.0, breeze, sheeted(8.0), 10)
+  for foredeck in [Foredeck.pick_up, :cast_off] {
+    _ = boat.advance(breeze, Controls { ..sheeted(8.0), foredeck }, 0.005)
+  }
+
+  _ = boat.steer(30.0, breeze, sheeted(8.0), seconds)
+  expect boat.steer(300.0, breeze, sheeted(15.0), 90).headway > 2.0
+  expect boat.events() == [:caught_mooring, :cast_off] + turns
+}
+
+test "a tack that ends in the step when she catches the buoy is logged first" {
+  var boat = launch_within_reach(under_way(50.0, 2.0))
+  _ = boat.advance(breeze, sheeted(15.0), 1.0)
+  _ = boat.advance(Conditions { ..breeze, wind_from: 100.0 }, reaching, 0.005)
+  expect boat.events() == [:tacked(:starboard), :caught_mooring]
+}
+
 // Bad input
 
 test "a bad number is refused, and the boat is left as she was" {
