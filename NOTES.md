@@ -23,6 +23,9 @@ None.
   logged like any other turn. Under 0.1 m/s of that wind, no turn is judged.
 - A gybe is a turn. The booms cross when the wind is 15° past the stern, and any smaller swing is
   wavering. If she has no headway then, it's logged when she's next sailing, pinched or not.
+- A turn is a gybe if the wind crossed her stern an odd number of times since she was last sailing,
+  and otherwise it's a tack. A wind that jumps to her other side has crossed the stern if it lands
+  abaft the beam.
 - A failed tack is logged when she has come within 20° of the wind and is next sailing on the same
   side. The library can't tell that from a shot at the buoy that's given up.
 - No turn is logged while she's aground or moored, nor for the first tack that she sails on after

@@ -41,7 +41,7 @@ pub type TurnWatch {
   pub readonly windward: Side? = none,
   // The side that it came over when she was last sailing.
   pub readonly last_tack: Side? = none,
-  // Whether the wind last changed sides across the stern.
+  // Whether the wind has crossed her stern since she was last sailing, and hasn't crossed it back.
   crossed_astern: Bool = false,
   // Whether she has been head to wind since she was last sailing.
   has_luffed: Bool = false,
@@ -79,7 +79,8 @@ pub fn TurnWatch.observe(edit self, seen: Sighting?) -> Event? {
 
   side = windward_side(@windward, sighting.wind_angle)
   if @windward != side {
-    (@crossed_astern, @drawing_time) = (sighting.wind_angle.abs() > 90.0, 0s)
+    if sighting.wind_angle.abs() > 90.0 { @crossed_astern = not @crossed_astern }
+    @drawing_time = 0s
   }
 
   @windward = side
@@ -94,7 +95,7 @@ pub fn TurnWatch.observe(edit self, seen: Sighting?) -> Event? {
   if not sighting.is_plainly_sailing() and @drawing_time < pinching_time { return none }
 
   turn = @turn_ending_on(side)
-  (@last_tack, @has_luffed) = (side, false)
+  (@last_tack, @has_luffed, @crossed_astern) = (side, false, false)
   turn
 }
 

@@ -48,6 +48,16 @@ test "in irons, no swing counts until she has headway again" {
   expect turns_in(swings + [stopped(0.0), moving(70.0)]) == [:failed_tack(:starboard)]
 }
 
+test "a gybe without headway is still a gybe, if her bow then wavers across the wind" {
+  swings = [170.0, -160.0, -90.0, -10.0, 5.0, -10.0].map(stopped)
+  expect turns_in([moving(150.0)] + swings + [moving(-45.0)]) == [:gybed(:port)]
+}
+
+test "a tack without headway is still a tack, if her stern then swings across the wind and back" {
+  swings = [0.0, -90.0, -170.0, 160.0, -160.0].map(stopped)
+  expect turns_in([moving(45.0)] + swings + [moving(-150.0)]) == [:tacked(:port)]
+}
+
 test "missing stays and wearing round is a failed tack and a gybe" {
   expect turns([45.0, -5.0, 60.0, 179.0, -150.0, -45.0])
     == [:failed_tack(:starboard), :gybed(:port)]
