@@ -3,6 +3,8 @@
 // A turn isn't counted when the bow crosses the wind, since a wavering bow does that many times.
 // It's counted when the boat is next sailing, if that's on the other side.
 
+part turn_rules
+
 import ./logbook { Event }
 import ./motion { step_time }
 
@@ -54,6 +56,9 @@ pub fn TurnWatch.new() -> TurnWatch { TurnWatch {} }
 
 // She leaves a mooring on whichever side she likes, and that isn't a turn.
 pub fn TurnWatch.forget_tack(edit self) { @last_tack = none }
+
+// Whether she has yet to sail on a tack, or to begin pinching on one.
+pub spec fn TurnWatch.is_fresh(self) -> Bool { @last_tack is none and @drawing_time == 0s }
 
 pub spec fn TurnWatch.has_turned_since(self, before: TurnWatch) -> Bool {
   before.last_tack is some(was) and @last_tack is some(now) and was != now

@@ -1,0 +1,112 @@
+// What the log has to say at each step of any voyage, and a proof that the watch says it.
+//
+// A voyage has a sighting for each 5 ms step, which is none in a calm. The angles and the time are
+// spelled out, so that they don't share the code's slips.
+
+part of turns
+
+// `windward` is the side that the wind came over before the first step, if she has ever felt one.
+spec data Voyage { windward: Side?, steps: [Sighting?] }
+
+// Returns the entry that's due at a step.
+spec fn Voyage.entry_at(self, at: Int) -> Event? {
+  before = @last_sailing_before(at)
+  if not @is_sailing(at) or before < 0 { return none }
+
+  side = try @windward_at(at)
+  if @windward_at(before) != side {
+    return if @stern_crossings(before, at) % 2 == 1 { :gybed(side) } else { :tacked(side) }
+  }
+
+  if (any step in before + 1..at { @is_head_to_wind(step) }) { :failed_tack(side) } else { none }
+}
+
+spec fn Voyage.seen(self, at: Int) -> Sighting? {
+  if 0 <= at < @steps.size { @steps[at] } else { none }
+}
+
+// The wind stays on the side where it was in a calm, and within 15 degrees of dead downwind.
+spec fn Voyage.windward_at(self, at: Int) -> Side? {
+  decreases at + 1
+
+  if at < 0 { return @windward }
+  before = @windward_at(at - 1)
+  seen = @seen(at) else return before
+  if before is not none and not -165.0 <= seen.wind_angle <= 165.0 { return before }
+  if seen.wind_angle >= 0.0 { :starboard } else { :port }
+}
+
+spec fn Voyage.is_head_to_wind(self, at: Int) -> Bool {
+  @seen(at) is some(seen) and -20.0 < seen.wind_angle < 20.0
+}
+
+spec fn Voyage.is_drawing(self, at: Int) -> Bool {
+  @seen(at) is some(seen) and seen.has_headway and seen.is_pulled_ahead and not @is_head_to_wind(at)
+}
+
+// Returns for how many steps in a row her sails have drawn on one side, up to and including this.
+spec fn Voyage.steps_drawn(self, at: Int) -> Int {
+  claim result >= 0
+  decreases at + 1
+
+  if at < 0 or not @is_drawing(at) { return 0 }
+  if @windward_at(at) == @windward_at(at - 1) { @steps_drawn(at - 1) + 1 } else { 1 }
+}
+
+spec fn Voyage.is_sailing(self, at: Int) -> Bool {
+  @seen(at) is some(seen) and seen.has_headway and not -35.0 < seen.wind_angle < 35.0
+    or @steps_drawn(at) >= 3000
+}
+
+// Returns -1 if she hasn't sailed yet.
+spec fn Voyage.last_sailing_before(self, at: Int) -> Int {
+  claim -1 <= result < max(at, 0)
+  decreases at
+
+  if at <= 0 { -1 } else if @is_sailing(at - 1) { at - 1 } else { @last_sailing_before(at - 1) }
+}
+
+// Returns how often the wind changed sides abaft the beam, after one step and up to another.
+spec fn Voyage.stern_crossings(self, from: Int, to: Int) -> Int {
+  claim result >= 0
+  decreases to - from
+
+  if to <= from { return 0 }
+  is_astern = @seen(to) is some(seen) and not -90.0 <= seen.wind_angle <= 90.0
+  has_crossed = @windward_at(to) != @windward_at(to - 1)
+  @stern_crossings(from, to - 1) + if has_crossed and is_astern { 1 } else { 0 }
+}
+
+// **One turn, one entry.** Returns what the watch logs at each step, from when she's launched or
+// cast off.
+pub fn entries_on(edit watch: TurnWatch, steps: [Sighting?]) -> List<Event?> {
+  spec voyage = Voyage { windward: old watch.windward, steps }
+  proved require watch.is_fresh()
+  proved require every step in steps { step is not some(seen) or not seen.wind_angle.is_nan() }
+
+  claim result.size == steps.size
+  claim every at, entry in result { entry == voyage.entry_at(at) }
+
+  var entries = List<Event?>()
+  for at, step in steps {
+    invariant entries.size == at and every i, entry in entries { entry == voyage.entry_at(i) }
+    invariant watch.has_followed(voyage, at)
+
+    entries.push(watch.observe(step))
+  }
+
+  entries
+}
+
+// Whether the watch holds what it needs of the steps before `end`.
+spec fn TurnWatch.has_followed(self, voyage: Voyage, end: Int) -> Bool {
+  sailed = voyage.last_sailing_before(end)
+  if @windward != voyage.windward_at(end - 1) { return false }
+  if @drawing_time.micros() != 5000 * min(voyage.steps_drawn(end - 1), 3000) { return false }
+  if sailed < 0 { return @last_tack is none }
+
+  @last_tack is not none
+    and @last_tack == voyage.windward_at(sailed)
+    and @crossed_astern == (voyage.stern_crossings(sailed, end - 1) % 2 == 1)
+    and @has_luffed == any step in sailed + 1..end { voyage.is_head_to_wind(step) }
+}
