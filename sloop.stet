@@ -1,5 +1,7 @@
 // Sails a heavy wooden sloop through wind and tide, for a game that's written in C.
 
+part src/rules
+
 import vectors { vec2 }
 
 import ./src/chart { Chart }
@@ -8,7 +10,7 @@ import ./src/controls { Controls }
 import ./src/hull { Hull, wind_fraction_on_deck }
 import ./src/logbook { Entry, Event }
 import ./src/mooring { Foredeck, Mooring, Pickup }
-import ./src/motion { Load, Motion, Vector, angle_from, no_load, step_time }
+import ./src/motion { Load, Motion, Vector, angle_from, direction, no_load, step_time }
 import ./src/problems { Problem, check }
 import ./src/rig { Rig }
 import ./src/sail { Sail, SailState, Trim }
@@ -61,6 +63,7 @@ pub type Boat {
   // What was lost or gained by rounding that to a microsecond, from -0.5 up to 0.5 of one.
   spare_microsecond: F64 = 0.0,
 }
+  claim if @pickup == :moored { @turns.last_tack is none }
 
 // Puts a boat on the water. She keeps her own copy of the tables.
 export fn Boat.new(design: Design, harbor: Harbor, start: Motion) -> Boat fails Problem {
@@ -143,6 +146,24 @@ fn Boat.step(edit self, conditions: Conditions, controls: Controls) fails Proble
       == turns_in(old @entries) + if @turns.has_turned_since(old @turns) { 1 } else { 0 }
   }
 
+  // However the step ends, the watch is shown how she lies, and just what it finds is logged.
+  claim if succeeds {
+    (watch, turn) = @watched_since(old self, conditions, controls.trims)
+    maneuvers_in(@entries) == maneuvers_in(old @entries) + listed(turn)
+      and (@pickup == :moored or @turns == watch)
+  }
+
+  claim every entry in @entries[old @entries.size..] {
+    identical(entry.time, @time.float_seconds())
+  }
+
+  // No turn is logged while she's aground or moored, and she leaves a mooring on no tack.
+  claim if @touched_at is not none or old @pickup == :moored {
+    maneuvers_in(@entries) == maneuvers_in(old @entries)
+  }
+
+  claim if succeeds and old @pickup == :moored { @turns.is_fresh() }
+
   claim if fails { identical(self, old self) }
 
   sail_load = @rig.load(@set_sails(conditions, controls.trims))
@@ -153,14 +174,11 @@ fn Boat.step(edit self, conditions: Conditions, controls: Controls) fails Proble
   @tend_mooring(controls.foredeck)
 }
 
-spec fn turns_in(entries: [Entry]) -> Int {
-  entries.count(entry => entry.event is :tacked(_) | :gybed(_))
-}
-
 // The bottom stops her dead, just short of where she'd touch. So she can be backed off again, but
 // not once the tide has dropped.
 fn Boat.move_or_ground(edit self, next: Motion, tide_height: F64) {
   claim turns_in(@entries) == turns_in(old @entries)
+  claim maneuvers_in(@entries) == maneuvers_in(old @entries)
 
   if @chart.is_passable(@hull, @motion, next, tide_height) {
     @motion = next
@@ -203,11 +221,20 @@ fn Boat.is_clear_of(self, touched_at: Vector, tide_height: F64) -> Bool {
 }
 
 fn Boat.watch_turns(edit self, conditions: Conditions, sail_load: Load) {
+  spec watched = (old @turns).after((old self).sighting(conditions, sail_load))
+  claim @turns == watched.0
+  claim maneuvers_in(@entries) == maneuvers_in(old @entries) + listed(watched.1)
+  claim turns_in(@entries)
+    == turns_in(old @entries) + if @turns.has_turned_since(old @turns) { 1 } else { 0 }
+
   if @turns.observe(@sighting(conditions, sail_load)) is some(turn) { @record(turn) }
 }
 
 // Returns how she lies to the wind, or none in a calm.
 fn Boat.sighting(self, conditions: Conditions, sail_load: Load) -> Sighting? {
+  spec is_free = @touched_at is none and @pickup != :moored
+  claim identical(result, how_she_lies(@motion, conditions, is_free, sail_load))
+
   wind = conditions.wind_over_water()
   if wind.length() < least_wind { return none }
 
@@ -221,6 +248,9 @@ fn Boat.sighting(self, conditions: Conditions, sail_load: Load) -> Sighting? {
 }
 
 fn Boat.tend_mooring(edit self, order: Foredeck) {
+  claim turns_in(@entries) == turns_in(old @entries)
+  claim maneuvers_in(@entries) == maneuvers_in(old @entries)
+
   (pickup, event) = @mooring.tend(@pickup, order, @distance_to_buoy(), @motion.speed())
   @pickup = pickup
   if pickup == :moored { @turns.forget_tack() }

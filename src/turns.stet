@@ -104,6 +104,13 @@ pub fn TurnWatch.observe(edit self, seen: Sighting?) -> Event? {
   turn
 }
 
+// The same call, in a form that a claim can make.
+pub fn TurnWatch.after(self, seen: Sighting?) -> (TurnWatch, Event?) {
+  var watch = copy self
+  turn = watch.observe(seen)
+  (watch, turn)
+}
+
 fn TurnWatch.turn_ending_on(self, side: Side) -> Event? {
   last_tack = try @last_tack
   if side != last_tack {

@@ -1,0 +1,49 @@
+// The terms that the boat's claims use. They're written out apart from the code, so that they don't
+// share its slips.
+
+part of sloop
+
+spec fn turns_in(entries: [Entry]) -> Int {
+  entries.count(entry => entry.event is :tacked(_) | :gybed(_))
+}
+
+spec fn maneuvers_in(entries: [Entry]) -> [Event] {
+  entries
+    .map(entry => entry.event)
+    .filter(event => event is :tacked(_) | :gybed(_) | :failed_tack(_))
+}
+
+spec fn listed(event: Event?) -> [Event] {
+  if event is some(it) { [it] } else { [] }
+}
+
+// Returns what her watch makes of the step that she has just taken, and the turn that it finds.
+spec fn Boat.watched_since(
+  self,
+  before: Boat,
+  conditions: Conditions,
+  trims: [Trim],
+) -> (TurnWatch, Event?) {
+  sails = before.rig.set(before.motion, conditions, trims, before.turns.windward)
+  is_free = @touched_at is none and before.pickup != :moored
+  before.turns.after(how_she_lies(@motion, conditions, is_free, before.rig.load(sails)))
+}
+
+// Both the wind and her way are taken over the water, and not over the ground.
+spec fn how_she_lies(
+  motion: Motion,
+  conditions: Conditions,
+  is_free: Bool,
+  sails: Load,
+) -> Sighting? {
+  current = direction(conditions.current_toward) * conditions.current_speed
+  wind = direction(conditions.wind_from) * -conditions.wind_speed - current
+  if wind.length() < 0.1 { return none }
+
+  ahead = direction(motion.heading)
+  Sighting {
+    wind_angle: (-wind.cross(ahead)).atan2(-wind.dot(ahead)).to_degrees(),
+    has_headway: is_free and (motion.velocity - current).dot(ahead) > 0.0,
+    is_pulled_ahead: sails.force.y > 0.0,
+  }
+}
