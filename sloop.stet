@@ -60,13 +60,16 @@ pub type Boat {
   time: Duration = 0s,
   // Time that the game has passed in, and that didn't fill a step.
   spare_time: Duration = 0s,
-  // What was lost or gained by rounding that to a microsecond, from -0.5 up to 0.5 of one.
-  spare_microsecond: F64 = 0.0,
+  // The part of a microsecond that's left over. Starting at a half rounds the total to the nearest.
+  spare_microsecond: F64 = 0.5,
 }
+  claim 0s <= @spare_time < 5ms and 0.0 <= @spare_microsecond <= 1.0
   claim if @pickup == :moored { @turns.last_tack is none }
 
 // Puts a boat on the water. She keeps her own copy of the tables.
 export fn Boat.new(design: Design, harbor: Harbor, start: Motion) -> Boat fails Problem {
+  claim if succeeds { result.time == 0s and result.spare_time == 0s }
+
   design.hull.check()
   rig = Rig.new(design.sails)
   harbor.chart.check()
@@ -93,24 +96,46 @@ export fn Boat.advance(
   // **Same sailing, same result.** Only a runaway can fail after something has changed.
   claim if fails and not fails Problem.runaway { identical(self, old self) }
 
+  // Each call's time is either sailed or carried to the next, to within 0.00001 microseconds.
+  claim if succeeds and 0s <= old @time <= 1_000_000h {
+    given = @microseconds_given() - (old self).microseconds_given()
+    adds_up(given, @spare_microsecond, seconds, old @spare_microsecond)
+  }
+
+  claim if succeeds { identical(result.time, @time.float_seconds()) }
+
   conditions.check()
   check(:rudder_angle, controls.rudder)
   @rig.check_trims(controls.trims)
   check(:elapsed_time, seconds)
 
-  // Rounding lets 0.3 s fill 60 steps, though its float is a little short. What's rounded off is
-  // carried too, or it would add up over many frames.
-  exact = seconds * 1e6 + @spare_microsecond
-  microseconds = exact.round_half_ceiling().to_int() else panic("the time was just checked")
+  (microseconds, fraction) = in_microseconds(seconds, @spare_microsecond)
   var remaining = @spare_time + microseconds * 1us
   while remaining >= step_time {
+    invariant remaining >= 0s
+    invariant if 0s <= old @time <= 1_000_000h {
+      @time.micros() + remaining.micros() == (old self).microseconds_given() + microseconds
+    }
+
     @step(conditions, controls)
     remaining -= step_time
   }
 
-  (@spare_time, @spare_microsecond) = (remaining, exact - F64(microseconds))
+  (@spare_time, @spare_microsecond) = (remaining, fraction)
   @sail_states = @set_sails(conditions, controls.trims)
   @report(conditions)
+}
+
+// Returns some seconds and a carried fraction as whole microseconds, and the fraction that's left.
+// Rounding lets 0.3 s fill 60 steps, though its float is a little short. What's rounded off is
+// carried, or it would add up over many frames.
+fn in_microseconds(seconds: F64, carried: F64) -> (Int, F64) {
+  proved require 0.0 <= seconds <= 3600.0 and 0.0 <= carried <= 1.0
+  claim 0.0 <= result.1 <= 1.0 and adds_up(result.0, result.1, seconds, carried)
+
+  exact = seconds * 1e6 + carried
+  whole = exact.floor().to_int() else panic("the time was just checked")
+  (whole, exact - exact.floor())
 }
 
 // Returns each sail as the last `advance` left it, or nothing before the first. The slice lasts
@@ -164,6 +189,7 @@ fn Boat.step(edit self, conditions: Conditions, controls: Controls) fails Proble
 
   claim if succeeds and old @pickup == :moored { @turns.is_fresh() }
 
+  claim if succeeds { @time == old @time + 5ms }
   claim if fails { identical(self, old self) }
 
   sail_load = @rig.load(@set_sails(conditions, controls.trims))

@@ -563,6 +563,16 @@ test "a tack that ends in the step when she catches the buoy is logged first" {
   expect boat.events() == [:tacked(:starboard), :caught_mooring]
 }
 
+// Time
+
+test "frames too short for a microsecond add up, and 0.3 s fills 60 steps" {
+  var boat = launch(under_way(0.0, 2.0))
+  expect boat.advance(calm, idle, 0.3).time == 0.3
+  for _ in 0..19_990 { expect boat.advance(calm, idle, 0.25e-6).time == 0.3 }
+  for _ in 0..10 { _ = boat.advance(calm, idle, 0.25e-6) }
+  expect boat.report(calm).time == 0.305
+}
+
 // Bad input
 
 test "a bad number is refused, and the boat is left as she was" {

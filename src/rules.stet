@@ -47,3 +47,12 @@ spec fn how_she_lies(
     is_pulled_ahead: sails.force.y > 0.0,
   }
 }
+
+// Returns the whole microseconds that she has sailed, or is holding for the next call.
+spec fn Boat.microseconds_given(self) -> Int { @time.micros() + @spare_time.micros() }
+
+// Whether some microseconds and a fraction of one are some seconds and the fraction before them.
+spec fn adds_up(microseconds: Int, fraction: F64, seconds: F64, fraction_before: F64) -> Bool {
+  0 <= microseconds <= 3_600_000_002
+    and (F64(microseconds) + fraction).is_near(seconds * 1e6 + fraction_before, 1e-5)
+}
