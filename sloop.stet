@@ -96,11 +96,16 @@ export fn Boat.advance(
   // **Same sailing, same result.** Only a runaway can fail after something has changed.
   claim if fails and not fails Problem.runaway { identical(self, old self) }
 
-  // Each call's time is either sailed or carried to the next, to within 0.00001 microseconds.
-  claim if succeeds and 0s <= old @time <= 1_000_000h {
+  // Each call's time is either sailed or carried to the next, to within 0.00001 microseconds. The
+  // limit of a million hours keeps her clock within a Duration's range.
+  spec is_clock_in_range = 0s <= old @time <= 1_000_000h
+  claim if succeeds and is_clock_in_range {
     given = @microseconds_given() - (old self).microseconds_given()
     adds_up(given, @spare_microsecond, seconds, old @spare_microsecond)
   }
+
+  // A call does nothing to her but take whole steps.
+  claim if succeeds and is_clock_in_range { @is_steps_from(old self, conditions, controls) }
 
   claim if succeeds { identical(result.time, @time.float_seconds()) }
 
@@ -110,15 +115,20 @@ export fn Boat.advance(
   check(:elapsed_time, seconds)
 
   (microseconds, fraction) = in_microseconds(seconds, @spare_microsecond)
+  spec var steps = 0
   var remaining = @spare_time + microseconds * 1us
   while remaining >= step_time {
-    invariant remaining >= 0s
-    invariant if 0s <= old @time <= 1_000_000h {
-      @time.micros() + remaining.micros() == (old self).microseconds_given() + microseconds
+    invariant remaining >= 0s and steps >= 0
+    invariant (old self).after_steps(conditions, controls, steps) is some(boat)
+      and identical(self, boat)
+    invariant if is_clock_in_range {
+      @time.micros() == (old @time).micros() + 5000 * steps
+        and @time.micros() + remaining.micros() == (old self).microseconds_given() + microseconds
     }
 
     @step(conditions, controls)
     remaining -= step_time
+    spec steps += 1
   }
 
   (@spare_time, @spare_microsecond) = (remaining, fraction)

@@ -56,3 +56,36 @@ spec fn adds_up(microseconds: Int, fraction: F64, seconds: F64, fraction_before:
   0 <= microseconds <= 3_600_000_002
     and (F64(microseconds) + fraction).is_near(seconds * 1e6 + fraction_before, 1e-5)
 }
+
+// Returns her after a step, or none if she runs away.
+fn Boat.after_step(self, conditions: Conditions, controls: Controls) -> Boat? {
+  var boat = copy self
+  boat.step(conditions, controls) catch _ { return none }
+  boat
+}
+
+spec fn Boat.after_steps(self, conditions: Conditions, controls: Controls, count: Int) -> Boat? {
+  decreases count
+
+  if count <= 0 { return self }
+  (try @after_steps(conditions, controls, count - 1)).after_step(conditions, controls)
+}
+
+// Whether two boats differ only in the time that's carried and in the sails that are shown.
+spec fn Boat.sails_as(self, other: Boat) -> Bool {
+  identical(self, Boat {
+    ..other,
+    spare_time: @spare_time,
+    spare_microsecond: @spare_microsecond,
+    sail_states: @sail_states,
+  })
+}
+
+// Whether she's what another boat becomes after as many steps as their clocks differ by.
+spec fn Boat.is_steps_from(self, start: Boat, conditions: Conditions, controls: Controls) -> Bool {
+  elapsed = @time.micros() - start.time.micros()
+  elapsed >= 0
+    and elapsed % 5000 == 0
+    and start.after_steps(conditions, controls, elapsed / 5000) is some(boat)
+    and @sails_as(boat)
+}
