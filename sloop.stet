@@ -63,11 +63,24 @@ pub type Boat {
   // The part of a microsecond that's left over. Starting at a half rounds the total to the nearest.
   spare_microsecond: F64 = 0.5,
 }
+  claim @hull.is_valid() and @chart.is_valid() and @mooring.is_valid()
   claim 0s <= @spare_time < 5ms and 0.0 <= @spare_microsecond <= 1.0
   claim if @pickup == :moored { @turns.last_tack is none }
 
 // Puts a boat on the water. She keeps her own copy of the tables.
 export fn Boat.new(design: Design, harbor: Harbor, start: Motion) -> Boat fails Problem {
+  claim succeeds
+    == (design.hull.is_valid()
+      and (every sail in design.sails { sail.is_valid() })
+      and harbor.chart.is_valid()
+      and harbor.mooring.is_valid()
+      and start.is_valid())
+
+  claim if succeeds {
+    identical((result.hull, result.chart), (design.hull, harbor.chart))
+      and identical(result.mooring, harbor.mooring)
+  }
+
   claim if succeeds { result.time == 0s and result.spare_time == 0s }
 
   design.hull.check()
@@ -95,6 +108,14 @@ export fn Boat.advance(
 ) -> Report fails Problem {
   // **Same sailing, same result.** Only a runaway can fail after something has changed.
   claim if fails and not fails Problem.runaway { identical(self, old self) }
+
+  // Bad input is refused, and nothing else is.
+  claim (succeeds or fails Problem.runaway)
+    == (conditions.is_valid()
+      and -90.0 <= controls.rudder <= 90.0
+      and controls.trims.size == @rig.sail_count()
+      and (every trim in controls.trims { trim.is_valid() })
+      and 0.0 <= seconds <= 3600.0)
 
   // Each call's time is either sailed or carried to the next, to within 0.00001 microseconds. The
   // limit of a million hours keeps her clock within a Duration's range.
@@ -199,6 +220,7 @@ fn Boat.step(edit self, conditions: Conditions, controls: Controls) fails Proble
 
   claim if succeeds and old @pickup == :moored { @turns.is_fresh() }
 
+  claim identical((@hull, @rig, @chart, @mooring), old (@hull, @rig, @chart, @mooring))
   claim if succeeds { @time == old @time + 5ms }
   claim if fails { identical(self, old self) }
 

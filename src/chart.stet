@@ -3,7 +3,7 @@
 import vectors { vec2 }
 
 import ./hull { Hull }
-import ./motion { Motion, Vector }
+import ./motion { Motion, Vector, is_position }
 import ./problems { Problem, check }
 
 // A square grid of soundings. Between them the bottom slopes evenly, and beyond the grid it's as
@@ -20,7 +20,18 @@ pub data Chart {
   depths: List<F64>,
 }
 
+pub spec fn Chart.is_valid(self) -> Bool {
+  is_position(@southwest)
+    and 0.1 <= @spacing <= 1e7
+    and @columns >= 1
+    and @depths.size >= 1
+    and @depths.size % @columns == 0
+    and every depth in @depths { -1e4 <= depth <= 2e4 }
+}
+
 pub fn Chart.check(self) fails Problem {
+  claim succeeds == @is_valid()
+
   check(:position, @southwest.x)
   check(:position, @southwest.y)
   check(:spacing, @spacing)

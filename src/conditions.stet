@@ -22,6 +22,14 @@ pub data Conditions {
   tide_height: F64 = 0.0,
 }
 
+pub spec fn Conditions.is_valid(self) -> Bool {
+  -1e6 <= @wind_from <= 1e6
+    and 0.0 <= @wind_speed <= 50.0
+    and -1e6 <= @current_toward <= 1e6
+    and 0.0 <= @current_speed <= 10.0
+    and -50.0 <= @tide_height <= 50.0
+}
+
 pub fn Conditions.check(self) {
   check(:bearing, @wind_from)
   check(:wind_speed, @wind_speed)

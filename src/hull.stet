@@ -30,7 +30,25 @@ pub data Hull {
   resistance: List<ResistanceRow>,
 }
 
+pub spec fn Hull.is_valid(self) -> Bool {
+  rows = @resistance
+  50.0 <= @mass <= 1e7
+    and 1.0 <= @length <= 100.0
+    and 0.0 <= @draft <= 100.0
+    and -100.0 <= @keel_ahead <= 100.0
+    and 0.0 <= @keel_area <= 1e4
+    and 0.0 <= @rudder_area <= 1e4
+    and 0.0 <= @windage_area <= 1e4
+    and rows.size >= 2
+    and rows[0].speed == 0.0
+    and rows[0].force == 0.0
+    and (every row in rows { 0.0 <= row.speed <= 50.0 and 0.0 <= row.force <= 1e9 })
+    and every i in 1..rows.size { rows[i - 1].speed < rows[i].speed and rows[i].force > 0.0 }
+}
+
 pub fn Hull.check(self) fails Problem {
+  claim succeeds == @is_valid()
+
   check(:mass, @mass)
   check(:length, @length)
   check(:draft, @draft)

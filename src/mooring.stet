@@ -2,7 +2,7 @@
 
 import ./hull { Hull }
 import ./logbook { Event }
-import ./motion { Load, Motion, Vector, no_load }
+import ./motion { Load, Motion, Vector, is_position, no_load }
 import ./problems { check }
 
 pub data Mooring {
@@ -23,6 +23,10 @@ pub type Pickup = free | too_fast | moored
 // A miss is logged once the buoy is this many meters out of reach, so that hovering at the edge of
 // reach is one miss.
 const miss_margin = 1.0
+
+pub spec fn Mooring.is_valid(self) -> Bool {
+  is_position(@position) and 0.0 <= @reach <= 1000.0 and 0.0 <= @speed_limit <= 50.0
+}
 
 pub fn Mooring.check(self) {
   check(:position, @position.x)

@@ -42,6 +42,15 @@ pub fn within_half_turn(angle: F64) -> F64 { angle - 360.0 * (angle / 360.0).rou
 // Returns the angle that a flow comes from, from -180 to 180.
 pub fn angle_from(flow: Vector) -> F64 { (-flow.x).atan2(-flow.y).to_degrees() }
 
+pub spec fn is_position(place: Vector) -> Bool { -1e7 <= place.x <= 1e7 and -1e7 <= place.y <= 1e7 }
+
+pub spec fn Motion.is_valid(self) -> Bool {
+  is_position(@position)
+    and -1e6 <= @heading <= 1e6
+    and 0.0 <= @velocity.length() <= 50.0
+    and -720.0 <= @turn_rate <= 720.0
+}
+
 pub fn Motion.check(self) {
   check(:position, @position.x)
   check(:position, @position.y)

@@ -11,7 +11,12 @@ pub type Rig { sails: List<Rigged> }
 // The fraction is of the wind at 10 m, and is what blows at this sail's height.
 type Rigged { sail: Sail, wind_fraction: F64 }
 
+pub spec fn Rig.sail_count(self) -> Int { @sails.size }
+
 pub fn Rig.new(sails: [Sail]) -> Rig {
+  claim succeeds == every sail in sails { sail.is_valid() }
+  claim if succeeds { result.sail_count() == sails.size }
+
   for sail in sails { sail.check() }
   Rig {
     sails: sails.map(sail => Rigged { sail, wind_fraction: wind_fraction(sail.center_height) }),
@@ -22,6 +27,9 @@ pub fn Rig.new(sails: [Sail]) -> Rig {
 fn wind_fraction(height: F64) -> F64 { (height / 10.0).pow(0.11) }
 
 pub fn Rig.check_trims(self, trims: [Trim]) fails Problem {
+  claim succeeds == (trims.size == @sail_count() and every trim in trims { trim.is_valid() })
+  claim never fails Problem.runaway
+
   if trims.size != @sails.size { fail :wrong_trim_count }
   for trim in trims { trim.check() }
 }

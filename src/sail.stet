@@ -52,7 +52,25 @@ pub data SailState {
   force: Vector,
 }
 
+pub spec fn Sail.is_valid(self) -> Bool {
+  rows = @coefficients
+  [first, .., last] = rows else return false
+  0.0 <= @area <= 1e4
+    and -100.0 <= @pivot_ahead <= 100.0
+    and 0.0 <= @center_aft <= 100.0
+    and 0.0 <= @center_height <= 100.0
+    and 0.0 <= @luff_angle <= 90.0
+    and first.attack == 0.0
+    and first.lift == 0.0
+    and last.attack == 180.0
+    and last.lift == 0.0
+    and (every row in rows { -5.0 <= row.lift <= 5.0 and 0.0 <= row.drag <= 5.0 })
+    and every i in 1..rows.size { rows[i - 1].attack < rows[i].attack }
+}
+
 pub fn Sail.check(self) fails Problem {
+  claim succeeds == @is_valid()
+
   check(:area, @area)
   check(:place_aboard, @pivot_ahead)
   check(:size_of_rig, @center_aft)
@@ -73,6 +91,8 @@ pub fn Sail.check(self) fails Problem {
     if not @coefficients[i - 1].attack < @coefficients[i].attack { fail :bad_sail_table }
   }
 }
+
+pub spec fn Trim.is_valid(self) -> Bool { 0.0 <= @sheet <= 90.0 and 0.0 <= @hoist <= 1.0 }
 
 pub fn Trim.check(self) {
   check(:sail_angle, @sheet)
