@@ -128,7 +128,14 @@ export fn Boat.advance(
   // A call does nothing to her but take whole steps.
   claim if succeeds and is_clock_in_range { @is_steps_from(old self, conditions, controls) }
 
-  claim if succeeds { identical(result.time, @time.float_seconds()) }
+  // The game is told what the rules went by.
+  claim if succeeds {
+    identical((result.time, result.motion), (@time.float_seconds(), @motion))
+      and identical(result.distance_to_buoy, @meters_from_bow_to_buoy())
+      and identical(result.speed_over_ground, @speed_over_ground())
+      and result.is_moored == (@pickup == :moored)
+      and result.is_aground == (@touched_at is not none)
+  }
 
   conditions.check()
   check(:rudder_angle, controls.rudder)
@@ -182,11 +189,12 @@ fn Boat.step(edit self, conditions: Conditions, controls: Controls) fails Proble
   claim if succeeds and old @pickup != :moored {
     (@pickup == :moored)
       == (controls.foredeck == :pick_up
-        and @distance_to_buoy() <= @mooring.reach
-        and @motion.speed() < @mooring.speed_limit)
+        and @meters_from_bow_to_buoy() <= @mooring.reach
+        and @speed_over_ground() < @mooring.speed_limit)
   }
 
   claim if old @pickup == :moored and controls.foredeck != :cast_off { @pickup == :moored }
+  claim if succeeds and controls.foredeck == :cast_off { @pickup != :moored }
 
   // **The bottom is solid.**
   claim identical(@motion.position, old @motion.position)
@@ -315,7 +323,11 @@ fn Boat.tend_mooring(edit self, order: Foredeck) {
   if event is some(happened) { @record(happened) }
 }
 
-fn Boat.distance_to_buoy(self) -> F64 { @mooring.from_bow(@hull, @motion).length() }
+fn Boat.distance_to_buoy(self) -> F64 {
+  claim identical(result, @meters_from_bow_to_buoy())
+
+  @mooring.from_bow(@hull, @motion).length()
+}
 
 fn Boat.record(edit self, event: Event) {
   @entries.push(Entry {

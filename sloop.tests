@@ -509,6 +509,24 @@ test "reach is from the bow" {
   expect boat.advance(calm, reaching, 1.0).is_moored == (heading == 90.0)
 }
 
+type Degrees = Int where 0 <= it <= 359
+
+// The distance is the one at the end of the step. The air and the water move with her, so her speed
+// through the water is always 0.
+test "from any side, a millimeter or a millimeter a second decides whether she's caught" (
+  heading: Degrees,
+  bearing: Degrees,
+  course: Degrees,
+) {
+  (distance, speed) = (each(1.999, 2.001), each(0.499, 0.501))
+  velocity = direction(F64(course)) * speed
+  bow = vec2(0.0, 30.0) + direction(F64(bearing)) * distance
+  position = bow - direction(F64(heading)) * 3.8 - velocity * 0.005
+  var boat = launch(Motion { position, heading: F64(heading), velocity, turn_rate: 0.0 })
+  report = boat.advance(in_a_tide(calm, velocity), reaching, 0.005)
+  expect report.is_moored == (distance < 2.0 and speed < 0.5)
+}
+
 fn moored() -> Boat {
   var boat = launch(Motion { ..under_way(0.0, 0.0), position: vec2(0.0, 26.0) })
   _ = boat.advance(breeze, reaching, 1.0)

@@ -95,7 +95,7 @@ fn clearance_over(depth: F64, hull: Hull, tide_height: F64) -> F64 {
 
 // Returns where the stern and the bow are.
 fn Chart.keel_on_grid(self, hull: Hull, motion: Motion) -> (Vector, Vector) {
-  to_bow = motion.on_chart(hull.bow())
+  to_bow = hull.to_bow(motion)
   (@on_grid(motion.position - to_bow), @on_grid(motion.position + to_bow))
 }
 

@@ -3,7 +3,7 @@
 import vectors { vec2 }
 
 import ./conditions { air_density }
-import ./motion { Load, Stream, Vector, direction, no_load }
+import ./motion { Load, Motion, Stream, Vector, direction, no_load }
 import ./problems { Problem, check }
 
 const water_density = 1025.0
@@ -70,6 +70,9 @@ pub fn Hull.check(self) fails Problem {
 
 pub fn Hull.bow(self) -> Vector { vec2(0.0, @length * 0.5) }
 fn Hull.stern(self) -> Vector { vec2(0.0, @length * -0.5) }
+
+// Returns the vector from her middle to her bow, on the chart.
+pub fn Hull.to_bow(self, motion: Motion) -> Vector { direction(motion.heading) * @bow().y }
 
 // Returns her moment of inertia in a turn. A yacht's radius of gyration is about a quarter of her
 // length, and the water that swings with her adds a little.

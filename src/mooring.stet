@@ -37,7 +37,7 @@ pub fn Mooring.check(self) {
 
 // Returns the vector from her bow to the buoy, on the chart.
 pub fn Mooring.from_bow(self, hull: Hull, motion: Motion) -> Vector {
-  @position - (motion.position + motion.on_chart(hull.bow()))
+  @position - (motion.position + hull.to_bow(motion))
 }
 
 // Returns how the pickup stands after a step, and what to log. The distance is from the bow, and

@@ -89,3 +89,15 @@ spec fn Boat.is_steps_from(self, start: Boat, conditions: Conditions, controls: 
     and start.after_steps(conditions, controls, elapsed / 5000) is some(boat)
     and @sails_as(boat)
 }
+
+spec fn Boat.meters_from_bow_to_buoy(self) -> F64 {
+  (angle, half) = (@motion.heading.to_radians(), @hull.length * 0.5)
+  east = @mooring.position.x - (@motion.position.x + angle.sin() * half)
+  north = @mooring.position.y - (@motion.position.y + angle.cos() * half)
+  (east * east + north * north).sqrt()
+}
+
+spec fn Boat.speed_over_ground(self) -> F64 {
+  (east, north) = (@motion.velocity.x, @motion.velocity.y)
+  (east * east + north * north).sqrt()
+}
