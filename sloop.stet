@@ -185,6 +185,8 @@ export fn Boat.sails(self) -> [SailState] { @sail_states }
 export fn Boat.log(self) -> [Entry] { @entries }
 
 fn Boat.step(edit self, conditions: Conditions, controls: Controls) fails Problem {
+  proved require conditions.is_valid()
+
   // **Pickup.**
   claim if succeeds and old @pickup != :moored {
     (@pickup == :moored)
@@ -201,6 +203,10 @@ fn Boat.step(edit self, conditions: Conditions, controls: Controls) fails Proble
       and identical(@motion.heading, old @motion.heading)
     or @chart.clearance(@hull, @motion, conditions.tide_height) >= 0.0
       and @chart.is_passable(@hull, old @motion, @motion, conditions.tide_height)
+
+  claim identical(@motion.position, old @motion.position)
+      and identical(@motion.heading, old @motion.heading)
+    or @chart.floats_both_ends(@hull, @motion, conditions.tide_height)
 
   // **One turn, one entry.** The log gains a turn exactly when she's sailing on a new tack.
   claim @entries.size >= old @entries.size

@@ -1,5 +1,7 @@
 // The depth of the water.
 
+part chart_rules
+
 import vectors { vec2 }
 
 import ./hull { Hull }
@@ -51,25 +53,37 @@ pub fn Chart.covers(self, place: Vector) -> Bool {
 
 // Returns the grid lines on each side of a coordinate, and how far it is from one to the other.
 fn lines_around(at: F64, count: Int) -> (Int, Int, F64) {
+  claim if count >= 1 { 0.0 <= result.2 <= 1.0 }
+
   inside = at.clamp(0.0, F64(count - 1))
   before = inside.floor().to_int() else panic("a boat's position is finite")
-  (before, min(before + 1, count - 1), inside - F64(before))
+  (before, min(before + 1, count - 1), inside - inside.floor())
 }
 
 fn Chart.depth_on_grid(self, at: Vector) -> F64 {
+  claim if @is_valid() { is_same_depth(result, @bottom_at(at)) }
+
   (west, east, across) = lines_around(at.x, @columns)
   (south, north, up) = lines_around(at.y, @rows())
 
   on_west = vec2(@depths[south * @columns + west], @depths[north * @columns + west])
   on_east = vec2(@depths[south * @columns + east], @depths[north * @columns + east])
+  proof slopes_are_weights(on_west.x, on_east.x, on_west.y, on_east.y, across, up)
   between = on_west + (on_east - on_west) * across
   between.x + (between.y - between.x) * up
 }
 
 // Returns the least water under the keel, which is negative if she's sitting on the bottom.
 pub fn Chart.clearance(self, hull: Hull, motion: Motion, tide_height: F64) -> F64 {
+  claim if result >= 0.0 and @is_valid() and hull.is_valid() and tide_height.abs() <= 50.0 {
+    @floats_both_ends(hull, motion, tide_height)
+  }
+
   (stern, bow) = @keel_on_grid(hull, motion)
-  clearance_over(@least_depth_along(stern, bow), hull, tide_height)
+  least = @least_depth_along(stern, bow)
+  proof is_deep_enough(least, @bottom_at(stern), tide_height, hull.draft)
+  proof is_deep_enough(least, @bottom_at(stern + (bow - stern) * 1.0), tide_height, hull.draft)
+  clearance_over(least, hull, tide_height)
 }
 
 // Returns whether every part of the keel clears the bottom from the start of a step to its end.
@@ -134,6 +148,11 @@ fn first_line_from(at: F64, count: Int) -> Int { at.ceil().to_int_clamped(0, cou
 // Returns the least depth on a straight line between two places on the grid. Within a square, the
 // bottom under the line is a parabola, so the line is cut at each grid line that it crosses.
 fn Chart.least_depth_along(self, from: Vector, to: Vector) -> F64 {
+  claim if @is_valid() {
+    is_at_most(result, @bottom_at(from))
+      and is_at_most(result, @bottom_at(from + (to - from) * 1.0))
+  }
+
   run = to - from
 
   // These are fractions of the way along.
@@ -141,11 +160,19 @@ fn Chart.least_depth_along(self, from: Vector, to: Vector) -> F64 {
   var next_column = to_next_line(from.x, run.x), next_row = to_next_line(from.y, run.y)
 
   var start_depth = @depth_on_grid(from), least = start_depth
+  proof stays_at_most(least, start_depth, @bottom_at(from))
   while start < 1.0 {
+    invariant if @is_valid() {
+      start_depth.abs() <= 2e5 and is_at_most(least, @bottom_at(from))
+    }
+
+    invariant if @is_valid() and not start < 1.0 { is_at_most(least, @bottom_at(from + run * 1.0)) }
+
     end = min(min(next_column, next_row), 1.0)
     middle_depth = @depth_on_grid(from + run * ((start + end) / 2.0))
     end_depth = @depth_on_grid(from + run * end)
     least = min(least, least_of_parabola(start_depth, middle_depth, end_depth))
+    proof stays_at_most(least, end_depth, @bottom_at(from + run * end))
 
     if end == next_column { next_column += 1.0 / run.x.abs() }
     if end == next_row { next_row += 1.0 / run.y.abs() }
@@ -163,8 +190,24 @@ fn to_next_line(at: F64, run: F64) -> F64 {
 
 // Returns the least value on a stretch of a parabola, from its values at the ends and halfway.
 fn least_of_parabola(start: F64, middle: F64, end: F64) -> F64 {
+  spec is_in_range = start.abs() <= 2e5 and middle.abs() <= 2e5 and end.abs() <= 2e5
+  claim if is_in_range { result <= end + 1e-4 }
+  claim if is_in_range {
+    every t: F64 {
+      if 0.0 <= t <= 1.0 { result <= parabola(start, middle, end, t) + 1e-4 }
+    }
+  }
+
   // At the fraction t of the way, it's start - fall * t + bend * t * t.
   bend = 2.0 * (start + end - 2.0 * middle)
   fall = bend + (start - end)
-  if 0.0 < fall < 2.0 * bend { start - fall * fall / (4.0 * bend) } else { min(start, end) }
+  least = if 0.0 < fall < 2.0 * bend { start - fall * fall / (4.0 * bend) } else { min(start, end) }
+  prove if is_in_range { least <= end + 1e-4 } by { is_least(start, middle, end, least, 1.0) }
+  prove every t: F64 {
+    if is_in_range and 0.0 <= t <= 1.0 { least <= parabola(start, middle, end, t) + 1e-4 }
+  } by {
+    is_least(start, middle, end, least, t)
+  }
+
+  least
 }

@@ -59,6 +59,7 @@ spec fn adds_up(microseconds: Int, fraction: F64, seconds: F64, fraction_before:
 
 // Returns her after a step, or none if she runs away.
 fn Boat.after_step(self, conditions: Conditions, controls: Controls) -> Boat? {
+  conditions.check() catch _ { return none }
   var boat = copy self
   boat.step(conditions, controls) catch _ { return none }
   boat
