@@ -1,9 +1,11 @@
 // What the water and the air do to the hull.
 
+part hull_lemmas
+
 import vectors { vec2 }
 
 import ./conditions { air_density }
-import ./motion { Load, Motion, Stream, Vector, direction, no_load }
+import ./motion { Load, Motion, Stream, Vector, direction, is_within, no_load }
 import ./problems { Problem, check }
 
 const water_density = 1025.0
@@ -88,9 +90,18 @@ fn Hull.resistance_at(self, speed: F64) -> F64 {
 // Returns the force on a flat blade whose face looks along `normal`. Water that runs along the
 // blade makes it bite, by `lift_slope`. Without that it only has the drag of a plate.
 fn blade_force(flow: Vector, normal: Vector, area: F64, lift_slope: F64) -> Vector {
+  // **No engine.** A blade never pushes upstream.
+  claim if is_within(flow, 200.0)
+      and is_within(normal, 1.0)
+      and 0.0 <= area <= 100.0
+      and 0.0 <= lift_slope <= 3.0 {
+    result.dot(flow) >= -0.01 and is_within(result, 1e11)
+  }
+
   across = flow.dot(normal)
   along = flow.cross(normal)
   grip = lift_slope * along.abs() + plate_drag * across.abs()
+  proof pushes_downstream(flow, normal, 0.5 * water_density * area * grip)
   normal * (0.5 * water_density * area * grip * across)
 }
 
@@ -126,9 +137,19 @@ pub fn Hull.rudder_load(self, water: Stream, angle: F64) -> Load {
   // **Steerage.**
   claim if @flow_at_rudder(water) == vec2(0.0, 0.0) { identical(result, no_load) }
 
+  // **No engine.** At no angle does it add to her energy through the water.
+  claim if @is_valid()
+      and @rudder_area <= 100.0
+      and water.is_moderate()
+      and is_within(direction(90.0 - angle), 1.0) {
+    result.power_in(water) <= 0.1
+  }
+
   flow = @flow_at_rudder(water)
   if flow == vec2(0.0, 0.0) { return no_load }
-  Load.at(@stern(), blade_force(flow, direction(90.0 - angle), @rudder_area, rudder_lift_slope))
+  force = blade_force(flow, direction(90.0 - angle), @rudder_area, rudder_lift_slope)
+  proof takes_energy(@stern().y, force, water)
+  Load.at(@stern(), force)
 }
 
 // The fraction of the wind at 10 m that blows on the hull and spars.
@@ -136,7 +157,13 @@ pub const wind_fraction_on_deck = 0.8
 
 // The mast and the high bow put the windage forward, so with no way on her bow blows off.
 pub fn Hull.windage_load(self, air: Stream) -> Load {
+  // **No engine.**
+  claim if @is_valid() and air.is_moderate() { result.power_in(air) <= 0.1 }
+
   center = vec2(0.0, 0.15 * @length)
   flow = air.at(center)
-  Load.at(center, flow * (0.5 * air_density * @windage_area * flow.length()))
+  force = flow * (0.5 * air_density * @windage_area * flow.length())
+  proof drags_downwind(flow, @windage_area)
+  proof takes_energy(center.y, force, air)
+  Load.at(center, force)
 }

@@ -97,6 +97,20 @@ pub fn Stream.at(self, point: Vector) -> Vector {
   @at_middle + point.perpendicular() * @radians_per_second
 }
 
+// Returns the watts by which a load adds to her energy, as it's measured from a stream.
+pub spec fn Load.power_in(self, stream: Stream) -> F64 {
+  @torque * stream.radians_per_second - @force.dot(stream.at_middle)
+}
+
+// Up to about 100 knots, and a turn of 57 degrees a second. It's a limit that bounds the rounding.
+pub spec fn Stream.is_moderate(self) -> Bool {
+  is_within(@at_middle, 50.0) and @radians_per_second.abs() <= 1.0
+}
+
+pub spec fn is_within(vector: Vector, limit: F64) -> Bool {
+  vector.x.abs() <= limit and vector.y.abs() <= limit
+}
+
 // Returns the velocity over the ground of a point aboard, in the boat's directions.
 pub fn Motion.velocity_of(self, point: Vector) -> Vector { -@stream(vec2(0.0, 0.0)).at(point) }
 

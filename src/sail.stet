@@ -1,9 +1,11 @@
 // How one sail sets in the wind that it feels, and what force it makes.
 
+part sail_lemmas
+
 import vectors { vec2 }
 
 import ./conditions { air_density, least_wind }
-import ./motion { Load, Vector, angle_from, direction, within_half_turn }
+import ./motion { Load, Vector, angle_from, direction, is_within, within_half_turn }
 import ./problems { Problem, check }
 import ./turns { Side }
 
@@ -103,10 +105,18 @@ pub fn Trim.check(self) {
 pub fn Sail.middle(self) -> Vector { vec2(0.0, @pivot_ahead - @center_aft) }
 
 fn Sail.coefficients_at(self, attack: F64) -> (F64, F64) {
+  claim if @is_valid() {
+    result.0.abs() <= 6.0 and -1e-13 <= result.1 <= 6.0 and attack >= 0.0
+  }
+
   next = @coefficients.partition_point(row => row.attack <= attack)
   below = @coefficients[next - 1]
   above = @coefficients.get(next) else return (below.lift, below.drag)
   part = (attack - below.attack) / (above.attack - below.attack)
+  proof attacks_are_in_range(self)
+  proof is_a_fraction(below.attack, attack, above.attack)
+  proof is_between(below.lift, above.lift, part)
+  proof is_between(below.drag, above.drag, part)
   (below.lift + (above.lift - below.lift) * part, below.drag + (above.drag - below.drag) * part)
 }
 
@@ -131,6 +141,11 @@ fn Sail.flapping(self, attack: F64) -> F64 {
 
 // Returns how the sail sets when the air flows past it like this.
 pub fn Sail.set_in(self, flow: Vector, trim: Trim, windward: Side? = none) -> SailState {
+  // **No engine.** However it's trimmed, it never pulls toward the wind that it feels.
+  claim if @is_valid() and trim.is_valid() and is_within(flow, 200.0) {
+    result.force.dot(flow) >= -0.1
+  }
+
   wind_angle = angle_from(flow)
   wind_speed = flow.length()
   boom_angle = trim.boom_angle(wind_angle, windward)
@@ -139,6 +154,7 @@ pub fn Sail.set_in(self, flow: Vector, trim: Trim, windward: Side? = none) -> Sa
   (lift, drag) = @coefficients_at(attack.abs())
   push = flow * drag - flow.perpendicular() * (lift * attack.sign())
   force = push * (0.5 * air_density * @area * trim.hoist * wind_speed)
+  proof pushes_downwind(flow, lift, drag, attack.sign(), @area, trim.hoist)
 
   is_in_wind = trim.hoist > 0.0 and wind_speed >= least_wind
   flapping = if is_in_wind { @flapping(attack.abs()) } else { 0.0 }
