@@ -10,7 +10,7 @@ import ./src/controls { Controls }
 import ./src/hull { Hull, wind_fraction_on_deck }
 import ./src/logbook { Entry, Event }
 import ./src/mooring { Foredeck, Mooring, Pickup }
-import ./src/motion { Load, Motion, Vector, angle_from, direction, no_load, step_time }
+import ./src/motion { Load, Motion, Vector, angle_from, direction, is_within, no_load, step_time }
 import ./src/problems { Problem, check }
 import ./src/rig { Rig }
 import ./src/sail { Sail, SailState, Trim }
@@ -198,6 +198,17 @@ fn Boat.step(edit self, conditions: Conditions, controls: Controls) fails Proble
   claim if old @pickup == :moored and controls.foredeck != :cast_off { @pickup == :moored }
   claim if succeeds and controls.foredeck == :cast_off { @pickup != :moored }
 
+  // She goes where her loads take her, unless the bottom is in the way, and then she's stopped
+  // dead.
+  claim if succeeds {
+    next = (old self).driven_motion(conditions, controls)
+    if @chart.is_passable(@hull, old @motion, next, conditions.tide_height) {
+      identical(@motion, next)
+    } else {
+      @touched_at is not none and @motion.velocity == vec2(0.0, 0.0) and @motion.turn_rate == 0.0
+    }
+  }
+
   // **The bottom is solid.**
   claim identical(@motion.position, old @motion.position)
       and identical(@motion.heading, old @motion.heading)
@@ -271,6 +282,7 @@ fn Boat.move_or_ground(edit self, next: Motion, tide_height: F64) {
 fn Boat.stopped_short_of(self, next: Motion, tide_height: F64) -> Motion {
   claim identical(result, @motion.stopped())
     or @chart.is_passable(@hull, @motion, result, tide_height)
+  claim result.velocity == vec2(0.0, 0.0) and result.turn_rate == 0.0
 
   var stop = @motion.stopped(), reached = 0.0, blocked = 1.0
   for _ in 0..40 {
@@ -350,7 +362,17 @@ fn Boat.load(self, conditions: Conditions, sail_load: Load, rudder: F64) -> Load
     identical(result, @load_without_rudder(conditions, sail_load) + no_load)
   }
 
+  // That's so whenever she's drifting with the tide and not turning, however fast it runs.
+  claim if @is_drifting(conditions) {
+    identical(result, @load_without_rudder(conditions, sail_load) + no_load)
+  }
+
   water = @motion.stream(conditions.current())
+  prove if @is_drifting(conditions) { water.at_middle == vec2(0.0, 0.0) } by {
+    drifting_is_no_flow(conditions.current(), @motion.velocity, direction(@motion.heading))
+  }
+
+  prove if @is_drifting(conditions) { water.radians_per_second == 0.0 }
   @load_without_rudder(conditions, sail_load) + @hull.rudder_load(water, rudder)
 }
 

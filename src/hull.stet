@@ -129,7 +129,13 @@ pub fn Hull.water_load(self, water: Stream) -> Load {
 }
 
 // Returns the flow past the rudder. The stern's swing is part of it.
-pub fn Hull.flow_at_rudder(self, water: Stream) -> Vector { water.at(@stern()) }
+pub fn Hull.flow_at_rudder(self, water: Stream) -> Vector {
+  claim if @is_valid() and water.at_middle == vec2(0.0, 0.0) and water.radians_per_second == 0.0 {
+    result == vec2(0.0, 0.0)
+  }
+
+  water.at(@stern())
+}
 
 // Returns what the rudder does at an angle. A positive one turns her to starboard when she has
 // headway, and to port when she has sternway.

@@ -17,6 +17,16 @@ spec fn listed(event: Event?) -> [Event] {
   if event is some(it) { [it] } else { [] }
 }
 
+spec fn Boat.sail_load(self, conditions: Conditions, trims: [Trim]) -> Load {
+  @rig.load(@rig.set(@motion, conditions, trims, @turns.windward))
+}
+
+// Returns her motion after a step in deep water. The rudder's angle only goes to `load`.
+spec fn Boat.driven_motion(self, conditions: Conditions, controls: Controls) -> Motion {
+  load = @load(conditions, @sail_load(conditions, controls.trims), controls.rudder)
+  @motion.after(5ms.float_seconds(), load, @hull.mass, @hull.inertia())
+}
+
 // Returns what her watch makes of the step that she has just taken, and the turn that it finds.
 spec fn Boat.watched_since(
   self,
@@ -24,9 +34,10 @@ spec fn Boat.watched_since(
   conditions: Conditions,
   trims: [Trim],
 ) -> (TurnWatch, Event?) {
-  sails = before.rig.set(before.motion, conditions, trims, before.turns.windward)
   is_free = @touched_at is none and before.pickup != :moored
-  before.turns.after(how_she_lies(@motion, conditions, is_free, before.rig.load(sails)))
+  before.turns.after(
+    how_she_lies(@motion, conditions, is_free, before.sail_load(conditions, trims))
+  )
 }
 
 // Both the wind and her way are taken over the water, and not over the ground.
@@ -101,4 +112,19 @@ spec fn Boat.meters_from_bow_to_buoy(self) -> F64 {
 spec fn Boat.speed_over_ground(self) -> F64 {
   (east, north) = (@motion.velocity.x, @motion.velocity.y)
   (east * east + north * north).sqrt()
+}
+
+// The last line is true of any heading, but the prover can't follow a sine.
+spec fn Boat.is_drifting(self, conditions: Conditions) -> Bool {
+  current = direction(conditions.current_toward) * conditions.current_speed
+  @motion.velocity == current
+    and is_within(current, 10.0)
+    and @motion.turn_rate == 0.0
+    and is_within(direction(@motion.heading), 1.0)
+}
+
+proof fn drifting_is_no_flow(current: Vector, velocity: Vector, ahead: Vector) {
+  claim if velocity == current and is_within(current, 10.0) and is_within(ahead, 1.0) {
+    (current - velocity).cross(ahead) == 0.0 and (current - velocity).dot(ahead) == 0.0
+  }
 }
