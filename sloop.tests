@@ -120,6 +120,55 @@ test "working the tiller only ever slows her" (rudders: List<Rudder>) {
   }
 }
 
+type Degrees = Int where 0 <= it <= 359
+type Percent = Int where 0 <= it <= 100
+
+// In tenths of a meter a second.
+type Drift = Int where -50 <= it <= 50
+
+data Tide { east: Drift, north: Drift }
+
+fn Tide.current(self) -> Vector { vec2(F64(@east), F64(@north)) / 10.0 }
+
+data Setting { sheet: Percent, hoist: Percent, hold: Hold }
+
+fn Setting.trim(self) -> Trim {
+  Trim { sheet: F64(@sheet) * 0.9, hoist: F64(@hoist) / 100.0, hold: @hold }
+}
+
+fn Boat.energy_in(self, current: Vector) -> F64 { energy(@hull, carried(@motion, -current)) }
+
+// The air moves with the water, so there's nothing to drive her.
+test "in any tide and under any sail, every step at the tiller takes energy from her" (
+  tide: Tide,
+  heading: Degrees,
+  course: Degrees,
+  strokes: [(Rudder, [Setting; 2]); 4],
+) {
+  (mass, speed) = (each(600.0, 3600.0), each(0.1, 3.0))
+  start = Motion { ..under_way(F64(course), speed), heading: F64(heading), turn_rate: 5.0 }
+  var boat = launch_hull(Hull { ..samples.hull(), mass }, carried(start, tide.current()))
+  for (rudder, settings) in strokes {
+    controls = Controls { rudder, trims: settings.map(it => it.trim()) }
+    for _ in 0..50 {
+      before = boat.energy_in(tide.current())
+      _ = boat.advance(in_a_tide(calm, tide.current()), controls, 0.005)
+      expect boat.energy_in(tide.current()) < before
+    }
+  }
+}
+
+test "sculling to any rhythm never takes her faster than she began" {
+  (tenths, rudder) = (each(1, 5, 10, 20, 40), each(15.0, 45.0, 90.0))
+  current = vec2(1.5, -2.0)
+  var boat = launch(carried(under_way(0.0, 0.5), current))
+  for stroke in 0..600 / tenths {
+    controls = Controls { ..idle, rudder: if stroke % 2 == 0 { rudder } else { -rudder } }
+    report = boat.advance(in_a_tide(calm, current), controls, F64(tenths) / 10.0)
+    expect (report.motion.velocity - current).length() < 0.5
+  }
+}
+
 // Sailing
 
 test "she sails on every point of sail, fastest on a reach" {
@@ -143,6 +192,36 @@ test "she can't sail into the wind" {
   // She carries her way for about four lengths, and then gathers sternway.
   stopped = boat.steer(0.0, breeze, controls, 40)
   expect stopped.headway < 0.0 and 25.0 < stopped.motion.position.y < 40.0
+}
+
+test "head to any wind over the water, no trim and no helm gains her any way" (
+  wind_from: Degrees,
+  tide: Tide,
+  rudder: Rudder,
+  settings: [Setting; 2],
+) {
+  (wind_speed, speed) = (each(0.5, 6.0, 25.0), each(0.0, 0.3, 3.0))
+  wind = in_a_tide(Conditions { wind_from: F64(wind_from), wind_speed }, tide.current())
+  var boat = launch(carried(under_way(F64(wind_from), speed), tide.current()))
+  controls = Controls { rudder, trims: settings.map(it => it.trim()) }
+  expect boat.advance(wind, controls, 0.005).headway < speed
+}
+
+test "steered into any wind over the water, she soon stops and is blown back" (
+  wind_from: Degrees,
+  tide: Tide,
+  sheet: Percent,
+) {
+  wind = in_a_tide(Conditions { ..breeze, wind_from: F64(wind_from) }, tide.current())
+  var boat = launch(carried(under_way(F64(wind_from), 1.0), tide.current())), before = 1.0
+  while before > 0.0 {
+    report = boat.steer(F64(wind_from), wind, sheeted(F64(sheet) * 0.9), 1)
+    expect report.headway < before - 0.01
+    before = report.headway
+  }
+
+  made_good = boat.motion.position - tide.current() * boat.time.float_seconds()
+  expect made_good.length() < 15.0 and boat.report(wind).is_in_irons
 }
 
 test "the mainsail alone turns her toward the wind, and the jib alone away from it" {
@@ -508,8 +587,6 @@ test "reach is from the bow" {
   var boat = launch(Motion { ..under_way(heading, 0.0), position: vec2(-3.0, 30.0) })
   expect boat.advance(calm, reaching, 1.0).is_moored == (heading == 90.0)
 }
-
-type Degrees = Int where 0 <= it <= 359
 
 // The distance is the one at the end of the step. The air and the water move with her, so her speed
 // through the water is always 0.
