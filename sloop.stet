@@ -356,16 +356,16 @@ fn Boat.record(edit self, event: Event) {
   })
 }
 
-fn Boat.load(self, conditions: Conditions, sail_load: Load, rudder: F64) -> Load {
+// Returns what the water does to her hull, keel and rudder.
+fn Boat.water_load(self, conditions: Conditions, rudder: F64) -> Load {
   // **Steerage.** With no water moving past the rudder, it adds nothing to the other loads.
-  claim if @hull.flow_at_rudder(@motion.stream(conditions.current())) == vec2(0.0, 0.0) {
-    identical(result, @load_without_rudder(conditions, sail_load) + no_load)
+  spec stream = @motion.stream(conditions.current())
+  claim if @hull.flow_at_rudder(stream) == vec2(0.0, 0.0) {
+    identical(result, @hull.water_load(stream) + no_load)
   }
 
   // That's so whenever she's drifting with the tide and not turning, however fast it runs.
-  claim if @is_drifting(conditions) {
-    identical(result, @load_without_rudder(conditions, sail_load) + no_load)
-  }
+  claim if @is_drifting(conditions) { identical(result, @hull.water_load(stream) + no_load) }
 
   water = @motion.stream(conditions.current())
   prove if @is_drifting(conditions) { water.at_middle == vec2(0.0, 0.0) } by {
@@ -373,23 +373,28 @@ fn Boat.load(self, conditions: Conditions, sail_load: Load, rudder: F64) -> Load
   }
 
   prove if @is_drifting(conditions) { water.radians_per_second == 0.0 }
-  @load_without_rudder(conditions, sail_load) + @hull.rudder_load(water, rudder)
+  @hull.water_load(water) + @hull.rudder_load(water, rudder)
 }
 
-fn Boat.load_without_rudder(self, conditions: Conditions, sail_load: Load) -> Load {
-  water = @motion.stream(conditions.current())
+fn Boat.load_above_water(self, conditions: Conditions, sail_load: Load) -> Load {
   air = @motion.stream(conditions.slowed_wind(wind_fraction_on_deck))
   pennant = if @pickup == :moored { @mooring.pennant_load(@hull, @motion) } else { no_load }
-  @hull.water_load(water) + @hull.windage_load(air) + sail_load + pennant
+  @hull.windage_load(air) + sail_load + pennant
 }
 
 fn Boat.next_motion(self, conditions: Conditions, sail_load: Load, rudder: F64) -> Motion
     fails Problem {
-  load = @load(conditions, sail_load, rudder)
-  next = @motion.after(step_time.float_seconds(), load, @hull.mass, @hull.inertia())
+  (seconds, inertia) = (step_time.float_seconds(), @hull.inertia())
+  water = @motion.stream(conditions.current())
+  water_load = @water_load(conditions, rudder)
 
   // Tables that are each in range can still describe an impossible boat, such as a dinghy with a
-  // ship's keel, whose motion grows with every step.
+  // ship's keel. The water would throw her back faster than she came, so the tiller could drive
+  // her. The nanojoule is for rounding.
+  if water_load.energy_added(water, seconds, @hull.mass, inertia) > 1e-9 { fail :runaway }
+
+  load = water_load + @load_above_water(conditions, sail_load)
+  next = @motion.after(seconds, load, @hull.mass, inertia)
   next.check() catch _ { fail Problem.runaway }
   next
 }

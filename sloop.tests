@@ -169,6 +169,47 @@ test "sculling to any rhythm never takes her faster than she began" {
   }
 }
 
+test "a hull that's too light for her rudder runs away before the tiller can drive her" {
+  var boat = launch_hull(Hull { ..samples.hull(), mass: 50.0 }, under_way(0.0, 12.0))
+  expect boat.advance(calm, Controls { ..idle, rudder: 30.0 }, 0.005) fails :runaway
+  expect boat.motion == under_way(0.0, 12.0)
+}
+
+fn expect_no_gain_at_the_tiller(mass: F64, speed: F64, rudders: [Rudder; 4]) {
+  var boat = launch_hull(Hull { ..sleek_hull(), mass }, under_way(0.0, speed))
+  for step in 0..20 {
+    before = energy(boat.hull, boat.motion)
+    _ = boat.advance(calm, Controls { ..idle, rudder: rudders[step % 4] }, 0.005) catch :runaway {}
+    expect energy(boat.hull, boat.motion) <= before
+  }
+}
+
+test "a twitch of the tiller doesn't drive a hull of 50 kg" {
+  expect_no_gain_at_the_tiller(50.0, 12.0, [0.0, 0.0, 4.0, 0.0])
+}
+
+type LightMass = Int where 50 <= it <= 400
+
+test "however light her hull, no step that she takes at the tiller adds to her energy" (
+  mass: LightMass,
+  rudders: [Rudder; 4],
+) {
+  expect_no_gain_at_the_tiller(F64(mass), each(3.0, 6.0, 12.0, -40.0), rudders)
+}
+
+test "neither the sloop nor a real dinghy runs away, at 40 knots in any direction" (
+  course: Degrees,
+  rudder: Rudder,
+) {
+  dinghy = Hull { ..samples.hull(), mass: 130.0, length: 4.2, keel_area: 0.6, rudder_area: 0.12 }
+  var boat = launch_hull(each(samples.hull(), dinghy), Motion {
+    ..under_way(F64(course), 20.0),
+    heading: 0.0,
+  })
+
+  expect boat.advance(calm, Controls { ..idle, rudder }, 0.2).speed_over_ground < 20.0
+}
+
 // Sailing
 
 test "she sails on every point of sail, fastest on a reach" {

@@ -102,6 +102,14 @@ pub spec fn Load.power_in(self, stream: Stream) -> F64 {
   @torque * stream.radians_per_second - @force.dot(stream.at_middle)
 }
 
+// Returns the joules that a load would add to her energy in a stream, if it acted alone and didn't
+// change for some seconds.
+pub fn Load.energy_added(self, stream: Stream, seconds: F64, mass: F64, inertia: F64) -> F64 {
+  mean_velocity = @force * (0.5 * seconds / mass) - stream.at_middle
+  mean_turn = @torque * (0.5 * seconds / inertia) + stream.radians_per_second
+  (@force.dot(mean_velocity) + @torque * mean_turn) * seconds
+}
+
 // Up to about 100 knots, and a turn of 57 degrees a second. It's a limit that bounds the rounding.
 pub spec fn Stream.is_moderate(self) -> Bool {
   is_within(@at_middle, 50.0) and @radians_per_second.abs() <= 1.0

@@ -16,3 +16,26 @@ test "a direction is a unit vector" (angle: Bearing) {
   unit = direction(angle)
   expect unit.x.abs() <= 1.0 and unit.y.abs() <= 1.0 and unit.length().is_near(1.0, 1e-15)
 }
+
+test "the energy that a load adds is what she has after the step, less what she had" {
+  (current, mass, inertia) = (vec2(1.0, -2.0), 100.0, 300.0)
+  start = Motion {
+    position: vec2(0.0, 0.0),
+    heading: 70.0,
+    velocity: vec2(3.0, 1.0),
+    turn_rate: 20.0,
+  }
+
+  load = Load {
+    force: vec2(each(-9000.0, 400.0), each(-500.0, 700.0)),
+    torque: each(-8000.0, 900.0),
+  }
+
+  energies = [start, start.after(0.1, load, mass, inertia)].map(motion => {
+    speed = (motion.velocity - current).length()
+    0.5 * (mass * speed.powi(2) + inertia * motion.turn_rate.to_radians().powi(2))
+  })
+
+  added = load.energy_added(start.stream(current), 0.1, mass, inertia)
+  expect added.is_near(energies[1] - energies[0], 1e-9)
+}

@@ -21,9 +21,10 @@ spec fn Boat.sail_load(self, conditions: Conditions, trims: [Trim]) -> Load {
   @rig.load(@rig.set(@motion, conditions, trims, @turns.windward))
 }
 
-// Returns her motion after a step in deep water. The rudder's angle only goes to `load`.
+// Returns her motion after a step in deep water. The rudder's angle only goes to `water_load`.
 spec fn Boat.driven_motion(self, conditions: Conditions, controls: Controls) -> Motion {
-  load = @load(conditions, @sail_load(conditions, controls.trims), controls.rudder)
+  load = @water_load(conditions, controls.rudder)
+    + @load_above_water(conditions, @sail_load(conditions, controls.trims))
   @motion.after(5ms.float_seconds(), load, @hull.mass, @hull.inertia())
 }
 
