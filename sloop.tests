@@ -516,6 +516,19 @@ test "bumping up the beach on a rising tide is one grounding" {
   expect boat.motion.position.y > 23.0 and boat.events() == [:ran_aground]
 }
 
+test "a rising tide floats her off when there's 10 cm under her keel" {
+  var boat = launch_over(Chart { ..beach, depths: [1.0] }, under_way(0.0, 0.0))
+  for tide_height in [0.399, 0.401, 0.499] {
+    expect boat.advance(Conditions { tide_height }, idle, 1.0).is_aground
+  }
+
+  for tide_height in [0.501, 0.401] {
+    expect not boat.advance(Conditions { tide_height }, idle, 1.0).is_aground
+  }
+
+  boat.expect_log([(:ran_aground, 0.0), (:floated_off, 3.0)])
+}
+
 test "lifted off a flat with an inch to spare, she's afloat once she has sailed a length" {
   var boat = launch_over(Chart { ..beach, depths: [1.0] }, under_way(0.0, 0.0))
   lifted = Conditions { ..onshore, tide_height: 0.425 }
@@ -578,6 +591,16 @@ test "striking a steep rock is one grounding" {
   report = boat.advance(set_east(3.0), idle, 3.0)
   expect report.is_aground and boat.events() == [:ran_aground]
   expect boat.log()[0].speed_over_ground.is_near(3.0, 0.01)
+}
+
+test "swinging through north onto a steep rock, she stops within that step's swing" {
+  side = each(-1.0, 1.0)
+  position = vec2(-0.015 * side, -3.5)
+  start = Motion { ..under_way(-0.01 * side, 0.0), position, turn_rate: 90.0 * side }
+  var boat = launch_over(rock(0.1), start)
+  report = boat.advance(calm, idle, 0.005)
+  expect report.is_aground and 0.0 <= report.clearance < 0.1
+  expect 0.1 < within_half_turn(report.motion.heading) * side < 0.2
 }
 
 test "put on top of a rock, she's aground by its full height" {

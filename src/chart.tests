@@ -66,6 +66,19 @@ test "the clearance is the least water along the keel, on any bottom and at any 
   expect clearance.is_near(least + 0.5 - 1.4, 0.006)
 }
 
+// Her middle is 5 mm from a row of soundings, and she pivots through the line of that row. So her
+// bow and her stern each sweep over it, and her middle doesn't.
+test "pivoting, she hits a pinnacle that either end sweeps, and misses one beside her middle" {
+  (column, north, swing) = (each(10, 40, 70), each(-0.005, 0.005), each(-0.3, 0.3))
+  depths = List.filled_by(3 * 81, i => if i == 81 + column { 1.3 } else { 9.0 })
+  chart = Chart { southwest: vec2(-4.0, -0.1), spacing: 0.1, columns: 81, depths }
+  from = Motion { ..under_way(90.0 - swing, 0.0), position: vec2(0.0, north) }
+  to = Motion { ..from, heading: 90.0 + swing }
+
+  expect [from, to].all(motion => chart.clearance(samples.hull(), motion, 0.0) > 0.2)
+  expect chart.is_passable(samples.hull(), from, to, 0.0) == (column == 40)
+}
+
 test "a chart that isn't a grid of depths is refused" {
   expect Chart { ..small, columns: each(Int.min_value(), 0, 4, 7) }.check() fails :bad_chart_shape
   expect Chart { ..small, depths: [] }.check() fails :bad_chart_shape
