@@ -345,6 +345,16 @@ test "a turn in a flat calm isn't a turn through the wind" {
   expect boat.events() == []
 }
 
+test "a wind shift is a turn in 0.1 m/s of wind over the water, and not in less" {
+  (wind_speed, current) = (each(0.099, 0.101), vec2(1.0, -0.5))
+  var boat = launch(carried(under_way(0.0, 1.0), current))
+  for wind_from in [300.0, 60.0] {
+    _ = boat.advance(in_a_tide(Conditions { wind_from, wind_speed }, current), idle, 0.1)
+  }
+
+  expect boat.events() == if wind_speed > 0.1 { [:tacked(:starboard)] } else { [] }
+}
+
 // Pinching
 
 // Expects exactly these entries, each within half a second of its time.
@@ -730,6 +740,14 @@ test "frames too short for a microsecond add up, and 0.3 s fills 60 steps" {
   for _ in 0..19_990 { expect boat.advance(calm, idle, 0.25e-6).time == 0.3 }
   for _ in 0..10 { _ = boat.advance(calm, idle, 0.25e-6) }
   expect boat.report(calm).time == 0.305
+}
+
+test "a call that takes no step still shows the sails as they're now trimmed" {
+  var boat = launch(under_way(60.0, 2.0))
+  for (sheet, flapping) in [(20.0, 0.0), (90.0, 1.0)] {
+    _ = boat.advance(breeze, sheeted(sheet), 0.0)
+    expect boat.sails().map(sail => sail.flapping) == [flapping, flapping]
+  }
 }
 
 // Bad input

@@ -30,6 +30,22 @@ test "a sail that's lowered or becalmed neither flaps nor pulls" {
   for state in [lowered, becalmed] { expect state.flapping == 0.0 and state.force.length() == 0.0 }
 }
 
+test "any scrap of sail flaps in 0.1 m/s of wind, and none does in less" {
+  (speed, hoist) = (each(0.099, 0.101), each(0.01, 1.0))
+  state = samples.mainsail().set_in(vec2(0.0, -speed), Trim { sheet: 20.0, hoist })
+  expect state.flapping == if speed > 0.1 { 1.0 } else { 0.0 }
+}
+
+test "a sail flaps when it's edge on to a wind from astern, too" {
+  expect main_in(174.0, Trim { sheet: 0.0 }).flapping.is_near(0.5, 1e-9)
+  expect main_in(167.0, Trim { sheet: 0.0 }).flapping == 0.0
+}
+
+test "a reefed sail pulls by how much of it is set" {
+  (full, reefed) = (Trim { sheet: 65.0 }, Trim { sheet: 65.0, hoist: 0.25 })
+  expect (main_in(90.0, reefed).force * 4.0 - main_in(90.0, full).force).length() < 1e-9
+}
+
 test "a boom that's held out against the wind pushes her astern" {
   state = main_in(0.0, Trim { sheet: 80.0, hold: each(Hold.to_port, Hold.to_starboard) })
   expect state.flapping == 0.0 and state.force.y < -300.0
