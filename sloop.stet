@@ -83,6 +83,14 @@ export fn Boat.new(design: Design, harbor: Harbor, start: Motion) -> Boat fails 
 
   claim if succeeds { result.time == 0s and result.spare_time == 0s }
 
+  // She starts where she's put, free and on no tack, with an empty log.
+  claim if succeeds {
+    identical(result.motion, Motion { ..start, heading: start.heading.floor_mod(360.0) })
+      and result.pickup == :free
+      and result.turns.is_fresh()
+      and result.entries.is_empty()
+  }
+
   design.hull.check()
   rig = Rig.new(design.sails)
   harbor.chart.check()
