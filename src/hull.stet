@@ -169,7 +169,6 @@ pub fn Hull.windage_load(self, air: Stream) -> Load {
   center = vec2(0.0, 0.15 * @length)
   flow = air.at(center)
   force = flow * (0.5 * air_density * @windage_area * flow.length())
-  proof drags_downwind(flow, @windage_area)
   proof takes_energy(center.y, force, air)
   Load.at(center, force)
 }

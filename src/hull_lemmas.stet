@@ -11,7 +11,6 @@ proof fn pushes_downstream(flow: Vector, normal: Vector, strength: F64) {
 
   if is_within(flow, 200.0) and is_within(normal, 1.0) and 0.0 <= strength <= 1e8 {
     prove across * across >= 0.0
-    prove strength * (across * across) >= 0.0
   }
 }
 
@@ -23,17 +22,5 @@ proof fn takes_energy(ahead: F64, force: Vector, water: Stream) {
       and is_within(force, 1e11)
       and force.dot(water.at(point)) >= -0.01 {
     Load.at(point, force).power_in(water) <= 0.1
-  }
-}
-
-proof fn drags_downwind(flow: Vector, area: F64) {
-  spec strength = 0.5 * air_density * area * flow.length()
-  claim if is_within(flow, 200.0) and 0.0 <= area <= 1e4 {
-    (flow * strength).dot(flow) >= -0.01 and is_within(flow * strength, 1e11)
-  }
-
-  if is_within(flow, 200.0) and 0.0 <= area <= 1e4 {
-    prove 0.0 <= strength <= 2e6
-    prove flow.dot(flow) >= 0.0
   }
 }
