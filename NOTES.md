@@ -43,7 +43,7 @@ None.
   unless the tide has dropped since.
 - She's aground until there's 10 cm under her keel, or she's a length from where she last touched.
 - Off the chart she sails on, over the depth of its nearest edge, and the report says so.
-- A step in which the water alone would add to her energy through it fails with `runaway`. That takes
-  a hull that's far too light for her keel or rudder, such as the sloop at 50 kg and 12 knots.
+- A step in which the water alone would add to her energy through it fails with `runaway`. That
+  takes a hull that's far too light for her keel or rudder, such as the sloop at 50 kg and 12 knots.
 - Time that doesn't fill a 5 ms step is carried to the next call, so her clock stays within one step
   of the total that the game has passed in. One call covers at most an hour.
