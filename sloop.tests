@@ -706,6 +706,17 @@ test "she casts off on either tack without a turn" {
   expect boat.events() == [:caught_mooring, :cast_off]
 }
 
+// The first of these frames is too short to fill a step.
+test "at 240 frames a second, an order that's given for one frame is obeyed" {
+  var boat = launch(Motion { ..under_way(0.0, 0.0), position: vec2(0.0, 26.0) })
+  for (foredeck, is_moored) in [(Foredeck.pick_up, true), (Foredeck.cast_off, false)] {
+    _ = boat.advance(calm, Controls { ..idle, foredeck }, 1.0 / 240.0)
+    for _ in 0..5 {
+      expect boat.advance(calm, idle, 1.0 / 240.0).is_moored == is_moored
+    }
+  }
+}
+
 // This crew can catch the buoy at any moment, and the slack pennant lets her sail on.
 fn launch_within_reach(start: Motion) -> Boat {
   mooring = Mooring { ..samples.mooring(), reach: 1000.0, speed_limit: 50.0 }
