@@ -34,6 +34,9 @@ None.
   luff angle. Lower sails feel less wind, and on a run a sail blankets those ahead on its side.
 - Reach is measured from the bow. A buoy at exactly the reach is caught, and a boat at exactly the
   set speed is too fast.
+- An order to pick up or cast off counts for each 5 ms step that it's given in, however briefly, and
+  even in a call of 0 seconds. Of several in one step the latest counts, except that nothing takes
+  back an order to cast off a mooring.
 - A miss is logged when the crew tried for a buoy within reach, she was too fast, and it's then a
   meter out of reach. Falling short logs nothing.
 - Moored, she swings on a pennant that's as long as the reach, and stretches a little.

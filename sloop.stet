@@ -62,6 +62,8 @@ pub type Boat {
   spare_time: Duration = 0s,
   // The part of a microsecond that's left over. Starting at a half rounds the total to the nearest.
   spare_microsecond: F64 = 0.5,
+  // What the crew has been told since the last step, and will do in the next.
+  spare_order: Foredeck = :stand_by,
 }
   claim @hull.is_valid() and @chart.is_valid() and @mooring.is_valid()
   claim 0s <= @spare_time < 5ms and 0.0 <= @spare_microsecond <= 1.0
@@ -87,6 +89,7 @@ export fn Boat.new(design: Design, harbor: Harbor, start: Motion) -> Boat fails 
   claim if succeeds {
     identical(result.motion, Motion { ..start, heading: start.heading.floor_mod(360.0) })
       and result.pickup == :free
+      and result.spare_order == :stand_by
       and result.turns.is_fresh()
       and result.entries.is_empty()
   }
@@ -106,8 +109,8 @@ export fn Boat.new(design: Design, harbor: Harbor, start: Motion) -> Boat fails 
 }
 
 // Sails on for some seconds, which may be 0. Time that doesn't fill a step is kept for the next
-// call. Bad input is refused before anything changes. After `runaway`, the boat is as her last good
-// step left her.
+// call, along with the foredeck's order. Bad input is refused before anything changes. After
+// `runaway`, the boat is as her last good step left her.
 export fn Boat.advance(
   edit self,
   conditions: Conditions,
@@ -136,6 +139,15 @@ export fn Boat.advance(
   // A call does nothing to her but take whole steps.
   claim if succeeds and is_clock_in_range { @is_steps_from(old self, conditions, controls) }
 
+  // An order waits for the next step just when it was given in that step's time.
+  claim if succeeds and is_clock_in_range {
+    if @time == old @time {
+      @spare_order == (old self).order_in_force(controls.foredeck)
+    } else {
+      @spare_order == if @spare_time == 0s { Foredeck.stand_by } else { controls.foredeck }
+    }
+  }
+
   // The game is told what the rules went by.
   claim if succeeds {
     identical((result.time, result.motion), (@time.float_seconds(), @motion))
@@ -157,6 +169,7 @@ export fn Boat.advance(
     invariant remaining >= 0s and steps >= 0
     invariant (old self).after_steps(conditions, controls, steps) is some(boat)
       and identical(self, boat)
+    invariant if steps > 0 { @spare_order == :stand_by } else { identical(self, old self) }
     invariant if is_clock_in_range {
       @time.micros() == (old @time).micros() + 5000 * steps
         and @time.micros() + remaining.micros() == (old self).microseconds_given() + microseconds
@@ -168,6 +181,9 @@ export fn Boat.advance(
   }
 
   (@spare_time, @spare_microsecond) = (remaining, fraction)
+
+  // The order was given in the next step's time too, unless this call sailed right up to its start.
+  if remaining > 0s or microseconds == 0 { @spare_order = @order_in_force(controls.foredeck) }
   @sail_states = @set_sails(conditions, controls.trims)
   @report(conditions)
 }
@@ -196,15 +212,20 @@ fn Boat.step(edit self, conditions: Conditions, controls: Controls) fails Proble
   proved require conditions.is_valid()
 
   // **Pickup.**
+  spec is_trying =
+    controls.foredeck == :pick_up or controls.foredeck == :stand_by and old @spare_order == :pick_up
   claim if succeeds and old @pickup != :moored {
     (@pickup == :moored)
-      == (controls.foredeck == :pick_up
+      == (is_trying
         and @meters_from_bow_to_buoy() <= @mooring.reach
         and @speed_over_ground() < @mooring.speed_limit)
   }
 
-  claim if old @pickup == :moored and controls.foredeck != :cast_off { @pickup == :moored }
-  claim if succeeds and controls.foredeck == :cast_off { @pickup != :moored }
+  claim if succeeds and old @pickup == :moored {
+    (@pickup != :moored) == (controls.foredeck == :cast_off or old @spare_order == :cast_off)
+  }
+
+  claim if succeeds { @spare_order == :stand_by }
 
   // She goes where her loads take her, unless the bottom is in the way, and then she's stopped
   // dead.
@@ -262,7 +283,15 @@ fn Boat.step(edit self, conditions: Conditions, controls: Controls) fails Proble
   @time += step_time
   @move_or_ground(next, conditions.tide_height)
   @watch_turns(conditions, sail_load)
-  @tend_mooring(controls.foredeck)
+  @tend_mooring(@order_in_force(controls.foredeck))
+  @spare_order = :stand_by
+}
+
+// Returns what the crew will do in the next step, once they've had this order too. The latest
+// counts, except that nothing takes back an order to cast off a mooring.
+fn Boat.order_in_force(self, order: Foredeck) -> Foredeck {
+  is_casting_off = @pickup == :moored and @spare_order == :cast_off
+  if order == :stand_by or is_casting_off { @spare_order } else { order }
 }
 
 // The bottom stops her dead, just short of where she'd touch. So she can be backed off again, but

@@ -84,12 +84,13 @@ spec fn Boat.after_steps(self, conditions: Conditions, controls: Controls, count
   (try @after_steps(conditions, controls, count - 1)).after_step(conditions, controls)
 }
 
-// Whether two boats differ only in the time that's carried and in the sails that are shown.
+// Whether two boats differ only in what's carried to the next step and in the sails that are shown.
 spec fn Boat.sails_as(self, other: Boat) -> Bool {
   identical(self, Boat {
     ..other,
     spare_time: @spare_time,
     spare_microsecond: @spare_microsecond,
+    spare_order: @spare_order,
     sail_states: @sail_states,
   })
 }
