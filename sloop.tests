@@ -197,6 +197,22 @@ test "however light her hull, no step that she takes at the tiller adds to her e
   expect_no_gain_at_the_tiller(F64(mass), each(3.0, 6.0, 12.0, -40.0), rudders)
 }
 
+test "with no keel to stop her, a boom that's held out doesn't spin her up in a flat calm" {
+  hull = Hull { ..samples.hull(), mass: 100.0, length: 2.0, keel_area: 0.0, rudder_area: 0.0 }
+  var boat = launch_hull(hull, Motion { ..under_way(0.0, 0.0), turn_rate: 10.0 })
+  trims = [Trim { sheet: 90.0, hold: :to_port }, Trim { sheet: 0.0, hoist: 0.0 }]
+  _ = boat.advance(calm, Controls { trims }, 60.0) catch :runaway {}
+  expect boat.motion.turn_rate <= 10.0
+}
+
+test "a hull that's too light for her windage runs away before the air can fling her" {
+  (speed, conditions) = each((4.0, calm), (0.0, breeze))
+  hull = Hull { ..samples.hull(), mass: 50.0, windage_area: 1e4 }
+  var boat = launch_hull(hull, under_way(0.0, speed))
+  expect boat.advance(conditions, idle, 1.0) fails :runaway
+  expect boat.motion == under_way(0.0, speed)
+}
+
 test "neither the sloop nor a real dinghy runs away, at 40 knots in any direction" (
   course: Degrees,
   rudder: Rudder,
