@@ -259,6 +259,64 @@ test "any boat whose numbers are in range sails or runs away" (picks: [Bool; 13]
   expect boat.sails().all(state => state.force.is_finite() and 0.0 <= state.flapping <= 1.0)
 }
 
+// Returns a size from `low` to `high`. Each power of ten is as likely as any other.
+fn any_size(edit rng: random.Rng, low: F64, high: F64) -> F64 {
+  low * (high / low).pow(rng.float())
+}
+
+fn any_design(edit rng: random.Rng) -> Design {
+  hull = Hull {
+    ..samples.hull(),
+    mass: any_size(edit rng, 50.0, 1e4),
+    length: any_size(edit rng, 1.0, 20.0),
+    keel_area: any_size(edit rng, 1e-6, 10.0),
+    rudder_area: any_size(edit rng, 1e-6, 1.0),
+    windage_area: any_size(edit rng, 0.01, 1e4),
+  }
+
+  var sails = samples.sails()
+  for edit sail in sails {
+    sail.area = any_size(edit rng, 1.0, 1e4)
+    sail.center_aft = any_size(edit rng, 0.5, 20.0)
+  }
+
+  Design { hull, sails }
+}
+
+fn energy(hull: Hull, motion: Motion, current: Vector) -> F64 {
+  (speed, turn) = ((motion.velocity - current).length(), motion.turn_rate.to_radians())
+  0.5 * (hull.mass * speed.powi(2) + hull.inertia() * turn.powi(2))
+}
+
+// The air moves with the water, so there's nothing to drive her.
+test "whatever her tables and trim, no step that she takes in still air adds to her energy" (
+  seed: u32,
+  leg: Leg,
+  turn_rate: Helm,
+) {
+  var rng = random.new(seed)
+  current = leg.conditions().current()
+  for _ in 0..50 {
+    drawn = any_design(edit rng)
+    start = Motion { ..under_way(0.0, any_size(edit rng, 0.001, 10.0)), turn_rate: F64(turn_rate) }
+    var boat = Boat.new(drawn, open_sea, carried(start, current))
+    var before = energy(drawn.hull, start, vec2(0.0, 0.0))
+    for _ in 0..10 {
+      report = boat.advance(
+        in_a_tide(Conditions {}, current),
+        leg.controls(),
+        0.005,
+      ) catch :runaway {
+        break
+      }
+
+      after = energy(drawn.hull, report.motion, current)
+      expect after <= before + 1e-8
+      before = after
+    }
+  }
+}
+
 // Returns a bottom that's 9 m deep, at the finest spacing that a chart can have. It has a pinnacle
 // at the sounding that's nearest to each of some places.
 fn reef(places: [Vector], edit rng: random.Rng) -> Chart {
