@@ -48,5 +48,8 @@ None.
 - Off the chart she sails on, over the depth of its nearest edge, and the report says so.
 - A step in which the water alone would add to her energy through it fails with `runaway`. That
   takes a hull that's far too light for her keel or rudder, such as the sloop at 50 kg and 12 knots.
+- So does a step in which the water and the air together would add more than the wind can, which is
+  its force on each part times its speed there. That takes a hull that's far too light for her sails
+  or windage, or one with next to no keel that's turning in light air.
 - Time that doesn't fill a 5 ms step is carried to the next call, so her clock stays within one step
   of the total that the game has passed in. One call covers at most an hour.

@@ -278,8 +278,9 @@ fn Boat.step(edit self, conditions: Conditions, controls: Controls) fails Proble
   claim if succeeds { @time == old @time + 5ms }
   claim if fails { identical(self, old self) }
 
-  sail_load = @rig.load(@set_sails(conditions, controls.trims))
-  next = @next_motion(conditions, sail_load, controls.rudder)
+  sails = @set_sails(conditions, controls.trims)
+  sail_load = @rig.load(sails)
+  next = @next_motion(conditions, sails, sail_load, controls.rudder)
   @time += step_time
   @move_or_ground(next, conditions.tide_height)
   @watch_turns(conditions, sail_load)
@@ -413,25 +414,41 @@ fn Boat.water_load(self, conditions: Conditions, rudder: F64) -> Load {
   @hull.water_load(water) + @hull.rudder_load(water, rudder)
 }
 
-fn Boat.load_above_water(self, conditions: Conditions, sail_load: Load) -> Load {
-  air = @motion.stream(conditions.slowed_wind(wind_fraction_on_deck))
-  pennant = if @pickup == :moored { @mooring.pennant_load(@hull, @motion) } else { no_load }
-  @hull.windage_load(air) + sail_load + pennant
+fn Boat.windage_load(self, conditions: Conditions) -> Load {
+  @hull.windage_load(@motion.stream(conditions.slowed_wind(wind_fraction_on_deck)))
 }
 
-fn Boat.next_motion(self, conditions: Conditions, sail_load: Load, rudder: F64) -> Motion
-    fails Problem {
+fn Boat.pennant_load(self) -> Load {
+  if @pickup == :moored { @mooring.pennant_load(@hull, @motion) } else { no_load }
+}
+
+fn Boat.next_motion(
+  self,
+  conditions: Conditions,
+  sails: [SailState],
+  sail_load: Load,
+  rudder: F64,
+) -> Motion fails Problem {
   (seconds, inertia) = (step_time.float_seconds(), @hull.inertia())
   water = @motion.stream(conditions.current())
   water_load = @water_load(conditions, rudder)
+  windage = @windage_load(conditions)
+  air_load = windage + sail_load
 
   // Tables that are each in range can still describe an impossible boat, such as a dinghy with a
   // ship's keel. The water would throw her back faster than she came, so the tiller could drive
   // her. The nanojoule is for rounding.
   if water_load.energy_added(water, seconds, @hull.mass, inertia) > 1e-9 { fail :runaway }
 
-  load = water_load + @load_above_water(conditions, sail_load)
-  next = @motion.after(seconds, load, @hull.mass, inertia)
+  // So could the air, on a dinghy with a ship's rig. A real wind gives her at most its force times
+  // its own speed over the water, which is nothing in a calm.
+  wind_speed = conditions.wind_over_water().length()
+  most_power =
+    windage.force.length() * wind_speed * wind_fraction_on_deck + @rig.most_power(sails, wind_speed)
+  added = (water_load + air_load).energy_added(water, seconds, @hull.mass, inertia)
+  if added > most_power * seconds + 1e-9 { fail :runaway }
+
+  next = @motion.after(seconds, water_load + (air_load + @pennant_load()), @hull.mass, inertia)
   next.check() catch _ { fail Problem.runaway }
   next
 }

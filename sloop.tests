@@ -213,6 +213,50 @@ test "a hull that's too light for her windage runs away before the air can fling
   expect boat.motion == under_way(0.0, speed)
 }
 
+// Her centerboard is down, or nearly all the way up.
+fn sailing_dinghy(keel_area: F64) -> Design {
+  hull = Hull {
+    ..samples.hull(),
+    mass: 130.0,
+    length: 4.2,
+    keel_area,
+    keel_ahead: 0.1,
+    rudder_area: 0.12,
+    windage_area: 1.0,
+  }
+
+  mainsail = Sail {
+    ..samples.mainsail(),
+    area: 9.0,
+    pivot_ahead: 1.0,
+    center_aft: 1.2,
+    center_height: 2.8,
+  }
+
+  jib = Sail { ..mainsail, area: 3.0, pivot_ahead: 2.0, center_aft: 0.6, center_height: 2.0 }
+  Design { hull, sails: [mainsail, jib] }
+}
+
+test "neither the sloop nor a real dinghy runs away under sail, from a calm to a gale" (
+  wind_from: Degrees,
+  tide: Tide,
+  strokes: [(Rudder, [Setting; 2]); 2],
+) {
+  wind_speed = each(0.0, 0.01, 0.5, 20.0)
+  wind = in_a_tide(Conditions { wind_from: F64(wind_from), wind_speed }, tide.current())
+  start = Motion { ..under_way(0.0, each(0.0, 2.0)), turn_rate: each(0.0, 20.0) }
+  for real in [design, sailing_dinghy(0.6), sailing_dinghy(0.05)] {
+    var boat = Boat.new(real, harbor, carried(start, tide.current()))
+    for (rudder, settings) in strokes {
+      expect boat.advance(
+        wind,
+        Controls { rudder, trims: settings.map(it => it.trim()) },
+        0.25,
+      ) succeeds
+    }
+  }
+}
+
 test "neither the sloop nor a real dinghy runs away, at 40 knots in any direction" (
   course: Degrees,
   rudder: Rudder,

@@ -85,3 +85,13 @@ pub fn Rig.load(self, states: [SailState]) -> Load {
   for i, rigged in @sails { total += rigged.sail.load(states[i]) }
   total
 }
+
+// Returns the most watts that the sails' forces could take from a wind that has this speed at 10 m.
+pub fn Rig.most_power(self, states: [SailState], wind_speed: F64) -> F64 {
+  var total = 0.0
+  for i, rigged in @sails {
+    total += states[i].force.length() * wind_speed * rigged.wind_fraction
+  }
+
+  total
+}

@@ -23,8 +23,8 @@ spec fn Boat.sail_load(self, conditions: Conditions, trims: [Trim]) -> Load {
 
 // Returns her motion after a step in deep water. The rudder's angle only goes to `water_load`.
 spec fn Boat.driven_motion(self, conditions: Conditions, controls: Controls) -> Motion {
-  load = @water_load(conditions, controls.rudder)
-    + @load_above_water(conditions, @sail_load(conditions, controls.trims))
+  air_load = @windage_load(conditions) + @sail_load(conditions, controls.trims)
+  load = @water_load(conditions, controls.rudder) + (air_load + @pennant_load())
   @motion.after(5ms.float_seconds(), load, @hull.mass, @hull.inertia())
 }
 
