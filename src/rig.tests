@@ -42,3 +42,18 @@ test "on a run the mainsail blankets the jib, unless it's lowered or they're win
   expect wind_speeds(180.0, eased, Trim { ..eased, hold: :to_port }).1.is_near(clear_jib, 1e-9)
   expect wind_speeds(180.0, Trim { ..eased, hoist: 0.0 }, eased).1.is_near(clear_jib, 1e-9)
 }
+
+test "a mainsail that's sheeted in blankets less, and a blanketed jib stays out by the lee" {
+  (eased, hard) = (Trim { sheet: 80.0 }, Trim { sheet: 10.0 })
+  expect wind_speeds(180.0, hard, eased).1 > 2.0 * wind_speeds(180.0, eased, eased).1
+
+  states = Rig.new(samples.sails()).set(under_way(190.0, 0.0), north_wind, [eased, eased], :port)
+  expect states[1].wind_speed < 2.0 and states[1].boom_angle == 80.0
+}
+
+test "the most power is each sail's force times the wind at its height" {
+  rig = Rig.new([Sail { ..samples.mainsail(), center_height: 10.0 }, samples.sails()[1]])
+  states = rig.set(under_way(90.0, 0.0), north_wind, samples.sheeted(45.0).trims)
+  expected = states.sum(state => state.force.length() * state.wind_speed)
+  expect rig.most_power(states, 4.0).is_near(expected, 1e-9)
+}

@@ -20,6 +20,12 @@ test "a sail that's eased too far flaps, and then streams without driving" {
   expect loose.flapping == 1.0 and loose.boom_angle.is_near(-50.0, 1e-9) and loose.force.y < 0.0
 }
 
+test "a sail flaps by its own luff angle" {
+  (luff_angle, flapping) = each((0.0, 0.0), (5.0, 0.0), (24.0, 0.75))
+  sail = Sail { ..samples.mainsail(), luff_angle }
+  expect sail.set_in(direction(50.0) * -5.0, Trim { sheet: 44.0 }).flapping.is_near(flapping, 1e-9)
+}
+
 test "no sheet can stop a sail from flapping head to wind" {
   expect main_in(0.0, Trim { sheet: each(0.0, 20.0, 90.0) }).flapping == 1.0
 }

@@ -1,5 +1,6 @@
 // Generated voyages, checked through the public calls alone.
 
+import arrays
 import random
 import vectors { vec2 }
 
@@ -45,14 +46,12 @@ fn Leg.conditions(self) -> Conditions {
   }
 }
 
-fn Leg.controls(self) -> Controls {
-  trims = @settings.map(it => Trim {
-    sheet: part(it.sheet, 90.0),
-    hoist: part(it.hoist, 1.0),
-    hold: it.hold,
-  })
+fn Setting.trim(self) -> Trim {
+  Trim { sheet: part(@sheet, 90.0), hoist: part(@hoist, 1.0), hold: @hold }
+}
 
-  Controls { rudder: F64(@rudder), trims, foredeck: @foredeck }
+fn Leg.controls(self) -> Controls {
+  Controls { rudder: F64(@rudder), trims: @settings.map(it => it.trim()), foredeck: @foredeck }
 }
 
 const design = Design { hull: samples.hull(), sails: samples.sails() }
@@ -126,6 +125,67 @@ test "a steady tide carries her along, and changes nothing else" (
       expect (sail.force - still.sails()[i].force).length() < 1e-3
       expect sail.flapping.is_near(still.sails()[i].flapping, 1e-6)
     }
+  }
+}
+
+fn Leg.mirrored(self) -> Leg {
+  settings = arrays.map(@settings, it => Setting {
+    ..it,
+    hold: match it.hold {
+      :free => :free
+      :to_port => :to_starboard
+      :to_starboard => :to_port
+    },
+  })
+
+  Leg {
+    ..self,
+    wind_from: (360 - @wind_from) % 360,
+    current_toward: (360 - @current_toward) % 360,
+    rudder: -@rudder,
+    settings,
+  }
+}
+
+test "she sails the same on either tack" (legs: [Leg; 4], heading: Degrees) {
+  var boat = Boat.new(design, open_sea, under_way(F64(heading) + 0.37, 1.5))
+  var image = Boat.new(design, open_sea, under_way(-F64(heading) - 0.37, 1.5))
+  for leg in legs {
+    a = boat.advance(leg.conditions(), leg.controls(), 0.25).motion
+    b = image.advance(leg.mirrored().conditions(), leg.mirrored().controls(), 0.25).motion
+    expect (a.position - vec2(-b.position.x, b.position.y)).length() < 1e-6
+    expect within_half_turn(a.heading + b.heading).abs() < 1e-6
+  }
+}
+
+// A main, a staysail and a jib, which share no number and no table.
+fn cutter_rig() -> List<Sail> {
+  var sails = samples.sails()
+  sails.push(Sail { ..sails[1], area: 5.0, pivot_ahead: 5.5, center_aft: 0.9, center_height: 5.0 })
+  for i, edit sail in sails {
+    sail.luff_angle += 4.0 * F64(i)
+    for edit row in sail.coefficients { row.drag += 0.1 * F64(i) }
+  }
+
+  sails
+}
+
+test "each sail goes by its own table and trim, in whatever order they're listed" (
+  leg: Leg,
+  settings: [Setting; 3],
+  heading: Degrees,
+) {
+  (conditions, trims) = (leg.conditions(), settings.map(it => it.trim()))
+  start = under_way(F64(heading) + 0.37, 1.5)
+  var boat = Boat.new(Design { ..design, sails: cutter_rig() }, open_sea, start)
+  var other = Boat.new(Design { ..design, sails: cutter_rig().reversed() }, open_sea, start)
+  a = boat.advance(conditions, Controls { trims }, 0.1).motion
+  b = other.advance(conditions, Controls { trims: trims.reversed() }, 0.1).motion
+
+  expect (a.velocity - b.velocity).length() < 1e-9 and a.turn_rate.is_near(b.turn_rate, 1e-9)
+  for i, sail in other.sails().reversed() {
+    expect (sail.force - boat.sails()[i].force).length() < 1e-6
+    expect sail.flapping.is_near(boat.sails()[i].flapping, 1e-9)
   }
 }
 
