@@ -97,6 +97,17 @@ test "she answers the helm with headway, and the other way with sternway" {
   expect response(-1.0, calm, 30.0) < -0.5
 }
 
+test "the rudder bites as hard going astern as ahead" {
+  expect response(-0.2, calm, 10.0).is_near(-response(0.2, calm, 10.0), 0.001)
+}
+
+test "sliding sideways, she turns about her keel" {
+  (keel_ahead, side) = each((1.0, -1.0), (-1.0, 1.0))
+  hull = Hull { ..sleek_hull(), keel_ahead, rudder_area: 0.0 }
+  var boat = launch_hull(hull, Motion { ..under_way(0.0, 0.0), velocity: vec2(1.0, 0.0) })
+  expect boat.advance(calm, idle, 0.5).motion.turn_rate * side > 1.0
+}
+
 test "the rudder's bite fades with her speed" {
   expect 0.0 < response(0.02, calm, 30.0) < response(2.0, calm, 30.0) / 1000.0
 }
@@ -541,6 +552,12 @@ test "she's in irons by her way through the water, whichever way the tide takes 
   expect report.headway.is_near(headway, 0.01) and report.is_in_irons == (headway < 0.0)
 }
 
+test "stopped with the wind 20 degrees or more off her bow, she isn't in irons" {
+  heading = each(-90.0, -20.1, -19.9, 19.9, 20.1, 180.0)
+  var boat = launch(under_way(heading, -0.1))
+  expect boat.advance(breeze, idle, 0.0).is_in_irons == (heading.abs() < 20.0)
+}
+
 // Running aground
 
 const design = Design { hull: samples.hull(), sails: samples.sails() }
@@ -600,12 +617,14 @@ test "a rising tide floats her off when there's 10 cm under her keel" {
 }
 
 test "lifted off a flat with an inch to spare, she's afloat once she has sailed a length" {
-  var boat = launch_over(Chart { ..beach, depths: [1.0] }, under_way(0.0, 0.0))
+  hull = Hull { ..samples.hull(), length: each(7.6, 10.0) }
+  flat = Harbor { ..harbor, chart: Chart { ..beach, depths: [1.0] } }
+  var boat = Boat.new(Design { ..design, hull }, flat, under_way(0.0, 0.0))
   lifted = Conditions { ..onshore, tide_height: 0.425 }
   expect boat.advance(onshore, sheeted(80.0), 10.0).is_aground
   expect not boat.steer(0.0, lifted, sheeted(80.0), 30).is_aground
   expect boat.events() == [:ran_aground, :floated_off]
-  expect boat.log()[1].position.length().is_near(7.6, 0.02)
+  expect boat.log()[1].position.length().is_near(hull.length, 0.02)
 }
 
 test "a long frame doesn't carry her over a narrow ledge, but a high tide does" {
@@ -714,6 +733,13 @@ test "the speed that counts is over the ground, and not through the water" {
   foul_tide = Conditions { current_toward: 180.0, current_speed: 1.5 }
   held = stemming.advance(foul_tide, reaching, 0.1)
   expect held.headway > 1.5 and held.is_moored
+}
+
+test "a crew that tries once, too fast, has missed when the buoy is past" {
+  var boat = launch(Motion { ..under_way(0.0, 2.0), position: vec2(0.0, 25.0) })
+  _ = boat.advance(calm, reaching, 0.005)
+  _ = boat.advance(calm, idle, 5.0)
+  expect boat.events() == [:missed_mooring]
 }
 
 test "reach is from the bow" {
