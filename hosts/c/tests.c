@@ -164,6 +164,18 @@ static void test_bad_input_is_refused_and_the_game_goes_on(void) {
   sloop_drop_Boat(&boat);
 }
 
+static void test_a_bad_enum_value_is_refused_inside_try(void) {
+  sloop_Boat boat = launch((sloop_Motion){.velocity = {0, 2}});
+  sloop_Trim trims[SAIL_COUNT] = {[JIB] = {.hold = 3}};
+  sloop_Controls bad_hold = {.trims = LIST(trims)}, bad_order = idle;
+  bad_order.foredeck = 3;
+
+  EXPECT(sloop_TRY(NULL, sloop_Boat_advance(&boat, &calm, &bad_hold, 1)) != sloop_RETURNED);
+  EXPECT(sloop_TRY(NULL, sloop_Boat_advance(&boat, &calm, &bad_order, 1)) != sloop_RETURNED);
+  EXPECT(advance(&boat, calm, idle, 1).time == 1);
+  sloop_drop_Boat(&boat);
+}
+
 static void test_the_boat_keeps_her_own_tables(void) {
   sloop_Boat boat = launch((sloop_Motion){.velocity = {0, 2}});
   sloop_ResistanceRow saved[COUNT(resistance)];
@@ -204,6 +216,7 @@ int main(void) {
   test_the_tide_sets_her_on_the_ledge();
   test_only_a_slow_boat_catches_the_mooring();
   test_bad_input_is_refused_and_the_game_goes_on();
+  test_a_bad_enum_value_is_refused_inside_try();
   test_the_boat_keeps_her_own_tables();
   test_the_longest_call_on_a_large_fine_chart();
   puts("The C tests passed.");
