@@ -224,6 +224,13 @@ test "a hull that's too light for her windage runs away before the air can fling
   expect boat.motion == under_way(0.0, speed)
 }
 
+test "a hull that's too light for her sail runs away before the wind can fling her" {
+  sail = Sail { ..samples.mainsail(), area: 1e4, pivot_ahead: 0.0, center_aft: 0.0 }
+  hull = Hull { ..samples.hull(), mass: 50.0 }
+  var boat = Boat.new(Design { hull, sails: [sail] }, harbor, under_way(180.0, 0.0))
+  expect boat.advance(breeze, Controls { trims: [Trim { sheet: 90.0 }] }, 0.005) fails :runaway
+}
+
 // Her centerboard is down, or nearly all the way up.
 fn sailing_dinghy(keel_area: F64) -> Design {
   hull = Hull {
