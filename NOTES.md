@@ -1,7 +1,18 @@
 # Notes
 
 ## Open questions
-None.
+1. **Should a sail's wind be measured out along its boom?** It's measured on the centerline, though
+   the force acts on the boom, so a squared sail doesn't feel all of a turn. A boat with next to no
+   keel could gain speed from that, and fails with `runaway` instead. Measuring it on the boom is
+   truer, but changes every track a little: the lesson's pickup would be a second later.
+2. **Is a boat in irons when she's moored or aground, head to wind?** The report says that she is,
+   even while the tide gives her headway. It could say so only when she's afloat and free.
+3. **Is a sudden, large wind shift a tack or a gybe?** It goes by where the wind lands, so a jump
+   from 45° to port to 95° to starboard is a gybe. It could go by the shorter way round, which makes
+   that a tack.
+4. **Should a bad enum value come back as a problem, as a bad number does?** It aborts the game,
+   unless the call is inside `sloop_TRY`. To return a problem, the header would have to take plain
+   numbers for `hold` and `foredeck`.
 
 ## Rules that must always hold
 1. **Steerage.** My rudder does nothing unless water is moving past it, however fast the tide
@@ -45,6 +56,10 @@ None.
 - The bottom stops her dead, with less than 10 cm under her keel. She can be blown or backed off,
   unless the tide has dropped since.
 - She's aground until there's 10 cm under her keel, or she's a length from where she last touched.
+- Only a step grounds her. So a call that takes none can report a negative clearance before she's
+  aground, as when she has just been put on a ledge.
+- She's in irons when the wind is less than 20° off her bow and she has no headway. Aground or
+  moored, she counts as having none.
 - Off the chart she sails on, over the depth of its nearest edge, and the report says so.
 - A step in which the water alone would add to her energy through it fails with `runaway`. That
   takes a hull that's far too light for her keel or rudder, such as the sloop at 50 kg and 12 knots.

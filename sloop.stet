@@ -34,11 +34,12 @@ pub data Report {
   speed_over_ground: F64,
   // Her speed ahead through the water. It's negative when she has sternway.
   headway: F64,
-  // Whether she's head to wind with no headway.
+  // Whether she's head to wind with no headway. Aground or moored, she counts as having none.
   is_in_irons: Bool,
   // The least water under her keel, in meters. It's negative if the tide has left her.
   clearance: F64,
   is_aground: Bool,
+  // Whether the middle of her hull is outside the soundings.
   is_off_chart: Bool,
   // In meters from the bow.
   distance_to_buoy: F64,
