@@ -1,6 +1,5 @@
 // Generated voyages, checked through the public calls alone.
 
-import arrays
 import random
 import vectors { vec2 }
 
@@ -128,23 +127,23 @@ test "a steady tide carries her along, and changes nothing else" (
   }
 }
 
-fn Leg.mirrored(self) -> Leg {
-  settings = arrays.map(@settings, it => Setting {
-    ..it,
-    hold: match it.hold {
+fn Leg.mirrored(self) -> (Conditions, Controls) {
+  conditions = Conditions {
+    ..@conditions(),
+    wind_from: -F64(@wind_from),
+    current_toward: -F64(@current_toward),
+  }
+
+  var controls = Controls { ..@controls(), rudder: -F64(@rudder) }
+  for edit trim in controls.trims {
+    trim.hold = match trim.hold {
       :free => :free
       :to_port => :to_starboard
       :to_starboard => :to_port
-    },
-  })
-
-  Leg {
-    ..self,
-    wind_from: (360 - @wind_from) % 360,
-    current_toward: (360 - @current_toward) % 360,
-    rudder: -@rudder,
-    settings,
+    }
   }
+
+  (conditions, controls)
 }
 
 test "she sails the same on either tack" (legs: [Leg; 4], heading: Degrees) {
@@ -152,7 +151,8 @@ test "she sails the same on either tack" (legs: [Leg; 4], heading: Degrees) {
   var image = Boat.new(design, open_sea, under_way(-F64(heading) - 0.37, 1.5))
   for leg in legs {
     a = boat.advance(leg.conditions(), leg.controls(), 0.25).motion
-    b = image.advance(leg.mirrored().conditions(), leg.mirrored().controls(), 0.25).motion
+    (conditions, controls) = leg.mirrored()
+    b = image.advance(conditions, controls, 0.25).motion
     expect (a.position - vec2(-b.position.x, b.position.y)).length() < 1e-6
     expect within_half_turn(a.heading + b.heading).abs() < 1e-6
   }
