@@ -610,6 +610,15 @@ test "bumping up the beach on a rising tide is one grounding" {
   expect boat.motion.position.y > 23.0 and boat.events() == [:ran_aground]
 }
 
+test "aground head to wind she isn't in irons, until she floats off" {
+  var boat = launch_over(Chart { ..beach, depths: [1.0] }, under_way(0.0, 0.0))
+  aground = boat.advance(breeze, idle, 1.0)
+  expect aground.is_aground and not aground.is_in_irons
+
+  afloat = boat.advance(Conditions { ..breeze, tide_height: 1.0 }, idle, 1.0)
+  expect not afloat.is_aground and afloat.is_in_irons
+}
+
 test "a rising tide floats her off when there's 10 cm under her keel" {
   var boat = launch_over(Chart { ..beach, depths: [1.0] }, under_way(0.0, 0.0))
   for tide_height in [0.399, 0.401, 0.499] {
@@ -787,6 +796,16 @@ test "on the mooring she swings to the tide, and no turn is logged" {
   }
 
   expect boat.events() == [:caught_mooring]
+}
+
+test "moored head to wind she isn't in irons, until she casts off" {
+  mooring = Mooring { ..samples.mooring(), position: vec2(0.0, 5.0) }
+  var boat = Boat.new(design, Harbor { ..harbor, mooring }, under_way(0.0, 0.0))
+  held = boat.advance(breeze, Controls { ..idle, foredeck: :pick_up }, 60.0)
+  expect held.is_moored and not held.is_in_irons
+
+  free = boat.advance(breeze, Controls { ..idle, foredeck: :cast_off }, 2.0)
+  expect not free.is_moored and free.is_in_irons
 }
 
 test "she casts off on either tack without a turn" {
