@@ -158,6 +158,12 @@ export fn Boat.advance(
       and result.is_aground == (@touched_at is not none)
   }
 
+  // **In irons.** Only a boat that's afloat and free can be, and then it goes by how she lies.
+  claim if succeeds and (result.is_moored or result.is_aground) { not result.is_in_irons }
+  claim if succeeds and not result.is_moored and not result.is_aground {
+    result.is_in_irons == is_stopped_head_to_wind(result.motion, conditions)
+  }
+
   conditions.check()
   check(:rudder_angle, controls.rudder)
   @rig.check_trims(controls.trims)

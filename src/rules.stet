@@ -60,6 +60,11 @@ spec fn how_she_lies(
   }
 }
 
+spec fn is_stopped_head_to_wind(motion: Motion, conditions: Conditions) -> Bool {
+  seen = how_she_lies(motion, conditions, true, no_load) else return false
+  -20.0 < seen.wind_angle < 20.0 and not seen.has_headway
+}
+
 // Returns the whole microseconds that she has sailed, or is holding for the next call.
 spec fn Boat.microseconds_given(self) -> Int { @time.micros() + @spare_time.micros() }
 
