@@ -5,12 +5,10 @@
    the force acts on the boom, so a squared sail doesn't feel all of a turn. A boat with next to no
    keel could gain speed from that, and fails with `runaway` instead. Measuring it on the boom is
    truer, but changes every track a little: the lesson's pickup would be a second later.
-2. **Is a boat in irons when she's moored or aground, head to wind?** The report says that she is,
-   even while the tide gives her headway. It could say so only when she's afloat and free.
-3. **Is a sudden, large wind shift a tack or a gybe?** It goes by where the wind lands, so a jump
+2. **Is a sudden, large wind shift a tack or a gybe?** It goes by where the wind lands, so a jump
    from 45° to port to 95° to starboard is a gybe. It could go by the shorter way round, which makes
    that a tack.
-4. **Should a bad enum value come back as a problem, as a bad number does?** It aborts the game,
+3. **Should a bad enum value come back as a problem, as a bad number does?** It aborts the game,
    unless the call is inside `sloop_TRY`. To return a problem, the header would have to take plain
    numbers for `hold` and `foredeck`.
 
@@ -28,6 +26,7 @@
    whichever way I'm moving.
 6. **Same sailing, same result.** The game's frame rate changes where I end up by one step at most,
    and a bad number from the game is refused and doesn't spoil my boat.
+7. **In irons.** I'm never told that I'm in irons while I'm moored or aground.
 
 ## Other rules
 - Turns are judged by the wind over the water. A wind shift that puts her on the other tack is
@@ -58,8 +57,8 @@
 - She's aground until there's 10 cm under her keel, or she's a length from where she last touched.
 - Only a step grounds her. So a call that takes none can report a negative clearance before she's
   aground, as when she has just been put on a ledge.
-- She's in irons when the wind is less than 20° off her bow and she has no headway. Aground or
-  moored, she counts as having none.
+- She's in irons when she's afloat and free, the wind is less than 20° off her bow, and she has no
+  headway. That can be as soon as she has cast off or floated off.
 - Off the chart she sails on, over the depth of its nearest edge, and the report says so.
 - A step in which the water alone would add to her energy through it fails with `runaway`. That
   takes a hull that's far too light for her keel or rudder, such as the sloop at 50 kg and 12 knots.

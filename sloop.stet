@@ -34,7 +34,7 @@ pub data Report {
   speed_over_ground: F64,
   // Her speed ahead through the water. It's negative when she has sternway.
   headway: F64,
-  // Whether she's head to wind with no headway. Aground or moored, she counts as having none.
+  // Whether she's head to wind with no headway. She never is while she's aground or moored.
   is_in_irons: Bool,
   // The least water under her keel, in meters. It's negative if the tide has left her.
   clearance: F64,
@@ -359,6 +359,8 @@ fn Boat.watch_turns(edit self, conditions: Conditions, sail_load: Load) {
   if @turns.observe(@sighting(conditions, sail_load)) is some(turn) { @record(turn) }
 }
 
+fn Boat.is_afloat_and_free(self) -> Bool { @touched_at is none and @pickup != :moored }
+
 // Returns how she lies to the wind, or none in a calm.
 fn Boat.sighting(self, conditions: Conditions, sail_load: Load) -> Sighting? {
   spec is_free = @touched_at is none and @pickup != :moored
@@ -368,7 +370,7 @@ fn Boat.sighting(self, conditions: Conditions, sail_load: Load) -> Sighting? {
   if wind.length() < least_wind { return none }
 
   // A current can run past a boat that's aground or moored, but she isn't sailing.
-  has_headway = @touched_at is none and @pickup != :moored and @headway(conditions) > 0.0
+  has_headway = @is_afloat_and_free() and @headway(conditions) > 0.0
   Sighting {
     wind_angle: angle_from(@motion.aboard(wind)),
     has_headway,
@@ -475,7 +477,9 @@ fn Boat.report(self, conditions: Conditions) -> Report {
     motion: @motion,
     speed_over_ground: @motion.speed(),
     headway: @headway(conditions),
-    is_in_irons: sighting is some(seen) and seen.is_in_irons(),
+    is_in_irons: @is_afloat_and_free()
+      and sighting is some(seen)
+      and seen.is_stopped_head_to_wind(),
     clearance: @chart.clearance(@hull, @motion, conditions.tide_height),
     is_aground: @touched_at is not none,
     is_off_chart: not @chart.covers(@motion.position),

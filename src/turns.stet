@@ -28,7 +28,7 @@ pub data Sighting {
   is_pulled_ahead: Bool,
 }
 
-pub fn Sighting.is_in_irons(self) -> Bool { @is_head_to_wind() and not @has_headway }
+pub fn Sighting.is_stopped_head_to_wind(self) -> Bool { @is_head_to_wind() and not @has_headway }
 
 fn Sighting.is_head_to_wind(self) -> Bool { @wind_angle.abs() < head_to_wind_angle }
 
