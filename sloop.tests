@@ -433,6 +433,38 @@ test "a wind shift is a turn in 0.1 m/s of wind over the water, and not in less"
   expect boat.events() == if wind_speed > 0.1 { [:tacked(:starboard)] } else { [] }
 }
 
+// Wind shifts
+
+// Returns the log after a second of the wind from each bearing, where none is a calm.
+fn log_of_shifts(winds_from: [F64?]) -> List<(Event, F64)> {
+  var boat = launch(under_way(0.0, 2.0))
+  for wind in winds_from {
+    conditions = if wind is some(wind_from) { Conditions { ..breeze, wind_from } } else { calm }
+    _ = boat.advance(conditions, sheeted(45.0), 1.0)
+  }
+
+  boat.log().map(entry => (entry.event, entry.time))
+}
+
+test "a wind that jumps the shorter way across her bow makes a tack" {
+  expect log_of_shifts([315.0, 95.0]) == [(:tacked(:starboard), 1.005)]
+  expect log_of_shifts([260.0, 70.0]) == [(:tacked(:starboard), 1.005)]
+}
+
+test "a wind that jumps the shorter way across her stern makes a gybe" {
+  expect log_of_shifts([190.0, 85.0]) == [(:gybed(:starboard), 1.005)]
+  expect log_of_shifts([170.0, 275.0]) == [(:gybed(:port), 1.005)]
+}
+
+test "a wind that comes back on her other side after a calm has gone the shorter way" {
+  expect log_of_shifts([315.0, none, 95.0]) == [(:tacked(:starboard), 2.005)]
+  expect log_of_shifts([190.0, none, 85.0]) == [(:gybed(:starboard), 2.005)]
+}
+
+test "a wind that jumps forward from by the lee makes a gybe" {
+  expect log_of_shifts([210.0, 170.0, 60.0]) == [(:gybed(:starboard), 2.005)]
+}
+
 // Pinching
 
 // Expects exactly these entries, each within half a second of its time.
