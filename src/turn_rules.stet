@@ -110,3 +110,47 @@ spec fn TurnWatch.has_followed(self, voyage: Voyage, end: Int) -> Bool {
     and @crossed_astern == (voyage.stern_crossings(sailed, end - 1) % 2 == 1)
     and @has_luffed == any step in sailed + 1..end { voyage.is_head_to_wind(step) }
 }
+
+// The shorter way round from a wind on her port side to one on her starboard side. Both are in
+// degrees off the bow.
+pub data Arc { port: F64, starboard: F64 }
+
+// Whether it's less than a half turn, and ends 15 degrees or more from her stern.
+spec fn Arc.is_valid(self) -> Bool {
+  0.0 <= @port <= 165.0 and 0.0 <= @starboard <= 165.0 and @port + @starboard != 180.0
+}
+
+spec fn Arc.is_astern(self) -> Bool { @port + @starboard > 180.0 }
+
+spec fn Arc.holds(self, angle: F64) -> Bool {
+  if not @is_astern() { return -@port <= angle <= @starboard }
+  -180.0 <= angle <= -@port or @starboard <= angle <= 180.0
+}
+
+// Whether the wind is on the side where she last sailed, and hasn't been right round her since.
+spec fn TurnWatch.is_between_turns(self) -> Bool { @windward == @last_tack and not @crossed_astern }
+
+// **A shift has one name.** Returns what the watch logs while the wind stays within an arc. It may
+// jump, creep or waver there, with any calms, and only the arc decides what a turn is called.
+pub fn entries_in_arc(
+  edit watch: TurnWatch,
+  arc: Arc,
+  first: Sighting,
+  steps: [Sighting?],
+) -> List<Event> {
+  proved require arc.is_valid() and arc.holds(first.wind_angle)
+  proved require -165.0 <= first.wind_angle <= 165.0 and watch.after(first).0.is_between_turns()
+  proved require every step in steps { step is not some(seen) or arc.holds(seen.wind_angle) }
+
+  claim every entry in result {
+    if arc.is_astern() { entry is not :tacked(_) } else { entry is not :gybed(_) }
+  }
+
+  _ = watch.observe(first)
+  var entries = List<Event>()
+  for step in steps {
+    if watch.observe(step) is some(entry) { entries.push(entry) }
+  }
+
+  entries
+}

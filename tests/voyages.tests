@@ -282,6 +282,43 @@ test "sailing in circles logs a tack and a gybe for each, in turn" {
   }
 }
 
+type OffBow = Int where 35 <= it <= 164
+type OffBowOrAhead = Int where 0 <= it <= 164
+
+// Returns the tacks and gybes of a boat that's too heavy to swing, in a wind that comes from each
+// of some angles off her bow for a step.
+fn turns_as_the_wind_goes(angles: [F64], heading: F64, current: Vector) -> List<Event> {
+  barge = Design { ..design, hull: Hull { ..design.hull, mass: 1e7 } }
+  var boat = Boat.new(barge, open_sea, carried(under_way(heading, 2.0), current))
+  for angle in angles {
+    wind = Conditions { wind_from: heading + angle, wind_speed: 6.0 }
+    _ = boat.advance(in_a_tide(wind, current), samples.sheeted(45.0), 0.005)
+  }
+
+  boat.log().map(entry => entry.event).filter(event => event is :tacked(_) | :gybed(_))
+}
+
+test "a shift of less than a half turn has the same name at once as over a second" (
+  before: OffBow,
+  after: OffBowOrAhead,
+  heading: Degrees,
+  east: Drift,
+  north: Drift,
+) {
+  // The fractions keep the shift from being just a half turn.
+  (side, sign) = each((Side.starboard, 1.0), (Side.port, -1.0))
+  (from, to) = (-sign * (F64(before) + 0.2), sign * (F64(after) + 0.3))
+  swing = within_half_turn(to - from)
+  passes_stern = (from + swing).abs() > 180.0
+
+  // The wind ends abeam, so that she's sailing even if the shift left her head to wind.
+  for steps in [1, 200] {
+    angles = List.filled_by(steps + 1, i => from + swing * F64(i) / F64(steps)) + [sign * 90.0]
+    expect turns_as_the_wind_goes(angles, F64(heading), vec2(F64(east), F64(north)) / 10.0)
+      == [if passes_stern { :gybed(side) } else { :tacked(side) }]
+  }
+}
+
 // A panic would end the game, so even an absurd boat has to be sailed or refused.
 test "any boat whose numbers are in range sails or runs away" (picks: [Bool; 13], leg: Leg) {
   lows = [50.0, 1.0, 0.0, 0.0, -100.0, 0.0, 0.0, 1e-300, 1e-300, 0.0, -100.0, 0.0, 0.0]
