@@ -5,10 +5,7 @@
    the force acts on the boom, so a squared sail doesn't feel all of a turn. A boat with next to no
    keel could gain speed from that, and fails with `runaway` instead. Measuring it on the boom is
    truer, but changes every track a little: the lesson's pickup would be a second later.
-2. **Is a sudden, large wind shift a tack or a gybe?** It goes by where the wind lands, so a jump
-   from 45° to port to 95° to starboard is a gybe. It could go by the shorter way round, which makes
-   that a tack.
-3. **Should a bad enum value come back as a problem, as a bad number does?** It aborts the game,
+2. **Should a bad enum value come back as a problem, as a bad number does?** It aborts the game,
    unless the call is inside `sloop_TRY`. To return a problem, the header would have to take plain
    numbers for `hold` and `foredeck`.
 
@@ -27,6 +24,9 @@
 6. **Same sailing, same result.** The game's frame rate changes where I end up by one step at most,
    and a bad number from the game is refused and doesn't spoil my boat.
 7. **In irons.** I'm never told that I'm in irons while I'm moored or aground.
+8. **A shift has one name.** If the wind goes less than a half turn round my boat, my turn has the
+   same name whether it goes at once or over a second, so long as it begins and ends more than 15°
+   from my stern.
 
 ## Other rules
 - Turns are judged by the wind over the water. A wind shift that puts her on the other tack is
@@ -34,8 +34,12 @@
 - A gybe is a turn. The booms cross when the wind is 15° past the stern, and any smaller swing is
   wavering. If she has no headway then, it's logged when she's next sailing, pinched or not.
 - A turn is a gybe if the wind crossed her stern an odd number of times since she was last sailing,
-  and otherwise it's a tack. A wind that jumps to her other side has crossed the stern if it lands
-  abaft the beam.
+  and otherwise it's a tack. So if the wind has already been right round her in that time, a jump
+  across her stern makes a tack. A slower shift can have her sailing on the way, and make a gybe.
+- A wind that changes sides goes the shorter way round. Its angle off the bow on the old side, at
+  the last step that had a wind, is added to its angle on the new side. If that's more than 180° it
+  crossed her stern, and otherwise her bow. By the lee the old angle is more than 180°, so with the
+  wind 10° past the stern it's 190°. The same goes across a calm, however she swung in it.
 - A failed tack is logged when she has come within 20° of the wind and is next sailing on the same
   side. The library can't tell that from a shot at the buoy that's given up.
 - No turn is logged while she's aground or moored, nor for the first tack that she sails on after

@@ -267,7 +267,7 @@ fn Boat.step(edit self, conditions: Conditions, controls: Controls) fails Proble
   claim if succeeds {
     (watch, turn) = @watched_since(old self, conditions, controls.trims)
     maneuvers_in(@entries) == maneuvers_in(old @entries) + listed(turn)
-      and (@pickup == :moored or @turns == watch)
+      and (@pickup == :moored or identical(@turns, watch))
   }
 
   claim every entry in @entries[old @entries.size..] {
@@ -351,7 +351,7 @@ fn Boat.is_clear_of(self, touched_at: Vector, tide_height: F64) -> Bool {
 
 fn Boat.watch_turns(edit self, conditions: Conditions, sail_load: Load) {
   spec watched = (old @turns).after((old self).sighting(conditions, sail_load))
-  claim @turns == watched.0
+  claim identical(@turns, watched.0)
   claim maneuvers_in(@entries) == maneuvers_in(old @entries) + listed(watched.1)
   claim turns_in(@entries)
     == turns_in(old @entries) + if @turns.has_turned_since(old @turns) { 1 } else { 0 }

@@ -461,6 +461,17 @@ test "a wind that comes back on her other side after a calm has gone the shorter
   expect log_of_shifts([190.0, none, 85.0]) == [(:gybed(:starboard), 2.005)]
 }
 
+test "across a calm the name goes by the wind's two angles, however she swung" {
+  var boat = launch(under_way(120.0, 3.0))
+  _ = boat.advance(breeze, idle, 0.1)
+
+  // Her bow swings through north, where the wind was and will be.
+  _ = boat.steer(0.0, calm, idle, 20)
+  _ = boat.steer(270.0, calm, idle, 40)
+  _ = boat.advance(breeze, idle, 0.1)
+  expect boat.events() == [:gybed(:starboard)]
+}
+
 test "a wind that jumps forward from by the lee makes a gybe" {
   expect log_of_shifts([210.0, 170.0, 60.0]) == [(:gybed(:starboard), 2.005)]
 }

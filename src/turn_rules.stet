@@ -66,13 +66,31 @@ spec fn Voyage.last_sailing_before(self, at: Int) -> Int {
   if at <= 0 { -1 } else if @is_sailing(at - 1) { at - 1 } else { @last_sailing_before(at - 1) }
 }
 
-// Returns how often the wind changed sides abaft the beam, after one step and up to another.
+// Returns the wind's angle off the bow on the windward side, at the last step up to this one that
+// had a wind. By the lee it's more than 180 degrees.
+spec fn Voyage.off_bow_at(self, at: Int) -> F64? {
+  decreases at + 1
+
+  if at < 0 { return none }
+  seen = @seen(at) else return @off_bow_at(at - 1)
+  is_by_the_lee = if @windward_at(at) == :port {
+    seen.wind_angle > 0.0
+  } else {
+    seen.wind_angle < 0.0
+  }
+
+  if is_by_the_lee { 360.0 - seen.wind_angle.abs() } else { seen.wind_angle.abs() }
+}
+
+// Returns how often the wind changed sides with the shorter way round by her stern, after one step
+// and up to another.
 spec fn Voyage.stern_crossings(self, from: Int, to: Int) -> Int {
   claim result >= 0
   decreases to - from
 
   if to <= from { return 0 }
-  is_astern = @seen(to) is some(seen) and not -90.0 <= seen.wind_angle <= 90.0
+  is_astern =
+    @off_bow_at(to - 1) is some(was) and @off_bow_at(to) is some(now) and was + now > 180.0
   has_crossed = @windward_at(to) != @windward_at(to - 1)
   @stern_crossings(from, to - 1) + if has_crossed and is_astern { 1 } else { 0 }
 }
@@ -103,9 +121,11 @@ spec fn TurnWatch.has_followed(self, voyage: Voyage, end: Int) -> Bool {
   sailed = voyage.last_sailing_before(end)
   if @windward != voyage.windward_at(end - 1) { return false }
   if @drawing_time.micros() != 5000 * min(voyage.steps_drawn(end - 1), 3000) { return false }
+  if voyage.off_bow_at(end - 1) is some(angle) and not identical(@off_bow, angle) { return false }
   if sailed < 0 { return @last_tack is none }
 
   @last_tack is not none
+    and voyage.off_bow_at(end - 1) is not none
     and @last_tack == voyage.windward_at(sailed)
     and @crossed_astern == (voyage.stern_crossings(sailed, end - 1) % 2 == 1)
     and @has_luffed == any step in sailed + 1..end { voyage.is_head_to_wind(step) }
@@ -127,6 +147,10 @@ spec fn Arc.holds(self, angle: F64) -> Bool {
   -180.0 <= angle <= -@port or @starboard <= angle <= 180.0
 }
 
+spec fn Arc.allows(self, entry: Event) -> Bool {
+  if @is_astern() { entry is not :tacked(_) } else { entry is not :gybed(_) }
+}
+
 // Whether the wind is on the side where she last sailed, and hasn't been right round her since.
 spec fn TurnWatch.is_between_turns(self) -> Bool { @windward == @last_tack and not @crossed_astern }
 
@@ -142,15 +166,25 @@ pub fn entries_in_arc(
   proved require -165.0 <= first.wind_angle <= 165.0 and watch.after(first).0.is_between_turns()
   proved require every step in steps { step is not some(seen) or arc.holds(seen.wind_angle) }
 
-  claim every entry in result {
-    if arc.is_astern() { entry is not :tacked(_) } else { entry is not :gybed(_) }
-  }
+  claim every entry in result { arc.allows(entry) }
 
   _ = watch.observe(first)
   var entries = List<Event>()
   for step in steps {
+    invariant watch.is_within(arc)
+    invariant every entry in entries { arc.allows(entry) }
+
     if watch.observe(step) is some(entry) { entries.push(entry) }
   }
 
   entries
+}
+
+// Whether the watch last saw the wind in an arc, and has only seen it change sides by way of it.
+spec fn TurnWatch.is_within(self, arc: Arc) -> Bool {
+  side = @windward else return false
+  end = if side == :port { arc.port } else { arc.starboard }
+  @last_tack is not none
+    and @crossed_astern == (arc.is_astern() and @windward != @last_tack)
+    and if arc.is_astern() { end <= @off_bow <= 360.0 } else { 0.0 <= @off_bow <= end }
 }

@@ -41,6 +41,9 @@ fn Sighting.is_drawing(self) -> Bool {
 pub type TurnWatch {
   // The side that the wind comes over, away from the booms.
   pub readonly windward: Side? = none,
+  // How far round that side from the bow it was, at the last step that had a wind. By the lee,
+  // that's more than 180 degrees.
+  off_bow: F64 = 0.0,
   // The side that it came over when she was last sailing.
   pub readonly last_tack: Side? = none,
   // Whether the wind has crossed her stern since she was last sailing, and hasn't crossed it back.
@@ -83,12 +86,14 @@ pub fn TurnWatch.observe(edit self, seen: Sighting?) -> Event? {
   }
 
   side = windward_side(@windward, sighting.wind_angle)
+  off_bow = angle_round(side, sighting.wind_angle)
   if @windward != side {
-    if sighting.wind_angle.abs() > 90.0 { @crossed_astern = not @crossed_astern }
+    // The wind went the shorter way. The sum is how far it would have had to go by the bow.
+    if @off_bow + off_bow > 180.0 { @crossed_astern = not @crossed_astern }
     @drawing_time = 0s
   }
 
-  @windward = side
+  (@windward, @off_bow) = (side, off_bow)
 
   @drawing_time = if sighting.is_drawing() {
     min(@drawing_time + step_time, pinching_time)
@@ -122,7 +127,16 @@ fn TurnWatch.turn_ending_on(self, side: Side) -> Event? {
 
 fn windward_side(before: Side?, wind_angle: F64) -> Side {
   if wind_angle.abs() > gybing_angle and before is some(side) { return side }
+  side_of(wind_angle)
+}
+
+fn side_of(wind_angle: F64) -> Side {
   if wind_angle < 0.0 { :port } else { :starboard }
+}
+
+// Returns how far the wind is from the bow, going round by one side, from 0 to 360 degrees.
+fn angle_round(side: Side, wind_angle: F64) -> F64 {
+  if side_of(wind_angle) == side { wind_angle.abs() } else { 360.0 - wind_angle.abs() }
 }
 
 // The rest is for proofs. It spells the angles and the time out, so that it doesn't share the

@@ -28,6 +28,16 @@ test "a gybe is complete when the booms cross" {
   expect turns([150.0, 180.0, -165.0, 166.0, -160.0, 175.0]) == [:gybed(:port)]
 }
 
+test "a jump of just a half turn crosses her bow, and any more crosses her stern" {
+  expect turns([-60.0, 120.0]) == [:tacked(:starboard)]
+  expect turns([-60.0, 120.1]) == [:gybed(:starboard)]
+}
+
+test "by the lee, the wind is more than 180 degrees round from her bow" {
+  expect turns([-150.0, 170.0, 5.0, 45.0]) == [:gybed(:starboard)]
+  expect turns([150.0, -170.0, -5.0, -45.0]) == [:gybed(:port)]
+}
+
 test "the first tack that she sails on isn't a turn" {
   expect turns([5.0, -5.0, each(45.0, -45.0)]) == []
   expect turns([-175.0, -150.0]) == []
@@ -56,6 +66,11 @@ test "a gybe without headway is still a gybe, if her bow then wavers across the 
 test "a tack without headway is still a tack, if her stern then swings across the wind and back" {
   swings = [0.0, -90.0, -170.0, 160.0, -160.0].map(stopped)
   expect turns_in([moving(45.0)] + swings + [moving(-150.0)]) == [:tacked(:port)]
+}
+
+test "a wind that has been right round her since she last sailed counts both stern crossings" {
+  expect turns([-160.0, 30.0, -30.0, 160.0]) == [:tacked(:starboard)]
+  expect turns([-160.0, 30.0, -30.0, -35.0, 160.0]) == [:gybed(:starboard)]
 }
 
 test "missing stays and wearing round is a failed tack and a gybe" {
