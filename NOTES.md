@@ -1,14 +1,5 @@
 # Notes
 
-## Open questions
-1. **Should a sail's wind be measured out along its boom?** It's measured on the centerline, though
-   the force acts on the boom, so a squared sail doesn't feel all of a turn. A boat with next to no
-   keel could gain speed from that, and fails with `runaway` instead. Measuring it on the boom is
-   truer, but changes every track a little: the lesson's pickup would be a second later.
-2. **Should a bad enum value come back as a problem, as a bad number does?** It aborts the game,
-   unless the call is inside `sloop_TRY`. To return a problem, the header would have to take plain
-   numbers for `hold` and `foredeck`.
-
 ## Rules that must always hold
 1. **Steerage.** My rudder does nothing unless water is moving past it, however fast the tide
    carries me over the ground.
@@ -44,6 +35,8 @@
   side. The library can't tell that from a shot at the buoy that's given up.
 - No turn is logged while she's aground or moored, nor for the first tack that she sails on after
   starting or casting off.
+- A sail's wind is measured on the centerline, though its force acts out on the boom. So a squared
+  sail doesn't feel all of a turn.
 - A sail flaps only if it's hoisted, feels at least 0.1 m/s, and meets that wind at less than its
   luff angle. Lower sails feel less wind, and on a run a sail blankets those ahead on its side.
 - Reach is measured from the bow. A buoy at exactly the reach is caught, and a boat at exactly the
@@ -71,3 +64,5 @@
   or windage, or one with next to no keel that's turning in light air.
 - Time that doesn't fill a 5 ms step is carried to the next call, so her clock stays within one step
   of the total that the game has passed in. One call covers at most an hour.
+- `hold` and `foredeck` are enums, so a bad one aborts the game and doesn't come back as a problem.
+  `sloop_TRY` is how a game survives one.
