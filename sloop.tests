@@ -101,6 +101,28 @@ test "the rudder bites as hard going astern as ahead" {
   expect response(-0.2, calm, 10.0).is_near(-response(0.2, calm, 10.0), 0.001)
 }
 
+// Returns her rate of turn one step after the helm is put over.
+fn first_swing(hull: Hull) -> F64 {
+  var boat = launch_hull(hull, under_way(0.0, 2.0))
+  boat.advance(calm, Controls { ..idle, rudder: 20.0 }, 0.005).motion.turn_rate
+}
+
+test "she answers the helm in proportion to her rudder's area" {
+  swing = first_swing(samples.hull())
+  expect swing.is_near(0.0699, 0.00005)
+
+  rudder_area = each(0.1, 1.3, 20.0)
+  expect first_swing(Hull { ..samples.hull(), rudder_area })
+    .is_near(swing * rudder_area / 0.65, 1e-12)
+}
+
+test "a longer hull is slower to swing, in proportion to her length" {
+  expect first_swing(Hull { ..samples.hull(), length: 15.2 }).is_near(0.0349, 0.00005)
+
+  (swing, length) = (first_swing(samples.hull()), each(1.0, 3.8, 15.2, 100.0))
+  expect first_swing(Hull { ..samples.hull(), length }).is_near(swing * 7.6 / length, 1e-12)
+}
+
 test "sliding sideways, she turns about her keel" {
   (keel_ahead, side) = each((1.0, -1.0), (-1.0, 1.0))
   hull = Hull { ..sleek_hull(), keel_ahead, rudder_area: 0.0 }
