@@ -792,6 +792,29 @@ test "she's aground on a saddle between four soundings" {
   expect report.is_aground and report.clearance.is_near(-0.05, 0.01)
 }
 
+// The edge of the chart
+
+// The cove of hosts/c/old_sloop.h, whose edges are 200 m from the origin.
+const cove = Chart {
+  southwest: vec2(-200.0, -200.0),
+  spacing: 100.0,
+  columns: 5,
+  depths: [
+    [12.0, 12.0, 12.0, 12.0, 12.0],
+    [10.0, 10.0, 10.0, 9.0, 6.0],
+    [8.0, 8.0, 8.0, 6.0, -1.0],
+    [4.0, 5.0, 5.0, 4.0, 2.0],
+    [-2.0, -1.0, -1.0, -2.0, -3.0],
+  ].flat_map(row => copy row[..]),
+}
+
+test "she's off the chart by the middle of her hull, wherever her bow and stern are" {
+  outward = each(vec2(0.0, -1.0), vec2(0.0, 1.0), vec2(-1.0, 0.0), vec2(1.0, 0.0))
+  (distance, heading) = (each(199.0, 201.0), each(0.0, 90.0, 180.0, 270.0))
+  var boat = launch_over(cove, Motion { ..under_way(heading, 0.0), position: outward * distance })
+  expect boat.advance(calm, idle, 0.0).is_off_chart == (distance > 200.0)
+}
+
 // The mooring, which is 30 m north of the start
 
 const reaching = Controls { ..sheeted(90.0), foredeck: :pick_up }
