@@ -17,7 +17,13 @@
 7. **In irons.** I'm never told that I'm in irons while I'm moored or aground.
 8. **A shift has one name.** If the wind goes less than a half turn round my boat, my turn has the
    same name whether it goes at once or over a second, so long as it begins and ends more than 15°
-   from my stern.
+   from my stern. The exception is a wind that has already been right round her since she was last
+   sailing. The odd number of crossings still names that turn, so a jump across her stern makes a
+   tack, where a slower shift can have her sailing on the way, and make a gybe.
+9. **One shot, one verdict.** Each shot of mine gets exactly one verdict within 300 seconds, and
+   it's `caught` just when I caught the mooring in that shot.
+10. **A forecast comes true.** If I sail just as a forecast supposes, my shot ends just as it said.
+11. **Asking is free.** Asking for a forecast changes nothing about my boat, even when it fails.
 
 ## Other rules
 - Turns are judged by the wind over the water. A wind shift that puts her on the other tack is
@@ -25,14 +31,14 @@
 - A gybe is a turn. The booms cross when the wind is 15° past the stern, and any smaller swing is
   wavering. If she has no headway then, it's logged when she's next sailing, pinched or not.
 - A turn is a gybe if the wind crossed her stern an odd number of times since she was last sailing,
-  and otherwise it's a tack. So if the wind has already been right round her in that time, a jump
-  across her stern makes a tack. A slower shift can have her sailing on the way, and make a gybe.
+  and otherwise it's a tack.
 - A wind that changes sides goes the shorter way round. Its angle off the bow on the old side, at
   the last step that had a wind, is added to its angle on the new side. If that's more than 180° it
   crossed her stern, and otherwise her bow. By the lee the old angle is more than 180°, so with the
   wind 10° past the stern it's 190°. The same goes across a calm, however she swung in it.
 - A failed tack is logged when she has come within 20° of the wind and is next sailing on the same
-  side. The library can't tell that from a shot at the buoy that's given up.
+  side. None is logged from the call of a shot, up to and including the first step after its end in
+  which she's sailing. That excuses a luff from before the call too, and it isn't logged later.
 - No turn is logged while she's aground or moored, nor for the first tack that she sails on after
   starting or casting off.
 - A sail's wind is measured on the centerline, though its force acts out on the boom. So a squared
@@ -45,7 +51,28 @@
   even in a call of 0 seconds. Of several in one step the latest counts, except that nothing takes
   back an order to cast off a mooring.
 - A miss is logged when the crew tried for a buoy within reach, she was too fast, and it's then a
-  meter out of reach. Falling short logs nothing.
+  meter out of reach. Falling short adds nothing to the log.
+- A shot begins at once when it's called, and that's refused while she's moored or aground. A second
+  call changes nothing. Giving it up ends it at once as `given_up`, and does nothing if there's none.
+- Her nearest is the fix with the least distance from her bow to the buoy, among the call and the
+  end of each step. The earliest wins a tie.
+- A shot ends `caught` after a step that leaves her moored, or else `aground`. Otherwise it ends at
+  300 s, or when a step takes her bow farther off, to more than a meter beyond both the reach and
+  her nearest. That only counts after 30 s, or once a step has brought her bow nearer than it was
+  before that step, even if it's still farther off than at the call.
+- Such a shot is `untried` if some step ended within reach and below the set speed, or else
+  `too_fast` if one ended within reach. The call isn't a step. Otherwise it's `short` if the bearing
+  at her nearest is less than 45° from the one at the call, and `wide` if it isn't.
+- A shot goes by her clock, which leaves out time that hasn't filled a step. A step that fails with
+  `runaway` doesn't move that clock, and leaves the shot under way.
+- An ended shot never changes. Apart from failed tacks, shots change neither the log nor her track,
+  and the crew still needs the order to pick up.
+- A forecast is of the shot under way, or else of one called now. The conditions and trims hold, the
+  crew is picking up, and before each step the rudder is 3 × (E − her turn rate), at most 30° either
+  way. E is the bearing from her middle to the buoy less her heading, from −180° up to but not
+  including 180°. So she turns to port for a buoy dead astern. One under her middle bears 000.
+- A forecast is refused for bad numbers, and then if she's moored or aground. It can fail with
+  `runaway`. Its cost doesn't grow with the size of the chart, the log or the list of ended shots.
 - Moored, she swings on a pennant that's as long as the reach, and stretches a little.
 - The clearance is the least water anywhere along her keel, from bow to stern, over the chart's
   sloping bottom. It's right to a centimeter, and grounding goes by it.
