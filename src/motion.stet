@@ -39,6 +39,11 @@ pub fn direction(angle: F64) -> Vector { vec2(angle.to_radians().sin(), angle.to
 // Returns the same angle, from -180 to 180.
 pub fn within_half_turn(angle: F64) -> F64 { angle - 360.0 * (angle / 360.0).round() }
 
+// Returns the compass bearing of a line on the chart, from 0 up to 360. It's 0 at no distance.
+pub fn bearing_of(line: Vector) -> F64 {
+  if line.length() == 0.0 { 0.0 } else { line.x.atan2(line.y).to_degrees().floor_mod(360.0) }
+}
+
 // Returns the angle that a flow comes from, from -180 to 180.
 pub fn angle_from(flow: Vector) -> F64 { (-flow.x).atan2(-flow.y).to_degrees() }
 

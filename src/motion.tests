@@ -39,3 +39,11 @@ test "the energy that a load adds is what she has after the step, less what she 
   added = load.energy_added(start.stream(current), 0.1, mass, inertia)
   expect added.is_near(energies[1] - energies[0], 1e-9)
 }
+
+test "a bearing goes clockwise from north, and is 000 at no distance" {
+  angle = each(0.0, 30.0, 90.0, 180.0, 270.0, 359.0)
+  expect bearing_of(direction(angle) * 7.0).is_near(angle, 1e-9)
+
+  // A negative zero would print as "-00".
+  expect bearing_of(vec2(each(0.0, -0.0, -1e-300), each(0.0, -0.0, 1.0))).bits() == 0
+}
