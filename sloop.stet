@@ -10,10 +10,13 @@ import ./src/controls { Controls }
 import ./src/hull { Hull, wind_fraction_on_deck }
 import ./src/logbook { Entry, Event }
 import ./src/mooring { Foredeck, Mooring, Pickup }
-import ./src/motion { Load, Motion, Vector, angle_from, direction, is_within, no_load, step_time }
+import ./src/motion {
+  Load, Motion, Vector, angle_from, bearing_of, direction, is_within, no_load, step_time,
+}
 import ./src/problems { Problem, check }
 import ./src/rig { Rig }
 import ./src/sail { Sail, SailState, Trim }
+import ./src/shots { Approach, Fix, Shot, Verdict }
 import ./src/turns { Sighting, TurnWatch }
 
 // She's aground until she has this many meters under her keel, or is a length from where she last
@@ -44,6 +47,8 @@ pub data Report {
   // In meters from the bow.
   distance_to_buoy: F64,
   is_moored: Bool,
+  // Whether a shot at the mooring is under way.
+  is_shooting: Bool,
 }
 
 pub type Boat {
@@ -58,6 +63,9 @@ pub type Boat {
   touched_at: Vector? = none,
   pickup: Pickup = :free,
   entries: List<Entry> = [],
+  // The shot that's under way, if there is one.
+  approach: Approach? = none,
+  ended_shots: List<Shot> = [],
   time: Duration = 0s,
   // Time that the game has passed in, and that didn't fill a step.
   spare_time: Duration = 0s,
@@ -215,6 +223,20 @@ export fn Boat.sails(self) -> [SailState] { @sail_states }
 // the next `advance`.
 export fn Boat.log(self) -> [Entry] { @entries }
 
+// Begins a shot at the mooring at once, unless one is under way. The crew still needs the order to
+// pick up.
+export fn Boat.call_shot(edit self) fails Problem {
+  if not @is_afloat_and_free() { fail :moored_or_aground }
+  if @approach is none { @approach = Approach.new(@fix()) }
+}
+
+// Ends the shot that's under way as `given_up`, if there is one.
+export fn Boat.give_up_shot(edit self) { @end_shot(:given_up) }
+
+// Returns the shots that have ended, oldest first. None ever changes. The slice lasts until the
+// next `advance` or `give_up_shot`.
+export fn Boat.shots(self) -> [Shot] { @ended_shots }
+
 fn Boat.step(edit self, conditions: Conditions, controls: Controls) fails Problem {
   proved require conditions.is_valid()
 
@@ -293,6 +315,7 @@ fn Boat.step(edit self, conditions: Conditions, controls: Controls) fails Proble
   @watch_turns(conditions, sail_load)
   @tend_mooring(@order_in_force(controls.foredeck))
   @spare_order = :stand_by
+  @judge_shot()
 }
 
 // Returns what the crew will do in the next step, once they've had this order too. The latest
@@ -386,6 +409,34 @@ fn Boat.tend_mooring(edit self, order: Foredeck) {
   @pickup = pickup
   if pickup == :moored { @turns.forget_tack() }
   if event is some(happened) { @record(happened) }
+}
+
+fn Boat.judge_shot(edit self) {
+  if @approach is none { return }
+
+  fix = @fix()
+  if edit @approach is some(approach)
+      and approach.observe(fix, @mooring, @pickup == :moored, @touched_at is not none)
+        is some(verdict) {
+    @end_shot(verdict)
+  }
+}
+
+fn Boat.end_shot(edit self, verdict: Verdict) {
+  if @approach.take() is some(approach) {
+    @ended_shots.push(approach.ended(verdict, @time.float_seconds()))
+  }
+}
+
+fn Boat.fix(self) -> Fix {
+  to_buoy = @mooring.from_bow(@hull, @motion)
+  Fix {
+    time: @time.float_seconds(),
+    motion: @motion,
+    speed_over_ground: @motion.speed(),
+    distance: to_buoy.length(),
+    bearing: bearing_of(to_buoy),
+  }
 }
 
 fn Boat.distance_to_buoy(self) -> F64 {
@@ -485,5 +536,6 @@ fn Boat.report(self, conditions: Conditions) -> Report {
     is_off_chart: not @chart.covers(@motion.position),
     distance_to_buoy: @distance_to_buoy(),
     is_moored: @pickup == :moored,
+    is_shooting: @approach is not none,
   }
 }

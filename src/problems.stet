@@ -34,6 +34,7 @@ pub type Problem =
   | bad_chart_shape
   | wrong_trim_count
   | runaway
+  | moored_or_aground
 
 pub Problem is Shown {
   fn text(self) -> Text {
@@ -45,6 +46,7 @@ pub Problem is Shown {
       :bad_chart_shape => "a chart needs at least one row of depths, and every row must be full"
       :wrong_trim_count => "the controls need one trim for each sail"
       :runaway => "the boat's motion left the range that can be simulated, so check her tables"
+      :moored_or_aground => "she can't shoot for the mooring while she's moored or aground"
     }
   }
 }

@@ -1,0 +1,155 @@
+// Shots at the mooring, checked through the public calls alone.
+
+import vectors { vec2 }
+
+import ../sloop { Boat, Design, Harbor, Report }
+import ../src/chart { Chart }
+import ../src/conditions { Conditions }
+import ../src/controls { Controls }
+import ../src/logbook { Event }
+import ../src/mooring { Mooring }
+import ../src/motion { Motion }
+import ../src/samples { sheeted, under_way }
+import ../src/shots { Fix, Shot, Verdict }
+
+const design = Design { hull: samples.hull(), sails: samples.sails() }
+const calm = Conditions {}
+const breeze = Conditions { wind_from: 0.0, wind_speed: 6.0 }
+const standing_by = sheeted(90.0)
+const picking_up = Controls { ..standing_by, foredeck: :pick_up }
+const shoal = Chart { southwest: vec2(0.0, 0.0), spacing: 40.0, columns: 1, depths: [2.8, 0.0] }
+
+// Returns a boat at the origin. The reach is 2 m, and the set speed is 0.5 m/s.
+fn bound_for(
+  x: F64,
+  y: F64,
+  start: Motion = under_way(0.0, 2.0),
+  chart: Chart = samples.deep_water(),
+) -> Boat {
+  mooring = Mooring { ..samples.mooring(), position: vec2(x, y) }
+  Boat.new(design, Harbor { chart, mooring }, start)
+}
+
+// Calls a shot, and sails with the rudder amidships until it has ended.
+fn shoot(
+  edit boat: Boat,
+  conditions: Conditions = breeze,
+  controls: Controls = picking_up,
+) -> Shot {
+  count = boat.shots().size
+  boat.call_shot()
+  while boat.advance(conditions, controls, 1.0).is_shooting { expect boat.shots().size == count }
+  expect boat.shots().size == count + 1
+  boat.shots()[count]
+}
+
+fn expect_shot(shot: Shot, verdict: Verdict, end_time: F64, nearest: F64? = none) {
+  expect (shot.verdict, shot.end_time) == (verdict, end_time)
+  if nearest is some(distance) { expect shot.nearest.distance.is_near(distance, 0.01) }
+}
+
+fn logged(boat: Boat) -> List<(Event, F64)> { boat.log().map(entry => (entry.event, entry.time)) }
+
+// Verdicts
+
+test "a good shot is caught, and a second call changes nothing" {
+  var boat = bound_for(0.0, 36.0)
+  if each(false, true) {
+    boat.call_shot()
+    _ = boat.advance(breeze, picking_up, 10.0)
+  }
+
+  shot = shoot(edit boat)
+  expect_shot(shot, :caught, 31.715, nearest: 2.0)
+  expect shot.nearest.speed_over_ground.is_near(0.31, 0.01)
+  expect shot.call == Fix {
+    time: 0.0,
+    motion: under_way(0.0, 2.0),
+    speed_over_ground: 2.0,
+    distance: 32.2,
+    bearing: 0.0,
+  }
+
+  expect boat.call_shot() fails :moored_or_aground
+}
+
+test "the same shot is untried if the crew stands by" {
+  var boat = bound_for(0.0, 36.0)
+  shot = shoot(edit boat, controls: standing_by)
+  expect_shot(shot, :untried, 61.41, nearest: 0.12)
+  expect shot.nearest.time == 44.28
+}
+
+test "overrunning the buoy is too fast, and the log still has its miss" {
+  var boat = bound_for(0.0, 25.0)
+  shot = shoot(edit boat)
+  expect_shot(shot, :too_fast, 19.66, nearest: 0.0)
+  expect shot.nearest.time == 15.83 and shot.nearest.speed_over_ground.is_near(0.865, 0.01)
+  expect logged(boat) == [(:missed_mooring, 19.66)]
+  expect boat.log()[0].speed_over_ground.is_near(0.705, 0.01)
+}
+
+test "a fair tide makes a good shot too fast" {
+  var boat = bound_for(0.0, 36.0)
+  expect_shot(shoot(edit boat, Conditions { ..breeze, current_speed: 0.5 }), :too_fast, 29.165)
+}
+
+test "stopping with the buoy still ahead is short" {
+  var boat = bound_for(0.0, 45.0)
+  shot = shoot(edit boat)
+  expect_shot(shot, :short, 54.145, nearest: 9.12)
+  expect shot.nearest.time == 44.28
+}
+
+test "passing the buoy on either side is wide" {
+  (x, bearing) = each((5.0, 90.0), (-5.0, 270.0))
+  var boat = bound_for(x, 20.0)
+  shot = shoot(edit boat)
+  expect_shot(shot, :wide, 13.975, nearest: 5.0)
+  expect shot.nearest.time == 10.755 and shot.nearest.speed_over_ground.is_near(1.12, 0.01)
+  expect shot.nearest.bearing.is_near(bearing, 0.1)
+}
+
+test "becalmed, she's short 300 seconds after the call" {
+  var boat = bound_for(0.0, 36.0, under_way(0.0, 0.0))
+  for end_time in [300.0, 600.0] {
+    shot = shoot(edit boat, calm)
+    expect_shot(shot, :short, end_time)
+    expect shot.nearest == shot.call
+  }
+}
+
+test "sailing away, she's short just after 30 seconds" {
+  var boat = bound_for(0.0, 36.0, under_way(180.0, 2.0))
+  expect_shot(shoot(edit boat), :short, 30.005)
+}
+
+test "a shot ends when she runs aground, and there's no other until she floats" {
+  var boat = bound_for(0.0, 36.0, chart: shoal)
+  expect_shot(shoot(edit boat), :aground, 10.755, nearest: 16.0)
+  expect boat.call_shot() fails :moored_or_aground
+
+  expect not boat.advance(Conditions { tide_height: 1.0 }, picking_up, 0.005).is_shooting
+  expect boat.call_shot() succeeds
+}
+
+test "a shot is caught if she takes the ground and the buoy in the same step" {
+  var boat = bound_for(0.0, 5.0, under_way(0.0, 2.0), Chart { ..shoal, depths: [1.0] })
+  expect_shot(shoot(edit boat), :caught, 0.005)
+  expect logged(boat) == [(:ran_aground, 0.005), (:caught_mooring, 0.005)]
+}
+
+test "a shot is given up at once, and a catch after that doesn't change it" {
+  var boat = bound_for(0.0, 36.0)
+  boat.give_up_shot()
+  expect boat.shots().is_empty()
+
+  boat.call_shot()
+  expect boat.advance(breeze, picking_up, 0.0).is_shooting
+  _ = boat.advance(breeze, picking_up, 2.003)
+  for _ in 0..2 { boat.give_up_shot() }
+  shot = boat.shots()[0]
+  expect_shot(shot, :given_up, 2.0)
+  expect not boat.advance(breeze, picking_up, 0.0).is_shooting
+  expect boat.advance(breeze, picking_up, 60.0).is_moored and boat.shots() == [shot]
+}
