@@ -227,7 +227,10 @@ export fn Boat.log(self) -> [Entry] { @entries }
 // pick up.
 export fn Boat.call_shot(edit self) fails Problem {
   if not @is_afloat_and_free() { fail :moored_or_aground }
-  if @approach is none { @approach = Approach.new(@fix()) }
+  if @approach is not none { return }
+
+  @turns.excuse_luff()
+  @approach = Approach.new(@fix())
 }
 
 // Ends the shot that's under way as `given_up`, if there is one.
@@ -413,6 +416,9 @@ fn Boat.tend_mooring(edit self, order: Foredeck) {
 
 fn Boat.judge_shot(edit self) {
   if @approach is none { return }
+
+  // If she was sailing in this step, that used up her excuse. It has to outlast the shot.
+  @turns.excuse_luff()
 
   fix = @fix()
   if edit @approach is some(approach)

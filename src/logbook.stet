@@ -7,7 +7,8 @@ pub type Event =
   // The side is the one that the wind comes over afterward.
   | tacked(Side)
   | gybed(Side)
-  // She came head to wind, and then sailed off on the same side as before.
+  // She came head to wind, and then sailed off on the same side as before. A shot at the mooring
+  // in that time excuses it.
   | failed_tack(Side)
   | ran_aground
   | floated_off

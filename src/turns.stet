@@ -50,6 +50,8 @@ pub type TurnWatch {
   crossed_astern: Bool = false,
   // Whether she has been head to wind since she was last sailing.
   has_luffed: Bool = false,
+  // Whether a shot at the mooring has been under way since she was last sailing.
+  is_excused: Bool = false,
   // How long her sails have drawn on this side without a break, up to `pinching_time`.
   drawing_time: Duration = 0s,
 }
@@ -59,6 +61,9 @@ pub fn TurnWatch.new() -> TurnWatch { TurnWatch {} }
 
 // She leaves a mooring on whichever side she likes, and that isn't a turn.
 pub fn TurnWatch.forget_tack(edit self) { @last_tack = none }
+
+// A shot at the mooring is a luff that she means. So when she's next sailing, it's no failed tack.
+pub fn TurnWatch.excuse_luff(edit self) { @is_excused = true }
 
 // Whether she has yet to sail on a tack, or to begin pinching on one.
 pub spec fn TurnWatch.is_fresh(self) -> Bool { @last_tack is none and @drawing_time == 0s }
@@ -105,7 +110,7 @@ pub fn TurnWatch.observe(edit self, seen: Sighting?) -> Event? {
   if not sighting.is_plainly_sailing() and @drawing_time < pinching_time { return none }
 
   turn = @turn_ending_on(side)
-  (@last_tack, @has_luffed, @crossed_astern) = (side, false, false)
+  (@last_tack, @has_luffed, @is_excused, @crossed_astern) = (side, false, false, false)
   turn
 }
 
@@ -122,7 +127,7 @@ fn TurnWatch.turn_ending_on(self, side: Side) -> Event? {
     return if @crossed_astern { :gybed(side) } else { :tacked(side) }
   }
 
-  if @has_luffed { :failed_tack(side) } else { none }
+  if @has_luffed and not @is_excused { :failed_tack(side) } else { none }
 }
 
 fn windward_side(before: Side?, wind_angle: F64) -> Side {

@@ -153,3 +153,61 @@ test "a shot is given up at once, and a catch after that doesn't change it" {
   expect not boat.advance(breeze, picking_up, 0.0).is_shooting
   expect boat.advance(breeze, picking_up, 60.0).is_moored and boat.shots() == [shot]
 }
+
+// Failed tacks
+
+// Returns her after a second of the wind from each bearing. A shot is called and given up at the
+// two seconds in `shot`.
+fn after_shifts(winds_from: [F64], shot: (Int, Int)?) -> Boat {
+  var boat = bound_for(0.0, 100.0)
+  for second, wind_from in winds_from {
+    if shot is some((called, given_up)) {
+      if second == called { boat.call_shot() }
+      if second == given_up { boat.give_up_shot() }
+    }
+
+    _ = boat.advance(Conditions { ..breeze, wind_from }, picking_up, 1.0)
+  }
+
+  boat
+}
+
+const two_luffs = [315.0, 0.0, 315.0, 0.0, 315.0]
+
+test "sailing off after a shot isn't a failed tack, but the next luff is" {
+  expect logged(after_shifts(two_luffs, none))
+    == [(:failed_tack(:port), 2.005), (:failed_tack(:port), 4.005)]
+
+  boat = after_shifts(two_luffs, (1, 2))
+  expect boat.shots().map(shot => (shot.verdict, shot.end_time)) == [(:given_up, 2.0)]
+  expect logged(boat) == [(:failed_tack(:port), 4.005)]
+}
+
+test "a tack is still logged, in a shot or after it" {
+  expect logged(after_shifts([315.0, 0.0, 45.0], (1, each(2, 3)))) == [(:tacked(:starboard), 2.005)]
+}
+
+test "every luff in a shot is excused, though she sails between them" {
+  expect logged(after_shifts(two_luffs, (0, 4))) == []
+}
+
+test "a shot of no length excuses a luff from before its call" {
+  expect logged(after_shifts(two_luffs, (2, 2))) == [(:failed_tack(:port), 4.005)]
+}
+
+test "the excuse lasts until she's sailing after the shot's end, and no longer" {
+  expect logged(after_shifts([315.0, 0.0, 0.0, 315.0], (0, 1))) == []
+  expect logged(after_shifts([315.0, 315.0, 0.0, 315.0], (0, 1))) == [(:failed_tack(:port), 3.005)]
+}
+
+test "sailing in the step that ends a shot doesn't use up the excuse" {
+  abeam = Conditions { ..breeze, wind_from: 270.0 }
+  var boat = bound_for(0.0, 5.0)
+  boat.call_shot()
+  while boat.advance(abeam, standing_by, 0.005).is_shooting {}
+  for wind in [breeze, abeam] { _ = boat.advance(wind, standing_by, 0.1) }
+  expect logged(boat) == []
+
+  for wind in [breeze, abeam] { _ = boat.advance(wind, standing_by, 0.1) }
+  expect boat.log().map(entry => entry.event) == [:failed_tack(:port)]
+}
