@@ -16,7 +16,7 @@ import ./src/motion {
 import ./src/problems { Problem, check }
 import ./src/rig { Rig }
 import ./src/sail { Sail, SailState, Trim }
-import ./src/shots { Approach, Fix, Shot, Verdict }
+import ./src/shots { Approach, Fix, Shot, Verdict, rudder_to_round_up }
 import ./src/turns { Sighting, TurnWatch }
 
 // She's aground until she has this many meters under her keel, or is a length from where she last
@@ -54,7 +54,8 @@ pub data Report {
 pub type Boat {
   hull: Hull,
   rig: Rig,
-  chart: Chart,
+  // A forecast shares the chart, which may be too large to copy several times a second.
+  chart: Frozen<Chart>,
   mooring: Mooring,
   motion: Motion,
   sail_states: List<SailState> = [],
@@ -88,7 +89,7 @@ export fn Boat.new(design: Design, harbor: Harbor, start: Motion) -> Boat fails 
       and start.is_valid())
 
   claim if succeeds {
-    identical((result.hull, result.chart), (design.hull, harbor.chart))
+    identical((result.hull, result.chart.value), (design.hull, harbor.chart))
       and identical(result.mooring, harbor.mooring)
   }
 
@@ -111,7 +112,7 @@ export fn Boat.new(design: Design, harbor: Harbor, start: Motion) -> Boat fails 
   Boat {
     hull: design.hull,
     rig,
-    chart: harbor.chart,
+    chart: Frozen.of(harbor.chart),
     mooring: harbor.mooring,
     motion: Motion { ..start, heading: start.heading.floor_mod(360.0) },
   }
@@ -239,6 +240,25 @@ export fn Boat.give_up_shot(edit self) { @end_shot(:given_up) }
 // Returns the shots that have ended, oldest first. None ever changes. The slice lasts until the
 // next `advance` or `give_up_shot`.
 export fn Boat.shots(self) -> [Shot] { @ended_shots }
+
+// Returns how the shot that's under way, or else one called now, would end if she rounded up now.
+// The conditions and trims hold throughout, and the crew is picking up. Before each 5 ms step the
+// rudder is set to 3 * (E - her turn rate), at most 30 degrees either way. E is the bearing from
+// her middle to the buoy less her heading, from -180 up to but not including 180.
+export fn Boat.forecast(self, conditions: Conditions, trims: [Trim]) -> Shot fails Problem {
+  conditions.check()
+  @rig.check_trims(trims)
+
+  var boat = Boat { ..self, entries: [], ended_shots: [] }
+  var controls = Controls { trims, foredeck: :pick_up }
+  boat.call_shot()
+  while boat.approach is not none {
+    controls.rudder = rudder_to_round_up(boat.motion, @mooring.position)
+    boat.step(conditions, controls)
+  }
+
+  boat.ended_shots[0]
+}
 
 fn Boat.step(edit self, conditions: Conditions, controls: Controls) fails Problem {
   proved require conditions.is_valid()

@@ -1,7 +1,7 @@
-// Judges a shot at the mooring.
+// Judges a shot at the mooring, and steers one for a forecast.
 
 import ./mooring { Mooring }
-import ./motion { Motion, step_time, within_half_turn }
+import ./motion { Motion, Vector, bearing_of, step_time, within_half_turn }
 
 // She has left the buoy behind once her bow is this many meters beyond both the reach and her
 // nearest.
@@ -99,4 +99,11 @@ fn Approach.kind_of_miss(self) -> Verdict {
 
 pub fn Approach.ended(self, verdict: Verdict, end_time: F64) -> Shot {
   Shot { verdict, end_time, call: @call, nearest: @nearest }
+}
+
+// Returns the rudder's angle that a forecast supposes for her next step.
+pub fn rudder_to_round_up(motion: Motion, buoy: Vector) -> F64 {
+  // Dead astern is always -180 degrees, which `within_half_turn` doesn't promise.
+  error = (bearing_of(buoy - motion.position) - motion.heading + 180.0).floor_mod(360.0) - 180.0
+  (3.0 * (error - motion.turn_rate)).clamp(-30.0, 30.0)
 }

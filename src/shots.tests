@@ -1,3 +1,5 @@
+import vectors { vec2 }
+
 import ./samples { under_way }
 
 // The reach is 2 m, and the set speed is 0.5 m/s.
@@ -75,4 +77,16 @@ test "she's wide once the bearing has swung 45 degrees, the shorter way round" {
 
   fixes = [off(9.0, bearing: call), off(5.0, bearing: nearest), off(7.0, bearing: 100.0)]
   expect judged(fixes)?.verdict == verdict
+}
+
+test "a forecast turns her to port for a buoy that's dead astern" {
+  (heading, astern) = each(
+    (0.0, vec2(0.0, -9.0)),
+    (90.0, vec2(-9.0, 0.0)),
+    (180.0, vec2(0.0, 9.0)),
+    (270.0, vec2(9.0, 0.0)),
+  )
+
+  expect rudder_to_round_up(under_way(heading, 1.0), astern) == -30.0
+  expect rudder_to_round_up(under_way(heading + 0.001, 1.0), astern) == 30.0
 }

@@ -6,6 +6,7 @@ import ../sloop { Boat, Design, Harbor, Report }
 import ../src/chart { Chart }
 import ../src/conditions { Conditions }
 import ../src/controls { Controls }
+import ../src/hull { Hull }
 import ../src/logbook { Event }
 import ../src/mooring { Mooring }
 import ../src/motion { Motion }
@@ -71,6 +72,7 @@ test "a good shot is caught, and a second call changes nothing" {
   }
 
   expect boat.call_shot() fails :moored_or_aground
+  expect boat.forecast(breeze, picking_up.trims) fails :moored_or_aground
 }
 
 test "the same shot is untried if the crew stands by" {
@@ -128,6 +130,7 @@ test "a shot ends when she runs aground, and there's no other until she floats" 
   var boat = bound_for(0.0, 36.0, chart: shoal)
   expect_shot(shoot(edit boat), :aground, 10.755, nearest: 16.0)
   expect boat.call_shot() fails :moored_or_aground
+  expect boat.forecast(breeze, picking_up.trims) fails :moored_or_aground
 
   expect not boat.advance(Conditions { tide_height: 1.0 }, picking_up, 0.005).is_shooting
   expect boat.call_shot() succeeds
@@ -210,4 +213,97 @@ test "sailing in the step that ends a shot doesn't use up the excuse" {
 
   for wind in [breeze, abeam] { _ = boat.advance(wind, standing_by, 0.1) }
   expect boat.log().map(entry => entry.event) == [:failed_tack(:port)]
+}
+
+// Forecasts
+
+// Sails as a forecast supposes, until the shot has ended or she has taken some steps. The helm is
+// worked out here as a game might do it, so it rounds differently from the library's.
+fn round_up(
+  edit boat: Boat,
+  buoy: (F64, F64),
+  conditions: Conditions,
+  controls: Controls = picking_up,
+  steps: Int = 60_000,
+) {
+  var report = boat.advance(conditions, controls, 0.0)
+  for _ in 0..steps {
+    if not report.is_shooting { return }
+    line = vec2(buoy.0, buoy.1) - report.motion.position
+    var error = line.x.atan2(line.y).to_degrees() - report.motion.heading
+    if error < -180.0 { error += 360.0 } else if error >= 180.0 { error -= 360.0 }
+    rudder = (3.0 * (error - report.motion.turn_rate)).clamp(-30.0, 30.0)
+    report = boat.advance(conditions, Controls { ..controls, rudder }, 0.005)
+  }
+}
+
+test "a forecast says how a shot called now would end, and leaves her as she was" {
+  (y, verdict, end_time, nearest) = each<(F64, Verdict, F64, F64)>(
+    (20.0, :too_fast, 22.77, 0.21),
+    (25.0, :caught, 23.29, 2.0),
+    (30.0, :short, 50.37, 3.24),
+  )
+
+  var boat = bound_for(12.0, y, under_way(60.0, 2.0))
+  forecast = boat.forecast(breeze, picking_up.trims)
+  expect_shot(forecast, verdict, end_time, nearest)
+  if verdict == :too_fast {
+    expect forecast.nearest.speed_over_ground.is_near(0.69, 0.01)
+  }
+
+  report = boat.advance(breeze, picking_up, 0.0)
+  expect report.time == 0.0 and report.motion == under_way(60.0, 2.0) and not report.is_shooting
+  expect boat.shots().is_empty() and boat.log().is_empty()
+}
+
+test "a forecast gives her room to round up, and stays the same as she follows it" {
+  light_air = Conditions { ..breeze, wind_speed: 3.0 }
+  var boat = bound_for(0.0, 20.0, under_way(110.0, 2.5))
+  first = boat.forecast(light_air, picking_up.trims)
+  expect_shot(first, :caught, 63.745)
+
+  boat.call_shot()
+  var farthest = 0.0
+  for _ in 0..400 {
+    round_up(edit boat, (0.0, 20.0), light_air, steps: 10)
+    farthest = max(farthest, boat.advance(light_air, picking_up, 0.0).distance_to_buoy)
+  }
+
+  expect (farthest - first.call.distance).is_near(2.01, 0.01)
+  second = boat.forecast(light_air, picking_up.trims)
+  round_up(edit boat, (0.0, 20.0), light_air)
+  for shot in [second, boat.shots()[0]] {
+    expect_shot(shot, :caught, 63.745)
+    expect shot.call == first.call and shot.call.time == 0.0
+    expect shot.nearest.distance.is_near(first.nearest.distance, 1e-9)
+  }
+}
+
+test "a forecast goes by the chart and the tide" {
+  boat = bound_for(0.0, 36.0, chart: shoal)
+  expect_shot(boat.forecast(breeze, picking_up.trims), :aground, 10.755, nearest: 16.0)
+  expect_shot(
+    boat.forecast(Conditions { ..breeze, tide_height: 2.0 }, picking_up.trims),
+    :caught,
+    31.715,
+  )
+}
+
+test "a forecast is refused for bad numbers, before it's refused for being moored" {
+  var boat = bound_for(0.0, 5.0, under_way(0.0, 0.0))
+  if each(false, true) { expect boat.advance(calm, picking_up, 0.005).is_moored }
+  expect boat.forecast(Conditions { wind_speed: F64.nan() }, []) fails :out_of_range(:wind_speed)
+  expect boat.forecast(breeze, []) fails :wrong_trim_count
+  expect boat.forecast(breeze, sheeted(91.0).trims) fails :out_of_range(:sail_angle)
+}
+
+test "a runaway leaves her and her shot as they were, in a forecast or in earnest" {
+  hull = Hull { ..samples.hull(), mass: 50.0, windage_area: 1e4 }
+  harbor = Harbor { chart: samples.deep_water(), mooring: samples.mooring() }
+  var boat = Boat.new(Design { ..design, hull }, harbor, under_way(0.0, 0.0))
+  if each(false, true) { boat.call_shot() }
+  before = copy boat
+  expect boat.forecast(breeze, picking_up.trims) fails :runaway
+  expect boat.advance(breeze, picking_up, 1.0) fails :runaway
+  expect boat == before
 }

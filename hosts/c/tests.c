@@ -3,6 +3,7 @@
 #include <stdio.h>
 #include <stdlib.h>
 #include <string.h>
+#include <time.h>
 
 #include "old_sloop.h"
 
@@ -141,6 +142,10 @@ static void test_only_a_slow_boat_catches_the_mooring(void) {
   sloop_Boat fast = launch((sloop_Motion){.position = {0, 52}, .velocity = {0, 1}});
 
   EXPECT(advance(&slow, calm, reaching, 30).is_moored);
+  sloop_NothingOrProblem called = sloop_Boat_call_shot(&slow);
+  EXPECT(called.kind == sloop_NothingOrProblem_failed);
+  EXPECT(says(called.failed, "she can't shoot for the mooring while she's moored or aground"));
+
   EXPECT(!advance(&fast, calm, reaching, 30).is_moored);
   sloop_EntrySlice log = sloop_Boat_log(&fast);
   EXPECT(log.size == 1 && log.data[0].event.kind == sloop_Event_missed_mooring);
@@ -172,6 +177,8 @@ static void test_a_bad_enum_value_is_refused_inside_try(void) {
 
   EXPECT(sloop_TRY(NULL, sloop_Boat_advance(&boat, &calm, &bad_hold, 1)) != sloop_RETURNED);
   EXPECT(sloop_TRY(NULL, sloop_Boat_advance(&boat, &calm, &bad_order, 1)) != sloop_RETURNED);
+  sloop_TrimSlice bad_trims = LIST(trims);
+  EXPECT(sloop_TRY(NULL, sloop_Boat_forecast(&boat, &calm, bad_trims)) != sloop_RETURNED);
   EXPECT(advance(&boat, calm, idle, 1).time == 1);
   sloop_drop_Boat(&boat);
 }
@@ -186,7 +193,7 @@ static void test_the_boat_keeps_her_own_tables(void) {
   sloop_drop_Boat(&boat);
 }
 
-static void test_the_longest_call_on_a_large_fine_chart(void) {
+static sloop_Boat launch_on_a_large_fine_chart(sloop_Motion start) {
   enum { SIDE = 2000 };
   double *soundings = malloc(sizeof(double) * SIDE * SIDE);
   EXPECT(soundings);
@@ -195,16 +202,42 @@ static void test_the_longest_call_on_a_large_fine_chart(void) {
   sloop_Harbor bay = cove;
   bay.chart = (sloop_Chart){.southwest = {-1000, -1000}, .spacing = 1, .columns = SIDE,
                             .depths = {.data = soundings, .size = SIDE * SIDE}};
-  sloop_Motion start = {.heading = 90, .velocity = {2, 0}};
   sloop_BoatOrProblem made = sloop_Boat_new(&old_sloop, &bay, &start);
   free(soundings);
   EXPECT(made.kind == sloop_BoatOrProblem_ok);
+  return made.ok;
+}
 
+static void test_the_longest_call_on_a_large_fine_chart(void) {
+  sloop_Boat boat = launch_on_a_large_fine_chart((sloop_Motion){.heading = 90, .velocity = {2, 0}});
   sloop_Trim trims[] = {{.sheet = 30, .hoist = 1}, {.sheet = 30, .hoist = 1}};
   sloop_Controls circling = {.rudder = 30, .trims = LIST(trims)};
-  sloop_Report report = advance(&made.ok, north_wind, circling, 3600);
-  EXPECT(report.time == 3600 && !report.is_aground && sloop_Boat_log(&made.ok).size > 20);
-  sloop_drop_Boat(&made.ok);
+  sloop_Report report = advance(&boat, north_wind, circling, 3600);
+  EXPECT(report.time == 3600 && !report.is_aground && sloop_Boat_log(&boat).size > 20);
+  sloop_drop_Boat(&boat);
+}
+
+// Each of these forecasts is one step long, and a thousand take about a millisecond. They would
+// take seconds if they copied the chart, the log or the shots, which are 30 MB or more each.
+static void test_a_forecast_costs_no_more_with_a_large_chart_and_a_long_log(void) {
+  sloop_Boat boat = launch_on_a_large_fine_chart((sloop_Motion){.position = {0, 56}});
+  sloop_Controls picking_up = idle, casting_off = idle;
+  picking_up.foredeck = sloop_Foredeck_pick_up;
+  casting_off.foredeck = sloop_Foredeck_cast_off;
+  for (int i = 0; i < 400000; i++) {
+    EXPECT(sloop_Boat_call_shot(&boat).kind == sloop_NothingOrProblem_ok);
+    advance(&boat, calm, picking_up, 0.005);
+    advance(&boat, calm, casting_off, 0.005);
+  }
+  EXPECT(sloop_Boat_log(&boat).size == 800000 && sloop_Boat_shots(&boat).size == 400000);
+
+  clock_t start = clock();
+  for (int i = 0; i < 1000; i++) {
+    sloop_ShotOrProblem shot = sloop_Boat_forecast(&boat, &calm, (sloop_TrimSlice)LIST(lowered));
+    EXPECT(shot.kind == sloop_ShotOrProblem_ok && shot.ok.verdict == sloop_Verdict_caught);
+    EXPECT(clock() - start < CLOCKS_PER_SEC / 5);
+  }
+  sloop_drop_Boat(&boat);
 }
 
 int main(void) {
@@ -219,5 +252,6 @@ int main(void) {
   test_a_bad_enum_value_is_refused_inside_try();
   test_the_boat_keeps_her_own_tables();
   test_the_longest_call_on_a_large_fine_chart();
+  test_a_forecast_costs_no_more_with_a_large_chart_and_a_long_log();
   puts("The C tests passed.");
 }
