@@ -24,4 +24,11 @@ lesson() {
 compile lesson
 lesson 20 0 'caught the mooring'
 lesson 10 1 'missed the mooring, too fast'
-lesson 30 1 'Not moored, and 9 m'
+lesson 30 1 'Not moored, and 10 m'
+lesson 30 1 'nearest 135 s  0.1 kn  buoy  9.1 m, bearing 356'
+
+for line in Forecast Debrief; do
+  lesson 20 0 "$line: caught at 127 s"
+  lesson 10 1 "$line: too fast at 126 s"
+  lesson 30 1 "$line: short at 145 s"
+done

@@ -19,6 +19,11 @@ static int refuse(sloop_Problem problem) {
   return 2;
 }
 
+static int abandon(sloop_Boat *boat, sloop_Problem problem) {
+  sloop_drop_Boat(boat);
+  return refuse(problem);
+}
+
 static double bearing(sloop_Vec2F64 from, sloop_Vec2F64 to) {
   return atan2(to.x - from.x, to.y - from.y) * 180 / M_PI;
 }
@@ -58,6 +63,36 @@ static void show(sloop_Report report, sloop_SailStateSlice set) {
          set.data[JIB].flapping > 0 ? "flapping" : "full");
 }
 
+static const char *name_of(sloop_Verdict verdict) {
+  switch (verdict) {
+    case sloop_Verdict_caught: return "caught";
+    case sloop_Verdict_aground: return "aground";
+    case sloop_Verdict_untried: return "untried";
+    case sloop_Verdict_too_fast: return "too fast";
+    case sloop_Verdict_short: return "short";
+    case sloop_Verdict_wide: return "wide";
+    case sloop_Verdict_given_up: return "given up";
+  }
+  abort();
+}
+
+static void show_forecast(sloop_Shot shot) {
+  printf("%4.0f s  Forecast: %s at %.0f s, nearest %.1f m at %.1f kn\n", shot.call.time,
+         name_of(shot.verdict), shot.end_time, shot.nearest.distance,
+         shot.nearest.speed_over_ground / KNOT);
+}
+
+static void show_fix(const char *label, sloop_Fix fix) {
+  printf("  %-7s %3.0f s  %3.1f kn  buoy %4.1f m, bearing %03.0f\n", label, fix.time,
+         fix.speed_over_ground / KNOT, fix.distance, fmod(round(fix.bearing), 360));
+}
+
+static void debrief(sloop_Shot shot) {
+  printf("Debrief: %s at %.0f s\n", name_of(shot.verdict), shot.end_time);
+  show_fix("called", shot.call);
+  show_fix("nearest", shot.nearest);
+}
+
 int main(int argc, char **argv) {
   char *end = "";
   double room = argc > 1 ? strtod(argv[1], &end) : 20;
@@ -75,7 +110,7 @@ int main(int argc, char **argv) {
   sloop_Report report = {.motion = start};
   Stage stage = FIRST_LEG;
   size_t entries_shown = 0;
-  for (int frame = 1; report.time < 300; frame++) {
+  for (int frame = 1; report.time < 300 || report.is_shooting; frame++) {
     stage = next_stage(stage, report.motion.position, mark);
     sloop_Trim trim = {.sheet = stage == SHOOTING ? 90 : 15, .hoist = 1};
     sloop_Trim trims[SAIL_COUNT] = {trim, trim};
@@ -85,11 +120,18 @@ int main(int argc, char **argv) {
         .foredeck = stage == SHOOTING ? sloop_Foredeck_pick_up : sloop_Foredeck_stand_by,
     };
 
-    sloop_ReportOrProblem result = sloop_Boat_advance(boat, &afternoon, &controls, FRAME);
-    if (result.kind == sloop_ReportOrProblem_failed) {
-      sloop_drop_Boat(boat);
-      return refuse(result.failed);
+    if (stage == SHOOTING && !report.is_shooting) {
+      sloop_NothingOrProblem called = sloop_Boat_call_shot(boat);
+      if (called.kind == sloop_NothingOrProblem_failed) return abandon(boat, called.failed);
+
+      sloop_ShotOrProblem forecast =
+          sloop_Boat_forecast(boat, &afternoon, (sloop_TrimSlice)LIST(trims));
+      if (forecast.kind == sloop_ShotOrProblem_failed) return abandon(boat, forecast.failed);
+      show_forecast(forecast.ok);
     }
+
+    sloop_ReportOrProblem result = sloop_Boat_advance(boat, &afternoon, &controls, FRAME);
+    if (result.kind == sloop_ReportOrProblem_failed) return abandon(boat, result.failed);
     report = result.ok;
     if (frame % 500 == 0) show(report, sloop_Boat_sails(boat));
 
@@ -100,12 +142,11 @@ int main(int argc, char **argv) {
              entry.speed_over_ground / KNOT);
     }
 
-    bool has_missed =
-        log.size > 0 && log.data[log.size - 1].event.kind == sloop_Event_missed_mooring;
-    bool has_stopped = stage == SHOOTING && report.headway <= 0;
-    if (report.is_moored || report.is_aground || has_missed || has_stopped) break;
+    if (report.is_aground || sloop_Boat_shots(boat).size > 0) break;
   }
 
+  sloop_ShotSlice shots = sloop_Boat_shots(boat);
+  if (shots.size > 0) debrief(shots.data[0]);
   if (report.is_moored) puts("Moored.");
   else printf("Not moored, and %.0f m from the buoy. Go round again.\n", report.distance_to_buoy);
   sloop_drop_Boat(boat);
