@@ -1,5 +1,6 @@
 // Shots at the mooring, checked through the public calls alone.
 
+import random
 import vectors { vec2 }
 
 import ../sloop { Boat, Design, Harbor, Report }
@@ -8,10 +9,10 @@ import ../src/conditions { Conditions }
 import ../src/controls { Controls }
 import ../src/hull { Hull }
 import ../src/logbook { Event }
-import ../src/mooring { Mooring }
-import ../src/motion { Motion }
+import ../src/mooring { Foredeck, Mooring }
+import ../src/motion { Motion, Vector, direction }
 import ../src/samples { sheeted, under_way }
-import ../src/shots { Fix, Shot, Verdict }
+import ../src/shots { Fix, Shot, Verdict, rudder_to_round_up }
 
 const design = Design { hull: samples.hull(), sails: samples.sails() }
 const calm = Conditions {}
@@ -306,4 +307,156 @@ test "a runaway leaves her and her shot as they were, in a forecast or in earnes
   expect boat.forecast(breeze, picking_up.trims) fails :runaway
   expect boat.advance(breeze, picking_up, 1.0) fails :runaway
   expect boat == before
+}
+
+// Drawn voyages
+
+// A buoy that's ahead of her or close by, in shifty light air and a tide, over the foot of the
+// shoal.
+data Outing { buoy: Vector, start: Motion, weather: Conditions }
+
+fn any_outing(edit rng: random.Rng) -> Outing {
+  start = under_way(360.0 * rng.float(), 0.2 + 1.8 * rng.float())
+  buoy = direction(start.heading) * (12.0 * rng.float())
+    + direction(360.0 * rng.float()) * (5.0 * rng.float())
+  weather = Conditions {
+    wind_from: 360.0 * rng.float(),
+    wind_speed: 3.0 + 6.0 * rng.float(),
+    current_toward: 360.0 * rng.float(),
+    current_speed: 0.3 * rng.float(),
+    tide_height: -rng.float(),
+  }
+
+  Outing { buoy, start, weather }
+}
+
+fn Outing.launch(self) -> Boat { bound_for(@buoy.x, @buoy.y, @start, shoal) }
+
+fn any_controls(edit rng: random.Rng) -> Controls {
+  Controls {
+    ..sheeted(90.0 * rng.float()),
+    rudder: 60.0 * rng.float() - 30.0,
+    foredeck: Foredeck.all[rng.below(3)],
+  }
+}
+
+// A slow model of the rules. It takes the report at the call and after each step so far, and
+// returns the verdict that's due now, with the report at her nearest.
+fn modeled_end(reports: [Report], buoy: Vector) -> (Verdict?, Report) {
+  step = reports.size - 1
+  (now, distances) = (reports[step], reports.map(it => it.distance_to_buoy))
+  least = distances.min() else panic("there's a call")
+  nearest = reports[distances.find(least) else panic("it's one of them")]
+  if now.is_moored { return (:caught, nearest) }
+  if now.is_aground { return (:aground, nearest) }
+
+  has_left = step > 0
+    and distances[step] > max(distances[step - 1], max(2.0, least) + 1.0)
+    and (step > 6000 or any i in 1..step { distances[i] < distances[i - 1] })
+  if not has_left and step < 60_000 { return (none, nearest) }
+
+  in_reach = reports[1..].filter(it => it.distance_to_buoy <= 2.0)
+  if in_reach.any(it => it.speed_over_ground < 0.5) { return (:untried, nearest) }
+  if not in_reach.is_empty() { return (:too_fast, nearest) }
+
+  lines =
+    [reports[0], nearest].map(it => buoy - it.motion.position - direction(it.motion.heading) * 3.8)
+  (if lines[0].dot(lines[1]) > lines[0].cross(lines[1]).abs() { :short } else { :wide }, nearest)
+}
+
+fn expect_fix(fix: Fix, report: Report, buoy: Vector) {
+  expect (fix.time, fix.motion) == (report.time, report.motion)
+  expect (fix.speed_over_ground, fix.distance)
+    == (report.speed_over_ground, report.distance_to_buoy)
+  bow = fix.motion.position + direction(fix.motion.heading) * 3.8
+  expect (bow + direction(fix.bearing) * fix.distance - buoy).length() < 1e-9
+  expect 0.0 <= fix.bearing < 360.0
+}
+
+test "however she's sailed, each shot ends once, when and as the rules say" (seed: u32) {
+  var rng = random.new(seed)
+  outing = any_outing(edit rng)
+  var boat = outing.launch(), controls = standing_by
+  for _ in 0..6 {
+    var reports: List<Report> = [boat.advance(outing.weather, controls, 0.0)]
+    controls = any_controls(edit rng)
+    if reports[0].is_moored or reports[0].is_aground {
+      expect boat.call_shot() fails :moored_or_aground
+      _ = boat.advance(outing.weather, Controls { ..controls, foredeck: :cast_off }, 0.5)
+      continue
+    }
+
+    earlier = copy boat.shots()
+    boat.call_shot()
+    while reports.size <= 1200 and boat.shots().size == earlier.size {
+      reports.push(boat.advance(outing.weather, controls, 0.005))
+      expect reports.last()?.is_shooting == (modeled_end(reports, outing.buoy).0 is none)
+    }
+
+    boat.give_up_shot()
+    shot = boat.shots()[earlier.size]
+    (verdict, nearest) = modeled_end(reports, outing.buoy)
+    expect boat.shots() == earlier + [shot]
+    expect shot.verdict == (verdict else :given_up) and shot.end_time == reports.last()?.time
+    expect_fix(shot.call, reports[0], outing.buoy)
+    expect_fix(shot.nearest, nearest, outing.buoy)
+  }
+}
+
+test "shots change neither her track nor her log, apart from failed tacks" (seed: u32) {
+  var rng = random.new(seed)
+  outing = any_outing(edit rng)
+  var boat = outing.launch(), plain = outing.launch()
+  for _ in 0..40 {
+    match rng.below(5) {
+      0 => boat.call_shot() catch :moored_or_aground {}
+      1 => boat.give_up_shot()
+      else => {}
+    }
+
+    weather = Conditions { ..outing.weather, wind_from: 360.0 * rng.float() }
+    (controls, seconds) = (any_controls(edit rng), 0.3 * rng.float())
+    expect Report { ..boat.advance(weather, controls, seconds), is_shooting: false }
+      == plain.advance(weather, controls, seconds)
+  }
+
+  expect boat.log()
+    == plain.log().filter(entry => entry.event is not :failed_tack(_) or boat.log().has(entry))
+}
+
+test "whatever came before, a shot that's sailed as forecast ends as forecast, to the bit" (
+  seed: u32,
+) {
+  var rng = random.new(seed)
+  outing = any_outing(edit rng)
+  var boat = outing.launch()
+
+  // These leave part of a step and an order waiting, and often a shot ended or under way.
+  for _ in 0..3 {
+    if rng.below(3) == 0 { boat.give_up_shot() }
+    if rng.below(2) == 0 {
+      boat.call_shot() catch :moored_or_aground {}
+    }
+
+    _ = boat.advance(outing.weather, any_controls(edit rng), 0.5 * rng.float())
+  }
+
+  var report = boat.advance(outing.weather, standing_by, 0.0)
+  var controls = Controls { ..any_controls(edit rng), foredeck: :pick_up }
+  if report.is_moored or report.is_aground {
+    expect boat.forecast(outing.weather, controls.trims) fails :moored_or_aground
+    return
+  }
+
+  before = copy boat
+  forecast = boat.forecast(outing.weather, controls.trims)
+  expect boat == before
+
+  boat.call_shot()
+  while boat.shots().size == before.shots().size {
+    controls.rudder = rudder_to_round_up(report.motion, outing.buoy)
+    report = boat.advance(outing.weather, controls, 0.005)
+  }
+
+  expect boat.shots() == before.shots() + [forecast]
 }
