@@ -227,6 +227,8 @@ export fn Boat.log(self) -> [Entry] { @entries }
 // Begins a shot at the mooring at once, unless one is under way. The crew still needs the order to
 // pick up.
 export fn Boat.call_shot(edit self) fails Problem {
+  claim @differs_only_in_shots(old self, is_excused: succeeds and old @approach is none)
+
   if not @is_afloat_and_free() { fail :moored_or_aground }
   if @approach is not none { return }
 
@@ -235,7 +237,11 @@ export fn Boat.call_shot(edit self) fails Problem {
 }
 
 // Ends the shot that's under way as `given_up`, if there is one.
-export fn Boat.give_up_shot(edit self) { @end_shot(:given_up) }
+export fn Boat.give_up_shot(edit self) {
+  claim @differs_only_in_shots(old self, is_excused: false)
+
+  @end_shot(:given_up)
+}
 
 // Returns the shots that have ended, oldest first. None ever changes. The slice lasts until the
 // next `advance` or `give_up_shot`.
@@ -312,7 +318,7 @@ fn Boat.step(edit self, conditions: Conditions, controls: Controls) fails Proble
   claim if succeeds {
     (watch, turn) = @watched_since(old self, conditions, controls.trims)
     maneuvers_in(@entries) == maneuvers_in(old @entries) + listed(turn)
-      and (@pickup == :moored or identical(@turns, watch))
+      and (@pickup == :moored or identical(@turns, watch.excused_if(old @approach is not none)))
   }
 
   claim every entry in @entries[old @entries.size..] {
@@ -435,6 +441,9 @@ fn Boat.tend_mooring(edit self, order: Foredeck) {
 }
 
 fn Boat.judge_shot(edit self) {
+  // A shot does nothing to her but excuse a luff.
+  claim @differs_only_in_shots(old self, is_excused: old @approach is not none)
+
   if @approach is none { return }
 
   // If she was sailing in this step, that used up her excuse. It has to outlast the shot.

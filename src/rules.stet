@@ -109,6 +109,16 @@ spec fn Boat.is_steps_from(self, start: Boat, conditions: Conditions, controls: 
     and @sails_as(boat)
 }
 
+// Whether she's as she was, apart from her shots and a luff that has just been excused.
+spec fn Boat.differs_only_in_shots(self, before: Boat, is_excused: Bool) -> Bool {
+  identical(self, Boat {
+    ..before,
+    turns: before.turns.excused_if(is_excused),
+    approach: @approach,
+    ended_shots: @ended_shots,
+  })
+}
+
 spec fn Boat.meters_from_bow_to_buoy(self) -> F64 {
   (angle, half) = (@motion.heading.to_radians(), @hull.length * 0.5)
   east = @mooring.position.x - (@motion.position.x + angle.sin() * half)

@@ -6,7 +6,8 @@
 part of turns
 
 // `windward` is the side that the wind came over before the first step, if she has ever felt one.
-spec data Voyage { windward: Side?, steps: [Sighting?] }
+// `shooting` has each step that's part of a shot, or is the first after one has ended.
+spec data Voyage { windward: Side?, steps: [Sighting?], shooting: [Int] }
 
 // Returns the entry that's due at a step.
 spec fn Voyage.entry_at(self, at: Int) -> Event? {
@@ -18,6 +19,7 @@ spec fn Voyage.entry_at(self, at: Int) -> Event? {
     return if @stern_crossings(before, at) % 2 == 1 { :gybed(side) } else { :tacked(side) }
   }
 
+  if (any step in before + 1..at + 1 { @shooting.has(step) }) { return none }
   if (any step in before + 1..at { @is_head_to_wind(step) }) { :failed_tack(side) } else { none }
 }
 
@@ -97,8 +99,8 @@ spec fn Voyage.stern_crossings(self, from: Int, to: Int) -> Int {
 
 // **One turn, one entry.** Returns what the watch logs at each step, from when she's launched or
 // cast off.
-pub fn entries_on(edit watch: TurnWatch, steps: [Sighting?]) -> List<Event?> {
-  spec voyage = Voyage { windward: old watch.windward, steps }
+pub fn entries_on(edit watch: TurnWatch, steps: [Sighting?], shooting: [Int]) -> List<Event?> {
+  spec voyage = Voyage { windward: old watch.windward, steps, shooting }
   proved require watch.is_fresh()
   proved require every step in steps { step is not some(seen) or not seen.wind_angle.is_nan() }
 
@@ -110,6 +112,7 @@ pub fn entries_on(edit watch: TurnWatch, steps: [Sighting?]) -> List<Event?> {
     invariant entries.size == at and every i, entry in entries { entry == voyage.entry_at(i) }
     invariant watch.has_followed(voyage, at)
 
+    if shooting.has(at) { watch.excuse_luff() }
     entries.push(watch.observe(step))
   }
 
@@ -128,6 +131,7 @@ spec fn TurnWatch.has_followed(self, voyage: Voyage, end: Int) -> Bool {
     and voyage.off_bow_at(end - 1) is not none
     and @last_tack == voyage.windward_at(sailed)
     and @crossed_astern == (voyage.stern_crossings(sailed, end - 1) % 2 == 1)
+    and @is_excused == (any step in sailed + 1..end { voyage.shooting.has(step) })
     and @has_luffed == any step in sailed + 1..end { voyage.is_head_to_wind(step) }
 }
 
@@ -155,12 +159,13 @@ spec fn Arc.allows(self, entry: Event) -> Bool {
 spec fn TurnWatch.is_between_turns(self) -> Bool { @windward == @last_tack and not @crossed_astern }
 
 // **A shift has one name.** Returns what the watch logs while the wind stays within an arc. It may
-// jump, creep or waver there, with any calms, and only the arc decides what a turn is called.
+// jump, creep or waver there, with any calms or shots, and only the arc decides a turn's name.
 pub fn entries_in_arc(
   edit watch: TurnWatch,
   arc: Arc,
   first: Sighting,
   steps: [Sighting?],
+  shooting: [Int],
 ) -> List<Event> {
   proved require arc.is_valid() and arc.holds(first.wind_angle)
   proved require -165.0 <= first.wind_angle <= 165.0 and watch.after(first).0.is_between_turns()
@@ -170,10 +175,11 @@ pub fn entries_in_arc(
 
   _ = watch.observe(first)
   var entries = List<Event>()
-  for step in steps {
+  for at, step in steps {
     invariant watch.is_within(arc)
     invariant every entry in entries { arc.allows(entry) }
 
+    if shooting.has(at) { watch.excuse_luff() }
     if watch.observe(step) is some(entry) { entries.push(entry) }
   }
 

@@ -51,7 +51,7 @@ pub type TurnWatch {
   // Whether she has been head to wind since she was last sailing.
   has_luffed: Bool = false,
   // Whether a shot at the mooring has been under way since she was last sailing.
-  is_excused: Bool = false,
+  pub readonly is_excused: Bool = false,
   // How long her sails have drawn on this side without a break, up to `pinching_time`.
   drawing_time: Duration = 0s,
 }
@@ -64,6 +64,10 @@ pub fn TurnWatch.forget_tack(edit self) { @last_tack = none }
 
 // A shot at the mooring is a luff that she means. So when she's next sailing, it's no failed tack.
 pub fn TurnWatch.excuse_luff(edit self) { @is_excused = true }
+
+pub spec fn TurnWatch.excused_if(self, is_shooting: Bool) -> TurnWatch {
+  TurnWatch { ..self, is_excused: @is_excused or is_shooting }
+}
 
 // Whether she has yet to sail on a tack, or to begin pinching on one.
 pub spec fn TurnWatch.is_fresh(self) -> Bool { @last_tack is none and @drawing_time == 0s }
