@@ -1,5 +1,7 @@
 // Judges a shot at the mooring, and steers one for a forecast.
 
+part shot_rules
+
 import ./mooring { Mooring }
 import ./motion { Motion, Vector, bearing_of, step_time, within_half_turn }
 
