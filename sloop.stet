@@ -95,13 +95,15 @@ export fn Boat.new(design: Design, harbor: Harbor, start: Motion) -> Boat fails 
 
   claim if succeeds { result.time == 0s and result.spare_time == 0s }
 
-  // She starts where she's put, free and on no tack, with an empty log.
+  // She starts where she's put, free and on no tack, with an empty log and no shot.
   claim if succeeds {
     identical(result.motion, Motion { ..start, heading: start.heading.floor_mod(360.0) })
       and result.pickup == :free
       and result.spare_order == :stand_by
       and result.turns.is_fresh()
       and result.entries.is_empty()
+      and result.approach is none
+      and result.ended_shots.is_empty()
   }
 
   design.hull.check()
@@ -165,6 +167,7 @@ export fn Boat.advance(
       and identical(result.speed_over_ground, @speed_over_ground())
       and result.is_moored == (@pickup == :moored)
       and result.is_aground == (@touched_at is not none)
+      and result.is_shooting == (@approach is not none)
   }
 
   // **In irons.** Only a boat that's afloat and free can be, and then it goes by how she lies.
@@ -228,6 +231,20 @@ export fn Boat.log(self) -> [Entry] { @entries }
 // pick up.
 export fn Boat.call_shot(edit self) fails Problem {
   claim @differs_only_in_shots(old self, is_excused: succeeds and old @approach is none)
+  claim if @pickup == :moored or @touched_at is not none {
+    fails Problem.moored_or_aground
+  } else {
+    succeeds
+  }
+
+  claim identical(@ended_shots, old @ended_shots)
+  claim if succeeds and old @approach is none {
+    @approach is some(approach)
+      and identical(approach, Approach.new(@fix()))
+      and approach.lasted == 0s
+  } else {
+    identical(self, old self)
+  }
 
   if not @is_afloat_and_free() { fail :moored_or_aground }
   if @approach is not none { return }
@@ -239,6 +256,11 @@ export fn Boat.call_shot(edit self) fails Problem {
 // Ends the shot that's under way as `given_up`, if there is one.
 export fn Boat.give_up_shot(edit self) {
   claim @differs_only_in_shots(old self, is_excused: false)
+  claim if old @approach is some(approach) {
+    @has_ended(approach, :given_up, old @ended_shots)
+  } else {
+    identical(self, old self)
+  }
 
   @end_shot(:given_up)
 }
@@ -331,6 +353,34 @@ fn Boat.step(edit self, conditions: Conditions, controls: Controls) fails Proble
   }
 
   claim if succeeds and old @pickup == :moored { @turns.is_fresh() }
+
+  // A shot that's under way is shown where the step left her, and ends just when it's judged to.
+  claim if succeeds and old @approach is some(before) {
+    (approach, due) = before.after(@fix(), @mooring, @pickup == :moored, @touched_at is not none)
+    if due is some(verdict) {
+      @has_ended(approach, verdict, old @ended_shots)
+    } else {
+      identical(@approach, some(approach))
+    }
+  }
+
+  // **One shot, one verdict.**
+  claim if old @approach is none {
+    @approach is none and identical(@ended_shots, old @ended_shots)
+  }
+
+  claim if succeeds and old @approach is some(before) {
+    if @approach is some(now) {
+      now.lasted == before.lasted + 5ms
+        and now.lasted < 300s
+        and @pickup != :moored
+        and identical(@ended_shots, old @ended_shots)
+    } else {
+      @ended_shots.last() is some(shot)
+        and identical(@ended_shots, old @ended_shots + [shot])
+        and (shot.verdict == :caught) == (@pickup == :moored)
+    }
+  }
 
   claim identical((@hull, @rig, @chart, @mooring), old (@hull, @rig, @chart, @mooring))
   claim if succeeds { @time == old @time + 5ms }
@@ -464,6 +514,10 @@ fn Boat.end_shot(edit self, verdict: Verdict) {
 }
 
 fn Boat.fix(self) -> Fix {
+  claim identical((result.time, result.motion), (@time.float_seconds(), @motion))
+    and identical(result.speed_over_ground, @speed_over_ground())
+    and identical(result.distance, @meters_from_bow_to_buoy())
+
   to_buoy = @mooring.from_bow(@hull, @motion)
   Fix {
     time: @time.float_seconds(),

@@ -119,6 +119,12 @@ spec fn Boat.differs_only_in_shots(self, before: Boat, is_excused: Bool) -> Bool
   })
 }
 
+// Whether a shot has just ended with a verdict, and is listed after the earlier ones.
+spec fn Boat.has_ended(self, approach: Approach, verdict: Verdict, earlier: [Shot]) -> Bool {
+  @approach is none
+    and identical(@ended_shots, earlier + [approach.ended(verdict, @time.float_seconds())])
+}
+
 spec fn Boat.meters_from_bow_to_buoy(self) -> F64 {
   (angle, half) = (@motion.heading.to_radians(), @hull.length * 0.5)
   east = @mooring.position.x - (@motion.position.x + angle.sin() * half)

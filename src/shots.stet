@@ -53,7 +53,7 @@ pub type Approach {
   nearest: Fix,
   // From her bow to the buoy, at the latest fix.
   distance: F64,
-  lasted: Duration = 0s,
+  pub readonly lasted: Duration = 0s,
   // Whether any step has brought her bow nearer than it was before that step.
   has_closed: Bool = false,
   // Whether any step has ended within reach, and whether one of those was slow enough too.
@@ -91,6 +91,19 @@ pub fn Approach.observe(
   if is_aground { return :aground }
   has_had_room = @has_closed or @lasted > rounding_time
   if is_leaving and has_had_room or @lasted >= longest_shot { @kind_of_miss() } else { none }
+}
+
+// The same call, in a form that a claim can make.
+pub fn Approach.after(
+  self,
+  fix: Fix,
+  mooring: Mooring,
+  is_moored: Bool,
+  is_aground: Bool,
+) -> (Approach, Verdict?) {
+  var approach = copy self
+  verdict = approach.observe(fix, mooring, is_moored, is_aground)
+  (approach, verdict)
 }
 
 fn Approach.kind_of_miss(self) -> Verdict {
