@@ -1,6 +1,6 @@
 // Sails a heavy wooden sloop through wind and tide, for a game that's written in C.
 
-part src/rules
+part src/rules, src/forecast_rules
 
 import vectors { vec2 }
 
@@ -274,15 +274,48 @@ export fn Boat.shots(self) -> [Shot] { @ended_shots }
 // rudder is set to 3 * (E - her turn rate), at most 30 degrees either way. E is the bearing from
 // her middle to the buoy less her heading, from -180 up to but not including 180.
 export fn Boat.forecast(self, conditions: Conditions, trims: [Trim]) -> Shot fails Problem {
+  // **A forecast comes true.**
+  claim if succeeds and @steps_return(conditions, trims) {
+    any steps in 0..=60_000 { @ends_shot_in(steps, conditions, trims, result) }
+  }
+
+  // Bad input is refused first, then a boat that's moored or aground, and nothing else is.
+  spec is_valid = conditions.is_valid()
+    and trims.size == @rig.sail_count()
+    and every trim in trims { trim.is_valid() }
+  spec is_held = @pickup == :moored or @touched_at is not none
+  claim (fails Problem.moored_or_aground) == (is_valid and is_held)
+  claim (succeeds or fails Problem.runaway) == (is_valid and not is_held)
+
   conditions.check()
   @rig.check_trims(trims)
 
   var boat = Boat { ..self, entries: [], ended_shots: [] }
   var controls = Controls { trims, foredeck: :pick_up }
   boat.call_shot()
+  spec var steps = 0
   while boat.approach is not none {
-    controls.rudder = rudder_to_round_up(boat.motion, @mooring.position)
+    invariant steps >= 0 and identical(controls.trims[..], trims) and controls.foredeck == :pick_up
+    invariant steps <= 60_000
+    invariant if boat.approach is some(approach) {
+      approach.lasted.micros() >= 5000 * steps and steps < 60_000
+    }
+
+    invariant boat.ended_shots.size == if boat.approach is none { 1 } else { 0 }
+    invariant if @steps_return(conditions, trims) {
+      @after_rounding_up(conditions, trims, steps) is some(real)
+        and boat.differs_only_in_past(real)
+        and identical(real.ended_shots, @ended_shots + boat.ended_shots)
+    }
+
+    controls.rudder = rudder_to_round_up(boat.motion, boat.mooring.position)
+    proof if @steps_return(conditions, trims)
+        and @after_rounding_up(conditions, trims, steps) is some(real) {
+      step_ignores_past(boat, real, conditions, controls)
+    }
+
     boat.step(conditions, controls)
+    spec steps += 1
   }
 
   boat.ended_shots[0]
@@ -419,24 +452,29 @@ fn Boat.move_or_ground(edit self, next: Motion, tide_height: F64) {
   } else {
     // The entry comes first, so that it has the speed at which she struck.
     if @touched_at is none { @record(:ran_aground) }
-    @motion = @stopped_short_of(next, tide_height)
+    @motion = stopped_short_of(@chart.value, @hull, @motion, next, tide_height)
     @touched_at = @motion.position
   }
 }
 
 // Returns where the bottom stops her on the way to `next`. On a steep rock the step can begin with
 // plenty under her keel. Then she goes part of the way, or she'd count as floating off at once.
-fn Boat.stopped_short_of(self, next: Motion, tide_height: F64) -> Motion {
-  claim identical(result, @motion.stopped())
-    or @chart.is_passable(@hull, @motion, result, tide_height)
+fn stopped_short_of(
+  chart: Chart,
+  hull: Hull,
+  from: Motion,
+  next: Motion,
+  tide_height: F64,
+) -> Motion {
+  claim identical(result, from.stopped()) or chart.is_passable(hull, from, result, tide_height)
   claim result.velocity == vec2(0.0, 0.0) and result.turn_rate == 0.0
 
-  var stop = @motion.stopped(), reached = 0.0, blocked = 1.0
+  var stop = from.stopped(), reached = 0.0, blocked = 1.0
   for _ in 0..40 {
-    if @chart.clearance(@hull, stop, tide_height) < clearance_to_float_off { break }
+    if chart.clearance(hull, stop, tide_height) < clearance_to_float_off { break }
     halfway = (reached + blocked) / 2.0
-    nearer = @motion.stopped_part_way(next, halfway)
-    if @chart.is_passable(@hull, @motion, nearer, tide_height) {
+    nearer = from.stopped_part_way(next, halfway)
+    if chart.is_passable(hull, from, nearer, tide_height) {
       (stop, reached) = (nearer, halfway)
     } else {
       blocked = halfway

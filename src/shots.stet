@@ -60,6 +60,7 @@ pub type Approach {
   was_in_reach: Bool = false,
   could_have_caught: Bool = false,
 }
+  claim @lasted >= 0s
 
 pub fn Approach.new(call: Fix) -> Approach {
   Approach { call, nearest: call, distance: call.distance }
