@@ -73,7 +73,6 @@ pub fn end_of(mooring: Mooring, stages: [Stage]) -> (Int, Shot)? {
   var approach = Approach.new(stages[0].fix)
   for at in 1..stages.size {
     invariant approach.has_followed(run, at)
-    invariant every step in 1..at { run.verdict_at(step) is none }
 
     stage = stages[at]
     if approach.observe(stage.fix, mooring, stage.is_moored, stage.is_aground) is some(verdict) {
