@@ -321,7 +321,9 @@ export fn Boat.forecast(self, conditions: Conditions, trims: [Trim]) -> Shot fai
   boat.ended_shots[0]
 }
 
-fn Boat.step(edit self, conditions: Conditions, controls: Controls) fails Problem {
+// A step and the helpers that read its conditions are inline, so that the compiler can move sines
+// of the wind and the current out of a loop of steps. That saves a tenth of the time.
+inline fn Boat.step(edit self, conditions: Conditions, controls: Controls) fails Problem {
   proved require conditions.is_valid()
 
   // **Pickup.**
@@ -489,7 +491,7 @@ fn Boat.is_clear_of(self, touched_at: Vector, tide_height: F64) -> Bool {
     or (@motion.position - touched_at).length() >= @hull.length
 }
 
-fn Boat.watch_turns(edit self, conditions: Conditions, sail_load: Load) {
+inline fn Boat.watch_turns(edit self, conditions: Conditions, sail_load: Load) {
   spec watched = (old @turns).after((old self).sighting(conditions, sail_load))
   claim identical(@turns, watched.0)
   claim maneuvers_in(@entries) == maneuvers_in(old @entries) + listed(watched.1)
@@ -502,7 +504,7 @@ fn Boat.watch_turns(edit self, conditions: Conditions, sail_load: Load) {
 fn Boat.is_afloat_and_free(self) -> Bool { @touched_at is none and @pickup != :moored }
 
 // Returns how she lies to the wind, or none in a calm.
-fn Boat.sighting(self, conditions: Conditions, sail_load: Load) -> Sighting? {
+inline fn Boat.sighting(self, conditions: Conditions, sail_load: Load) -> Sighting? {
   spec is_free = @touched_at is none and @pickup != :moored
   claim identical(result, how_she_lies(@motion, conditions, is_free, sail_load))
 
@@ -582,7 +584,7 @@ fn Boat.record(edit self, event: Event) {
 }
 
 // Returns what the water does to her hull, keel and rudder.
-fn Boat.water_load(self, conditions: Conditions, rudder: F64) -> Load {
+inline fn Boat.water_load(self, conditions: Conditions, rudder: F64) -> Load {
   // **Steerage.** With no water moving past the rudder, it adds nothing to the other loads.
   spec stream = @motion.stream(conditions.current())
   claim if @hull.flow_at_rudder(stream) == vec2(0.0, 0.0) {
@@ -601,7 +603,7 @@ fn Boat.water_load(self, conditions: Conditions, rudder: F64) -> Load {
   @hull.water_load(water) + @hull.rudder_load(water, rudder)
 }
 
-fn Boat.windage_load(self, conditions: Conditions) -> Load {
+inline fn Boat.windage_load(self, conditions: Conditions) -> Load {
   @hull.windage_load(@motion.stream(conditions.slowed_wind(wind_fraction_on_deck)))
 }
 
@@ -609,7 +611,7 @@ fn Boat.pennant_load(self) -> Load {
   if @pickup == :moored { @mooring.pennant_load(@hull, @motion) } else { no_load }
 }
 
-fn Boat.next_motion(
+inline fn Boat.next_motion(
   self,
   conditions: Conditions,
   sails: [SailState],
