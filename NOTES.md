@@ -53,7 +53,8 @@
 - A miss is logged when the crew tried for a buoy within reach, she was too fast, and it's then a
   meter out of reach. Falling short adds nothing to the log.
 - A shot begins at once when it's called, and that's refused while she's moored or aground. A second
-  call changes nothing. Giving it up ends it at once as `given_up`, and does nothing if there's none.
+  call changes nothing. Giving it up ends it at once as `given_up`, and does nothing if there's
+  none.
 - Her nearest is the fix with the least distance from her bow to the buoy, among the call and the
   end of each step. The earliest wins a tie.
 - A shot ends `caught` after a step that leaves her moored, or else `aground`. Otherwise it ends at
