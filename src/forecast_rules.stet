@@ -60,5 +60,7 @@ proof fn step_ignores_past(a: Boat, b: Boat, conditions: Conditions, controls: C
   prove identical(next.motion, other.motion)
   prove identical(next.touched_at, other.touched_at)
   prove next.pickup == other.pickup
-  prove identical(next.turns, other.turns)
+
+  // Without the cases, this takes a long search.
+  prove identical(next.turns, other.turns) by { cases next.pickup == :moored }
 }
