@@ -1,5 +1,12 @@
 # Notes
 
+## Open questions
+- The ticket for trying again doesn't say what becomes of a turn or a miss that was under way at the
+  call. For now each try finishes it afresh, so a tack that she was in the middle of is logged once
+  in each try that completes it. Is that what a debrief should show?
+- Is a different wind for a new try a wind shift? For now it isn't, so no turn is logged when it
+  puts her on the other tack.
+
 ## Rules that must always hold
 1. **Steerage.** My rudder does nothing unless water is moving past it, however fast the tide
    carries me over the ground.
@@ -24,6 +31,9 @@
    it's `caught` just when I caught the mooring in that shot.
 10. **A forecast comes true.** If I sail just as a forecast supposes, my shot ends just as it said.
 11. **Asking is free.** Asking for a forecast changes nothing about my boat, even when it fails.
+12. **Back at the call.** When I try again, I'm exactly where I was at the call, and moving just as
+    I was.
+13. **The record stands.** Trying again never changes or removes an entry or an ended shot.
 
 ## Other rules
 - Turns are judged by the wind over the water. A wind shift that puts her on the other tack is
@@ -38,7 +48,8 @@
   wind 10° past the stern it's 190°. The same goes across a calm, however she swung in it.
 - A failed tack is logged when she has come within 20° of the wind and is next sailing on the same
   side. None is logged from the call of a shot, up to and including the first step after its end in
-  which she's sailing. That excuses a luff from before the call too, and it isn't logged later.
+  which she's sailing. That excuses a luff from before the call too, and it isn't logged later,
+  even if the shot is given up at once.
 - No turn is logged while she's aground or moored, nor for the first tack that she sails on after
   starting or casting off.
 - A sail's wind is measured on the centerline, though its force acts out on the boom. So a squared
@@ -66,8 +77,18 @@
   at her nearest is less than 45° from the one at the call, and `wide` if it isn't.
 - A shot goes by her clock, which leaves out time that hasn't filled a step. A step that fails with
   `runaway` doesn't move that clock, and leaves the shot under way.
-- An ended shot never changes. Apart from failed tacks, shots change neither the log nor her track,
-  and the crew still needs the order to pick up.
+- An ended shot never changes. Apart from failed tacks and trying again, shots change neither the
+  log nor her track, and the crew still needs the order to pick up.
+- Trying again acts at once. It gives up any shot that's under way, where she is, puts her back to
+  her motion at the call of the latest shot, and calls a new one there at the present time. She's
+  then afloat and free, with no entry for that, though the next step grounds her if the tide has
+  left the place. It's refused just when no shot has ever been called, and then changes nothing.
+- Being put back is neither a turn nor a miss. Both are judged as if she had sailed straight on from
+  the call, with her booms on the side where they were. One that the last try left unfinished is
+  never logged.
+- If a new try's first step has the wind on her other side, and more than 5° from where it was at
+  the call, she starts on no tack, as after casting off. Any later shift is logged as usual.
+- Trying again leaves her clock alone, along with any time and order that wait for the next step.
 - A forecast is of the shot under way, or else of one called now. The conditions and trims hold, the
   crew is picking up, and before each step the rudder is 3 × (E − her turn rate), at most 30° either
   way. E is the bearing from her middle to the buoy less her heading, from −180° up to but not
