@@ -265,8 +265,18 @@ export fn Boat.give_up_shot(edit self) {
   @end_shot(:given_up)
 }
 
+// Gives up any shot that's under way, puts her back to her motion at the call of the latest shot,
+// afloat and free, and calls a new one there. Her clock, her log and her ended shots are kept.
+export fn Boat.try_again(edit self) fails Problem {
+  @give_up_shot()
+  latest = @ended_shots.last() else fail :no_shot_called
+  @motion = latest.call.motion
+  (@touched_at, @pickup) = (none, :free)
+  @call_shot()
+}
+
 // Returns the shots that have ended, oldest first. None ever changes. The slice lasts until the
-// next `advance` or `give_up_shot`.
+// next `advance`, `give_up_shot` or `try_again`.
 export fn Boat.shots(self) -> [Shot] { @ended_shots }
 
 // Returns how the shot that's under way, or else one called now, would end if she rounded up now.

@@ -35,6 +35,7 @@ pub type Problem =
   | wrong_trim_count
   | runaway
   | moored_or_aground
+  | no_shot_called
 
 pub Problem is Shown {
   fn text(self) -> Text {
@@ -47,6 +48,7 @@ pub Problem is Shown {
       :wrong_trim_count => "the controls need one trim for each sail"
       :runaway => "the boat's motion left the range that can be simulated, so check her tables"
       :moored_or_aground => "she can't shoot for the mooring while she's moored or aground"
+      :no_shot_called => "there's no shot to try again, since none has been called"
     }
   }
 }

@@ -309,6 +309,120 @@ test "a runaway leaves her and her shot as they were, in a forecast or in earnes
   expect boat == before
 }
 
+// Trying again
+
+// Returns her some seconds after a shot was called at the start.
+fn shooting_for(y: F64, seconds: F64, chart: Chart = samples.deep_water()) -> Boat {
+  var boat = bound_for(0.0, y, chart: chart)
+  boat.call_shot()
+  _ = boat.advance(breeze, picking_up, seconds)
+  boat
+}
+
+test "trying again puts her back at the call, and her clock runs on" {
+  var boat = shooting_for(25.0, 30.0)
+  first = boat.shots()[0]
+  expect_shot(first, :too_fast, 19.66)
+
+  boat.try_again()
+  report = boat.advance(breeze, picking_up, 0.0)
+  expect report.time == 30.0 and report.motion == under_way(0.0, 2.0) and report.is_shooting
+  expect report.distance_to_buoy.is_near(21.2, 0.01)
+
+  second = shoot(edit boat)
+  expect_shot(second, :too_fast, 49.66)
+  expect second.call.time == 30.0 and second.nearest.time == 45.83
+  expect boat.shots() == [first, second]
+  expect logged(boat) == [(:missed_mooring, 19.66), (:missed_mooring, 49.66)]
+}
+
+test "trying again takes her off the mooring, with no entry" {
+  var boat = shooting_for(36.0, 40.0)
+  expect_shot(boat.shots()[0], :caught, 31.715)
+
+  boat.try_again()
+  expect not boat.advance(breeze, picking_up, 0.0).is_moored
+  expect_shot(boat.forecast(breeze, picking_up.trims), :caught, 71.715)
+  expect_shot(shoot(edit boat), :caught, 71.715)
+  expect logged(boat) == [(:caught_mooring, 31.715), (:caught_mooring, 71.715)]
+}
+
+test "a new try goes by the conditions that it's given" {
+  var boat = shooting_for(36.0, 40.0)
+  boat.try_again()
+  expect_shot(shoot(edit boat, Conditions { ..breeze, current_speed: 0.5 }), :too_fast, 69.165)
+}
+
+test "trying again takes her off the ground, with no entry" {
+  var boat = shooting_for(36.0, 11.0, shoal)
+  expect_shot(boat.shots()[0], :aground, 10.755)
+
+  boat.try_again()
+  report = boat.advance(breeze, picking_up, 0.0)
+  expect not report.is_aground and report.clearance.is_near(1.13, 0.01)
+  expect_shot(shoot(edit boat), :aground, 21.755)
+  expect logged(boat) == [(:ran_aground, 10.755), (:ran_aground, 21.755)]
+}
+
+test "put back where the tide has left, she grounds in the next step" {
+  low_water = Conditions { ..breeze, tide_height: -2.0 }
+  var boat = shooting_for(36.0, 11.0, shoal)
+  _ = boat.advance(low_water, picking_up, 1.0)
+  boat.try_again()
+  expect_shot(shoot(edit boat, low_water), :aground, 12.005)
+  expect boat.advance(low_water, picking_up, 0.0).motion.position == vec2(0.0, 0.0)
+}
+
+test "trying again gives up the shot that's under way, even one that has just begun" {
+  var boat = shooting_for(45.0, 10.0)
+  for _ in 0..2 { boat.try_again() }
+  [first, second] = boat.shots() else panic("two shots have ended")
+  expect_shot(first, :given_up, 10.0)
+  expect (first.call.time, first.nearest.time) == (0.0, 10.0)
+  expect_shot(second, :given_up, 10.0, nearest: 41.2)
+  expect (second.call.time, second.nearest.time) == (10.0, 10.0)
+  expect_shot(shoot(edit boat), :short, 64.145, nearest: 9.12)
+}
+
+test "it's the latest shot that's tried again" {
+  var boat = shooting_for(36.0, 2.0)
+  boat.give_up_shot()
+  at_call = boat.advance(breeze, picking_up, 3.0)
+  boat.call_shot()
+  _ = boat.advance(breeze, picking_up, 3.0)
+  boat.give_up_shot()
+  _ = boat.advance(breeze, picking_up, 2.0)
+
+  boat.try_again()
+  report = boat.advance(breeze, picking_up, 0.0)
+  expect report.motion == at_call.motion
+  expect (report.motion.position - vec2(0.0, 8.71)).length() < 0.01
+  expect report.speed_over_ground.is_near(1.51, 0.01)
+  expect report.distance_to_buoy.is_near(23.49, 0.01)
+  expect_shot(shoot(edit boat), :caught, 36.715)
+}
+
+test "trying again is refused until a shot has been called, and a forecast isn't one" {
+  var boat = bound_for(0.0, 36.0)
+  _ = boat.forecast(breeze, picking_up.trims)
+  _ = boat.advance(breeze, picking_up, 5.0)
+  before = copy boat
+  expect boat.try_again() fails :no_shot_called
+  expect boat == before
+
+  report = boat.advance(breeze, picking_up, 0.0)
+  expect (report.motion.position - vec2(0.0, 8.71)).length() < 0.01
+  expect not report.is_shooting and boat.shots().is_empty()
+}
+
+test "the time and the order that wait for the next step outlast trying again" {
+  var boat = bound_for(0.0, 5.0, under_way(0.0, 0.0))
+  boat.call_shot()
+  _ = boat.advance(calm, picking_up, 0.003)
+  boat.try_again()
+  expect boat.advance(calm, standing_by, 0.002).is_moored
+}
+
 // Drawn voyages
 
 // A buoy that's ahead of her or close by, in shifty light air and a tide, over the foot of the

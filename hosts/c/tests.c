@@ -154,6 +154,26 @@ static void test_only_a_slow_boat_catches_the_mooring(void) {
   sloop_drop_Boat(&fast);
 }
 
+static void test_a_shot_can_be_tried_again(void) {
+  sloop_Motion start = {.position = {0, 52}, .velocity = {0, 0.45}, .turn_rate = 0.5};
+  sloop_Boat boat = launch(start);
+  sloop_NothingOrProblem tried = sloop_Boat_try_again(&boat);
+  EXPECT(tried.kind == sloop_NothingOrProblem_failed);
+  EXPECT(says(tried.failed, "there's no shot to try again, since none has been called"));
+
+  sloop_Controls reaching = idle;
+  reaching.foredeck = sloop_Foredeck_pick_up;
+  EXPECT(sloop_Boat_call_shot(&boat).kind == sloop_NothingOrProblem_ok);
+  EXPECT(advance(&boat, calm, reaching, 30).is_moored);
+
+  EXPECT(sloop_Boat_try_again(&boat).kind == sloop_NothingOrProblem_ok);
+  sloop_Report report = advance(&boat, calm, reaching, 0);
+  EXPECT(report.time == 30 && report.is_shooting && !report.is_moored);
+  EXPECT(memcmp(&report.motion, &start, sizeof start) == 0);
+  EXPECT(sloop_Boat_log(&boat).size == 1 && sloop_Boat_shots(&boat).size == 1);
+  sloop_drop_Boat(&boat);
+}
+
 static void test_bad_input_is_refused_and_the_game_goes_on(void) {
   sloop_Boat boat = launch((sloop_Motion){.velocity = {0, 2}});
   sloop_ReportOrProblem result =
@@ -248,6 +268,7 @@ int main(void) {
   test_a_tack_is_logged_once();
   test_the_tide_sets_her_on_the_ledge();
   test_only_a_slow_boat_catches_the_mooring();
+  test_a_shot_can_be_tried_again();
   test_bad_input_is_refused_and_the_game_goes_on();
   test_a_bad_enum_value_is_refused_inside_try();
   test_the_boat_keeps_her_own_tables();
