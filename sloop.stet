@@ -67,6 +67,9 @@ pub type Boat {
   // The shot that's under way, if there is one.
   approach: Approach? = none,
   ended_shots: List<Shot> = [],
+  // How her turns and the pickup stood at the call of the latest shot, for trying it again.
+  turns_at_call: TurnWatch = TurnWatch.new(),
+  pickup_at_call: Pickup = :free,
   time: Duration = 0s,
   // Time that the game has passed in, and that didn't fill a step.
   spare_time: Duration = 0s,
@@ -250,6 +253,7 @@ export fn Boat.call_shot(edit self) fails Problem {
   if @approach is not none { return }
 
   @turns.excuse_luff()
+  (@turns_at_call, @pickup_at_call) = (@turns, @pickup)
   @approach = Approach.new(@fix())
 }
 
@@ -270,8 +274,10 @@ export fn Boat.give_up_shot(edit self) {
 export fn Boat.try_again(edit self) fails Problem {
   @give_up_shot()
   latest = @ended_shots.last() else fail :no_shot_called
-  @motion = latest.call.motion
-  (@touched_at, @pickup) = (none, :free)
+  (@motion, @touched_at) = (latest.call.motion, none)
+
+  // These go back with her, or the jump would be logged as a turn or a miss.
+  (@turns, @pickup) = (@turns_at_call, @pickup_at_call)
   @call_shot()
 }
 

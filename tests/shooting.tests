@@ -423,6 +423,71 @@ test "the time and the order that wait for the next step outlast trying again" {
   expect boat.advance(calm, standing_by, 0.002).is_moored
 }
 
+fn events(boat: Boat) -> List<Event> { boat.log().map(entry => entry.event) }
+
+const tacking = Controls { ..sheeted(15.0), rudder: -30.0 }
+
+test "being put back on her old tack isn't a turn, and tacking again is" {
+  var boat = bound_for(0.0, 100.0, under_way(45.0, 2.4))
+  _ = boat.advance(breeze, sheeted(15.0), 1.0)
+  boat.call_shot()
+  _ = boat.advance(breeze, tacking, 20.0)
+  expect events(boat) == [:tacked(:starboard)]
+
+  boat.try_again()
+  _ = boat.advance(breeze, sheeted(15.0), 1.0)
+  expect events(boat) == [:tacked(:starboard)]
+  _ = boat.advance(breeze, tacking, 20.0)
+  expect events(boat) == [:tacked(:starboard), :tacked(:starboard)]
+}
+
+test "a tack that she was in the middle of at the call is logged in each try that completes it" {
+  var boat = bound_for(0.0, 100.0, under_way(45.0, 2.4))
+  var report = boat.advance(breeze, tacking, 1.0)
+  while 10.0 < report.motion.heading < 90.0 { report = boat.advance(breeze, tacking, 0.1) }
+  boat.call_shot()
+  _ = boat.advance(breeze, tacking, 0.1)
+  expect events(boat) == []
+
+  for tries in 1..=2 {
+    boat.try_again()
+    _ = boat.advance(breeze, tacking, 15.0)
+    expect events(boat) == List.filled(tries, Event.tacked(:starboard))
+  }
+}
+
+test "she's put back by the lee with her booms where they were" {
+  var boat = bound_for(0.0, -100.0, under_way(170.0, 2.0))
+  _ = boat.advance(breeze, standing_by, 0.005)
+  by_the_lee = Conditions { ..breeze, wind_from: 340.0 }
+  _ = boat.advance(by_the_lee, standing_by, 0.005)
+  booms = copy boat.sails()
+  boat.call_shot()
+  _ = boat.advance(by_the_lee, Controls { ..standing_by, rudder: 30.0 }, 5.0)
+  expect events(boat) == [:gybed(:starboard)]
+
+  boat.try_again()
+  _ = boat.advance(by_the_lee, standing_by, 0.0)
+  expect boat.sails() == booms
+}
+
+test "being put back from within reach isn't a miss" {
+  var boat = shooting_for(25.0, 16.0)
+  boat.try_again()
+  expect_shot(shoot(edit boat), :too_fast, 35.66)
+  expect logged(boat) == [(:missed_mooring, 35.66)]
+}
+
+test "a miss that she was in the middle of at the call is logged in the try that completes it" {
+  var boat = bound_for(0.0, 25.0)
+  _ = boat.advance(breeze, picking_up, 19.0)
+  boat.call_shot()
+  _ = boat.advance(breeze, standing_by, 0.5)
+  boat.try_again()
+  _ = boat.advance(breeze, standing_by, 1.0)
+  expect logged(boat) == [(:missed_mooring, 20.16)]
+}
+
 // Drawn voyages
 
 // A buoy that's ahead of her or close by, in shifty light air and a tide, over the foot of the
