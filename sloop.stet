@@ -277,7 +277,7 @@ export fn Boat.try_again(edit self) fails Problem {
   (@motion, @touched_at) = (latest.call.motion, none)
 
   // These go back with her, or the jump would be logged as a turn or a miss.
-  (@turns, @pickup) = (@turns_at_call, @pickup_at_call)
+  (@turns, @pickup) = (@turns_at_call.put_back(), @pickup_at_call)
   @call_shot()
 }
 

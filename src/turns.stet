@@ -18,6 +18,9 @@ const pinching_time = 15s
 // which is 15 degrees past the stern.
 const gybing_angle = 165.0
 
+// Her own swing moves the wind by fewer degrees than this in a step, even at 720 degrees a second.
+const widest_swing = 5.0
+
 pub type Side = port | starboard
 
 pub data Sighting {
@@ -54,6 +57,8 @@ pub type TurnWatch {
   pub readonly is_excused: Bool = false,
   // How long her sails have drawn on this side without a break, up to `pinching_time`.
   drawing_time: Duration = 0s,
+  // Whether she has been put back for another try since the last step.
+  is_put_back: Bool = false,
 }
   claim 0s <= @drawing_time <= pinching_time
 
@@ -64,6 +69,9 @@ pub fn TurnWatch.forget_tack(edit self) { @last_tack = none }
 
 // A shot at the mooring is a luff that she means. So when she's next sailing, it's no failed tack.
 pub fn TurnWatch.excuse_luff(edit self) { @is_excused = true }
+
+// Returns the watch for another try from here, which may be in a different wind.
+pub fn TurnWatch.put_back(self) -> TurnWatch { TurnWatch { ..self, is_put_back: true } }
 
 pub spec fn TurnWatch.excused_if(self, is_shooting: Bool) -> TurnWatch {
   TurnWatch { ..self, is_excused: @is_excused or is_shooting }
@@ -89,6 +97,7 @@ pub fn TurnWatch.observe(edit self, seen: Sighting?) -> Event? {
     @last_tack == old @last_tack and @windward == old @windward
   }
 
+  is_new_try = replace(edit @is_put_back, false)
   sighting = seen else {
     @drawing_time = 0s
     return none
@@ -98,8 +107,12 @@ pub fn TurnWatch.observe(edit self, seen: Sighting?) -> Event? {
   off_bow = angle_round(side, sighting.wind_angle)
   if @windward != side {
     // The wind went the shorter way. The sum is how far it would have had to go by the bow.
-    if @off_bow + off_bow > 180.0 { @crossed_astern = not @crossed_astern }
+    by_the_bow = @off_bow + off_bow
+    if by_the_bow > 180.0 { @crossed_astern = not @crossed_astern }
     @drawing_time = 0s
+
+    // A new try that begins with the wind on her other side hasn't turned through it.
+    if is_new_try and widest_swing < by_the_bow < 360.0 - widest_swing { @forget_tack() }
   }
 
   (@windward, @off_bow) = (side, off_bow)

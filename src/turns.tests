@@ -43,6 +43,30 @@ test "the first tack that she sails on isn't a turn" {
   expect turns([-175.0, -150.0]) == []
 }
 
+// The same, for a boat that's put back for another try between two runs of steps.
+fn turns_in_new_try(before_call: [F64], after: [F64?]) -> List<Event> {
+  var watch = TurnWatch.new()
+  for wind_angle in before_call { _ = watch.observe(moving(wind_angle)) }
+  watch = watch.put_back()
+  after.filter_map(wind_angle => watch.observe(wind_angle.map(moving)))
+}
+
+test "a new try in a wind on her other side starts on no tack" {
+  expect turns_in_new_try([45.0], [each(-10.0, -45.0, -160.0), -60.0]) == []
+  expect turns_in_new_try([45.0], [-45.0, 45.0]) == [:tacked(:starboard)]
+  expect turns_in_new_try([45.0, 2.0], [-3.1, -45.0]) == []
+  expect turns_in_new_try([150.0, -167.0], [-161.9]) == []
+}
+
+test "her own swing across the wind in a new try's first step is a turn" {
+  expect turns_in_new_try([45.0, 2.0], [-3.0, -45.0]) == [:tacked(:port)]
+  expect turns_in_new_try([150.0, -167.0], [-162.0]) == [:gybed(:port)]
+}
+
+test "a shift after a new try's first step is a turn" {
+  expect turns_in_new_try([45.0], [each<F64?>(45.0, 25.0, none), -45.0]) == [:tacked(:port)]
+}
+
 fn stopped(wind_angle: F64) -> Sighting {
   Sighting { wind_angle, has_headway: false, is_pulled_ahead: true }
 }

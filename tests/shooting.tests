@@ -456,6 +456,13 @@ test "a tack that she was in the middle of at the call is logged in each try tha
   }
 }
 
+test "a wind shift isn't logged again in the next try, whether it stays or is taken back" {
+  var boat = after_shifts([315.0, 315.0, 45.0], (1, 2))
+  boat.try_again()
+  _ = boat.advance(Conditions { ..breeze, wind_from: each(45.0, 315.0) }, picking_up, 1.0)
+  expect logged(boat) == [(:tacked(:starboard), 2.005)]
+}
+
 test "she's put back by the lee with her booms where they were" {
   var boat = bound_for(0.0, -100.0, under_way(170.0, 2.0))
   _ = boat.advance(breeze, standing_by, 0.005)
