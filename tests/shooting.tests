@@ -564,6 +564,7 @@ test "however she's sailed, each shot ends once, when and as the rules say" (see
   outing = any_outing(edit rng)
   var boat = outing.launch(), controls = standing_by
   for _ in 0..6 {
+    if not boat.shots().is_empty() and rng.below(3) == 0 { boat.try_again() }
     var reports: List<Report> = [boat.advance(outing.weather, controls, 0.0)]
     controls = any_controls(edit rng)
     if reports[0].is_moored or reports[0].is_aground {
@@ -625,6 +626,9 @@ test "whatever came before, a shot that's sailed as forecast ends as forecast, t
     }
 
     _ = boat.advance(outing.weather, any_controls(edit rng), 0.5 * rng.float())
+    if rng.below(3) == 0 {
+      boat.try_again() catch :no_shot_called {}
+    }
   }
 
   var report = boat.advance(outing.weather, standing_by, 0.0)
@@ -645,4 +649,72 @@ test "whatever came before, a shot that's sailed as forecast ends as forecast, t
   }
 
   expect boat.shots() == before.shots() + [forecast]
+}
+
+// Sails for some whole steps in each of several winds. Returns her motion after each wind, and what
+// she logged and where.
+fn sail_about(
+  edit boat: Boat,
+  weather: Conditions,
+  seed: u32,
+) -> (List<Motion>, List<(Event, Vector)>) {
+  var rng = random.new(seed), track = List<Motion>()
+  count = boat.log().size
+  for leg in 0..8 {
+    wind_from = if leg == 0 or leg == 7 { weather.wind_from } else { 360.0 * rng.float() }
+    (controls, seconds) = (any_controls(edit rng), 0.005 * F64(1 + rng.below(100)))
+    track.push(boat.advance(Conditions { ..weather, wind_from }, controls, seconds).motion)
+  }
+
+  (track, boat.log()[count..].map(entry => (entry.event, entry.position)))
+}
+
+test "whatever came between, the same try has the same track and the same entries" (seed: u32) {
+  var rng = random.new(seed)
+  outing = any_outing(edit rng)
+  var boat = outing.launch()
+  _ = sail_about(edit boat, outing.weather, seed +% 1)
+  boat.call_shot() catch :moored_or_aground { return }
+  first = sail_about(edit boat, outing.weather, seed)
+  for _ in 0..3 {
+    if rng.below(2) == 0 { boat.try_again() }
+    _ = sail_about(edit boat, any_outing(edit rng).weather, u32(rng.below(1000)))
+    boat.try_again()
+    expect sail_about(edit boat, outing.weather, seed) == first
+  }
+}
+
+test "in any weather, trying again puts her back at the latest call and keeps the record" (
+  seed: u32,
+) {
+  var rng = random.new(seed)
+  var boat = any_outing(edit rng).launch(), at_call: Motion? = none
+  for _ in 0..30 {
+    weather = any_outing(edit rng).weather
+    now = boat.advance(weather, any_controls(edit rng), 0.5 * rng.float())
+    before = copy boat
+    match rng.below(3) {
+      0 => {
+        boat.call_shot() catch :moored_or_aground { continue }
+        if not now.is_shooting { at_call = now.motion }
+      }
+      1 => boat.give_up_shot()
+      else => {
+        motion = at_call else {
+          expect boat.try_again() fails :no_shot_called
+          expect boat == before
+          continue
+        }
+
+        boat.try_again()
+        report = boat.advance(weather, standing_by, 0.0)
+        expect (report.time, report.motion) == (now.time, motion)
+        expect report.is_shooting and not report.is_moored and not report.is_aground
+        expect boat.log() == before.log()
+        expect boat.shots()[..before.shots().size] == before.shots()
+        expect boat.shots()[before.shots().size..].map(shot => (shot.verdict, shot.end_time))
+          == if now.is_shooting { [(Verdict.given_up, now.time)] } else { [] }
+      }
+    }
+  }
 }
