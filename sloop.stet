@@ -81,6 +81,7 @@ pub type Boat {
   claim @hull.is_valid() and @chart.is_valid() and @mooring.is_valid()
   claim 0s <= @spare_time < 5ms and 0.0 <= @spare_microsecond <= 1.0
   claim if @pickup == :moored { @turns.last_tack is none }
+  claim @pickup_at_call != :moored
 
 // Puts a boat on the water. She keeps her own copy of the tables.
 export fn Boat.new(design: Design, harbor: Harbor, start: Motion) -> Boat fails Problem {
@@ -163,6 +164,8 @@ export fn Boat.advance(
     }
   }
 
+  claim identical(@latest_call(), old @latest_call())
+
   // The game is told what the rules went by.
   claim if succeeds {
     identical((result.time, result.motion), (@time.float_seconds(), @motion))
@@ -188,7 +191,7 @@ export fn Boat.advance(
   spec var steps = 0
   var remaining = @spare_time + microseconds * 1us
   while remaining >= step_time {
-    invariant remaining >= 0s and steps >= 0
+    invariant remaining >= 0s and steps >= 0 and identical(@latest_call(), old @latest_call())
     invariant (old self).after_steps(conditions, controls, steps) is some(boat)
       and identical(self, boat)
     invariant if steps > 0 { @spare_order == :stand_by } else { identical(self, old self) }
@@ -245,6 +248,7 @@ export fn Boat.call_shot(edit self) fails Problem {
     @approach is some(approach)
       and identical(approach, Approach.new(@fix()))
       and approach.lasted == 0s
+      and identical(@latest_call(), some(@call_here()))
   } else {
     identical(self, old self)
   }
@@ -260,6 +264,7 @@ export fn Boat.call_shot(edit self) fails Problem {
 // Ends the shot that's under way as `given_up`, if there is one.
 export fn Boat.give_up_shot(edit self) {
   claim @differs_only_in_shots(old self, is_excused: false)
+  claim identical(@latest_call(), old @latest_call())
   claim if old @approach is some(approach) {
     @has_ended(approach, :given_up, old @ended_shots)
   } else {
@@ -272,6 +277,38 @@ export fn Boat.give_up_shot(edit self) {
 // Gives up any shot that's under way, puts her back to her motion at the call of the latest shot,
 // afloat and free, and calls a new one there. Her clock, her log and her ended shots are kept.
 export fn Boat.try_again(edit self) fails Problem {
+  claim if old (@approach is none and @ended_shots.is_empty()) {
+    fails Problem.no_shot_called and identical(self, old self)
+  } else {
+    succeeds
+  }
+
+  // **Back at the call.** The new shot is called just there, so it can be tried again in its turn.
+  claim if old @latest_call() is some(call) {
+    identical(@motion, call.motion)
+      and identical(@turns, call.turns.put_back().excused_if(true))
+      and @pickup == call.pickup
+      and identical(@latest_call(), some(@call_here()))
+  }
+
+  claim if succeeds {
+    @touched_at is none and @pickup != :moored and identical(@approach, some(Approach.new(@fix())))
+  }
+
+  // **The record stands.**
+  claim identical(@entries, old @entries)
+  claim if old @approach is some(approach) {
+    identical(@ended_shots, old @ended_shots + [approach.ended(:given_up, @time.float_seconds())])
+  } else {
+    identical(@ended_shots, old @ended_shots)
+  }
+
+  claim identical((@hull, @rig, @chart, @mooring), old (@hull, @rig, @chart, @mooring))
+  claim identical(
+    (@time, @spare_time, @spare_microsecond, @spare_order),
+    old (@time, @spare_time, @spare_microsecond, @spare_order),
+  )
+
   @give_up_shot()
   latest = @ended_shots.last() else fail :no_shot_called
   (@motion, @touched_at) = (latest.call.motion, none)
@@ -356,6 +393,11 @@ inline fn Boat.step(edit self, conditions: Conditions, controls: Controls) fails
     (@pickup != :moored) == (controls.foredeck == :cast_off or old @spare_order == :cast_off)
   }
 
+  claim if succeeds {
+    order = (old self).order_in_force(controls.foredeck)
+    @pickup == @mooring.tend(old @pickup, order, @distance_to_buoy(), @motion.speed()).0
+  }
+
   claim if succeeds { @spare_order == :stand_by }
 
   // She goes where her loads take her, unless the bottom is in the way, and then she's stopped
@@ -391,7 +433,10 @@ inline fn Boat.step(edit self, conditions: Conditions, controls: Controls) fails
   claim if succeeds {
     (watch, turn) = @watched_since(old self, conditions, controls.trims)
     maneuvers_in(@entries) == maneuvers_in(old @entries) + listed(turn)
-      and (@pickup == :moored or identical(@turns, watch.excused_if(old @approach is not none)))
+      and identical(
+        @turns,
+        watch.forgotten_if(@pickup == :moored).excused_if(old @approach is not none),
+      )
   }
 
   claim every entry in @entries[old @entries.size..] {
@@ -434,6 +479,7 @@ inline fn Boat.step(edit self, conditions: Conditions, controls: Controls) fails
   }
 
   claim identical((@hull, @rig, @chart, @mooring), old (@hull, @rig, @chart, @mooring))
+  claim identical(@latest_call(), old @latest_call())
   claim if succeeds { @time == old @time + 5ms }
   claim if fails { identical(self, old self) }
 
@@ -549,6 +595,7 @@ fn Boat.tend_mooring(edit self, order: Foredeck) {
 fn Boat.judge_shot(edit self) {
   // A shot does nothing to her but excuse a luff.
   claim @differs_only_in_shots(old self, is_excused: old @approach is not none)
+  claim identical(@latest_call(), old @latest_call())
 
   if @approach is none { return }
 

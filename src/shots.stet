@@ -49,7 +49,7 @@ pub data Shot {
 
 // A shot that's under way.
 pub type Approach {
-  call: Fix,
+  pub readonly call: Fix,
   nearest: Fix,
   // From her bow to the buoy, at the latest fix.
   distance: F64,

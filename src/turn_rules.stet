@@ -128,11 +128,25 @@ spec fn TurnWatch.has_followed(self, voyage: Voyage, end: Int) -> Bool {
   if sailed < 0 { return @last_tack is none }
 
   @last_tack is not none
+    and not @is_put_back
     and voyage.off_bow_at(end - 1) is not none
     and @last_tack == voyage.windward_at(sailed)
     and @crossed_astern == (voyage.stern_crossings(sailed, end - 1) % 2 == 1)
     and @is_excused == (any step in sailed + 1..end { voyage.shooting.has(step) })
     and @has_luffed == any step in sailed + 1..end { voyage.is_head_to_wind(step) }
+}
+
+// **One turn, one entry.** After a new try's first step, the watch is just as if she had sailed on
+// from the call. In a new wind, it's as if she had been on no tack there.
+pub proof fn new_try_goes_on_from(call: TurnWatch, seen: Sighting?) {
+  require not call.is_put_back
+
+  spec tried = call.put_back().after(seen)
+  claim if tried.0.has_new_wind_since(call.put_back()) {
+    tried.1 is none and identical(tried, call.forgotten_if(true).after(seen))
+  } else {
+    identical(tried, call.after(seen))
+  }
 }
 
 // The shorter way round from a wind on her port side to one on her starboard side. Both are in
@@ -191,6 +205,7 @@ spec fn TurnWatch.is_within(self, arc: Arc) -> Bool {
   side = @windward else return false
   end = if side == :port { arc.port } else { arc.starboard }
   @last_tack is not none
+    and not @is_put_back
     and @crossed_astern == (arc.is_astern() and @windward != @last_tack)
     and if arc.is_astern() { end <= @off_bow <= 360.0 } else { 0.0 <= @off_bow <= end }
 }

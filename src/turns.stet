@@ -67,6 +67,10 @@ pub fn TurnWatch.new() -> TurnWatch { TurnWatch {} }
 // She leaves a mooring on whichever side she likes, and that isn't a turn.
 pub fn TurnWatch.forget_tack(edit self) { @last_tack = none }
 
+pub spec fn TurnWatch.forgotten_if(self, is_on_no_tack: Bool) -> TurnWatch {
+  TurnWatch { ..self, last_tack: if is_on_no_tack { none } else { @last_tack } }
+}
+
 // A shot at the mooring is a luff that she means. So when she's next sailing, it's no failed tack.
 pub fn TurnWatch.excuse_luff(edit self) { @is_excused = true }
 
@@ -81,7 +85,16 @@ pub spec fn TurnWatch.excused_if(self, is_shooting: Bool) -> TurnWatch {
 pub spec fn TurnWatch.is_fresh(self) -> Bool { @last_tack is none and @drawing_time == 0s }
 
 pub spec fn TurnWatch.has_turned_since(self, before: TurnWatch) -> Bool {
-  before.last_tack is some(was) and @last_tack is some(now) and was != now
+  before.last_tack is some(was)
+    and @last_tack is some(now)
+    and was != now
+    and not @has_new_wind_since(before)
+}
+
+// Whether a new try's first step had the wind on her other side, more than 5 degrees from where it
+// was at the call.
+spec fn TurnWatch.has_new_wind_since(self, call: TurnWatch) -> Bool {
+  call.is_put_back and @windward != call.windward and 5.0 < call.off_bow + @off_bow < 355.0
 }
 
 // Takes each step's sighting, which is none in a calm. Returns the turn that has just ended, if
@@ -212,6 +225,8 @@ pub fn wavering_is_one_turn(
 
   var turns = 0
   for at, sighting in voyage {
+    invariant at == 0 or not watch.is_put_back
+
     // The watch has counted every step of drawing. Once she's been on the other side, it has also
     // forgotten whatever came before the voyage.
     invariant has_counted(watch, :port, voyage, at) and has_counted(watch, :starboard, voyage, at)
