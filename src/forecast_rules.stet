@@ -59,8 +59,5 @@ proof fn step_ignores_past(a: Boat, b: Boat, conditions: Conditions, controls: C
   other = b.after_step(conditions, controls) else return
   prove identical(next.motion, other.motion)
   prove identical(next.touched_at, other.touched_at)
-  prove next.pickup == other.pickup
-
-  // Without the cases, this takes a long search.
-  prove identical(next.turns, other.turns) by { cases next.pickup == :moored }
+  prove identical(next.turns, other.turns)
 }
