@@ -411,6 +411,12 @@ inline fn Boat.step(edit self, conditions: Conditions, controls: Controls) fails
     }
   }
 
+  // **She comes off.** Once she's aground, no swing keeps her from water that floats her as she lies.
+  claim if succeeds and (old self).is_driven_off(conditions, controls) {
+    next = (old self).driven_motion(conditions, controls)
+    identical((@motion.position, @motion.velocity), (next.position, next.velocity))
+  }
+
   // **The bottom is solid.**
   claim identical(@motion.position, old @motion.position)
       and identical(@motion.heading, old @motion.heading)

@@ -28,6 +28,12 @@ spec fn Boat.driven_motion(self, conditions: Conditions, controls: Controls) -> 
   @motion.after(5ms.float_seconds(), load, @hull.mass, @hull.inertia())
 }
 
+// Whether she's aground, and a step drives her through water that floats her whole keel as it lies.
+spec fn Boat.is_driven_off(self, conditions: Conditions, controls: Controls) -> Bool {
+  next = Motion { ..@driven_motion(conditions, controls), heading: @motion.heading, turn_rate: 0.0 }
+  @touched_at is not none and @chart.is_passable(@hull, @motion, next, conditions.tide_height)
+}
+
 // Returns what her watch makes of the step that she has just taken, and the turn that it finds.
 spec fn Boat.watched_since(
   self,

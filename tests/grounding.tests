@@ -1,5 +1,6 @@
 // Lying aground and coming off, checked through the public calls alone.
 
+import random
 import vectors { vec2 }
 
 import ../sloop { Boat, Design, Harbor }
@@ -7,8 +8,8 @@ import ../src/chart { Chart }
 import ../src/conditions { Conditions }
 import ../src/controls { Controls }
 import ../src/logbook { Event }
-import ../src/motion { Motion }
-import ../src/sail { Trim }
+import ../src/motion { Motion, Vector, direction }
+import ../src/sail { Hold, Trim }
 import ../src/samples { under_way }
 
 const design = Design { hull: samples.hull(), sails: samples.sails() }
@@ -55,4 +56,76 @@ test "a backed mainsail that swings her bow into the bottom still pulls her off"
   trims = [Trim { sheet: 80.0, hold: :to_port }, Trim { sheet: 90.0, hoist: 0.0 }]
   expect not boat.advance(offshore, Controls { trims }, 60.0).is_aground
   expect events(boat) == [:ran_aground, :floated_off] and boat.log()[0].time == 0.675
+}
+
+// Returns a boat that has just struck an even slope, on any heading. The water is as deep as she
+// draws along a line through the origin.
+fn any_stranding(edit rng: random.Rng, seaward: Vector) -> Boat {
+  slope = 0.01 + 0.5 * rng.float()
+  corners: List<Vector> = [vec2(-1.0, -1.0), vec2(1.0, -1.0), vec2(-1.0, 1.0), vec2(1.0, 1.0)]
+  depths = corners.map(corner => 1.4 + 100.0 * slope * corner.dot(seaward))
+  chart = Chart { southwest: vec2(-100.0, -100.0), spacing: 200.0, columns: 2, depths }
+
+  heading = 360.0 * rng.float()
+  position = seaward * (3.8 * direction(heading).dot(seaward).abs() + 1e-7)
+  var boat = launch_over(chart, Motion { position, heading, velocity: -seaward, turn_rate: 0.0 })
+  expect boat.advance(calm, samples.lowered(), 0.005).is_aground
+  boat
+}
+
+fn any_weather(edit rng: random.Rng) -> Conditions {
+  Conditions {
+    wind_from: 360.0 * rng.float(),
+    wind_speed: 10.0 * rng.float(),
+    current_toward: 360.0 * rng.float(),
+    current_speed: 2.0 * rng.float().powi(3),
+  }
+}
+
+fn any_controls(edit rng: random.Rng) -> Controls {
+  trims = List.filled_by(2, _ => {
+    Trim { sheet: 90.0 * rng.float(), hoist: rng.float(), hold: Hold.all[rng.below(3)] }
+  })
+
+  Controls { rudder: 60.0 * rng.float() - 30.0, trims }
+}
+
+// The same boat, with the tide lifting her clear, shows which way she's pushed.
+test "aground, she goes wherever she's pushed to seaward, and never into the bottom" (seed: u32) {
+  var rng = random.new(seed)
+  for _ in 0..10 {
+    seaward = direction(360.0 * rng.float())
+    var boat = any_stranding(edit rng, seaward)
+    (weather, controls) = (any_weather(edit rng), any_controls(edit rng))
+    for _ in 0..100 {
+      var lifted = copy boat
+      pushed = lifted.advance(Conditions { ..weather, tide_height: 5.0 }, controls, 0.005).motion
+      report = boat.advance(weather, controls, 0.005)
+      now = report.motion
+      if pushed.velocity.dot(seaward) > 0.0 {
+        expect (now.position, now.velocity) == (pushed.position, pushed.velocity)
+      }
+
+      for ahead in [-3.8, 3.8] {
+        expect (now.position + direction(now.heading) * ahead).dot(seaward) > -1e-9
+      }
+
+      if not report.is_aground { break }
+    }
+  }
+}
+
+// She may sail along the shore and touch again, so it's enough that she leaves the place.
+test "under any sail, a wind that's straight off the shore takes her from where she struck" (
+  seed: u32,
+) {
+  var rng = random.new(seed)
+  wind = Conditions { wind_from: 360.0 * rng.float(), wind_speed: 10.0 }
+  var boat = any_stranding(edit rng, -direction(wind.wind_from))
+  (struck, controls) = (boat.log()[0].position, any_controls(edit rng))
+  var report = boat.advance(wind, controls, 1.0)
+  while (report.motion.position - struck).length() < 1.0 {
+    expect report.time < 60.0
+    report = boat.advance(wind, controls, 1.0)
+  }
 }
