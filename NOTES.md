@@ -34,6 +34,8 @@
 12. **Back at the call.** When I try again, I'm exactly where I was at the call, and moving just as
     I was.
 13. **The record stands.** Trying again never changes or removes an entry or an ended shot.
+14. **She comes off.** If I'm pushed toward water that floats me, and the tide hasn't left me, I
+    come off, and no part of my keel passes through the bottom.
 
 ## Other rules
 - Turns are judged by the wind over the water. A wind shift that puts her on the other tack is
@@ -99,7 +101,10 @@
 - The clearance is the least water anywhere along her keel, from bow to stern, over the chart's
   sloping bottom. It's right to a centimeter, and grounding goes by it.
 - The bottom stops her dead, with less than 10 cm under her keel. She can be blown or backed off,
-  unless the tide has dropped since.
+  unless the tide has left her with less than she draws.
+- Once she's aground, a step whose swing would take her into the bottom is made without the swing,
+  if the water floats her that way. She keeps her speed, and it counts as touching. Otherwise she's
+  stopped dead again, so a boat that keeps sailing back at the shore bumps along it.
 - She's aground until there's 10 cm under her keel, or she's a length from where she last touched.
 - Only a step grounds her. So a call that takes none can report a negative clearance before she's
   aground, as when she has just been put on a ledge.

@@ -400,21 +400,17 @@ inline fn Boat.step(edit self, conditions: Conditions, controls: Controls) fails
 
   claim if succeeds { @spare_order == :stand_by }
 
-  // She goes where her loads take her, unless the bottom is in the way, and then she's stopped
-  // dead.
+  // **She comes off.** She goes where her loads take her, unless the bottom is in the way. That
+  // stops her dead, or just stops her swing if she's aground and they drive her off.
   claim if succeeds {
     next = (old self).driven_motion(conditions, controls)
     if @chart.is_passable(@hull, old @motion, next, conditions.tide_height) {
       identical(@motion, next)
+    } else if (old self).is_driven_off(conditions, controls) {
+      identical(@motion, Motion { ..next, heading: old @motion.heading, turn_rate: 0.0 })
     } else {
       @touched_at is not none and @motion.velocity == vec2(0.0, 0.0) and @motion.turn_rate == 0.0
     }
-  }
-
-  // **She comes off.** Once she's aground, no swing keeps her from water that floats her as she lies.
-  claim if succeeds and (old self).is_driven_off(conditions, controls) {
-    next = (old self).driven_motion(conditions, controls)
-    identical((@motion.position, @motion.velocity), (next.position, next.velocity))
   }
 
   // **The bottom is solid.**
@@ -508,22 +504,28 @@ fn Boat.order_in_force(self, order: Foredeck) -> Foredeck {
 }
 
 // The bottom stops her dead, just short of where she'd touch. So she can be backed off again, but
-// not once the tide has dropped.
+// not once the tide has dropped. What pushes her off may also swing an end of her into the bottom,
+// and then she slides off without swinging.
 fn Boat.move_or_ground(edit self, next: Motion, tide_height: F64) {
   claim turns_in(@entries) == turns_in(old @entries)
   claim maneuvers_in(@entries) == maneuvers_in(old @entries)
 
+  slid = Motion { ..next, heading: @motion.heading, turn_rate: 0.0 }
   if @chart.is_passable(@hull, @motion, next, tide_height) {
     @motion = next
-    if @touched_at is some(place) and @is_clear_of(place, tide_height) {
-      @touched_at = none
-      @record(:floated_off)
-    }
+  } else if @touched_at is not none and @chart.is_passable(@hull, @motion, slid, tide_height) {
+    (@motion, @touched_at) = (slid, slid.position)
   } else {
     // The entry comes first, so that it has the speed at which she struck.
     if @touched_at is none { @record(:ran_aground) }
     @motion = stopped_short_of(@chart.value, @hull, @motion, next, tide_height)
     @touched_at = @motion.position
+    return
+  }
+
+  if @touched_at is some(place) and @is_clear_of(place, tide_height) {
+    @touched_at = none
+    @record(:floated_off)
   }
 }
 
