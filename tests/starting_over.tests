@@ -1,13 +1,16 @@
 // Her turns and her booms when she starts over, checked through the public calls alone.
 
+import random
 import vectors { vec2 }
 
 import ../sloop { Boat, Design, Harbor }
 import ../src/conditions { Conditions }
 import ../src/controls { Controls }
+import ../src/hull { Hull }
 import ../src/logbook { Event }
 import ../src/mooring { Mooring }
-import ../src/samples { sheeted, under_way }
+import ../src/motion { Motion, direction, within_half_turn }
+import ../src/samples { in_a_tide, sheeted, under_way }
 
 const design = Design { hull: samples.hull(), sails: samples.sails() }
 const calm = Conditions {}
@@ -93,4 +96,94 @@ test "coming about in a calm is a tack in each try, if the same wind comes back"
   }
 
   expect logged(boat) == [(:tacked(:starboard), 21.75), (:tacked(:starboard), 42.75)]
+}
+
+// Drawn voyages
+
+// She's so heavy that she keeps her way and her swing, whatever the wind does.
+const barge = Design { ..design, hull: Hull { ..design.hull, mass: 1e7 } }
+
+// Returns where a wind comes from. It's often near her bow or her stern.
+fn any_bearing(edit rng: random.Rng, heading: F64) -> F64 {
+  spread = [10.0, 40.0, 180.0][rng.below(3)]
+  heading + 180.0 * F64(rng.below(2)) + spread * (rng.float() - 0.5)
+}
+
+// The wind over the water stays the same, though the one over the ground doesn't.
+fn in_any_tide(edit rng: random.Rng, still: Conditions) -> Conditions {
+  in_a_tide(still, direction(360.0 * rng.float()) * rng.float())
+}
+
+// Returns the weather for a few steps.
+fn any_winds(edit rng: random.Rng, heading: F64) -> List<Conditions> {
+  List.filled_by(rng.below(8), _ => {
+    still = if rng.below(5) == 0 { calm } else { wind(any_bearing(edit rng, heading)) }
+    in_any_tide(edit rng, still)
+  })
+}
+
+fn motion_of(edit boat: Boat) -> Motion { boat.advance(calm, sheeted(90.0), 0.0).motion }
+
+// Takes a step in each wind. Returns what each step logs, and the sides that it leaves her booms
+// on.
+fn turns_in(edit boat: Boat, winds: [Conditions]) -> List<(List<Event>, List<F64>)> {
+  winds.map(conditions => {
+    count = boat.log().size
+    sail(edit boat, conditions, 0.005)
+    (boat.log()[count..].map(entry => entry.event), booms(boat).map(angle => angle.sign()))
+  })
+}
+
+// Returns a new barge that has come to a motion in one step, with the wind at an angle off her bow.
+fn barge_on_a_tack(motion: Motion, wind_angle: F64) -> Boat {
+  heading = motion.heading - motion.turn_rate * 0.005
+  var boat = Boat.new(barge, buoy_at(45.0), Motion { ..motion, heading })
+  sail(edit boat, wind(heading + wind_angle), 0.005)
+  boat
+}
+
+// Her twin is never put back. In the same wind it has sailed on from the call. In a different one
+// it's a new boat, which has only sailed on her tack if that wind is on the same side.
+test "a new try has the turns and the booms of a boat that was never put back" (seed: u32) {
+  var rng = random.new(seed)
+  for _ in 0..30 {
+    start = Motion { ..under_way(360.0 * rng.float(), 2.0), turn_rate: 200.0 * rng.float() - 100.0 }
+    var boat = barge_on_a_tack(start, -90.0)
+    last_wind = any_bearing(edit rng, start.heading)
+    _ = turns_in(edit boat, any_winds(edit rng, start.heading) + [wind(last_wind)])
+    sail(edit boat, calm, 0.005 * F64(rng.below(2)))
+    turns = boat.log().count(entry => entry.event is :tacked(_) | :gybed(_))
+    abeam = if turns % 2 == 0 { -90.0 } else { 90.0 }
+
+    boat.call_shot()
+    var twin = copy boat
+    for _ in 0..=rng.below(2) {
+      _ = turns_in(edit boat, any_winds(edit rng, start.heading))
+      boat.try_again()
+    }
+
+    lull = List.filled(10 * rng.below(3), in_any_tide(edit rng, calm))
+    expect turns_in(edit boat, lull) == turns_in(edit twin, lull)
+
+    now = motion_of(edit boat)
+    first_wind = if rng.below(3) == 0 {
+      last_wind + [-5.01, -5.0, 0.0, 5.0, 5.01][rng.below(5)]
+    } else {
+      any_bearing(edit rng, now.heading)
+    }
+
+    if within_half_turn(first_wind - last_wind).abs() > 5.000001 {
+      wind_angle = within_half_turn(first_wind - now.heading - now.turn_rate * 0.005)
+      twin = if wind_angle * abeam > 0.0 {
+        barge_on_a_tack(now, abeam)
+      } else {
+        Boat.new(barge, buoy_at(45.0), now)
+      }
+
+      twin.call_shot()
+    }
+
+    winds = [in_any_tide(edit rng, wind(first_wind))] + any_winds(edit rng, now.heading)
+    expect turns_in(edit boat, winds) == turns_in(edit twin, winds)
+  }
 }
