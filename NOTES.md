@@ -1,12 +1,5 @@
 # Notes
 
-## Open questions
-- The ticket for trying again doesn't say what becomes of a turn or a miss that was under way at the
-  call. For now each try finishes it afresh, so a tack that she was in the middle of is logged once
-  in each try that completes it. Is that what a debrief should show?
-- Is a different wind for a new try a wind shift? For now it isn't, so no turn is logged when it
-  puts her on the other tack.
-
 ## Rules that must always hold
 1. **Steerage.** My rudder does nothing unless water is moving past it, however fast the tide
    carries me over the ground.
@@ -36,6 +29,8 @@
 13. **The record stands.** Trying again never changes or removes an entry or an ended shot.
 14. **She comes off.** If I'm pushed toward water that floats me, and the tide hasn't left me, I
     come off, and no part of my keel passes through the bottom.
+15. **No false turn.** Neither trying again nor casting off puts a turn in my log that I didn't
+    make.
 
 ## Other rules
 - Turns are judged by the wind over the water. A wind shift that puts her on the other tack is
@@ -86,10 +81,15 @@
   then afloat and free, with no entry for that, though the next step grounds her if the tide has
   left the place. It's refused just when no shot has ever been called, and then changes nothing.
 - Being put back is neither a turn nor a miss. Both are judged as if she had sailed straight on from
-  the call, with her booms on the side where they were. One that the last try left unfinished is
-  never logged.
-- If a new try's first step has the wind on her other side, and more than 5° from where it was at
-  the call, she starts on no tack, as after casting off. Any later shift is logged as usual.
+  the call, with her booms on the side where they were. So one that was under way at the call is
+  logged in each try that completes it, and one that the last try left unfinished is never logged.
+- A new try goes by the wind over the water in its first step that has one. That's a different wind
+  if it's more than 5° by the compass from the last that she had before the call. A wind in a try
+  that she was put back from isn't one that she had.
+- A different wind isn't a shift. Her free booms go to leeward, however near her stern it is, and no
+  earlier crossing of her bow or stern counts. She's still on her tack if it's on the side where she
+  had last sailed at the call. Otherwise she's on no tack, like a new boat, which drops a turn that
+  was under way. Any later shift is logged as usual.
 - Trying again leaves her clock alone, along with any time and order that wait for the next step.
 - A forecast is of the shot under way, or else of one called now. The conditions and trims hold, the
   crew is picking up, and before each step the rudder is 3 × (E − her turn rate), at most 30° either

@@ -17,7 +17,7 @@ import ./src/problems { Problem, check }
 import ./src/rig { Rig }
 import ./src/sail { Sail, SailState, Trim }
 import ./src/shots { Approach, Fix, Shot, Verdict, rudder_to_round_up }
-import ./src/turns { Sighting, TurnWatch }
+import ./src/turns { Side, Sighting, TurnWatch }
 
 // She's aground until she has this many meters under her keel, or is a length from where she last
 // touched. So bumping along the bottom is one grounding.
@@ -585,6 +585,7 @@ inline fn Boat.sighting(self, conditions: Conditions, sail_load: Load) -> Sighti
   has_headway = @is_afloat_and_free() and @headway(conditions) > 0.0
   Sighting {
     wind_angle: angle_from(@motion.aboard(wind)),
+    wind_from: angle_from(wind),
     has_headway,
     is_pulled_ahead: sail_load.force.y > 0.0,
   }
@@ -714,7 +715,16 @@ inline fn Boat.next_motion(
 }
 
 fn Boat.set_sails(self, conditions: Conditions, trims: [Trim]) -> List<SailState> {
-  @rig.set(@motion, conditions, trims, @turns.windward)
+  @rig.set(@motion, conditions, trims, @windward(conditions))
+}
+
+// Returns the side that her booms keep away from. There's none until a new boat has had a wind, or
+// as a new try begins in a different one.
+fn Boat.windward(self, conditions: Conditions) -> Side? {
+  is_starting_over = @turns.is_put_back
+    and @sighting(conditions, no_load) is some(seen)
+    and @turns.is_different_wind(seen)
+  if is_starting_over { none } else { @turns.windward }
 }
 
 fn Boat.headway(self, conditions: Conditions) -> F64 {

@@ -18,7 +18,7 @@ spec fn listed(event: Event?) -> [Event] {
 }
 
 spec fn Boat.sail_load(self, conditions: Conditions, trims: [Trim]) -> Load {
-  @rig.load(@rig.set(@motion, conditions, trims, @turns.windward))
+  @rig.load(@rig.set(@motion, conditions, trims, @windward(conditions)))
 }
 
 // Returns her motion after a step in deep water. The rudder's angle only goes to `water_load`.
@@ -61,6 +61,7 @@ spec fn how_she_lies(
   ahead = direction(motion.heading)
   Sighting {
     wind_angle: (-wind.cross(ahead)).atan2(-wind.dot(ahead)).to_degrees(),
+    wind_from: (-wind.x).atan2(-wind.y).to_degrees(),
     has_headway: is_free and (motion.velocity - current).dot(ahead) > 0.0,
     is_pulled_ahead: sails.force.y > 0.0,
   }

@@ -136,16 +136,28 @@ spec fn TurnWatch.has_followed(self, voyage: Voyage, end: Int) -> Bool {
     and @has_luffed == any step in sailed + 1..end { voyage.is_head_to_wind(step) }
 }
 
-// **One turn, one entry.** After a new try's first step, the watch is just as if she had sailed on
-// from the call. In a new wind, it's as if she had been on no tack there.
+// **No false turn.** A new try waits out any calm. In the same wind, the watch is then just as if
+// she had sailed on from the call. A different wind logs nothing, puts her booms to leeward and
+// leaves no turn begun. She's a new boat in it, unless it's on the side where she last sailed.
 pub proof fn new_try_goes_on_from(call: TurnWatch, seen: Sighting?) {
-  require not call.is_put_back
-
   spec tried = call.put_back().after(seen)
-  claim if tried.0.has_new_wind_since(call.put_back()) {
-    tried.1 is none and identical(tried, call.forgotten_if(true).after(seen))
-  } else {
-    identical(tried, call.after(seen))
+  spec sailed_on = TurnWatch { ..call, is_put_back: false }.after(seen)
+  spec is_different = tried.0.has_new_wind_since(call.put_back())
+
+  claim if seen is none {
+    tried.1 is none and identical(tried.0, sailed_on.0.put_back())
+  }
+
+  claim if seen is not none and not is_different { identical(tried, sailed_on) }
+  claim if seen is some(it) and is_different {
+    side = if it.wind_angle < 0.0 { Side.port } else { Side.starboard }
+    tried.1 is none
+      and tried.0.windward == side
+      and if call.last_tack == side {
+        tried.0.is_between_turns()
+      } else {
+        identical(tried, TurnWatch.new().excused_if(call.is_excused).after(seen))
+      }
   }
 }
 

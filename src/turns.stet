@@ -18,14 +18,17 @@ const pinching_time = 15s
 // which is 15 degrees past the stern.
 const gybing_angle = 165.0
 
-// Her own swing moves the wind by fewer degrees than this in a step, even at 720 degrees a second.
-const widest_swing = 5.0
+// A new try's wind is different if it has moved by more degrees than this. The extra is for
+// rounding, so that a change of just 5 degrees never counts.
+const same_wind_angle = 5.0 + 1e-9
 
 pub type Side = port | starboard
 
 pub data Sighting {
   // Where the true wind comes from, from -180 to 180 degrees off the bow. Starboard is positive.
   wind_angle: F64,
+  // The same by the compass, from -180 to 180 degrees clockwise from north.
+  wind_from: F64,
   has_headway: Bool,
   // Whether her sails' forces, added up, pull her ahead.
   is_pulled_ahead: Bool,
@@ -47,6 +50,8 @@ pub type TurnWatch {
   // How far round that side from the bow it was, at the last step that had a wind. By the lee,
   // that's more than 180 degrees.
   off_bow: F64 = 0.0,
+  // Where it came from then, by the compass.
+  wind_from: F64? = none,
   // The side that it came over when she was last sailing.
   pub readonly last_tack: Side? = none,
   // Whether the wind has crossed her stern since she was last sailing, and hasn't crossed it back.
@@ -57,8 +62,8 @@ pub type TurnWatch {
   pub readonly is_excused: Bool = false,
   // How long her sails have drawn on this side without a break, up to `pinching_time`.
   drawing_time: Duration = 0s,
-  // Whether she has been put back for another try since the last step.
-  is_put_back: Bool = false,
+  // Whether she has been put back for another try, and has had no wind since.
+  pub readonly is_put_back: Bool = false,
 }
   claim 0s <= @drawing_time <= pinching_time
 
@@ -77,6 +82,13 @@ pub fn TurnWatch.excuse_luff(edit self) { @is_excused = true }
 // Returns the watch for another try from here, which may be in a different wind.
 pub fn TurnWatch.put_back(self) -> TurnWatch { TurnWatch { ..self, is_put_back: true } }
 
+// Whether this is a new try's first wind, and isn't the one that she last had before the call.
+pub fn TurnWatch.is_different_wind(self, sighting: Sighting) -> Bool {
+  @is_put_back
+    and @wind_from is some(before)
+    and same_wind_angle < (sighting.wind_from - before).abs() < 360.0 - same_wind_angle
+}
+
 pub spec fn TurnWatch.excused_if(self, is_shooting: Bool) -> TurnWatch {
   TurnWatch { ..self, is_excused: @is_excused or is_shooting }
 }
@@ -91,10 +103,12 @@ pub spec fn TurnWatch.has_turned_since(self, before: TurnWatch) -> Bool {
     and not @has_new_wind_since(before)
 }
 
-// Whether a new try's first step had the wind on her other side, more than 5 degrees from where it
-// was at the call.
+// Whether a new try has just had its first wind, more than 5 degrees from the last before the call.
 spec fn TurnWatch.has_new_wind_since(self, call: TurnWatch) -> Bool {
-  call.is_put_back and @windward != call.windward and 5.0 < call.off_bow + @off_bow < 355.0
+  call.is_put_back
+    and call.wind_from is some(was)
+    and @wind_from is some(now)
+    and 5.000000001 < (now - was).abs() < 354.999999999
 }
 
 // Takes each step's sighting, which is none in a calm. Returns the turn that has just ended, if
@@ -103,29 +117,31 @@ pub fn TurnWatch.observe(edit self, seen: Sighting?) -> Event? {
   // **One turn, one entry.**
   claim (result is some(:tacked(_) | :gybed(_))) == @has_turned_since(old self)
 
+  // She remembers her last wind, through any calm.
+  claim identical(@wind_from, seen?.wind_from else old @wind_from)
+
   // Wavering within 15 degrees of dead downwind doesn't take her off the tack that she's on.
   claim if seen is some(it)
       and it.wind_angle.abs() > 165.0
+      and not @has_new_wind_since(old self)
       and old (@last_tack is not none and @windward == @last_tack) {
     @last_tack == old @last_tack and @windward == old @windward
   }
 
-  is_new_try = replace(edit @is_put_back, false)
   sighting = seen else {
     @drawing_time = 0s
     return none
   }
 
+  if @is_different_wind(sighting) { @start_over_on(side_of(sighting.wind_angle)) }
+  (@wind_from, @is_put_back) = (sighting.wind_from, false)
+
   side = windward_side(@windward, sighting.wind_angle)
   off_bow = angle_round(side, sighting.wind_angle)
   if @windward != side {
     // The wind went the shorter way. The sum is how far it would have had to go by the bow.
-    by_the_bow = @off_bow + off_bow
-    if by_the_bow > 180.0 { @crossed_astern = not @crossed_astern }
+    if @off_bow + off_bow > 180.0 { @crossed_astern = not @crossed_astern }
     @drawing_time = 0s
-
-    // A new try that begins with the wind on her other side hasn't turned through it.
-    if is_new_try and widest_swing < by_the_bow < 360.0 - widest_swing { @forget_tack() }
   }
 
   (@windward, @off_bow) = (side, off_bow)
@@ -142,6 +158,13 @@ pub fn TurnWatch.observe(edit self, seen: Sighting?) -> Event? {
   turn = @turn_ending_on(side)
   (@last_tack, @has_luffed, @is_excused, @crossed_astern) = (side, false, false, false)
   turn
+}
+
+// A different wind isn't a shift, so it has crossed neither her bow nor her stern.
+fn TurnWatch.start_over_on(edit self, side: Side) {
+  if @last_tack != side { @forget_tack() }
+  if @last_tack != side or @windward != side { @drawing_time = 0s }
+  (@windward, @crossed_astern, @has_luffed) = (side, false, false)
 }
 
 // The same call, in a form that a claim can make.
@@ -225,7 +248,7 @@ pub fn wavering_is_one_turn(
 
   var turns = 0
   for at, sighting in voyage {
-    invariant at == 0 or not watch.is_put_back
+    invariant if watch.is_put_back { at <= start and (at == 0 or voyage[at - 1] is none) }
 
     // The watch has counted every step of drawing. Once she's been on the other side, it has also
     // forgotten whatever came before the voyage.

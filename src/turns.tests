@@ -43,36 +43,53 @@ test "the first tack that she sails on isn't a turn" {
   expect turns([-175.0, -150.0]) == []
 }
 
-// The same, for a boat that's put back for another try between two runs of steps.
-fn turns_in_new_try(before_call: [F64], after: [F64?]) -> List<Event> {
+// The same, for a boat that's put back for another try between two runs of steps. The wind is from
+// north in the first.
+fn turns_in_new_try(before_call: [F64], after: [F64?], wind_from: F64) -> List<Event> {
   var watch = TurnWatch.new()
   for wind_angle in before_call { _ = watch.observe(moving(wind_angle)) }
   watch = watch.put_back()
-  after.filter_map(wind_angle => watch.observe(wind_angle.map(moving)))
+  after.filter_map(step => watch.observe(step.map(angle => Sighting {
+    ..moving(angle),
+    wind_from,
+  })))
 }
 
-test "a new try in a wind on her other side starts on no tack" {
-  expect turns_in_new_try([45.0], [each(-10.0, -45.0, -160.0), -60.0]) == []
-  expect turns_in_new_try([45.0], [-45.0, 45.0]) == [:tacked(:starboard)]
-  expect turns_in_new_try([45.0, 2.0], [-3.1, -45.0]) == []
-  expect turns_in_new_try([150.0, -167.0], [-161.9]) == []
+test "a new try in a different wind on her other side starts on no tack" {
+  wind_from = each(5.1, -5.1, 180.0)
+  expect turns_in_new_try([45.0], [each(-10.0, -45.0, -160.0), -60.0], wind_from) == []
+  expect turns_in_new_try([45.0], [none, -45.0], wind_from) == []
+  expect turns_in_new_try([45.0], [-45.0, 45.0], wind_from) == [:tacked(:starboard)]
+  expect turns_in_new_try([45.0, 2.0], [-3.1, -45.0], wind_from) == []
+  expect turns_in_new_try([150.0, -167.0], [-161.9], wind_from) == []
 }
 
-test "her own swing across the wind in a new try's first step is a turn" {
-  expect turns_in_new_try([45.0, 2.0], [-3.0, -45.0]) == [:tacked(:port)]
-  expect turns_in_new_try([150.0, -167.0], [-162.0]) == [:gybed(:port)]
+test "in the same wind, her own swing across it as a new try begins is a turn" {
+  wind_from = each(0.0, 5.0, -5.0)
+  expect turns_in_new_try([45.0, 2.0], [-3.0, -45.0], wind_from) == [:tacked(:port)]
+  expect turns_in_new_try([45.0], [none, -45.0], wind_from) == [:tacked(:port)]
+  expect turns_in_new_try([150.0, -167.0], [-162.0], wind_from) == [:gybed(:port)]
 }
 
-test "a shift after a new try's first step is a turn" {
-  expect turns_in_new_try([45.0], [each<F64?>(45.0, 25.0, none), -45.0]) == [:tacked(:port)]
+test "a shift after a new try's first wind is a turn" {
+  expect turns_in_new_try([45.0], [each(45.0, 25.0), -45.0], each(0.0, 20.0)) == [:tacked(:port)]
 }
 
-fn stopped(wind_angle: F64) -> Sighting {
-  Sighting { wind_angle, has_headway: false, is_pulled_ahead: true }
+test "in a different wind, a crossing of her stern before the call doesn't name her next turn" {
+  expect turns_in_new_try([160.0, -30.0], [30.0, -45.0], 0.0) == [:gybed(:port)]
+  expect turns_in_new_try([160.0, -30.0], [30.0, -45.0], 60.0) == [:tacked(:port)]
 }
+
+test "on no tack in a different wind, her 15 seconds of pinching start again" {
+  pinching = List.filled(2999, 30.0)
+  expect turns_in_new_try(pinching, [30.0, -45.0], 0.0) == [:tacked(:port)]
+  expect turns_in_new_try(pinching, [24.0, -45.0], -6.0) == []
+}
+
+fn stopped(wind_angle: F64) -> Sighting { Sighting { ..moving(wind_angle), has_headway: false } }
 
 fn moving(wind_angle: F64) -> Sighting {
-  Sighting { wind_angle, has_headway: true, is_pulled_ahead: true }
+  Sighting { wind_angle, wind_from: 0.0, has_headway: true, is_pulled_ahead: true }
 }
 
 test "in irons, no swing counts until she has headway again" {
@@ -137,6 +154,7 @@ fn Spell.sighting(self) -> Sighting? {
   if @hindrance == :calm { return none }
   Sighting {
     wind_angle: if @side == :port { -@heading.off_bow } else { @heading.off_bow },
+    wind_from: 0.0,
     has_headway: @hindrance != :no_headway,
     is_pulled_ahead: @hindrance != :no_pull,
   }

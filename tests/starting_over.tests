@@ -73,6 +73,17 @@ test "a different wind near her stern puts her booms to leeward, with no gybe" {
   expect logged(boat) == []
 }
 
+test "in a different wind, she has a new boat's track from her first step" {
+  var boat = launch(270.0)
+  sail(edit boat, wind(0.0), 1.0)
+  boat.call_shot()
+  boat.try_again()
+  var twin = Boat.new(design, buoy_at(45.0), motion_of(edit boat))
+  sail(edit boat, wind(100.0), 1.0)
+  sail(edit twin, wind(100.0), 1.0)
+  expect motion_of(edit boat) == motion_of(edit twin)
+}
+
 test "a try that begins in a calm doesn't log a shift again" {
   var boat = launch(60.0)
   sail(edit boat, wind(0.0), 1.0)
