@@ -10,10 +10,12 @@ import ../src/hull { Hull }
 import ../src/logbook { Event }
 import ../src/mooring { Mooring }
 import ../src/motion { Motion, direction, within_half_turn }
+import ../src/sail { Hold, Trim }
 import ../src/samples { in_a_tide, sheeted, under_way }
 
 const design = Design { hull: samples.hull(), sails: samples.sails() }
 const calm = Conditions {}
+const picking_up = Controls { ..samples.lowered(), foredeck: :pick_up }
 
 fn buoy_at(y: F64) -> Harbor {
   mooring = Mooring { ..samples.mooring(), position: vec2(0.0, y) }
@@ -107,6 +109,35 @@ test "coming about in a calm is a tack in each try, if the same wind comes back"
   }
 
   expect logged(boat) == [(:tacked(:starboard), 21.75), (:tacked(:starboard), 42.75)]
+}
+
+// Casting off
+
+// With the wind against the tide she lies stern to it, and it crosses her stern on the mooring.
+fn left_stern_to_wind(hold: Hold, rudder: F64, seconds: F64) -> List<Event> {
+  before = Conditions {
+    wind_from: 195.0,
+    wind_speed: 4.0,
+    current_toward: 180.0,
+    current_speed: 1.0,
+  }
+
+  after = Conditions { ..before, wind_from: 165.0 }
+  var boat = Boat.new(design, buoy_at(5.0), under_way(0.0, 0.0))
+  _ = boat.advance(before, picking_up, 60.0)
+  _ = boat.advance(after, picking_up, 600.0)
+
+  trims = List.filled(2, Trim { sheet: 80.0, hold })
+  _ = boat.advance(after, Controls { rudder, trims, foredeck: :cast_off }, seconds)
+  boat.log().map(entry => entry.event)
+}
+
+test "a shift across her stern on the mooring isn't a gybe when she leaves" {
+  expect left_stern_to_wind(each(Hold.free, :to_port), 20.0, 10.0) == [:caught_mooring, :cast_off]
+}
+
+test "a gybe that she makes as she leaves the mooring is logged" {
+  expect left_stern_to_wind(:free, -20.0, 30.0) == [:caught_mooring, :cast_off, :gybed(:port)]
 }
 
 // Drawn voyages
