@@ -445,12 +445,13 @@ inline fn Boat.step(edit self, conditions: Conditions, controls: Controls) fails
     identical(entry.time, @time.float_seconds())
   }
 
-  // No turn is logged while she's aground or moored, and she leaves a mooring on no tack.
+  // No turn is logged while she's aground or moored.
   claim if @touched_at is not none or old @pickup == :moored {
     maneuvers_in(@entries) == maneuvers_in(old @entries)
   }
 
-  claim if succeeds and old @pickup == :moored { @turns.is_fresh() }
+  // **No false turn.** She leaves a mooring as a new boat starts.
+  claim if old @pickup == :moored and @pickup != :moored { @turns.is_fresh() }
 
   // A shot that's under way is shown where the step left her, and ends just when it's judged to.
   claim if succeeds and old @approach is some(before) {

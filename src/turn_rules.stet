@@ -5,9 +5,8 @@
 
 part of turns
 
-// `windward` is the side that the wind came over before the first step, if she has ever felt one.
 // `shooting` has each step that's part of a shot, or is the first after one has ended.
-spec data Voyage { windward: Side?, steps: [Sighting?], shooting: [Int] }
+spec data Voyage { steps: [Sighting?], shooting: [Int] }
 
 // Returns the entry that's due at a step.
 spec fn Voyage.entry_at(self, at: Int) -> Event? {
@@ -31,7 +30,7 @@ spec fn Voyage.seen(self, at: Int) -> Sighting? {
 spec fn Voyage.windward_at(self, at: Int) -> Side? {
   decreases at + 1
 
-  if at < 0 { return @windward }
+  if at < 0 { return none }
   before = @windward_at(at - 1)
   seen = @seen(at) else return before
   if before is not none and not -165.0 <= seen.wind_angle <= 165.0 { return before }
@@ -100,7 +99,7 @@ spec fn Voyage.stern_crossings(self, from: Int, to: Int) -> Int {
 // **One turn, one entry.** Returns what the watch logs at each step, from when she's launched or
 // cast off.
 pub fn entries_on(edit watch: TurnWatch, steps: [Sighting?], shooting: [Int]) -> List<Event?> {
-  spec voyage = Voyage { windward: old watch.windward, steps, shooting }
+  spec voyage = Voyage { steps, shooting }
   proved require watch.is_fresh()
   proved require every step in steps { step is not some(seen) or not seen.wind_angle.is_nan() }
 

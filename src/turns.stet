@@ -93,8 +93,10 @@ pub spec fn TurnWatch.excused_if(self, is_shooting: Bool) -> TurnWatch {
   TurnWatch { ..self, is_excused: @is_excused or is_shooting }
 }
 
-// Whether she has yet to sail on a tack, or to begin pinching on one.
-pub spec fn TurnWatch.is_fresh(self) -> Bool { @last_tack is none and @drawing_time == 0s }
+// Whether she's as a new boat is, with no wind yet and no tack. A shot may have excused a luff.
+pub spec fn TurnWatch.is_fresh(self) -> Bool {
+  identical(self, TurnWatch { is_excused: @is_excused })
+}
 
 pub spec fn TurnWatch.has_turned_since(self, before: TurnWatch) -> Bool {
   before.last_tack is some(was)

@@ -229,3 +229,25 @@ test "a new try has the turns and the booms of a boat that was never put back" (
     expect turns_in(edit boat, winds) == turns_in(edit twin, winds)
   }
 }
+
+test "whatever winds she lay in, she leaves a mooring just as a new boat starts" (seed: u32) {
+  var rng = random.new(seed)
+  for _ in 0..20 {
+    var boat = Boat.new(design, buoy_at(5.0), under_way(0.0, 0.4))
+    _ = turns_in(edit boat, any_winds(edit rng, 0.0))
+    if rng.below(2) == 0 {
+      boat.call_shot()
+      boat.try_again()
+    }
+
+    expect boat.advance(calm, picking_up, 0.005).is_moored
+    _ = turns_in(edit boat, any_winds(edit rng, 0.0))
+    casting_off = Controls { ..picking_up, foredeck: :cast_off }
+    report = boat.advance(wind(any_bearing(edit rng, 0.0)), casting_off, 0.005)
+
+    var twin = Boat.new(design, buoy_at(5.0), report.motion)
+    winds = any_winds(edit rng, 0.0)
+    expect turns_in(edit boat, winds) == turns_in(edit twin, winds)
+    expect motion_of(edit boat) == motion_of(edit twin)
+  }
+}
