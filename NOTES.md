@@ -49,6 +49,8 @@
   even if the shot is given up at once.
 - No turn is logged while she's aground or moored, nor for the first tack that she sails on after
   starting or casting off.
+- She leaves a mooring as a new boat starts: on no tack, with her free booms to leeward of her first
+  wind over the water, however near her stern it is. That's from the step after she's cast off.
 - A sail's wind is measured on the centerline, though its force acts out on the boom. So a squared
   sail doesn't feel all of a turn.
 - A sail flaps only if it's hoisted, feels at least 0.1 m/s, and meets that wind at less than its

@@ -599,6 +599,7 @@ fn Boat.tend_mooring(edit self, order: Foredeck) {
   (pickup, event) = @mooring.tend(@pickup, order, @distance_to_buoy(), @motion.speed())
   @pickup = pickup
   if pickup == :moored { @turns.forget_tack() }
+  if event == :cast_off { @turns = TurnWatch.new() }
   if event is some(happened) { @record(happened) }
 }
 

@@ -69,7 +69,7 @@ pub type TurnWatch {
 
 pub fn TurnWatch.new() -> TurnWatch { TurnWatch {} }
 
-// She leaves a mooring on whichever side she likes, and that isn't a turn.
+// The next side that she sails on won't be a turn.
 pub fn TurnWatch.forget_tack(edit self) { @last_tack = none }
 
 pub spec fn TurnWatch.forgotten_if(self, is_on_no_tack: Bool) -> TurnWatch {
