@@ -129,3 +129,20 @@ test "under any sail, a wind that's straight off the shore takes her from where 
     report = boat.advance(wind, controls, 1.0)
   }
 }
+
+// Her sails
+
+const flat = Chart { ..shoal, depths: [1.0] }
+
+test "aground in a cross tide, her free sails stand to leeward of the wind that they feel" {
+  var boat = launch_over(flat, under_way(0.0, 0.0))
+  cross_tide = Conditions {
+    wind_from: 120.0,
+    wind_speed: 2.0,
+    current_toward: 270.0,
+    current_speed: 2.0,
+  }
+
+  _ = boat.advance(cross_tide, samples.sheeted(60.0), 60.0)
+  expect boat.sails().map(sail => (sail.boom_angle, sail.flapping)) == [(-60.0, 0.0), (-60.0, 0.0)]
+}
