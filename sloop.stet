@@ -15,7 +15,7 @@ import ./src/motion {
 }
 import ./src/problems { Problem, check }
 import ./src/rig { Rig }
-import ./src/sail { Sail, SailState, Trim }
+import ./src/sail { Sail, SailState, Trim, are_to_leeward }
 import ./src/shots { Approach, Fix, Shot, Verdict, rudder_to_round_up }
 import ./src/turns { Side, Sighting, TurnWatch }
 
@@ -180,6 +180,11 @@ export fn Boat.advance(
   claim if succeeds and (result.is_moored or result.is_aground) { not result.is_in_irons }
   claim if succeeds and not result.is_moored and not result.is_aground {
     result.is_in_irons == is_stopped_head_to_wind(result.motion, conditions)
+  }
+
+  // **To leeward.** Aground or moored, no free sail stands more than 15 degrees by the lee.
+  claim if succeeds and (result.is_moored or result.is_aground) {
+    are_to_leeward(@sail_states, controls.trims)
   }
 
   conditions.check()

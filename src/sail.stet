@@ -54,6 +54,16 @@ pub data SailState {
   force: Vector,
 }
 
+// Whether it stands out on the side that its wind comes from, more than 15 degrees from the stern.
+pub spec fn SailState.is_to_windward(self) -> Bool {
+  @boom_angle > 0.0 and 0.0 < @wind_angle < 165.0 or @boom_angle < 0.0 and -165.0 < @wind_angle < 0.0
+}
+
+pub spec fn are_to_leeward(states: [SailState], trims: [Trim]) -> Bool {
+  states.size == trims.size
+    and every i, state in states { trims[i].hold != :free or not state.is_to_windward() }
+}
+
 pub spec fn Sail.is_valid(self) -> Bool {
   rows = @coefficients
   [first, .., last] = rows else return false

@@ -146,3 +146,35 @@ test "aground in a cross tide, her free sails stand to leeward of the wind that 
   _ = boat.advance(cross_tide, samples.sheeted(60.0), 60.0)
   expect boat.sails().map(sail => (sail.boom_angle, sail.flapping)) == [(-60.0, 0.0), (-60.0, 0.0)]
 }
+
+// Returns a boat at rest that's either aground or moored.
+fn held_fast(is_moored: Bool) -> Boat {
+  start = Motion { ..under_way(0.0, 0.0), position: vec2(0.0, if is_moored { 26.0 } else { 0.0 }) }
+  var boat = launch_over(if is_moored { samples.deep_water() } else { flat }, start)
+  report = boat.advance(calm, Controls { ..samples.lowered(), foredeck: :pick_up }, 0.005)
+  expect (report.is_moored, report.is_aground) == (is_moored, not is_moored)
+  boat
+}
+
+test "aground or moored in any weather, no free sail is more than 15 degrees by the lee" (
+  seed: u32,
+) {
+  var rng = random.new(seed), boat = held_fast(each(false, true))
+  for _ in 0..40 {
+    controls = any_controls(edit rng)
+    _ = boat.advance(any_weather(edit rng), controls, 0.02 * rng.float())
+    for i, sail in boat.sails() {
+      if controls.trims[i].hold == :free and sail.wind_angle.abs() < 165.0 {
+        expect sail.boom_angle * sail.wind_angle <= 0.0
+      }
+    }
+  }
+}
+
+test "aground or moored, her booms stay put until the wind is 15 degrees past her stern" {
+  var boat = held_fast(each(false, true))
+  for (wind_from, boom_angle) in [(150.0, -60.0), (194.0, -60.0), (196.0, 60.0), (166.0, 60.0)] {
+    _ = boat.advance(Conditions { wind_from, wind_speed: 6.0 }, samples.sheeted(60.0), 0.005)
+    expect boat.sails().all(sail => sail.boom_angle == boom_angle)
+  }
+}
