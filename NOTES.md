@@ -51,6 +51,8 @@
   starting or casting off.
 - She leaves a mooring as a new boat starts: on no tack, with her free booms to leeward of her first
   wind over the water, however near her stern it is. That's from the step after she's cast off.
+- While she's aground or moored, no free sail stands more than 15° by the lee of the wind that it
+  feels. With that wind nearer her stern, it goes by the wind over the water, as it does afloat.
 - A sail's wind is measured on the centerline, though its force acts out on the boom. So a squared
   sail doesn't feel all of a turn.
 - A sail flaps only if it's hoisted, feels at least 0.1 m/s, and meets that wind at less than its

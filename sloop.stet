@@ -722,7 +722,7 @@ inline fn Boat.next_motion(
 }
 
 fn Boat.set_sails(self, conditions: Conditions, trims: [Trim]) -> List<SailState> {
-  @rig.set(@motion, conditions, trims, @windward(conditions))
+  @rig.set(@motion, conditions, trims, @windward(conditions), @is_afloat_and_free())
 }
 
 // Returns the side that her booms keep away from. There's none until a new boat has had a wind, or

@@ -7,7 +7,7 @@ import vectors { vec2 }
 import ./conditions { air_density, least_wind }
 import ./motion { Load, Vector, angle_from, direction, is_within, within_half_turn }
 import ./problems { Problem, check }
-import ./turns { Side }
+import ./turns { Side, gybing_angle }
 
 // A sail's coefficients of lift and drag at an angle of attack in degrees.
 pub data SailRow { attack: F64, lift: F64, drag: F64 }
@@ -56,7 +56,8 @@ pub data SailState {
 
 // Whether it stands out on the side that its wind comes from, more than 15 degrees from the stern.
 pub spec fn SailState.is_to_windward(self) -> Bool {
-  @boom_angle > 0.0 and 0.0 < @wind_angle < 165.0 or @boom_angle < 0.0 and -165.0 < @wind_angle < 0.0
+  @boom_angle > 0.0 and 0.0 < @wind_angle < 165.0
+    or @boom_angle < 0.0 and -165.0 < @wind_angle < 0.0
 }
 
 pub spec fn are_to_leeward(states: [SailState], trims: [Trim]) -> Bool {
@@ -131,9 +132,10 @@ fn Sail.coefficients_at(self, attack: F64) -> (F64, F64) {
 }
 
 // A sheet can only pull, so a free sail streams with the wind until the sheet stops it. With the
-// wind aft it stays to leeward, even a little by the lee, until the boat gybes.
-fn Trim.boom_angle(self, wind_angle: F64, windward: Side?) -> F64 {
-  is_wind_aft = wind_angle.abs() > 90.0
+// wind aft it stays to leeward, even a little by the lee, until the boat gybes. But if she's held
+// against a tide, the wind over the water can be far from the one that the sail feels.
+fn Trim.boom_angle(self, wind_angle: F64, windward: Side?, is_afloat_and_free: Bool) -> F64 {
+  is_wind_aft = wind_angle.abs() > if is_afloat_and_free { 90.0 } else { gybing_angle }
 
   match @hold {
     :free if is_wind_aft and windward == :port => @sheet
@@ -150,15 +152,25 @@ fn Sail.flapping(self, attack: F64) -> F64 {
 }
 
 // Returns how the sail sets when the air flows past it like this.
-pub fn Sail.set_in(self, flow: Vector, trim: Trim, windward: Side? = none) -> SailState {
+pub fn Sail.set_in(
+  self,
+  flow: Vector,
+  trim: Trim,
+  windward: Side? = none,
+  is_afloat_and_free: Bool = true,
+) -> SailState {
   // **No engine.** However it's trimmed, it never pulls toward the wind that it feels.
   claim if @is_valid() and trim.is_valid() and is_within(flow, 200.0) {
     result.force.dot(flow) >= -0.1
   }
 
+  claim if trim.is_valid() and trim.hold == :free and not is_afloat_and_free {
+    not result.is_to_windward()
+  }
+
   wind_angle = angle_from(flow)
   wind_speed = flow.length()
-  boom_angle = trim.boom_angle(wind_angle, windward)
+  boom_angle = trim.boom_angle(wind_angle, windward, is_afloat_and_free)
   attack = within_half_turn(wind_angle + boom_angle)
 
   (lift, drag) = @coefficients_at(attack.abs())

@@ -16,7 +16,7 @@ const pinching_time = 15s
 
 // The booms stay where they are until the wind is this far round from the bow on the other side,
 // which is 15 degrees past the stern.
-const gybing_angle = 165.0
+pub const gybing_angle = 165.0
 
 // A new try's wind is different if it has moved by more degrees than this. The extra is for
 // rounding, so that a change of just 5 degrees never counts.
