@@ -408,14 +408,7 @@ inline fn Boat.step(edit self, conditions: Conditions, controls: Controls) fails
   // **She comes off.** She goes where her loads take her, unless the bottom is in the way. That
   // stops her dead, or just stops her swing if she's aground and they drive her off.
   claim if succeeds {
-    next = (old self).driven_motion(conditions, controls)
-    if @chart.is_passable(@hull, old @motion, next, conditions.tide_height) {
-      identical(@motion, next)
-    } else if (old self).is_driven_off(conditions, controls) {
-      identical(@motion, Motion { ..next, heading: old @motion.heading, turn_rate: 0.0 })
-    } else {
-      @touched_at is not none and @motion.velocity == vec2(0.0, 0.0) and @motion.turn_rate == 0.0
-    }
+    @has_made_for(old self, (old self).driven_motion(conditions, controls), conditions.tide_height)
   }
 
   // **The bottom is solid.**
@@ -439,11 +432,10 @@ inline fn Boat.step(edit self, conditions: Conditions, controls: Controls) fails
   // However the step ends, the watch is shown how she lies, and just what it finds is logged.
   claim if succeeds {
     (watch, turn) = @watched_since(old self, conditions, controls.trims)
+    has_cast_off = old @pickup == :moored and @pickup != :moored
+    kept = if has_cast_off { TurnWatch.new() } else { watch.forgotten_if(@pickup == :moored) }
     maneuvers_in(@entries) == maneuvers_in(old @entries) + listed(turn)
-      and identical(
-        @turns,
-        watch.forgotten_if(@pickup == :moored).excused_if(old @approach is not none),
-      )
+      and identical(@turns, kept.excused_if(old @approach is not none))
   }
 
   claim every entry in @entries[old @entries.size..] {
@@ -513,6 +505,7 @@ fn Boat.order_in_force(self, order: Foredeck) -> Foredeck {
 // not once the tide has dropped. What pushes her off may also swing an end of her into the bottom,
 // and then she slides off without swinging.
 fn Boat.move_or_ground(edit self, next: Motion, tide_height: F64) {
+  claim @has_made_for(old self, next, tide_height)
   claim turns_in(@entries) == turns_in(old @entries)
   claim maneuvers_in(@entries) == maneuvers_in(old @entries)
 

@@ -29,10 +29,17 @@ spec fn Boat.driven_motion(self, conditions: Conditions, controls: Controls) -> 
   @motion.after(5ms.float_seconds(), load, @hull.mass, @hull.inertia())
 }
 
-// Whether she's aground, and a step drives her through water that floats her whole keel as it lies.
-spec fn Boat.is_driven_off(self, conditions: Conditions, controls: Controls) -> Bool {
-  next = Motion { ..@driven_motion(conditions, controls), heading: @motion.heading, turn_rate: 0.0 }
-  @touched_at is not none and @chart.is_passable(@hull, @motion, next, conditions.tide_height)
+// Whether she has taken a step to `next`, so far as the bottom allows.
+spec fn Boat.has_made_for(self, before: Boat, next: Motion, tide_height: F64) -> Bool {
+  (chart, hull, from) = (before.chart, before.hull, before.motion)
+  if chart.is_passable(hull, from, next, tide_height) { return identical(@motion, next) }
+
+  unswung = Motion { ..next, heading: from.heading, turn_rate: 0.0 }
+  if before.touched_at is not none and chart.is_passable(hull, from, unswung, tide_height) {
+    return identical(@motion, unswung)
+  }
+
+  @touched_at is not none and @motion.velocity == vec2(0.0, 0.0) and @motion.turn_rate == 0.0
 }
 
 // Returns what her watch makes of the step that she has just taken, and the turn that it finds.

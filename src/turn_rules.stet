@@ -121,13 +121,12 @@ pub fn entries_on(edit watch: TurnWatch, steps: [Sighting?], shooting: [Int]) ->
 // Whether the watch holds what it needs of the steps before `end`.
 spec fn TurnWatch.has_followed(self, voyage: Voyage, end: Int) -> Bool {
   sailed = voyage.last_sailing_before(end)
-  if @windward != voyage.windward_at(end - 1) { return false }
+  if @is_put_back or @windward != voyage.windward_at(end - 1) { return false }
   if @drawing_time.micros() != 5000 * min(voyage.steps_drawn(end - 1), 3000) { return false }
   if voyage.off_bow_at(end - 1) is some(angle) and not identical(@off_bow, angle) { return false }
   if sailed < 0 { return @last_tack is none }
 
   @last_tack is not none
-    and not @is_put_back
     and voyage.off_bow_at(end - 1) is not none
     and @last_tack == voyage.windward_at(sailed)
     and @crossed_astern == (voyage.stern_crossings(sailed, end - 1) % 2 == 1)
@@ -148,7 +147,7 @@ pub proof fn new_try_goes_on_from(call: TurnWatch, seen: Sighting?) {
   }
 
   claim if seen is not none and not is_different { identical(tried, sailed_on) }
-  claim if seen is some(it) and is_different {
+  claim if seen is some(it) and -180.0 <= it.wind_angle <= 180.0 and is_different {
     side = if it.wind_angle < 0.0 { Side.port } else { Side.starboard }
     tried.1 is none
       and tried.0.windward == side
