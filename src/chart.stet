@@ -96,8 +96,9 @@ pub fn Chart.is_passable(self, hull: Hull, from: Motion, to: Motion, tide_height
   (next_stern, next_bow) = @keel_on_grid(hull, to)
 
   // The bottom only peaks at a sounding. So the top of the patch that the keel sweeps is either
-  // somewhere on its outline, or a sounding inside it.
-  outline = [(stern, bow), (next_stern, next_bow), (bow, next_bow), (stern, next_stern)]
+  // somewhere on its outline, or a sounding inside it. The short sides come first, since they're
+  // the quickest to sound, and it's usually an end of her that touches.
+  outline = [(bow, next_bow), (stern, next_stern), (next_stern, next_bow), (stern, bow)]
   outline.all(
     ((start, end)) => clearance_over(@least_depth_along(start, end), hull, tide_height) >= 0.0
   ) and clearance_over(@least_sounding_inside(outline), hull, tide_height) >= 0.0
