@@ -1,5 +1,7 @@
 # Reviews
 
+Bugs 1 to 5 have since been fixed. The owner has decided that the other cases stay as they are.
+
 ## 2027-01-08, at 92deca3
 
 Three bugs, each seen by calling the built library from C. Unless they say otherwise, the cases use
