@@ -3,22 +3,16 @@ import vectors { vec2 }
 import ./src/hull { ResistanceRow }
 import ./src/motion { within_half_turn }
 import ./src/sail { Hold, Trim }
-import ./src/samples { carried, in_a_tide, sheeted, under_way }
-
-const calm = Conditions {}
-const idle = samples.lowered()
-
-const harbor = Harbor { chart: samples.deep_water(), mooring: samples.mooring() }
-const breeze = Conditions { wind_from: 0.0, wind_speed: 6.0 }
+import ./tests/helpers/samples {
+  breeze, breeze_from, calm, carried, casting_off, cove, design, energy, flat, in_a_tide, lowered,
+  open_sea, picking_up, sample_mooring, sheeted, sheets_free, sleek_hull, under_way,
+}
 
 fn launch_hull(hull: Hull, start: Motion) -> Boat {
-  Boat.new(Design { hull, sails: samples.sails() }, harbor, start)
+  Boat.new(Design { hull, sails: samples.sails() }, open_sea, start)
 }
 
 fn launch(start: Motion) -> Boat { launch_hull(samples.hull(), start) }
-
-// A hull that the air has no hold on, for the tests of what the water does alone.
-fn sleek_hull() -> Hull { Hull { ..samples.hull(), windage_area: 0.0 } }
 
 // Holds a course for some seconds, as a helmsman would.
 fn Boat.steer(
@@ -47,7 +41,7 @@ test "she coasts as the equation for a drag in proportion to speed says" {
   var boat = launch_hull(Hull { ..sleek_hull(), resistance }, under_way(90.0, 2.0))
 
   // 3,600 kg against 180 N for each m/s slows by a factor of e in 20 s.
-  report = boat.advance(calm, idle, 20.0)
+  report = boat.advance(calm, lowered, 20.0)
   expect report.headway.is_near(2.0 / 1.0.exp(), 0.001)
   expect report.motion.position.x.is_near(40.0 * (1.0 - 1.0 / 1.0.exp()), 0.01)
   expect report.motion.position.y.abs() < 1e-9
@@ -55,14 +49,14 @@ test "she coasts as the equation for a drag in proportion to speed says" {
 
 test "the keel stops a sideways slide far sooner than she loses her way" {
   var boat = launch(Motion { ..under_way(0.0, 0.0), velocity: vec2(1.0, 1.0) })
-  report = boat.advance(calm, idle, 10.0)
+  report = boat.advance(calm, lowered, 10.0)
   expect report.headway > 0.7
   expect report.motion.aboard(report.motion.velocity).x.abs() < 0.02
 }
 
 test "she ends up drifting with the current" {
   var boat = launch_hull(sleek_hull(), under_way(each(0.0, 45.0, 90.0, 270.0), 0.0))
-  report = boat.advance(Conditions { current_toward: 90.0, current_speed: 1.0 }, idle, 900.0)
+  report = boat.advance(Conditions { current_toward: 90.0, current_speed: 1.0 }, lowered, 900.0)
   expect (report.motion.velocity - vec2(1.0, 0.0)).length() < 0.01
   expect report.headway.abs() < 0.01
 }
@@ -81,15 +75,15 @@ test "the rudder does nothing while she drifts with the tide" (
   start = Motion { ..under_way(heading, 0.0), velocity: tide.current() }
   var steered = launch_hull(sleek_hull(), start), left_alone = copy steered
   for rudder in rudders {
-    expect steered.advance(tide, Controls { ..idle, rudder }, 0.1)
-      == left_alone.advance(tide, idle, 0.1)
+    expect steered.advance(tide, Controls { ..lowered, rudder }, 0.1)
+      == left_alone.advance(tide, lowered, 0.1)
   }
 }
 
 // Returns her rate of turn a moment after the helm is put over.
 fn response(speed: F64, conditions: Conditions, rudder: F64) -> F64 {
   var boat = launch_hull(sleek_hull(), under_way(0.0, speed))
-  boat.advance(conditions, Controls { ..idle, rudder }, 0.5).motion.turn_rate
+  boat.advance(conditions, Controls { ..lowered, rudder }, 0.5).motion.turn_rate
 }
 
 test "she answers the helm with headway, and the other way with sternway" {
@@ -104,7 +98,7 @@ test "the rudder bites as hard going astern as ahead" {
 // Returns her rate of turn one step after the helm is put over.
 fn first_swing(hull: Hull) -> F64 {
   var boat = launch_hull(hull, under_way(0.0, 2.0))
-  boat.advance(calm, Controls { ..idle, rudder: 20.0 }, 0.005).motion.turn_rate
+  boat.advance(calm, Controls { ..lowered, rudder: 20.0 }, 0.005).motion.turn_rate
 }
 
 test "she answers the helm in proportion to her rudder's area" {
@@ -127,7 +121,7 @@ test "sliding sideways, she turns about her keel" {
   (keel_ahead, side) = each((1.0, -1.0), (-1.0, 1.0))
   hull = Hull { ..sleek_hull(), keel_ahead, rudder_area: 0.0 }
   var boat = launch_hull(hull, Motion { ..under_way(0.0, 0.0), velocity: vec2(1.0, 0.0) })
-  expect boat.advance(calm, idle, 0.5).motion.turn_rate * side > 1.0
+  expect boat.advance(calm, lowered, 0.5).motion.turn_rate * side > 1.0
 }
 
 test "the rudder's bite fades with her speed" {
@@ -139,16 +133,11 @@ test "a current steers a boat that's stopped over the ground" {
   expect response(0.0, foul_tide, 30.0).is_near(response(2.0, calm, 30.0), 1e-9)
 }
 
-fn energy(hull: Hull, motion: Motion) -> F64 {
-  0.5
-    * (hull.mass * motion.speed().powi(2) + hull.inertia() * motion.turn_rate.to_radians().powi(2))
-}
-
 test "working the tiller only ever slows her" (rudders: List<Rudder>) {
   var boat = launch(under_way(0.0, each(-1.0, 0.1, 3.0)))
   for rudder in rudders {
     before = energy(boat.hull, boat.motion)
-    report = boat.advance(calm, Controls { ..idle, rudder }, 0.5)
+    report = boat.advance(calm, Controls { ..lowered, rudder }, 0.5)
     expect energy(boat.hull, report.motion) < before
   }
 }
@@ -196,7 +185,7 @@ test "sculling to any rhythm never takes her faster than she began" {
   current = vec2(1.5, -2.0)
   var boat = launch(carried(under_way(0.0, 0.5), current))
   for stroke in 0..600 / tenths {
-    controls = Controls { ..idle, rudder: if stroke % 2 == 0 { rudder } else { -rudder } }
+    controls = Controls { ..lowered, rudder: if stroke % 2 == 0 { rudder } else { -rudder } }
     report = boat.advance(in_a_tide(calm, current), controls, F64(tenths) / 10.0)
     expect (report.motion.velocity - current).length() < 0.5
   }
@@ -204,7 +193,7 @@ test "sculling to any rhythm never takes her faster than she began" {
 
 test "a hull that's too light for her rudder runs away before the tiller can drive her" {
   var boat = launch_hull(Hull { ..samples.hull(), mass: 50.0 }, under_way(0.0, 12.0))
-  expect boat.advance(calm, Controls { ..idle, rudder: 30.0 }, 0.005) fails :runaway
+  expect boat.advance(calm, Controls { ..lowered, rudder: 30.0 }, 0.005) fails :runaway
   expect boat.motion == under_way(0.0, 12.0)
 }
 
@@ -212,7 +201,11 @@ fn expect_no_gain_at_the_tiller(mass: F64, speed: F64, rudders: [Rudder; 4]) {
   var boat = launch_hull(Hull { ..sleek_hull(), mass }, under_way(0.0, speed))
   for step in 0..20 {
     before = energy(boat.hull, boat.motion)
-    _ = boat.advance(calm, Controls { ..idle, rudder: rudders[step % 4] }, 0.005) catch :runaway {}
+    _ = boat.advance(
+      calm,
+      Controls { ..lowered, rudder: rudders[step % 4] },
+      0.005,
+    ) catch :runaway {}
     expect energy(boat.hull, boat.motion) <= before
   }
 }
@@ -242,14 +235,14 @@ test "a hull that's too light for her windage runs away before the air can fling
   (speed, conditions) = each((4.0, calm), (0.0, breeze))
   hull = Hull { ..samples.hull(), mass: 50.0, windage_area: 1e4 }
   var boat = launch_hull(hull, under_way(0.0, speed))
-  expect boat.advance(conditions, idle, 1.0) fails :runaway
+  expect boat.advance(conditions, lowered, 1.0) fails :runaway
   expect boat.motion == under_way(0.0, speed)
 }
 
 test "a hull that's too light for her sail runs away before the wind can fling her" {
   sail = Sail { ..samples.mainsail(), area: 1e4, pivot_ahead: 0.0, center_aft: 0.0 }
   hull = Hull { ..samples.hull(), mass: 50.0 }
-  var boat = Boat.new(Design { hull, sails: [sail] }, harbor, under_way(180.0, 0.0))
+  var boat = Boat.new(Design { hull, sails: [sail] }, open_sea, under_way(180.0, 0.0))
   expect boat.advance(breeze, Controls { trims: [Trim { sheet: 90.0 }] }, 0.005) fails :runaway
 }
 
@@ -286,7 +279,7 @@ test "neither the sloop nor a real dinghy runs away under sail, from a calm to a
   wind = in_a_tide(Conditions { wind_from: F64(wind_from), wind_speed }, tide.current())
   start = Motion { ..under_way(0.0, each(0.0, 2.0)), turn_rate: each(0.0, 20.0) }
   for real in [design, sailing_dinghy(0.6), sailing_dinghy(0.05)] {
-    var boat = Boat.new(real, harbor, carried(start, tide.current()))
+    var boat = Boat.new(real, open_sea, carried(start, tide.current()))
     for (rudder, settings) in strokes {
       expect boat.advance(
         wind,
@@ -307,7 +300,7 @@ test "neither the sloop nor a real dinghy runs away, at 40 knots in any directio
     heading: 0.0,
   })
 
-  expect boat.advance(calm, Controls { ..idle, rudder }, 0.2).speed_over_ground < 20.0
+  expect boat.advance(calm, Controls { ..lowered, rudder }, 0.2).speed_over_ground < 20.0
 }
 
 // Sailing
@@ -353,7 +346,7 @@ test "steered into any wind over the water, she soon stops and is blown back" (
   tide: Tide,
   sheet: Percent,
 ) {
-  wind = in_a_tide(Conditions { ..breeze, wind_from: F64(wind_from) }, tide.current())
+  wind = in_a_tide(breeze_from(F64(wind_from)), tide.current())
   var boat = launch(carried(under_way(F64(wind_from), 1.0), tide.current())), before = 1.0
   while before > 0.0 {
     report = boat.steer(F64(wind_from), wind, sheeted(F64(sheet) * 0.9), 1)
@@ -441,7 +434,7 @@ test "the boom stays put by the lee, and crosses when the gybe is logged" {
 
 test "a turn in a flat calm isn't a turn through the wind" {
   var boat = launch(under_way(50.0, 3.0))
-  expect boat.steer(300.0, calm, idle, 60).motion.heading.is_near(300.0, 5.0)
+  expect boat.steer(300.0, calm, lowered, 60).motion.heading.is_near(300.0, 5.0)
   expect boat.events() == []
 }
 
@@ -449,7 +442,7 @@ test "a wind shift is a turn in 0.1 m/s of wind over the water, and not in less"
   (wind_speed, current) = (each(0.099, 0.101), vec2(1.0, -0.5))
   var boat = launch(carried(under_way(0.0, 1.0), current))
   for wind_from in [300.0, 60.0] {
-    _ = boat.advance(in_a_tide(Conditions { wind_from, wind_speed }, current), idle, 0.1)
+    _ = boat.advance(in_a_tide(Conditions { wind_from, wind_speed }, current), lowered, 0.1)
   }
 
   expect boat.events() == if wind_speed > 0.1 { [:tacked(:starboard)] } else { [] }
@@ -461,7 +454,7 @@ test "a wind shift is a turn in 0.1 m/s of wind over the water, and not in less"
 fn log_of_shifts(winds_from: [F64?]) -> List<(Event, F64)> {
   var boat = launch(under_way(0.0, 2.0))
   for wind in winds_from {
-    conditions = if wind is some(wind_from) { Conditions { ..breeze, wind_from } } else { calm }
+    conditions = if wind is some(wind_from) { breeze_from(wind_from) } else { calm }
     _ = boat.advance(conditions, sheeted(45.0), 1.0)
   }
 
@@ -485,12 +478,12 @@ test "a wind that comes back on her other side after a calm has gone the shorter
 
 test "across a calm the name goes by the wind's two angles, however she swung" {
   var boat = launch(under_way(120.0, 3.0))
-  _ = boat.advance(breeze, idle, 0.1)
+  _ = boat.advance(breeze, lowered, 0.1)
 
   // Her bow swings through north, where the wind was and will be.
-  _ = boat.steer(0.0, calm, idle, 20)
-  _ = boat.steer(270.0, calm, idle, 40)
-  _ = boat.advance(breeze, idle, 0.1)
+  _ = boat.steer(0.0, calm, lowered, 20)
+  _ = boat.steer(270.0, calm, lowered, 40)
+  _ = boat.advance(breeze, lowered, 0.1)
   expect boat.events() == [:gybed(:starboard)]
 }
 
@@ -540,13 +533,13 @@ test "the first tack that she sails on can be a pinched one" {
 test "coasting past the wind with her sheets free isn't a tack" {
   var boat = launch(under_way(50.0, 2.5))
   _ = boat.steer(50.0, breeze, sheeted(15.0), 1)
-  report = boat.steer(333.0, breeze, sheeted(90.0), 32)
+  report = boat.steer(333.0, breeze, sheets_free, 32)
   expect report.headway > 0.0 and 329.0 < report.motion.heading < 340.0
   expect boat.events() == []
 }
 
 test "a moment of calm, or with no sail up, starts the 15 seconds again" {
-  (conditions, controls) = each((calm, sheeted(8.0)), (breeze, idle))
+  (conditions, controls) = each((calm, sheeted(8.0)), (breeze, lowered))
   var boat = launch(under_way(45.0, 2.0))
   _ = boat.steer(45.0, breeze, sheeted(8.0), 20)
   _ = boat.steer(330.0, breeze, sheeted(8.0), 20)
@@ -557,7 +550,7 @@ test "a moment of calm, or with no sail up, starts the 15 seconds again" {
 
 test "aground with her sails drawing and the tide running past, she isn't pinching" {
   var boat = launch(under_way(0.0, 2.0))
-  _ = boat.advance(Conditions { ..breeze, wind_from: 315.0 }, sheeted(8.0), 0.1)
+  _ = boat.advance(breeze_from(315.0), sheeted(8.0), 0.1)
 
   // Over the water, this wind is 28 degrees off the starboard bow.
   ebb = Conditions {
@@ -613,33 +606,31 @@ test "in still air, the tide makes a wind that she can sail and tack in" {
 test "a wind that only keeps up with the tide is a calm, and no turn is logged" {
   var boat = launch(carried(under_way(50.0, 3.0), vec2(0.0, -2.0)))
   ebb = Conditions { wind_speed: 2.0, current_toward: 180.0, current_speed: 2.0 }
-  expect boat.steer(300.0, ebb, idle, 60).motion.heading.is_near(300.0, 5.0)
+  expect boat.steer(300.0, ebb, lowered, 60).motion.heading.is_near(300.0, 5.0)
   expect boat.events() == []
 }
 
 test "she's in irons by her way through the water, whichever way the tide takes her" {
   (headway, north) = each((-0.2, 2.0), (0.5, -2.0))
   var boat = launch(under_way(0.0, headway + north))
-  report = boat.advance(in_a_tide(breeze, vec2(0.0, north)), idle, 0.1)
+  report = boat.advance(in_a_tide(breeze, vec2(0.0, north)), lowered, 0.1)
   expect report.headway.is_near(headway, 0.01) and report.is_in_irons == (headway < 0.0)
 }
 
 test "stopped with the wind 20 degrees or more off her bow, she isn't in irons" {
   heading = each(-90.0, -20.1, -19.9, 19.9, 20.1, 180.0)
   var boat = launch(under_way(heading, -0.1))
-  expect boat.advance(breeze, idle, 0.0).is_in_irons == (heading.abs() < 20.0)
+  expect boat.advance(breeze, lowered, 0.0).is_in_irons == (heading.abs() < 20.0)
 }
 
 // Running aground
-
-const design = Design { hull: samples.hull(), sails: samples.sails() }
 
 // The bottom rises to the north, and is 1.4 m down at y = 26.
 const beach = Chart { southwest: vec2(0.0, 0.0), spacing: 50.0, columns: 1, depths: [4.0, -1.0] }
 const onshore = Conditions { wind_from: 180.0, wind_speed: 6.0 }
 
 fn launch_over(chart: Chart, start: Motion) -> Boat {
-  Boat.new(design, Harbor { ..harbor, chart }, start)
+  Boat.new(design, Harbor { ..open_sea, chart }, start)
 }
 
 fn beached() -> Boat {
@@ -659,10 +650,10 @@ test "she stops where her bow finds the bottom, and it's logged once" {
 test "an offshore wind blows her off, unless the tide has dropped" {
   var boat = beached()
   stuck = boat.motion.position
-  report = boat.advance(Conditions { ..breeze, tide_height: -0.2 }, idle, 60.0)
+  report = boat.advance(Conditions { ..breeze, tide_height: -0.2 }, lowered, 60.0)
   expect report.is_aground and report.motion.position == stuck and report.clearance < -0.19
 
-  expect not boat.advance(breeze, idle, 20.0).is_aground
+  expect not boat.advance(breeze, lowered, 20.0).is_aground
   expect boat.motion.position.y < stuck.y - 1.0 and boat.events() == [:ran_aground, :floated_off]
 }
 
@@ -676,22 +667,22 @@ test "bumping up the beach on a rising tide is one grounding" {
 }
 
 test "aground head to wind she isn't in irons, until she floats off" {
-  var boat = launch_over(Chart { ..beach, depths: [1.0] }, under_way(0.0, 0.0))
-  aground = boat.advance(breeze, idle, 1.0)
+  var boat = launch_over(flat, under_way(0.0, 0.0))
+  aground = boat.advance(breeze, lowered, 1.0)
   expect aground.is_aground and not aground.is_in_irons
 
-  afloat = boat.advance(Conditions { ..breeze, tide_height: 1.0 }, idle, 1.0)
+  afloat = boat.advance(Conditions { ..breeze, tide_height: 1.0 }, lowered, 1.0)
   expect not afloat.is_aground and afloat.is_in_irons
 }
 
 test "a rising tide floats her off when there's 10 cm under her keel" {
-  var boat = launch_over(Chart { ..beach, depths: [1.0] }, under_way(0.0, 0.0))
+  var boat = launch_over(flat, under_way(0.0, 0.0))
   for tide_height in [0.399, 0.401, 0.499] {
-    expect boat.advance(Conditions { tide_height }, idle, 1.0).is_aground
+    expect boat.advance(Conditions { tide_height }, lowered, 1.0).is_aground
   }
 
   for tide_height in [0.501, 0.401] {
-    expect not boat.advance(Conditions { tide_height }, idle, 1.0).is_aground
+    expect not boat.advance(Conditions { tide_height }, lowered, 1.0).is_aground
   }
 
   boat.expect_log([(:ran_aground, 0.0), (:floated_off, 3.0)])
@@ -699,8 +690,8 @@ test "a rising tide floats her off when there's 10 cm under her keel" {
 
 test "lifted off a flat with an inch to spare, she's afloat once she has sailed a length" {
   hull = Hull { ..samples.hull(), length: each(7.6, 10.0) }
-  flat = Harbor { ..harbor, chart: Chart { ..beach, depths: [1.0] } }
-  var boat = Boat.new(Design { ..design, hull }, flat, under_way(0.0, 0.0))
+  harbor = Harbor { ..open_sea, chart: flat }
+  var boat = Boat.new(Design { ..design, hull }, harbor, under_way(0.0, 0.0))
   lifted = Conditions { ..onshore, tide_height: 0.425 }
   expect boat.advance(onshore, sheeted(80.0), 10.0).is_aground
   expect not boat.steer(0.0, lifted, sheeted(80.0), 30).is_aground
@@ -713,7 +704,7 @@ test "a long frame doesn't carry her over a narrow ledge, but a high tide does" 
   ledge = Chart { southwest: vec2(0.0, 0.0), spacing: 0.5, columns: 1, depths }
   tide_height = each(0.0, 1.5)
   var boat = launch_over(ledge, under_way(0.0, 3.0))
-  report = boat.advance(Conditions { tide_height }, idle, 60.0)
+  report = boat.advance(Conditions { tide_height }, lowered, 60.0)
   expect (report.motion.position.y > 20.0) == (tide_height > 1.4)
 }
 
@@ -734,7 +725,7 @@ fn drifting_east(position: Vector, speed: F64) -> Motion {
 
 test "the tide sets her sideways onto a rock" {
   var boat = launch_over(rock(10.0), drifting_east(vec2(-10.0, 1.0), 0.5))
-  report = boat.advance(set_east(0.5), idle, 40.0)
+  report = boat.advance(set_east(0.5), lowered, 40.0)
   expect report.is_aground and report.motion.position.x.is_near(-0.5, 0.02)
   expect boat.events() == [:ran_aground]
 }
@@ -742,7 +733,7 @@ test "the tide sets her sideways onto a rock" {
 test "she drifts past a rock that her stern clears, or over one that the tide covers" {
   (y, tide_height) = each((4.5, 0.0), (1.0, 0.5))
   var boat = launch_over(rock(10.0), drifting_east(vec2(-10.0, y), 0.5))
-  report = boat.advance(Conditions { ..set_east(0.5), tide_height }, idle, 40.0)
+  report = boat.advance(Conditions { ..set_east(0.5), tide_height }, lowered, 40.0)
   expect report.motion.position.x.is_near(10.0, 0.02) and boat.events() == []
 }
 
@@ -750,7 +741,7 @@ test "she drifts past a rock that her stern clears, or over one that the tide co
 test "a fast tide doesn't carry her over a pinnacle between two steps" {
   start = vec2(-1.0 - F64(each(0..15)) / 1000.0, 1.0)
   var boat = launch_over(rock(0.1), drifting_east(start, 3.0))
-  report = boat.advance(set_east(3.0), idle, 1.0)
+  report = boat.advance(set_east(3.0), lowered, 1.0)
   expect report.is_aground and report.motion.position.x < 0.0
 }
 
@@ -758,7 +749,7 @@ test "striking a steep rock is one grounding" {
   heading = each(0.0, 90.0)
   position = vec2(-5.0 - F64(each(0..5)) * 0.003, 0.0)
   var boat = launch_over(rock(0.5), Motion { ..drifting_east(position, 3.0), heading })
-  report = boat.advance(set_east(3.0), idle, 3.0)
+  report = boat.advance(set_east(3.0), lowered, 3.0)
   expect report.is_aground and boat.events() == [:ran_aground]
   expect boat.log()[0].speed_over_ground.is_near(3.0, 0.01)
 }
@@ -768,14 +759,14 @@ test "swinging through north onto a steep rock, she stops within that step's swi
   position = vec2(-0.015 * side, -3.5)
   start = Motion { ..under_way(-0.01 * side, 0.0), position, turn_rate: 90.0 * side }
   var boat = launch_over(rock(0.1), start)
-  report = boat.advance(calm, idle, 0.005)
+  report = boat.advance(calm, lowered, 0.005)
   expect report.is_aground and 0.0 <= report.clearance < 0.1
   expect 0.1 < within_half_turn(report.motion.heading) * side < 0.2
 }
 
 test "put on top of a rock, she's aground by its full height" {
   var boat = launch_over(rock(10.0), Motion { ..under_way(0.0, 0.0), position: vec2(0.0, 1.0) })
-  report = boat.advance(calm, idle, 1.0)
+  report = boat.advance(calm, lowered, 1.0)
   expect report.is_aground and report.clearance.is_near(-0.4, 0.01)
 }
 
@@ -788,68 +779,52 @@ test "she's aground on a saddle between four soundings" {
   }
 
   var boat = launch_over(saddle, Motion { ..under_way(45.0, 0.0), position: vec2(5.7, 5.7) })
-  report = boat.advance(calm, idle, 1.0)
+  report = boat.advance(calm, lowered, 1.0)
   expect report.is_aground and report.clearance.is_near(-0.05, 0.01)
 }
 
 // The edge of the chart
 
-// The cove of hosts/c/old_sloop.h, whose edges are 200 m from the origin.
-const cove = Chart {
-  southwest: vec2(-200.0, -200.0),
-  spacing: 100.0,
-  columns: 5,
-  depths: [
-    [12.0, 12.0, 12.0, 12.0, 12.0],
-    [10.0, 10.0, 10.0, 9.0, 6.0],
-    [8.0, 8.0, 8.0, 6.0, -1.0],
-    [4.0, 5.0, 5.0, 4.0, 2.0],
-    [-2.0, -1.0, -1.0, -2.0, -3.0],
-  ].flat_map(row => copy row[..]),
-}
-
 test "she's off the chart by the middle of her hull, wherever her bow and stern are" {
   outward = each(vec2(0.0, -1.0), vec2(0.0, 1.0), vec2(-1.0, 0.0), vec2(1.0, 0.0))
   (distance, heading) = (each(199.0, 201.0), each(0.0, 90.0, 180.0, 270.0))
   var boat = launch_over(cove, Motion { ..under_way(heading, 0.0), position: outward * distance })
-  expect boat.advance(calm, idle, 0.0).is_off_chart == (distance > 200.0)
+  expect boat.advance(calm, lowered, 0.0).is_off_chart == (distance > 200.0)
 }
 
 // The mooring, which is 30 m north of the start
-
-const reaching = Controls { ..sheeted(90.0), foredeck: :pick_up }
 
 test "shooting into the wind, she falls short, catches the buoy or overruns it" {
   (speed, expected) =
     each<(F64, List<Event>)>((1.2, []), (1.9, [:caught_mooring]), (3.0, [:missed_mooring]))
   var boat = launch(under_way(0.0, speed))
-  _ = boat.steer(0.0, breeze, reaching, 45)
+  _ = boat.steer(0.0, breeze, picking_up(sheets_free), 45)
   expect boat.events() == expected
 }
 
 test "the speed that counts is over the ground, and not through the water" {
   start = Motion { ..under_way(0.0, 1.0), position: vec2(0.0, 23.0) }
   var drifting = launch(start)
-  report = drifting.advance(Conditions { current_speed: 1.0 }, reaching, 10.0)
+  report = drifting.advance(Conditions { current_speed: 1.0 }, picking_up(sheets_free), 10.0)
   expect report.headway.abs() < 0.1 and drifting.events() == [:missed_mooring]
 
   var stemming = launch(Motion { ..start, position: vec2(0.0, 25.0), velocity: vec2(0.0, 0.2) })
   foul_tide = Conditions { current_toward: 180.0, current_speed: 1.5 }
-  held = stemming.advance(foul_tide, reaching, 0.1)
+  held = stemming.advance(foul_tide, picking_up(sheets_free), 0.1)
   expect held.headway > 1.5 and held.is_moored
 }
 
 test "a crew that tries once, too fast, has missed when the buoy is past" {
   var boat = launch(Motion { ..under_way(0.0, 2.0), position: vec2(0.0, 25.0) })
-  _ = boat.advance(calm, reaching, 0.005)
-  _ = boat.advance(calm, idle, 5.0)
+  _ = boat.advance(calm, picking_up(sheets_free), 0.005)
+  _ = boat.advance(calm, lowered, 5.0)
   expect boat.events() == [:missed_mooring]
 }
 
 test "reach is from the bow" {
   heading = each(0.0, 90.0, 180.0)
   var boat = launch(Motion { ..under_way(heading, 0.0), position: vec2(-3.0, 30.0) })
-  expect boat.advance(calm, reaching, 1.0).is_moored == (heading == 90.0)
+  expect boat.advance(calm, picking_up(sheets_free), 1.0).is_moored == (heading == 90.0)
 }
 
 // The distance is the one at the end of the step. The air and the water move with her, so her speed
@@ -864,13 +839,13 @@ test "from any side, a millimeter or a millimeter a second decides whether she's
   bow = vec2(0.0, 30.0) + direction(F64(bearing)) * distance
   position = bow - direction(F64(heading)) * 3.8 - velocity * 0.005
   var boat = launch(Motion { position, heading: F64(heading), velocity, turn_rate: 0.0 })
-  report = boat.advance(in_a_tide(calm, velocity), reaching, 0.005)
+  report = boat.advance(in_a_tide(calm, velocity), picking_up(sheets_free), 0.005)
   expect report.is_moored == (distance < 2.0 and speed < 0.5)
 }
 
 fn moored() -> Boat {
   var boat = launch(Motion { ..under_way(0.0, 0.0), position: vec2(0.0, 26.0) })
-  _ = boat.advance(breeze, reaching, 1.0)
+  _ = boat.advance(breeze, picking_up(sheets_free), 1.0)
   boat
 }
 
@@ -878,7 +853,7 @@ test "on the mooring she swings to the tide, and no turn is logged" {
   var boat = moored()
   for current_toward in [270.0, 30.0, 150.0, 270.0] {
     tide = Conditions { wind_speed: 2.0, current_toward, current_speed: 1.5 }
-    report = boat.advance(tide, idle, 300.0)
+    report = boat.advance(tide, lowered, 300.0)
     expect report.is_moored and report.distance_to_buoy < 2.1
     expect within_half_turn(report.motion.heading - current_toward).abs() > 160.0
   }
@@ -887,18 +862,18 @@ test "on the mooring she swings to the tide, and no turn is logged" {
 }
 
 test "moored head to wind she isn't in irons, until she casts off" {
-  mooring = Mooring { ..samples.mooring(), position: vec2(0.0, 5.0) }
-  var boat = Boat.new(design, Harbor { ..harbor, mooring }, under_way(0.0, 0.0))
-  held = boat.advance(breeze, Controls { ..idle, foredeck: :pick_up }, 60.0)
+  mooring = Mooring { ..sample_mooring, position: vec2(0.0, 5.0) }
+  var boat = Boat.new(design, Harbor { ..open_sea, mooring }, under_way(0.0, 0.0))
+  held = boat.advance(breeze, picking_up(lowered), 60.0)
   expect held.is_moored and not held.is_in_irons
 
-  free = boat.advance(breeze, Controls { ..idle, foredeck: :cast_off }, 2.0)
+  free = boat.advance(breeze, casting_off(lowered), 2.0)
   expect not free.is_moored and free.is_in_irons
 }
 
 test "she casts off on either tack without a turn" {
   var boat = launch(Motion { ..under_way(45.0, 0.3), position: vec2(-2.7, 27.3) })
-  _ = boat.advance(breeze, reaching, 120.0)
+  _ = boat.advance(breeze, picking_up(sheets_free), 120.0)
   trims = [Trim { sheet: 90.0 }, Trim { sheet: 35.0, hold: :to_starboard }]
   _ = boat.advance(breeze, Controls { trims, foredeck: :cast_off }, 30.0)
   report = boat.steer(280.0, breeze, sheeted(40.0), 60)
@@ -910,17 +885,17 @@ test "she casts off on either tack without a turn" {
 test "at 240 frames a second, an order that's given for one frame is obeyed" {
   var boat = launch(Motion { ..under_way(0.0, 0.0), position: vec2(0.0, 26.0) })
   for (foredeck, is_moored) in [(Foredeck.pick_up, true), (Foredeck.cast_off, false)] {
-    _ = boat.advance(calm, Controls { ..idle, foredeck }, 1.0 / 240.0)
+    _ = boat.advance(calm, Controls { ..lowered, foredeck }, 1.0 / 240.0)
     for _ in 0..5 {
-      expect boat.advance(calm, idle, 1.0 / 240.0).is_moored == is_moored
+      expect boat.advance(calm, lowered, 1.0 / 240.0).is_moored == is_moored
     }
   }
 }
 
 // This crew can catch the buoy at any moment, and the slack pennant lets her sail on.
 fn launch_within_reach(start: Motion) -> Boat {
-  mooring = Mooring { ..samples.mooring(), reach: 1000.0, speed_limit: 50.0 }
-  Boat.new(design, Harbor { ..harbor, mooring }, start)
+  mooring = Mooring { ..sample_mooring, reach: 1000.0, speed_limit: 50.0 }
+  Boat.new(design, Harbor { ..open_sea, mooring }, start)
 }
 
 test "being moored, even for one step, starts the 15 seconds of pinching again" {
@@ -939,7 +914,7 @@ test "being moored, even for one step, starts the 15 seconds of pinching again" 
 test "a tack that ends in the step when she catches the buoy is logged first" {
   var boat = launch_within_reach(under_way(50.0, 2.0))
   _ = boat.advance(breeze, sheeted(15.0), 1.0)
-  _ = boat.advance(Conditions { ..breeze, wind_from: 100.0 }, reaching, 0.005)
+  _ = boat.advance(breeze_from(100.0), picking_up(sheets_free), 0.005)
   expect boat.events() == [:tacked(:starboard), :caught_mooring]
 }
 
@@ -947,9 +922,9 @@ test "a tack that ends in the step when she catches the buoy is logged first" {
 
 test "frames too short for a microsecond add up, and 0.3 s fills 60 steps" {
   var boat = launch(under_way(0.0, 2.0))
-  expect boat.advance(calm, idle, 0.3).time == 0.3
-  for _ in 0..19_990 { expect boat.advance(calm, idle, 0.25e-6).time == 0.3 }
-  for _ in 0..10 { _ = boat.advance(calm, idle, 0.25e-6) }
+  expect boat.advance(calm, lowered, 0.3).time == 0.3
+  for _ in 0..19_990 { expect boat.advance(calm, lowered, 0.25e-6).time == 0.3 }
+  for _ in 0..10 { _ = boat.advance(calm, lowered, 0.25e-6) }
   expect boat.report(calm).time == 0.305
 }
 
@@ -967,14 +942,18 @@ test "a bad number is refused, and the boat is left as she was" {
   var boat = launch(under_way(0.0, 2.0))
   before = copy boat
   current_speed = each(F64.nan(), F64.infinity(), -0.1, 10.1)
-  expect boat.advance(Conditions { current_speed }, idle, 1.0) fails :out_of_range(:current_speed)
-  expect boat.advance(calm, idle, each(-0.001, 3601.0, F64.nan())) fails :out_of_range(
+  expect boat.advance(Conditions { current_speed }, lowered, 1.0) fails :out_of_range(
+    :current_speed
+  )
+  expect boat.advance(calm, lowered, each(-0.001, 3601.0, F64.nan())) fails :out_of_range(
     :elapsed_time
   )
-  expect boat.advance(calm, Controls { ..idle, rudder: 91.0 }, 1.0) fails :out_of_range(
+  expect boat.advance(calm, Controls { ..lowered, rudder: 91.0 }, 1.0) fails :out_of_range(
     :rudder_angle
   )
-  expect boat.advance(Conditions { wind_speed: -1.0 }, idle, 1.0) fails :out_of_range(:wind_speed)
+  expect boat.advance(Conditions { wind_speed: -1.0 }, lowered, 1.0) fails :out_of_range(
+    :wind_speed
+  )
   expect boat.advance(calm, sheeted(F64.nan()), 1.0) fails :out_of_range(:sail_angle)
   expect boat.advance(calm, Controls { trims: [] }, 1.0) fails :wrong_trim_count
   expect boat == before
@@ -983,6 +962,6 @@ test "a bad number is refused, and the boat is left as she was" {
 test "an impossible boat fails, and keeps her last good motion" {
   hull = Hull { ..samples.hull(), mass: 50.0, keel_area: 1000.0 }
   var boat = launch_hull(hull, Motion { ..under_way(0.0, 2.0), turn_rate: 1.0 })
-  expect boat.advance(calm, idle, 1.0) fails :runaway
-  boat.advance(calm, idle, 0.0).motion.check()
+  expect boat.advance(calm, lowered, 1.0) fails :runaway
+  boat.advance(calm, lowered, 0.0).motion.check()
 }

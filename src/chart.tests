@@ -1,5 +1,5 @@
 import ./motion { direction }
-import ./samples { under_way }
+import ../tests/helpers/samples { under_way }
 
 const small = Chart {
   southwest: vec2(100.0, 200.0),

@@ -1,4 +1,4 @@
-import ./samples
+import ../tests/helpers/samples
 
 test "resistance follows the table, and then the square of the speed" {
   hull = samples.hull()

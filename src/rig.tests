@@ -1,4 +1,4 @@
-import ./samples { under_way }
+import ../tests/helpers/samples { under_way }
 
 const north_wind = Conditions { wind_from: 0.0, wind_speed: 4.0 }
 

@@ -1,4 +1,4 @@
-import ./samples
+import ../tests/helpers/samples
 
 // Sets the mainsail in a wind of 5 m/s that comes from an angle off the bow.
 fn main_in(wind_angle: F64, trim: Trim) -> SailState {

@@ -1,20 +1,18 @@
 import vectors { vec2 }
 
-import ./samples { under_way }
-
-// The reach is 2 m, and the set speed is 0.5 m/s.
-const buoy = samples.mooring()
+import ../tests/helpers/samples { sample_mooring, under_way }
 
 fn off(distance: F64, speed: F64 = 1.0, bearing: F64 = 0.0) -> Fix {
   Fix { time: 0.0, motion: under_way(0.0, speed), speed_over_ground: speed, distance, bearing }
 }
 
 // Returns how a shot ends, if it does. The first fix is the call, and times are counts of steps.
+// The reach is 2 m, and the set speed is 0.5 m/s.
 fn judged(fixes: [Fix]) -> Shot? {
   var approach = Approach.new(fixes[0])
   for step in 1..fixes.size {
     fix = Fix { ..fixes[step], time: F64(step) }
-    if approach.observe(fix, buoy, false, false) is some(verdict) {
+    if approach.observe(fix, sample_mooring, false, false) is some(verdict) {
       return approach.ended(verdict, fix.time)
     }
   }
@@ -47,9 +45,9 @@ test "her nearest is the earliest of a tie, and can be the call or the last step
 
 test "moored comes before aground, and both come before leaving" {
   var approach = Approach.new(off(9.0))
-  expect approach.observe(off(5.0), buoy, false, false) is none
+  expect approach.observe(off(5.0), sample_mooring, false, false) is none
   is_moored = each(false, true)
-  expect approach.observe(off(7.0), buoy, is_moored, true)
+  expect approach.observe(off(7.0), sample_mooring, is_moored, true)
     == if is_moored { Verdict.caught } else { Verdict.aground }
 }
 

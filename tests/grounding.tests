@@ -3,24 +3,19 @@
 import random
 import vectors { vec2 }
 
-import ../sloop { Boat, Design, Harbor }
+import ../sloop { Boat, Harbor }
 import ../src/chart { Chart }
 import ../src/conditions { Conditions }
 import ../src/controls { Controls }
 import ../src/logbook { Event }
 import ../src/motion { Motion, Vector, direction }
 import ../src/sail { Hold, Trim }
-import ../src/samples { under_way }
-
-const design = Design { hull: samples.hull(), sails: samples.sails() }
-const calm = Conditions {}
-const offshore = Conditions { wind_from: 0.0, wind_speed: 6.0 }
-
-// The bottom rises to the north, and is as deep as she draws at y = 20.
-const shoal = Chart { southwest: vec2(0.0, 0.0), spacing: 40.0, columns: 1, depths: [2.8, 0.0] }
+import ./helpers/samples {
+  breeze, calm, deep_water, design, flat, lowered, sample_mooring, sheeted, shoal, under_way,
+}
 
 fn launch_over(chart: Chart, start: Motion) -> Boat {
-  Boat.new(design, Harbor { chart, mooring: samples.mooring() }, start)
+  Boat.new(design, Harbor { chart, mooring: sample_mooring }, start)
 }
 
 fn events(boat: Boat) -> List<Event> { boat.log().map(entry => entry.event) }
@@ -31,7 +26,7 @@ const jib_sheeted_in = Controls { trims: [Trim { sheet: 90.0 }, Trim { sheet: 15
 
 fn touching_by_the_stern() -> Boat {
   var boat = launch_over(shoal, Motion { ..under_way(90.0, 0.0), position: vec2(0.0, 19.8) })
-  report = boat.advance(offshore, jib_sheeted_in, 2.765)
+  report = boat.advance(breeze, jib_sheeted_in, 2.765)
   expect boat.log().map(entry => (entry.event, entry.time)) == [(:ran_aground, 2.765)]
   expect report.motion == report.motion.stopped()
   boat
@@ -39,22 +34,22 @@ fn touching_by_the_stern() -> Boat {
 
 test "a jib that swings her stern into the bottom still pulls her off" {
   var boat = touching_by_the_stern()
-  expect not boat.advance(offshore, jib_sheeted_in, 60.0 - 2.765).is_aground
+  expect not boat.advance(breeze, jib_sheeted_in, 60.0 - 2.765).is_aground
   expect events(boat) == [:ran_aground, :floated_off]
 }
 
 test "no sail pulls her off once the tide has left her" {
   var boat = touching_by_the_stern()
-  touched = boat.advance(offshore, jib_sheeted_in, 0.0).motion
-  report = boat.advance(Conditions { ..offshore, tide_height: -0.1 }, jib_sheeted_in, 600.0)
+  touched = boat.advance(breeze, jib_sheeted_in, 0.0).motion
+  report = boat.advance(Conditions { ..breeze, tide_height: -0.1 }, jib_sheeted_in, 600.0)
   expect report.motion == touched and events(boat) == [:ran_aground]
 }
 
 test "a backed mainsail that swings her bow into the bottom still pulls her off" {
   var boat = launch_over(shoal, Motion { ..under_way(60.0, 1.5), position: vec2(0.0, 17.6) })
-  _ = boat.advance(calm, samples.lowered(), 10.0)
+  _ = boat.advance(calm, lowered, 10.0)
   trims = [Trim { sheet: 80.0, hold: :to_port }, Trim { sheet: 90.0, hoist: 0.0 }]
-  expect not boat.advance(offshore, Controls { trims }, 60.0).is_aground
+  expect not boat.advance(breeze, Controls { trims }, 60.0).is_aground
   expect events(boat) == [:ran_aground, :floated_off] and boat.log()[0].time == 0.675
 }
 
@@ -69,7 +64,7 @@ fn any_stranding(edit rng: random.Rng, seaward: Vector) -> Boat {
   heading = 360.0 * rng.float()
   position = seaward * (3.8 * direction(heading).dot(seaward).abs() + 1e-7)
   var boat = launch_over(chart, Motion { position, heading, velocity: -seaward, turn_rate: 0.0 })
-  expect boat.advance(calm, samples.lowered(), 0.005).is_aground
+  expect boat.advance(calm, lowered, 0.005).is_aground
   boat
 }
 
@@ -132,8 +127,6 @@ test "under any sail, a wind that's straight off the shore takes her from where 
 
 // Her sails
 
-const flat = Chart { ..shoal, depths: [1.0] }
-
 test "aground in a cross tide, her free sails stand to leeward of the wind that they feel" {
   var boat = launch_over(flat, under_way(0.0, 0.0))
   cross_tide = Conditions {
@@ -143,15 +136,15 @@ test "aground in a cross tide, her free sails stand to leeward of the wind that 
     current_speed: 2.0,
   }
 
-  _ = boat.advance(cross_tide, samples.sheeted(60.0), 60.0)
+  _ = boat.advance(cross_tide, sheeted(60.0), 60.0)
   expect boat.sails().map(sail => (sail.boom_angle, sail.flapping)) == [(-60.0, 0.0), (-60.0, 0.0)]
 }
 
 // Returns a boat at rest that's either aground or moored.
 fn held_fast(is_moored: Bool) -> Boat {
   start = Motion { ..under_way(0.0, 0.0), position: vec2(0.0, if is_moored { 26.0 } else { 0.0 }) }
-  var boat = launch_over(if is_moored { samples.deep_water() } else { flat }, start)
-  report = boat.advance(calm, Controls { ..samples.lowered(), foredeck: :pick_up }, 0.005)
+  var boat = launch_over(if is_moored { deep_water } else { flat }, start)
+  report = boat.advance(calm, Controls { ..lowered, foredeck: :pick_up }, 0.005)
   expect (report.is_moored, report.is_aground) == (is_moored, not is_moored)
   boat
 }
@@ -174,7 +167,7 @@ test "aground or moored in any weather, no free sail is more than 15 degrees by 
 test "aground or moored, her booms stay put until the wind is 15 degrees past her stern" {
   var boat = held_fast(each(false, true))
   for (wind_from, boom_angle) in [(150.0, -60.0), (194.0, -60.0), (196.0, 60.0), (166.0, 60.0)] {
-    _ = boat.advance(Conditions { wind_from, wind_speed: 6.0 }, samples.sheeted(60.0), 0.005)
+    _ = boat.advance(Conditions { wind_from, wind_speed: 6.0 }, sheeted(60.0), 0.005)
     expect boat.sails().all(sail => sail.boom_angle == boom_angle)
   }
 }

@@ -11,24 +11,20 @@ import ../src/hull { Hull }
 import ../src/logbook { Event }
 import ../src/mooring { Foredeck, Mooring }
 import ../src/motion { Motion, Vector, direction }
-import ../src/samples { sheeted, under_way }
 import ../src/shots { Fix, Shot, Verdict, rudder_to_round_up }
-
-const design = Design { hull: samples.hull(), sails: samples.sails() }
-const calm = Conditions {}
-const breeze = Conditions { wind_from: 0.0, wind_speed: 6.0 }
-const standing_by = sheeted(90.0)
-const picking_up = Controls { ..standing_by, foredeck: :pick_up }
-const shoal = Chart { southwest: vec2(0.0, 0.0), spacing: 40.0, columns: 1, depths: [2.8, 0.0] }
+import ./helpers/samples {
+  breeze, breeze_from, calm, deep_water, design, picking_up, sample_mooring, sheeted, sheets_free,
+  shoal, under_way,
+}
 
 // Returns a boat at the origin. The reach is 2 m, and the set speed is 0.5 m/s.
 fn bound_for(
   x: F64,
   y: F64,
   start: Motion = under_way(0.0, 2.0),
-  chart: Chart = samples.deep_water(),
+  chart: Chart = deep_water,
 ) -> Boat {
-  mooring = Mooring { ..samples.mooring(), position: vec2(x, y) }
+  mooring = Mooring { ..sample_mooring, position: vec2(x, y) }
   Boat.new(design, Harbor { chart, mooring }, start)
 }
 
@@ -36,7 +32,7 @@ fn bound_for(
 fn shoot(
   edit boat: Boat,
   conditions: Conditions = breeze,
-  controls: Controls = picking_up,
+  controls: Controls = picking_up(sheets_free),
 ) -> Shot {
   count = boat.shots().size
   boat.call_shot()
@@ -58,7 +54,7 @@ test "a good shot is caught, and a second call changes nothing" {
   var boat = bound_for(0.0, 36.0)
   if each(false, true) {
     boat.call_shot()
-    _ = boat.advance(breeze, picking_up, 10.0)
+    _ = boat.advance(breeze, picking_up(sheets_free), 10.0)
   }
 
   shot = shoot(edit boat)
@@ -73,12 +69,12 @@ test "a good shot is caught, and a second call changes nothing" {
   }
 
   expect boat.call_shot() fails :moored_or_aground
-  expect boat.forecast(breeze, picking_up.trims) fails :moored_or_aground
+  expect boat.forecast(breeze, sheets_free.trims) fails :moored_or_aground
 }
 
 test "the same shot is untried if the crew stands by" {
   var boat = bound_for(0.0, 36.0)
-  shot = shoot(edit boat, controls: standing_by)
+  shot = shoot(edit boat, controls: sheets_free)
   expect_shot(shot, :untried, 61.41, nearest: 0.12)
   expect shot.nearest.time == 44.28
 }
@@ -131,9 +127,13 @@ test "a shot ends when she runs aground, and there's no other until she floats" 
   var boat = bound_for(0.0, 36.0, chart: shoal)
   expect_shot(shoot(edit boat), :aground, 10.755, nearest: 16.0)
   expect boat.call_shot() fails :moored_or_aground
-  expect boat.forecast(breeze, picking_up.trims) fails :moored_or_aground
+  expect boat.forecast(breeze, sheets_free.trims) fails :moored_or_aground
 
-  expect not boat.advance(Conditions { tide_height: 1.0 }, picking_up, 0.005).is_shooting
+  expect not boat.advance(
+    Conditions { tide_height: 1.0 },
+    picking_up(sheets_free),
+    0.005,
+  ).is_shooting
   expect boat.call_shot() succeeds
 }
 
@@ -149,13 +149,13 @@ test "a shot is given up at once, and a catch after that doesn't change it" {
   expect boat.shots().is_empty()
 
   boat.call_shot()
-  expect boat.advance(breeze, picking_up, 0.0).is_shooting
-  _ = boat.advance(breeze, picking_up, 2.003)
+  expect boat.advance(breeze, picking_up(sheets_free), 0.0).is_shooting
+  _ = boat.advance(breeze, picking_up(sheets_free), 2.003)
   for _ in 0..2 { boat.give_up_shot() }
   shot = boat.shots()[0]
   expect_shot(shot, :given_up, 2.0)
-  expect not boat.advance(breeze, picking_up, 0.0).is_shooting
-  expect boat.advance(breeze, picking_up, 60.0).is_moored and boat.shots() == [shot]
+  expect not boat.advance(breeze, picking_up(sheets_free), 0.0).is_shooting
+  expect boat.advance(breeze, picking_up(sheets_free), 60.0).is_moored and boat.shots() == [shot]
 }
 
 // Failed tacks
@@ -170,7 +170,7 @@ fn after_shifts(winds_from: [F64], shot: (Int, Int)?) -> Boat {
       if second == given_up { boat.give_up_shot() }
     }
 
-    _ = boat.advance(Conditions { ..breeze, wind_from }, picking_up, 1.0)
+    _ = boat.advance(breeze_from(wind_from), picking_up(sheets_free), 1.0)
   }
 
   boat
@@ -205,14 +205,14 @@ test "the excuse lasts until she's sailing after the shot's end, and no longer" 
 }
 
 test "sailing in the step that ends a shot doesn't use up the excuse" {
-  abeam = Conditions { ..breeze, wind_from: 270.0 }
+  abeam = breeze_from(270.0)
   var boat = bound_for(0.0, 5.0)
   boat.call_shot()
-  while boat.advance(abeam, standing_by, 0.005).is_shooting {}
-  for wind in [breeze, abeam] { _ = boat.advance(wind, standing_by, 0.1) }
+  while boat.advance(abeam, sheets_free, 0.005).is_shooting {}
+  for wind in [breeze, abeam] { _ = boat.advance(wind, sheets_free, 0.1) }
   expect logged(boat) == []
 
-  for wind in [breeze, abeam] { _ = boat.advance(wind, standing_by, 0.1) }
+  for wind in [breeze, abeam] { _ = boat.advance(wind, sheets_free, 0.1) }
   expect boat.log().map(entry => entry.event) == [:failed_tack(:port)]
 }
 
@@ -224,7 +224,7 @@ fn round_up(
   edit boat: Boat,
   buoy: (F64, F64),
   conditions: Conditions,
-  controls: Controls = picking_up,
+  controls: Controls = picking_up(sheets_free),
   steps: Int = 60_000,
 ) {
   var report = boat.advance(conditions, controls, 0.0)
@@ -246,13 +246,13 @@ test "a forecast says how a shot called now would end, and leaves her as she was
   )
 
   var boat = bound_for(12.0, y, under_way(60.0, 2.0))
-  forecast = boat.forecast(breeze, picking_up.trims)
+  forecast = boat.forecast(breeze, sheets_free.trims)
   expect_shot(forecast, verdict, end_time, nearest)
   if verdict == :too_fast {
     expect forecast.nearest.speed_over_ground.is_near(0.69, 0.01)
   }
 
-  report = boat.advance(breeze, picking_up, 0.0)
+  report = boat.advance(breeze, picking_up(sheets_free), 0.0)
   expect report.time == 0.0 and report.motion == under_way(60.0, 2.0) and not report.is_shooting
   expect boat.shots().is_empty() and boat.log().is_empty()
 }
@@ -260,18 +260,18 @@ test "a forecast says how a shot called now would end, and leaves her as she was
 test "a forecast gives her room to round up, and stays the same as she follows it" {
   light_air = Conditions { ..breeze, wind_speed: 3.0 }
   var boat = bound_for(0.0, 20.0, under_way(110.0, 2.5))
-  first = boat.forecast(light_air, picking_up.trims)
+  first = boat.forecast(light_air, sheets_free.trims)
   expect_shot(first, :caught, 63.745)
 
   boat.call_shot()
   var farthest = 0.0
   for _ in 0..400 {
     round_up(edit boat, (0.0, 20.0), light_air, steps: 10)
-    farthest = max(farthest, boat.advance(light_air, picking_up, 0.0).distance_to_buoy)
+    farthest = max(farthest, boat.advance(light_air, picking_up(sheets_free), 0.0).distance_to_buoy)
   }
 
   expect (farthest - first.call.distance).is_near(2.01, 0.01)
-  second = boat.forecast(light_air, picking_up.trims)
+  second = boat.forecast(light_air, sheets_free.trims)
   round_up(edit boat, (0.0, 20.0), light_air)
   for shot in [second, boat.shots()[0]] {
     expect_shot(shot, :caught, 63.745)
@@ -282,9 +282,9 @@ test "a forecast gives her room to round up, and stays the same as she follows i
 
 test "a forecast goes by the chart and the tide" {
   boat = bound_for(0.0, 36.0, chart: shoal)
-  expect_shot(boat.forecast(breeze, picking_up.trims), :aground, 10.755, nearest: 16.0)
+  expect_shot(boat.forecast(breeze, sheets_free.trims), :aground, 10.755, nearest: 16.0)
   expect_shot(
-    boat.forecast(Conditions { ..breeze, tide_height: 2.0 }, picking_up.trims),
+    boat.forecast(Conditions { ..breeze, tide_height: 2.0 }, sheets_free.trims),
     :caught,
     31.715,
   )
@@ -292,7 +292,10 @@ test "a forecast goes by the chart and the tide" {
 
 test "a forecast is refused for bad numbers, before it's refused for being moored" {
   var boat = bound_for(0.0, 5.0, under_way(0.0, 0.0))
-  if each(false, true) { expect boat.advance(calm, picking_up, 0.005).is_moored }
+  if each(false, true) {
+    expect boat.advance(calm, picking_up(sheets_free), 0.005).is_moored
+  }
+
   expect boat.forecast(Conditions { wind_speed: F64.nan() }, []) fails :out_of_range(:wind_speed)
   expect boat.forecast(breeze, []) fails :wrong_trim_count
   expect boat.forecast(breeze, sheeted(91.0).trims) fails :out_of_range(:sail_angle)
@@ -300,22 +303,22 @@ test "a forecast is refused for bad numbers, before it's refused for being moore
 
 test "a runaway leaves her and her shot as they were, in a forecast or in earnest" {
   hull = Hull { ..samples.hull(), mass: 50.0, windage_area: 1e4 }
-  harbor = Harbor { chart: samples.deep_water(), mooring: samples.mooring() }
+  harbor = Harbor { chart: deep_water, mooring: sample_mooring }
   var boat = Boat.new(Design { ..design, hull }, harbor, under_way(0.0, 0.0))
   if each(false, true) { boat.call_shot() }
   before = copy boat
-  expect boat.forecast(breeze, picking_up.trims) fails :runaway
-  expect boat.advance(breeze, picking_up, 1.0) fails :runaway
+  expect boat.forecast(breeze, sheets_free.trims) fails :runaway
+  expect boat.advance(breeze, picking_up(sheets_free), 1.0) fails :runaway
   expect boat == before
 }
 
 // Trying again
 
 // Returns her some seconds after a shot was called at the start.
-fn shooting_for(y: F64, seconds: F64, chart: Chart = samples.deep_water()) -> Boat {
+fn shooting_for(y: F64, seconds: F64, chart: Chart = deep_water) -> Boat {
   var boat = bound_for(0.0, y, chart: chart)
   boat.call_shot()
-  _ = boat.advance(breeze, picking_up, seconds)
+  _ = boat.advance(breeze, picking_up(sheets_free), seconds)
   boat
 }
 
@@ -325,7 +328,7 @@ test "trying again puts her back at the call, and her clock runs on" {
   expect_shot(first, :too_fast, 19.66)
 
   boat.try_again()
-  report = boat.advance(breeze, picking_up, 0.0)
+  report = boat.advance(breeze, picking_up(sheets_free), 0.0)
   expect report.time == 30.0 and report.motion == under_way(0.0, 2.0) and report.is_shooting
   expect report.distance_to_buoy.is_near(21.2, 0.01)
 
@@ -341,8 +344,8 @@ test "trying again takes her off the mooring, with no entry" {
   expect_shot(boat.shots()[0], :caught, 31.715)
 
   boat.try_again()
-  expect not boat.advance(breeze, picking_up, 0.0).is_moored
-  expect_shot(boat.forecast(breeze, picking_up.trims), :caught, 71.715)
+  expect not boat.advance(breeze, picking_up(sheets_free), 0.0).is_moored
+  expect_shot(boat.forecast(breeze, sheets_free.trims), :caught, 71.715)
   expect_shot(shoot(edit boat), :caught, 71.715)
   expect logged(boat) == [(:caught_mooring, 31.715), (:caught_mooring, 71.715)]
 }
@@ -358,7 +361,7 @@ test "trying again takes her off the ground, with no entry" {
   expect_shot(boat.shots()[0], :aground, 10.755)
 
   boat.try_again()
-  report = boat.advance(breeze, picking_up, 0.0)
+  report = boat.advance(breeze, picking_up(sheets_free), 0.0)
   expect not report.is_aground and report.clearance.is_near(1.13, 0.01)
   expect_shot(shoot(edit boat), :aground, 21.755)
   expect logged(boat) == [(:ran_aground, 10.755), (:ran_aground, 21.755)]
@@ -367,10 +370,10 @@ test "trying again takes her off the ground, with no entry" {
 test "put back where the tide has left, she grounds in the next step" {
   low_water = Conditions { ..breeze, tide_height: -2.0 }
   var boat = shooting_for(36.0, 11.0, shoal)
-  _ = boat.advance(low_water, picking_up, 1.0)
+  _ = boat.advance(low_water, picking_up(sheets_free), 1.0)
   boat.try_again()
   expect_shot(shoot(edit boat, low_water), :aground, 12.005)
-  expect boat.advance(low_water, picking_up, 0.0).motion.position == vec2(0.0, 0.0)
+  expect boat.advance(low_water, picking_up(sheets_free), 0.0).motion.position == vec2(0.0, 0.0)
 }
 
 test "trying again gives up the shot that's under way, even one that has just begun" {
@@ -387,14 +390,14 @@ test "trying again gives up the shot that's under way, even one that has just be
 test "it's the latest shot that's tried again" {
   var boat = shooting_for(36.0, 2.0)
   boat.give_up_shot()
-  at_call = boat.advance(breeze, picking_up, 3.0)
+  at_call = boat.advance(breeze, picking_up(sheets_free), 3.0)
   boat.call_shot()
-  _ = boat.advance(breeze, picking_up, 3.0)
+  _ = boat.advance(breeze, picking_up(sheets_free), 3.0)
   boat.give_up_shot()
-  _ = boat.advance(breeze, picking_up, 2.0)
+  _ = boat.advance(breeze, picking_up(sheets_free), 2.0)
 
   boat.try_again()
-  report = boat.advance(breeze, picking_up, 0.0)
+  report = boat.advance(breeze, picking_up(sheets_free), 0.0)
   expect report.motion == at_call.motion
   expect (report.motion.position - vec2(0.0, 8.71)).length() < 0.01
   expect report.speed_over_ground.is_near(1.51, 0.01)
@@ -404,13 +407,13 @@ test "it's the latest shot that's tried again" {
 
 test "trying again is refused until a shot has been called, and a forecast isn't one" {
   var boat = bound_for(0.0, 36.0)
-  _ = boat.forecast(breeze, picking_up.trims)
-  _ = boat.advance(breeze, picking_up, 5.0)
+  _ = boat.forecast(breeze, sheets_free.trims)
+  _ = boat.advance(breeze, picking_up(sheets_free), 5.0)
   before = copy boat
   expect boat.try_again() fails :no_shot_called
   expect boat == before
 
-  report = boat.advance(breeze, picking_up, 0.0)
+  report = boat.advance(breeze, picking_up(sheets_free), 0.0)
   expect (report.motion.position - vec2(0.0, 8.71)).length() < 0.01
   expect not report.is_shooting and boat.shots().is_empty()
 }
@@ -418,9 +421,9 @@ test "trying again is refused until a shot has been called, and a forecast isn't
 test "the time and the order that wait for the next step outlast trying again" {
   var boat = bound_for(0.0, 5.0, under_way(0.0, 0.0))
   boat.call_shot()
-  _ = boat.advance(calm, picking_up, 0.003)
+  _ = boat.advance(calm, picking_up(sheets_free), 0.003)
   boat.try_again()
-  expect boat.advance(calm, standing_by, 0.002).is_moored
+  expect boat.advance(calm, sheets_free, 0.002).is_moored
 }
 
 fn events(boat: Boat) -> List<Event> { boat.log().map(entry => entry.event) }
@@ -459,22 +462,22 @@ test "a tack that she was in the middle of at the call is logged in each try tha
 test "a wind shift isn't logged again in the next try, whether it stays or is taken back" {
   var boat = after_shifts([315.0, 315.0, 45.0], (1, 2))
   boat.try_again()
-  _ = boat.advance(Conditions { ..breeze, wind_from: each(45.0, 315.0) }, picking_up, 1.0)
+  _ = boat.advance(breeze_from(each(45.0, 315.0)), picking_up(sheets_free), 1.0)
   expect logged(boat) == [(:tacked(:starboard), 2.005)]
 }
 
 test "she's put back by the lee with her booms where they were" {
   var boat = bound_for(0.0, -100.0, under_way(170.0, 2.0))
-  _ = boat.advance(breeze, standing_by, 0.005)
-  by_the_lee = Conditions { ..breeze, wind_from: 340.0 }
-  _ = boat.advance(by_the_lee, standing_by, 0.005)
+  _ = boat.advance(breeze, sheets_free, 0.005)
+  by_the_lee = breeze_from(340.0)
+  _ = boat.advance(by_the_lee, sheets_free, 0.005)
   booms = copy boat.sails()
   boat.call_shot()
-  _ = boat.advance(by_the_lee, Controls { ..standing_by, rudder: 30.0 }, 5.0)
+  _ = boat.advance(by_the_lee, Controls { ..sheets_free, rudder: 30.0 }, 5.0)
   expect events(boat) == [:gybed(:starboard)]
 
   boat.try_again()
-  _ = boat.advance(by_the_lee, standing_by, 0.0)
+  _ = boat.advance(by_the_lee, sheets_free, 0.0)
   expect boat.sails() == booms
 }
 
@@ -487,11 +490,11 @@ test "being put back from within reach isn't a miss" {
 
 test "a miss that she was in the middle of at the call is logged in the try that completes it" {
   var boat = bound_for(0.0, 25.0)
-  _ = boat.advance(breeze, picking_up, 19.0)
+  _ = boat.advance(breeze, picking_up(sheets_free), 19.0)
   boat.call_shot()
-  _ = boat.advance(breeze, standing_by, 0.5)
+  _ = boat.advance(breeze, sheets_free, 0.5)
   boat.try_again()
-  _ = boat.advance(breeze, standing_by, 1.0)
+  _ = boat.advance(breeze, sheets_free, 1.0)
   expect logged(boat) == [(:missed_mooring, 20.16)]
 }
 
@@ -562,7 +565,7 @@ fn expect_fix(fix: Fix, report: Report, buoy: Vector) {
 test "however she's sailed, each shot ends once, when and as the rules say" (seed: u32) {
   var rng = random.new(seed)
   outing = any_outing(edit rng)
-  var boat = outing.launch(), controls = standing_by
+  var boat = outing.launch(), controls = sheets_free
   for _ in 0..6 {
     if not boat.shots().is_empty() and rng.below(3) == 0 { boat.try_again() }
     var reports: List<Report> = [boat.advance(outing.weather, controls, 0.0)]
@@ -631,7 +634,7 @@ test "whatever came before, a shot that's sailed as forecast ends as forecast, t
     }
   }
 
-  var report = boat.advance(outing.weather, standing_by, 0.0)
+  var report = boat.advance(outing.weather, sheets_free, 0.0)
   var controls = Controls { ..any_controls(edit rng), foredeck: :pick_up }
   if report.is_moored or report.is_aground {
     expect boat.forecast(outing.weather, controls.trims) fails :moored_or_aground
@@ -707,7 +710,7 @@ test "in any weather, trying again puts her back at the latest call and keeps th
         }
 
         boat.try_again()
-        report = boat.advance(weather, standing_by, 0.0)
+        report = boat.advance(weather, sheets_free, 0.0)
         expect (report.time, report.motion) == (now.time, motion)
         expect report.is_shooting and not report.is_moored and not report.is_aground
         expect boat.log() == before.log()

@@ -3,31 +3,27 @@
 import random
 import vectors { vec2 }
 
-import ../sloop { Boat, Design, Harbor }
+import ../sloop { Boat, Harbor }
 import ../src/conditions { Conditions }
 import ../src/controls { Controls }
-import ../src/hull { Hull }
 import ../src/logbook { Event }
 import ../src/mooring { Mooring }
 import ../src/motion { Motion, direction, within_half_turn }
 import ../src/sail { Hold, Trim }
-import ../src/samples { in_a_tide, sheeted, under_way }
-
-const design = Design { hull: samples.hull(), sails: samples.sails() }
-const calm = Conditions {}
-const picking_up = Controls { ..samples.lowered(), foredeck: :pick_up }
+import ./helpers/samples {
+  barge, breeze_from, calm, casting_off, deep_water, design, in_a_tide, lowered, picking_up,
+  sample_mooring, sheets_free, under_way,
+}
 
 fn buoy_at(y: F64) -> Harbor {
-  mooring = Mooring { ..samples.mooring(), position: vec2(0.0, y) }
-  Harbor { chart: samples.deep_water(), mooring }
+  mooring = Mooring { ..sample_mooring, position: vec2(0.0, y) }
+  Harbor { chart: deep_water, mooring }
 }
 
 fn launch(heading: F64) -> Boat { Boat.new(design, buoy_at(45.0), under_way(heading, 2.0)) }
 
-fn wind(wind_from: F64) -> Conditions { Conditions { wind_from, wind_speed: 6.0 } }
-
 fn sail(edit boat: Boat, conditions: Conditions, seconds: F64, rudder: F64 = 0.0) {
-  _ = boat.advance(conditions, Controls { ..sheeted(90.0), rudder }, seconds)
+  _ = boat.advance(conditions, Controls { ..sheets_free, rudder }, seconds)
 }
 
 fn logged(boat: Boat) -> List<(Event, F64)> { boat.log().map(entry => (entry.event, entry.time)) }
@@ -39,10 +35,10 @@ fn booms(boat: Boat) -> List<F64> { boat.sails().map(state => state.boom_angle) 
 // At the call her bow has wavered just past the wind, and she then falls back onto port.
 fn called_in_stays() -> Boat {
   var boat = launch(45.0)
-  sail(edit boat, wind(0.0), 11.0, rudder: -20.0)
-  sail(edit boat, wind(0.0), 1.5, rudder: 30.0)
+  sail(edit boat, breeze_from(0.0), 11.0, rudder: -20.0)
+  sail(edit boat, breeze_from(0.0), 1.5, rudder: 30.0)
   boat.call_shot()
-  sail(edit boat, wind(0.0), 17.5, rudder: 30.0)
+  sail(edit boat, breeze_from(0.0), 17.5, rudder: 30.0)
   boat
 }
 
@@ -50,7 +46,7 @@ test "a different wind doesn't finish a tack that her bow had wavered into" {
   var boat = called_in_stays()
   for _ in 0..2 {
     boat.try_again()
-    sail(edit boat, wind(45.0), 1.0, rudder: 30.0)
+    sail(edit boat, breeze_from(45.0), 1.0, rudder: 30.0)
   }
 
   expect logged(boat) == []
@@ -59,52 +55,52 @@ test "a different wind doesn't finish a tack that her bow had wavered into" {
 test "a different wind on the side where she last sailed leaves her on that tack" {
   var boat = called_in_stays()
   boat.try_again()
-  for from in [350.0, 45.0] { sail(edit boat, wind(from), 1.0, rudder: 30.0) }
+  for from in [350.0, 45.0] { sail(edit boat, breeze_from(from), 1.0, rudder: 30.0) }
   expect logged(boat) == [(:tacked(:starboard), 31.005)]
 }
 
 test "a different wind near her stern puts her booms to leeward, with no gybe" {
   var boat = launch(270.0)
-  sail(edit boat, wind(0.0), 1.0)
+  sail(edit boat, breeze_from(0.0), 1.0)
   boat.call_shot()
-  sail(edit boat, wind(0.0), 1.0)
+  sail(edit boat, breeze_from(0.0), 1.0)
   boat.try_again()
-  sail(edit boat, wind(100.0), 0.005, rudder: -20.0)
+  sail(edit boat, breeze_from(100.0), 0.005, rudder: -20.0)
   expect booms(boat) == [90.0, 90.0]
-  sail(edit boat, wind(100.0), 4.995, rudder: -20.0)
+  sail(edit boat, breeze_from(100.0), 4.995, rudder: -20.0)
   expect logged(boat) == []
 }
 
 test "in a different wind, she has a new boat's track from her first step" {
   var boat = launch(270.0)
-  sail(edit boat, wind(0.0), 1.0)
+  sail(edit boat, breeze_from(0.0), 1.0)
   boat.call_shot()
   boat.try_again()
   var twin = Boat.new(design, buoy_at(45.0), motion_of(edit boat))
-  sail(edit boat, wind(100.0), 1.0)
-  sail(edit twin, wind(100.0), 1.0)
+  sail(edit boat, breeze_from(100.0), 1.0)
+  sail(edit twin, breeze_from(100.0), 1.0)
   expect motion_of(edit boat) == motion_of(edit twin)
 }
 
 test "a try that begins in a calm doesn't log a shift again" {
   var boat = launch(60.0)
-  sail(edit boat, wind(0.0), 1.0)
+  sail(edit boat, breeze_from(0.0), 1.0)
   boat.call_shot()
-  sail(edit boat, wind(0.0), 1.0)
-  sail(edit boat, wind(120.0), 2.0)
+  sail(edit boat, breeze_from(0.0), 1.0)
+  sail(edit boat, breeze_from(120.0), 2.0)
   boat.try_again()
   sail(edit boat, calm, 0.02)
-  sail(edit boat, wind(120.0), 2.0)
+  sail(edit boat, breeze_from(120.0), 2.0)
   expect logged(boat) == [(:tacked(:starboard), 2.005)]
 }
 
 test "coming about in a calm is a tack in each try, if the same wind comes back" {
   var boat = launch(45.0)
-  sail(edit boat, wind(0.0), 1.0)
+  sail(edit boat, breeze_from(0.0), 1.0)
   boat.call_shot()
   for _ in 0..2 {
     sail(edit boat, calm, 20.0, rudder: -20.0)
-    sail(edit boat, wind(0.0), 1.0)
+    sail(edit boat, breeze_from(0.0), 1.0)
     boat.try_again()
   }
 
@@ -124,8 +120,8 @@ fn left_stern_to_wind(hold: Hold, rudder: F64, seconds: F64) -> List<Event> {
 
   after = Conditions { ..before, wind_from: 165.0 }
   var boat = Boat.new(design, buoy_at(5.0), under_way(0.0, 0.0))
-  _ = boat.advance(before, picking_up, 60.0)
-  _ = boat.advance(after, picking_up, 600.0)
+  _ = boat.advance(before, picking_up(lowered), 60.0)
+  _ = boat.advance(after, picking_up(lowered), 600.0)
 
   trims = List.filled(2, Trim { sheet: 80.0, hold })
   _ = boat.advance(after, Controls { rudder, trims, foredeck: :cast_off }, seconds)
@@ -142,9 +138,6 @@ test "a gybe that she makes as she leaves the mooring is logged" {
 
 // Drawn voyages
 
-// She's so heavy that she keeps her way and her swing, whatever the wind does.
-const barge = Design { ..design, hull: Hull { ..design.hull, mass: 1e7 } }
-
 // Returns where a wind comes from. It's often near her bow or her stern.
 fn any_bearing(edit rng: random.Rng, heading: F64) -> F64 {
   spread = [10.0, 40.0, 180.0][rng.below(3)]
@@ -159,12 +152,12 @@ fn in_any_tide(edit rng: random.Rng, still: Conditions) -> Conditions {
 // Returns the weather for a few steps.
 fn any_winds(edit rng: random.Rng, heading: F64) -> List<Conditions> {
   List.filled_by(rng.below(8), _ => {
-    still = if rng.below(5) == 0 { calm } else { wind(any_bearing(edit rng, heading)) }
+    still = if rng.below(5) == 0 { calm } else { breeze_from(any_bearing(edit rng, heading)) }
     in_any_tide(edit rng, still)
   })
 }
 
-fn motion_of(edit boat: Boat) -> Motion { boat.advance(calm, sheeted(90.0), 0.0).motion }
+fn motion_of(edit boat: Boat) -> Motion { boat.advance(calm, sheets_free, 0.0).motion }
 
 // Takes a step in each wind. Returns what each step logs, and the sides that it leaves her booms
 // on.
@@ -180,7 +173,7 @@ fn turns_in(edit boat: Boat, winds: [Conditions]) -> List<(List<Event>, List<F64
 fn barge_on_a_tack(motion: Motion, wind_angle: F64) -> Boat {
   heading = motion.heading - motion.turn_rate * 0.005
   var boat = Boat.new(barge, buoy_at(45.0), Motion { ..motion, heading })
-  sail(edit boat, wind(heading + wind_angle), 0.005)
+  sail(edit boat, breeze_from(heading + wind_angle), 0.005)
   boat
 }
 
@@ -192,7 +185,7 @@ test "a new try has the turns and the booms of a boat that was never put back" (
     start = Motion { ..under_way(360.0 * rng.float(), 2.0), turn_rate: 200.0 * rng.float() - 100.0 }
     var boat = barge_on_a_tack(start, -90.0)
     last_wind = any_bearing(edit rng, start.heading)
-    _ = turns_in(edit boat, any_winds(edit rng, start.heading) + [wind(last_wind)])
+    _ = turns_in(edit boat, any_winds(edit rng, start.heading) + [breeze_from(last_wind)])
     sail(edit boat, calm, 0.005 * F64(rng.below(2)))
     turns = boat.log().count(entry => entry.event is :tacked(_) | :gybed(_))
     abeam = if turns % 2 == 0 { -90.0 } else { 90.0 }
@@ -225,7 +218,7 @@ test "a new try has the turns and the booms of a boat that was never put back" (
       twin.call_shot()
     }
 
-    winds = [in_any_tide(edit rng, wind(first_wind))] + any_winds(edit rng, now.heading)
+    winds = [in_any_tide(edit rng, breeze_from(first_wind))] + any_winds(edit rng, now.heading)
     expect turns_in(edit boat, winds) == turns_in(edit twin, winds)
   }
 }
@@ -240,10 +233,9 @@ test "whatever winds she lay in, she leaves a mooring just as a new boat starts"
       boat.try_again()
     }
 
-    expect boat.advance(calm, picking_up, 0.005).is_moored
+    expect boat.advance(calm, picking_up(lowered), 0.005).is_moored
     _ = turns_in(edit boat, any_winds(edit rng, 0.0))
-    casting_off = Controls { ..picking_up, foredeck: :cast_off }
-    report = boat.advance(wind(any_bearing(edit rng, 0.0)), casting_off, 0.005)
+    report = boat.advance(breeze_from(any_bearing(edit rng, 0.0)), casting_off(lowered), 0.005)
 
     var twin = Boat.new(design, buoy_at(5.0), report.motion)
     winds = any_winds(edit rng, 0.0)

@@ -12,8 +12,10 @@ import ../src/logbook { Event }
 import ../src/mooring { Foredeck, Mooring }
 import ../src/motion { Motion, Vector, within_half_turn }
 import ../src/sail { Hold, Sail, Trim }
-import ../src/samples { carried, in_a_tide, under_way }
 import ../src/turns { Side }
+import ./helpers/samples {
+  barge, breeze, calm, carried, design, energy, in_a_tide, lowered, open_sea, sheeted, under_way,
+}
 
 type Degrees = Int where 0 <= it <= 359
 type Percent = Int where 0 <= it <= 100
@@ -53,8 +55,6 @@ fn Leg.controls(self) -> Controls {
   Controls { rudder: F64(@rudder), trims: @settings.map(it => it.trim()), foredeck: @foredeck }
 }
 
-const design = Design { hull: samples.hull(), sails: samples.sails() }
-
 // A pool that's small enough for a short voyage to find both the bank and the buoy.
 const pool = Harbor {
   chart: Chart {
@@ -92,8 +92,6 @@ test "in any weather, the log agrees with the report" (legs: [Leg; 4]) {
     expect boat.log().all(entry => entry.event != :caught_mooring or entry.speed_over_ground < 0.5)
   }
 }
-
-const open_sea = Harbor { chart: samples.deep_water(), mooring: samples.mooring() }
 
 // In tenths of a meter a second, so the tide runs at up to 19 knots.
 type Drift = Int where -70 <= it <= 70
@@ -194,7 +192,7 @@ type FrameRate = Int where 1 <= it <= 1000
 test "at any frame rates, her clock and her place are within a step of the game's time" (
   rates: [FrameRate; 3],
 ) {
-  (breeze, controls) = (Conditions { wind_speed: 6.0 }, samples.sheeted(45.0))
+  controls = sheeted(45.0)
   var framed = Boat.new(design, open_sea, under_way(90.0, 2.0)), whole = copy framed, total = 0.0
   for rate in rates {
     for _ in 0..min(5 * rate, 999) {
@@ -244,21 +242,21 @@ test "however brief an order, and at any frame rate, the crew obeys it in that s
   is_cut_into_frames = each(false, true)
   var boat = Boat.new(design, open_sea, Motion { ..under_way(0.0, 0.0), position: vec2(0.0, 26.0) })
   for order in orders {
-    controls = Controls { ..samples.lowered(), foredeck: order.foredeck }
+    controls = Controls { ..lowered, foredeck: order.foredeck }
     frames = if is_cut_into_frames { max(order.lasts, 1) } else { 1 }
     for _ in 0..frames {
-      _ = boat.advance(Conditions {}, controls, F64(order.lasts / frames) / 1000.0)
+      _ = boat.advance(calm, controls, F64(order.lasts / frames) / 1000.0)
     }
   }
 
-  _ = boat.advance(Conditions {}, samples.lowered(), 0.02)
+  _ = boat.advance(calm, lowered, 0.02)
   expect boat.log().map(it => (it.time, it.event)) == obeyed(orders)
 }
 
 test "in a flat calm, no work at the sheets or the tiller gets her moving" (legs: List<Leg>) {
   var boat = Boat.new(design, open_sea, under_way(30.0, 0.0))
   for leg in legs {
-    expect boat.advance(Conditions {}, leg.controls(), 0.1).motion == under_way(30.0, 0.0)
+    expect boat.advance(calm, leg.controls(), 0.1).motion == under_way(30.0, 0.0)
   }
 }
 
@@ -270,8 +268,8 @@ test "sailing in circles logs a tack and a gybe for each, in turn" {
     if swung.abs() >= 3.0 * 360.0 { break }
     sheet = within_half_turn(heading).abs() / 2.0
       - if within_half_turn(heading).abs() > 20.0 { 10.0 } else { 0.0 }
-    controls = Controls { ..samples.sheeted(sheet), rudder }
-    now = boat.advance(Conditions { wind_speed: 6.0 }, controls, 0.2).motion.heading
+    controls = Controls { ..sheeted(sheet), rudder }
+    now = boat.advance(breeze, controls, 0.2).motion.heading
     (swung, heading) = (swung + within_half_turn(now - heading), now)
   }
 
@@ -288,11 +286,10 @@ type OffBowOrAhead = Int where 0 <= it <= 164
 // Returns the tacks and gybes of a boat that's too heavy to swing, in a wind that comes from each
 // of some angles off her bow for a step.
 fn turns_as_the_wind_goes(angles: [F64], heading: F64, current: Vector) -> List<Event> {
-  barge = Design { ..design, hull: Hull { ..design.hull, mass: 1e7 } }
   var boat = Boat.new(barge, open_sea, carried(under_way(heading, 2.0), current))
   for angle in angles {
     wind = Conditions { wind_from: heading + angle, wind_speed: 6.0 }
-    _ = boat.advance(in_a_tide(wind, current), samples.sheeted(45.0), 0.005)
+    _ = boat.advance(in_a_tide(wind, current), sheeted(45.0), 0.005)
   }
 
   boat.log().map(entry => entry.event).filter(event => event is :tacked(_) | :gybed(_))
@@ -380,11 +377,6 @@ fn any_design(edit rng: random.Rng) -> Design {
   Design { hull, sails }
 }
 
-fn energy(hull: Hull, motion: Motion, current: Vector) -> F64 {
-  (speed, turn) = ((motion.velocity - current).length(), motion.turn_rate.to_radians())
-  0.5 * (hull.mass * speed.powi(2) + hull.inertia() * turn.powi(2))
-}
-
 // The air moves with the water, so there's nothing to drive her.
 test "whatever her tables and trim, no step that she takes in still air adds to her energy" (
   seed: u32,
@@ -397,13 +389,9 @@ test "whatever her tables and trim, no step that she takes in still air adds to 
     drawn = any_design(edit rng)
     start = Motion { ..under_way(0.0, any_size(edit rng, 0.001, 10.0)), turn_rate: F64(turn_rate) }
     var boat = Boat.new(drawn, open_sea, carried(start, current))
-    var before = energy(drawn.hull, start, vec2(0.0, 0.0))
+    var before = energy(drawn.hull, start)
     for _ in 0..10 {
-      report = boat.advance(
-        in_a_tide(Conditions {}, current),
-        leg.controls(),
-        0.005,
-      ) catch :runaway {
+      report = boat.advance(in_a_tide(calm, current), leg.controls(), 0.005) catch :runaway {
         break
       }
 
@@ -459,7 +447,7 @@ test "however she moves, she grounds just when some part of her keel would touch
     start = Motion { position, heading: F64(heading), velocity, turn_rate: F64(turn_rate) }
     chart = reef(rocks_ahead.map(ahead => position + start.on_chart(vec2(0.0, ahead))), edit rng)
     var in_deep_water = Boat.new(design, open_sea, start)
-    next = in_deep_water.advance(Conditions {}, samples.lowered(), 0.005).motion
+    next = in_deep_water.advance(calm, lowered, 0.005).motion
 
     // The tide just floats her at both ends of the step, so it's the way between that decides.
     tide_height =
@@ -467,7 +455,7 @@ test "however she moves, she grounds just when some part of her keel would touch
     least = sounded_on_the_way(chart, start, next, tide_height)
 
     var boat = Boat.new(design, Harbor { ..open_sea, chart }, start)
-    report = boat.advance(Conditions { tide_height }, samples.lowered(), 0.005)
+    report = boat.advance(Conditions { tide_height }, lowered, 0.005)
     expect if report.is_aground { least < 0.02 } else { least > -0.01 and report.motion == next }
     expect sounded_on_the_way(chart, start, report.motion, tide_height) > -0.01
 

@@ -136,17 +136,17 @@ static void test_the_tide_sets_her_on_the_ledge(void) {
 }
 
 static void test_only_a_slow_boat_catches_the_mooring(void) {
-  sloop_Controls reaching = idle;
-  reaching.foredeck = sloop_Foredeck_pick_up;
+  sloop_Controls picking_up = idle;
+  picking_up.foredeck = sloop_Foredeck_pick_up;
   sloop_Boat slow = launch((sloop_Motion){.position = {0, 52}, .velocity = {0, 0.45}});
   sloop_Boat fast = launch((sloop_Motion){.position = {0, 52}, .velocity = {0, 1}});
 
-  EXPECT(advance(&slow, calm, reaching, 30).is_moored);
+  EXPECT(advance(&slow, calm, picking_up, 30).is_moored);
   sloop_NothingOrProblem called = sloop_Boat_call_shot(&slow);
   EXPECT(called.kind == sloop_NothingOrProblem_failed);
   EXPECT(says(called.failed, "she can't shoot for the mooring while she's moored or aground"));
 
-  EXPECT(!advance(&fast, calm, reaching, 30).is_moored);
+  EXPECT(!advance(&fast, calm, picking_up, 30).is_moored);
   sloop_EntrySlice log = sloop_Boat_log(&fast);
   EXPECT(log.size == 1 && log.data[0].event.kind == sloop_Event_missed_mooring);
 
@@ -161,13 +161,13 @@ static void test_a_shot_can_be_tried_again(void) {
   EXPECT(tried.kind == sloop_NothingOrProblem_failed);
   EXPECT(says(tried.failed, "there's no shot to try again, since none has been called"));
 
-  sloop_Controls reaching = idle;
-  reaching.foredeck = sloop_Foredeck_pick_up;
+  sloop_Controls picking_up = idle;
+  picking_up.foredeck = sloop_Foredeck_pick_up;
   EXPECT(sloop_Boat_call_shot(&boat).kind == sloop_NothingOrProblem_ok);
-  EXPECT(advance(&boat, calm, reaching, 30).is_moored);
+  EXPECT(advance(&boat, calm, picking_up, 30).is_moored);
 
   EXPECT(sloop_Boat_try_again(&boat).kind == sloop_NothingOrProblem_ok);
-  sloop_Report report = advance(&boat, calm, reaching, 0);
+  sloop_Report report = advance(&boat, calm, picking_up, 0);
   EXPECT(report.time == 30 && report.is_shooting && !report.is_moored);
   EXPECT(memcmp(&report.motion, &start, sizeof start) == 0);
   EXPECT(sloop_Boat_log(&boat).size == 1 && sloop_Boat_shots(&boat).size == 1);
