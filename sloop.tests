@@ -1,37 +1,17 @@
+// Coasting and drifting
+
 import vectors { vec2 }
 
 import ./src/hull { ResistanceRow }
 import ./src/motion { within_half_turn }
 import ./src/sail { Hold, Trim }
+import ./tests/helpers/boats {
+  bound_for, events, expect_log, launch, launch_hull, launch_over, motion_of, report_in, steer,
+}
 import ./tests/helpers/samples {
   breeze, breeze_from, calm, carried, casting_off, cove, design, energy, flat, in_a_tide, lowered,
   open_sea, picking_up, sample_mooring, sheeted, sheets_free, sleek_hull, under_way,
 }
-
-fn launch_hull(hull: Hull, start: Motion) -> Boat {
-  Boat.new(Design { hull, sails: samples.sails() }, open_sea, start)
-}
-
-fn launch(start: Motion) -> Boat { launch_hull(samples.hull(), start) }
-
-// Holds a course for some seconds, as a helmsman would.
-fn Boat.steer(
-  edit self,
-  course: F64,
-  conditions: Conditions,
-  controls: Controls,
-  seconds: Int,
-) -> Report {
-  for _ in 0..seconds * 10 {
-    error = within_half_turn(course - @motion.heading)
-    rudder = (3.0 * error - 2.0 * @motion.turn_rate).clamp(-35.0, 35.0)
-    _ = @advance(conditions, Controls { ..controls, rudder }, 0.1)
-  }
-
-  @report(conditions)
-}
-
-// Coasting and drifting
 
 test "she coasts as the equation for a drag in proportion to speed says" {
   resistance = [
@@ -136,9 +116,9 @@ test "a current steers a boat that's stopped over the ground" {
 test "working the tiller only ever slows her" (rudders: List<Rudder>) {
   var boat = launch(under_way(0.0, each(-1.0, 0.1, 3.0)))
   for rudder in rudders {
-    before = energy(boat.hull, boat.motion)
+    before = energy(design.hull, motion_of(boat))
     report = boat.advance(calm, Controls { ..lowered, rudder }, 0.5)
-    expect energy(boat.hull, report.motion) < before
+    expect energy(design.hull, report.motion) < before
   }
 }
 
@@ -158,8 +138,6 @@ fn Setting.trim(self) -> Trim {
   Trim { sheet: F64(@sheet) * 0.9, hoist: F64(@hoist) / 100.0, hold: @hold }
 }
 
-fn Boat.energy_in(self, current: Vector) -> F64 { energy(@hull, carried(@motion, -current)) }
-
 // The air moves with the water, so there's nothing to drive her.
 test "in any tide and under any sail, every step at the tiller takes energy from her" (
   tide: Tide,
@@ -169,13 +147,14 @@ test "in any tide and under any sail, every step at the tiller takes energy from
 ) {
   (mass, speed) = (each(600.0, 3600.0), each(0.1, 3.0))
   start = Motion { ..under_way(F64(course), speed), heading: F64(heading), turn_rate: 5.0 }
-  var boat = launch_hull(Hull { ..samples.hull(), mass }, carried(start, tide.current()))
+  hull = Hull { ..samples.hull(), mass }
+  var boat = launch_hull(hull, carried(start, tide.current()))
   for (rudder, settings) in strokes {
     controls = Controls { rudder, trims: settings.map(it => it.trim()) }
     for _ in 0..50 {
-      before = boat.energy_in(tide.current())
+      before = energy(hull, motion_of(boat), tide.current())
       _ = boat.advance(in_a_tide(calm, tide.current()), controls, 0.005)
-      expect boat.energy_in(tide.current()) < before
+      expect energy(hull, motion_of(boat), tide.current()) < before
     }
   }
 }
@@ -194,19 +173,20 @@ test "sculling to any rhythm never takes her faster than she began" {
 test "a hull that's too light for her rudder runs away before the tiller can drive her" {
   var boat = launch_hull(Hull { ..samples.hull(), mass: 50.0 }, under_way(0.0, 12.0))
   expect boat.advance(calm, Controls { ..lowered, rudder: 30.0 }, 0.005) fails :runaway
-  expect boat.motion == under_way(0.0, 12.0)
+  expect motion_of(boat) == under_way(0.0, 12.0)
 }
 
 fn expect_no_gain_at_the_tiller(mass: F64, speed: F64, rudders: [Rudder; 4]) {
-  var boat = launch_hull(Hull { ..sleek_hull(), mass }, under_way(0.0, speed))
+  hull = Hull { ..sleek_hull(), mass }
+  var boat = launch_hull(hull, under_way(0.0, speed))
   for step in 0..20 {
-    before = energy(boat.hull, boat.motion)
+    before = energy(hull, motion_of(boat))
     _ = boat.advance(
       calm,
       Controls { ..lowered, rudder: rudders[step % 4] },
       0.005,
     ) catch :runaway {}
-    expect energy(boat.hull, boat.motion) <= before
+    expect energy(hull, motion_of(boat)) <= before
   }
 }
 
@@ -228,7 +208,7 @@ test "with no keel to stop her, a boom that's held out doesn't spin her up in a 
   var boat = launch_hull(hull, Motion { ..under_way(0.0, 0.0), turn_rate: 10.0 })
   trims = [Trim { sheet: 90.0, hold: :to_port }, Trim { sheet: 0.0, hoist: 0.0 }]
   _ = boat.advance(calm, Controls { trims }, 60.0) catch :runaway {}
-  expect boat.motion.turn_rate <= 10.0
+  expect motion_of(boat).turn_rate <= 10.0
 }
 
 test "a hull that's too light for her windage runs away before the air can fling her" {
@@ -236,7 +216,7 @@ test "a hull that's too light for her windage runs away before the air can fling
   hull = Hull { ..samples.hull(), mass: 50.0, windage_area: 1e4 }
   var boat = launch_hull(hull, under_way(0.0, speed))
   expect boat.advance(conditions, lowered, 1.0) fails :runaway
-  expect boat.motion == under_way(0.0, speed)
+  expect motion_of(boat) == under_way(0.0, speed)
 }
 
 test "a hull that's too light for her sail runs away before the wind can fling her" {
@@ -308,7 +288,7 @@ test "neither the sloop nor a real dinghy runs away, at 40 knots in any directio
 test "she sails on every point of sail, fastest on a reach" {
   speeds = [(50.0, 15.0), (90.0, 45.0), (180.0, 85.0)].map(((course, sheet)) => {
     var boat = launch(under_way(course, 1.0))
-    report = boat.steer(course, breeze, sheeted(sheet), 120)
+    report = steer(edit boat, course, breeze, sheeted(sheet), 120)
     expect within_half_turn(report.motion.heading - course).abs() < 5.0
     expect boat.sails().all(sail => sail.flapping == 0.0)
     report.headway
@@ -320,11 +300,11 @@ test "she sails on every point of sail, fastest on a reach" {
 test "she can't sail into the wind" {
   var boat = launch(under_way(0.0, 2.0))
   controls = sheeted(each(0.0, 15.0, 90.0))
-  expect boat.steer(0.0, breeze, controls, 10).headway < 1.5
+  expect steer(edit boat, 0.0, breeze, controls, 10).headway < 1.5
   expect boat.sails().all(sail => sail.flapping > 0.9)
 
   // She carries her way for about four lengths, and then gathers sternway.
-  stopped = boat.steer(0.0, breeze, controls, 40)
+  stopped = steer(edit boat, 0.0, breeze, controls, 40)
   expect stopped.headway < 0.0 and 25.0 < stopped.motion.position.y < 40.0
 }
 
@@ -349,13 +329,14 @@ test "steered into any wind over the water, she soon stops and is blown back" (
   wind = in_a_tide(breeze_from(F64(wind_from)), tide.current())
   var boat = launch(carried(under_way(F64(wind_from), 1.0), tide.current())), before = 1.0
   while before > 0.0 {
-    report = boat.steer(F64(wind_from), wind, sheeted(F64(sheet) * 0.9), 1)
+    report = steer(edit boat, F64(wind_from), wind, sheeted(F64(sheet) * 0.9), 1)
     expect report.headway < before - 0.01
     before = report.headway
   }
 
-  made_good = boat.motion.position - tide.current() * boat.time.float_seconds()
-  expect made_good.length() < 15.0 and boat.report(wind).is_in_irons
+  stopped = report_in(boat, wind)
+  made_good = stopped.motion.position - tide.current() * stopped.time
+  expect made_good.length() < 15.0 and stopped.is_in_irons
 }
 
 test "the mainsail alone turns her toward the wind, and the jib alone away from it" {
@@ -376,19 +357,17 @@ test "a backed jib pushes her bow off when she's stopped head to wind" {
 
 // Turning through the wind
 
-fn Boat.events(self) -> List<Event> { @log().map(entry => entry.event) }
-
 test "with way on she tacks, and it's logged once" {
   var boat = launch(under_way(50.0, 2.3))
-  report = boat.steer(310.0, breeze, sheeted(15.0), 60)
-  expect report.headway > 2.0 and boat.events() == [:tacked(:starboard)]
+  report = steer(edit boat, 310.0, breeze, sheeted(15.0), 60)
+  expect report.headway > 2.0 and events(boat) == [:tacked(:starboard)]
   expect 8.0 < boat.log()[0].time < 20.0 and boat.log()[0].speed_over_ground < 1.3
 }
 
 test "a timid tack leaves her in irons, and a backed jib gets her out on either side" {
   var boat = launch(under_way(50.0, 2.0))
-  report = boat.steer(0.0, breeze, sheeted(15.0), 50)
-  expect report.is_in_irons and boat.events() == []
+  report = steer(edit boat, 0.0, breeze, sheeted(15.0), 50)
+  expect report.is_in_irons and events(boat) == []
 
   (hold, course, expected) = each<(Hold, F64, Event)>(
     (:to_port, 70.0, :failed_tack(:port)),
@@ -400,42 +379,42 @@ test "a timid tack leaves her in irons, and a backed jib gets her out on either 
     Controls { trims: [Trim { sheet: 90.0 }, Trim { sheet: 35.0, hold }] },
     15.0,
   )
-  expect not boat.steer(course, breeze, sheeted(30.0), 60).is_in_irons
-  expect boat.events() == [expected]
+  expect not steer(edit boat, course, breeze, sheeted(30.0), 60).is_in_irons
+  expect events(boat) == [expected]
 }
 
 test "a wind that crosses her bow ten times in stays makes one tack" {
   var boat = launch(under_way(50.0, 2.5)), crossings = 0, was_to_port = true
-  _ = boat.steer(0.0, breeze, sheeted(15.0), 8)
+  _ = steer(edit boat, 0.0, breeze, sheeted(15.0), 8)
   for i in 0..10 {
     shifted = Conditions { ..breeze, wind_from: if i % 2 == 0 { 25.0 } else { -15.0 } }
-    _ = boat.steer(0.0, shifted, sheeted(15.0), 1)
+    _ = steer(edit boat, 0.0, shifted, sheeted(15.0), 1)
     is_to_port = boat.sails()[0].wind_angle < 0.0
     if is_to_port != was_to_port { crossings += 1 }
     was_to_port = is_to_port
   }
 
-  _ = boat.steer(300.0, breeze, sheeted(20.0), 90)
-  expect crossings == 10 and boat.events() == [:tacked(:starboard)]
+  _ = steer(edit boat, 300.0, breeze, sheeted(20.0), 90)
+  expect crossings == 10 and events(boat) == [:tacked(:starboard)]
 }
 
 test "the boom stays put by the lee, and crosses when the gybe is logged" {
   var boat = launch(under_way(160.0, 2.0))
   for course in [188.0, 172.0, 188.0] {
-    _ = boat.steer(course, breeze, sheeted(80.0), 20)
-    expect boat.sails()[0].boom_angle == 80.0 and boat.events() == []
+    _ = steer(edit boat, course, breeze, sheeted(80.0), 20)
+    expect boat.sails()[0].boom_angle == 80.0 and events(boat) == []
   }
 
   for course in [210.0, 172.0] {
-    _ = boat.steer(course, breeze, sheeted(80.0), 20)
-    expect boat.sails()[0].boom_angle == -80.0 and boat.events() == [:gybed(:starboard)]
+    _ = steer(edit boat, course, breeze, sheeted(80.0), 20)
+    expect boat.sails()[0].boom_angle == -80.0 and events(boat) == [:gybed(:starboard)]
   }
 }
 
 test "a turn in a flat calm isn't a turn through the wind" {
   var boat = launch(under_way(50.0, 3.0))
-  expect boat.steer(300.0, calm, lowered, 60).motion.heading.is_near(300.0, 5.0)
-  expect boat.events() == []
+  expect steer(edit boat, 300.0, calm, lowered, 60).motion.heading.is_near(300.0, 5.0)
+  expect events(boat) == []
 }
 
 test "a wind shift is a turn in 0.1 m/s of wind over the water, and not in less" {
@@ -445,7 +424,7 @@ test "a wind shift is a turn in 0.1 m/s of wind over the water, and not in less"
     _ = boat.advance(in_a_tide(Conditions { wind_from, wind_speed }, current), lowered, 0.1)
   }
 
-  expect boat.events() == if wind_speed > 0.1 { [:tacked(:starboard)] } else { [] }
+  expect events(boat) == if wind_speed > 0.1 { [:tacked(:starboard)] } else { [] }
 }
 
 // Wind shifts
@@ -481,10 +460,10 @@ test "across a calm the name goes by the wind's two angles, however she swung" {
   _ = boat.advance(breeze, lowered, 0.1)
 
   // Her bow swings through north, where the wind was and will be.
-  _ = boat.steer(0.0, calm, lowered, 20)
-  _ = boat.steer(270.0, calm, lowered, 40)
+  _ = steer(edit boat, 0.0, calm, lowered, 20)
+  _ = steer(edit boat, 270.0, calm, lowered, 40)
   _ = boat.advance(breeze, lowered, 0.1)
-  expect boat.events() == [:gybed(:starboard)]
+  expect events(boat) == [:gybed(:starboard)]
 }
 
 test "a wind that jumps forward from by the lee makes a gybe" {
@@ -493,23 +472,17 @@ test "a wind that jumps forward from by the lee makes a gybe" {
 
 // Pinching
 
-// Expects exactly these entries, each within half a second of its time.
-fn Boat.expect_log(self, expected: [(Event, F64)]) {
-  expect @events() == expected.map(((event, _)) => event)
-  for i, (_, time) in expected { expect @log()[i].time.is_near(time, 0.5) }
-}
-
 fn pinched_onto_starboard() -> Boat {
   var boat = launch(under_way(45.0, 2.0))
-  _ = boat.steer(45.0, breeze, sheeted(8.0), 20)
-  _ = boat.steer(330.0, breeze, sheeted(8.0), 90)
+  _ = steer(edit boat, 45.0, breeze, sheeted(8.0), 20)
+  _ = steer(edit boat, 330.0, breeze, sheeted(8.0), 90)
   boat
 }
 
 test "a student who pinches has each tack logged" {
   var boat = pinched_onto_starboard()
-  for course in [30.0, 330.0, 30.0] { _ = boat.steer(course, breeze, sheeted(8.0), 90) }
-  boat.expect_log([
+  for course in [30.0, 330.0, 30.0] { _ = steer(edit boat, course, breeze, sheeted(8.0), 90) }
+  expect_log(boat, [
     (:tacked(:starboard), 43.3),
     (:tacked(:port), 134.9),
     (:tacked(:starboard), 225.0),
@@ -519,33 +492,33 @@ test "a student who pinches has each tack logged" {
 
 test "bearing away after a pinched tack adds nothing" {
   var boat = pinched_onto_starboard()
-  _ = boat.steer(300.0, breeze, sheeted(15.0), 60)
-  boat.expect_log([(:tacked(:starboard), 43.3)])
+  _ = steer(edit boat, 300.0, breeze, sheeted(15.0), 60)
+  expect_log(boat, [(:tacked(:starboard), 43.3)])
 }
 
 test "the first tack that she sails on can be a pinched one" {
   var boat = launch(under_way(30.0, 1.4))
-  _ = boat.steer(30.0, breeze, sheeted(8.0), 60)
-  _ = boat.steer(300.0, breeze, sheeted(15.0), 90)
-  boat.expect_log([(:tacked(:starboard), 74.0)])
+  _ = steer(edit boat, 30.0, breeze, sheeted(8.0), 60)
+  _ = steer(edit boat, 300.0, breeze, sheeted(15.0), 90)
+  expect_log(boat, [(:tacked(:starboard), 74.0)])
 }
 
 test "coasting past the wind with her sheets free isn't a tack" {
   var boat = launch(under_way(50.0, 2.5))
-  _ = boat.steer(50.0, breeze, sheeted(15.0), 1)
-  report = boat.steer(333.0, breeze, sheets_free, 32)
+  _ = steer(edit boat, 50.0, breeze, sheeted(15.0), 1)
+  report = steer(edit boat, 333.0, breeze, sheets_free, 32)
   expect report.headway > 0.0 and 329.0 < report.motion.heading < 340.0
-  expect boat.events() == []
+  expect events(boat) == []
 }
 
 test "a moment of calm, or with no sail up, starts the 15 seconds again" {
   (conditions, controls) = each((calm, sheeted(8.0)), (breeze, lowered))
   var boat = launch(under_way(45.0, 2.0))
-  _ = boat.steer(45.0, breeze, sheeted(8.0), 20)
-  _ = boat.steer(330.0, breeze, sheeted(8.0), 20)
+  _ = steer(edit boat, 45.0, breeze, sheeted(8.0), 20)
+  _ = steer(edit boat, 330.0, breeze, sheeted(8.0), 20)
   _ = boat.advance(conditions, controls, 0.005)
-  _ = boat.steer(330.0, breeze, sheeted(8.0), 30)
-  boat.expect_log([(:tacked(:starboard), 55.0)])
+  _ = steer(edit boat, 330.0, breeze, sheeted(8.0), 30)
+  expect_log(boat, [(:tacked(:starboard), 55.0)])
 }
 
 test "aground with her sails drawing and the tide running past, she isn't pinching" {
@@ -563,7 +536,7 @@ test "aground with her sails drawing and the tide running past, she isn't pinchi
 
   report = boat.advance(ebb, sheeted(8.0), 20.0)
   expect report.headway > 0.0 and boat.sails().all(sail => sail.force.y > 0.0)
-  expect boat.events() == [:ran_aground]
+  expect events(boat) == [:ran_aground]
 }
 
 // Sailing in a tide
@@ -573,11 +546,11 @@ fn every_turn_in(current: Vector) -> Boat {
   conditions = in_a_tide(breeze, current)
   var boat = launch(carried(under_way(50.0, 2.3), current))
   for (course, sheet, seconds) in [(310.0, 15.0, 40), (30.0, 8.0, 50), (10.0, 15.0, 10)] {
-    _ = boat.steer(course, conditions, sheeted(sheet), seconds)
+    _ = steer(edit boat, course, conditions, sheeted(sheet), seconds)
   }
 
   for (course, sheet) in [(70.0, 30.0), (160.0, 80.0), (220.0, 80.0)] {
-    _ = boat.steer(course, conditions, sheeted(sheet), 30)
+    _ = steer(edit boat, course, conditions, sheeted(sheet), 30)
   }
 
   boat
@@ -586,9 +559,9 @@ fn every_turn_in(current: Vector) -> Boat {
 test "in a tide, each turn is logged when it would be in still water" {
   current = each(vec2(3.0, 0.0), vec2(-3.0, 0.0), vec2(0.0, 3.0), vec2(0.5, -6.0))
   (still, swept) = (every_turn_in(vec2(0.0, 0.0)), every_turn_in(current))
-  expect still.events()
+  expect events(still)
     == [:tacked(:starboard), :tacked(:port), :failed_tack(:port), :gybed(:starboard)]
-  expect swept.events() == still.events()
+  expect events(swept) == events(still)
   for i, entry in still.log() {
     expect swept.log()[i].time.is_near(entry.time, 0.006)
     expect (swept.log()[i].position - entry.position - current * entry.time).length() < 0.05
@@ -598,16 +571,16 @@ test "in a tide, each turn is logged when it would be in still water" {
 test "in still air, the tide makes a wind that she can sail and tack in" {
   flood = Conditions { current_toward: 0.0, current_speed: 5.0 }
   var boat = launch(carried(under_way(50.0, 2.0), vec2(0.0, 5.0)))
-  expect boat.steer(50.0, flood, sheeted(15.0), 60).headway > 1.7
-  expect boat.steer(310.0, flood, sheeted(15.0), 60).headway > 1.7
-  expect boat.events() == [:tacked(:starboard)]
+  expect steer(edit boat, 50.0, flood, sheeted(15.0), 60).headway > 1.7
+  expect steer(edit boat, 310.0, flood, sheeted(15.0), 60).headway > 1.7
+  expect events(boat) == [:tacked(:starboard)]
 }
 
 test "a wind that only keeps up with the tide is a calm, and no turn is logged" {
   var boat = launch(carried(under_way(50.0, 3.0), vec2(0.0, -2.0)))
   ebb = Conditions { wind_speed: 2.0, current_toward: 180.0, current_speed: 2.0 }
-  expect boat.steer(300.0, ebb, lowered, 60).motion.heading.is_near(300.0, 5.0)
-  expect boat.events() == []
+  expect steer(edit boat, 300.0, ebb, lowered, 60).motion.heading.is_near(300.0, 5.0)
+  expect events(boat) == []
 }
 
 test "she's in irons by her way through the water, whichever way the tide takes her" {
@@ -629,32 +602,28 @@ test "stopped with the wind 20 degrees or more off her bow, she isn't in irons" 
 const beach = Chart { southwest: vec2(0.0, 0.0), spacing: 50.0, columns: 1, depths: [4.0, -1.0] }
 const onshore = Conditions { wind_from: 180.0, wind_speed: 6.0 }
 
-fn launch_over(chart: Chart, start: Motion) -> Boat {
-  Boat.new(design, Harbor { ..open_sea, chart }, start)
-}
-
 fn beached() -> Boat {
   var boat = launch_over(beach, under_way(0.0, 2.0))
-  _ = boat.steer(0.0, onshore, sheeted(80.0), 60)
+  _ = steer(edit boat, 0.0, onshore, sheeted(80.0), 60)
   boat
 }
 
 test "she stops where her bow finds the bottom, and it's logged once" {
   boat = beached()
-  report = boat.report(onshore)
+  report = report_in(boat, onshore)
   expect report.is_aground and report.speed_over_ground < 0.01 and 0.0 <= report.clearance < 0.01
   expect report.motion.position.y.is_near(26.0 - 3.8, 0.05)
-  expect boat.events() == [:ran_aground] and boat.log()[0].speed_over_ground > 1.5
+  expect events(boat) == [:ran_aground] and boat.log()[0].speed_over_ground > 1.5
 }
 
 test "an offshore wind blows her off, unless the tide has dropped" {
   var boat = beached()
-  stuck = boat.motion.position
+  stuck = motion_of(boat).position
   report = boat.advance(Conditions { ..breeze, tide_height: -0.2 }, lowered, 60.0)
   expect report.is_aground and report.motion.position == stuck and report.clearance < -0.19
 
   expect not boat.advance(breeze, lowered, 20.0).is_aground
-  expect boat.motion.position.y < stuck.y - 1.0 and boat.events() == [:ran_aground, :floated_off]
+  expect motion_of(boat).position.y < stuck.y - 1.0 and events(boat) == [:ran_aground, :floated_off]
 }
 
 test "bumping up the beach on a rising tide is one grounding" {
@@ -663,7 +632,7 @@ test "bumping up the beach on a rising tide is one grounding" {
     _ = boat.advance(Conditions { ..onshore, tide_height: F64(second) * 0.001 }, sheeted(80.0), 1.0)
   }
 
-  expect boat.motion.position.y > 23.0 and boat.events() == [:ran_aground]
+  expect motion_of(boat).position.y > 23.0 and events(boat) == [:ran_aground]
 }
 
 test "aground head to wind she isn't in irons, until she floats off" {
@@ -685,7 +654,7 @@ test "a rising tide floats her off when there's 10 cm under her keel" {
     expect not boat.advance(Conditions { tide_height }, lowered, 1.0).is_aground
   }
 
-  boat.expect_log([(:ran_aground, 0.0), (:floated_off, 3.0)])
+  expect_log(boat, [(:ran_aground, 0.0), (:floated_off, 3.0)])
 }
 
 test "lifted off a flat with an inch to spare, she's afloat once she has sailed a length" {
@@ -694,8 +663,8 @@ test "lifted off a flat with an inch to spare, she's afloat once she has sailed 
   var boat = Boat.new(Design { ..design, hull }, harbor, under_way(0.0, 0.0))
   lifted = Conditions { ..onshore, tide_height: 0.425 }
   expect boat.advance(onshore, sheeted(80.0), 10.0).is_aground
-  expect not boat.steer(0.0, lifted, sheeted(80.0), 30).is_aground
-  expect boat.events() == [:ran_aground, :floated_off]
+  expect not steer(edit boat, 0.0, lifted, sheeted(80.0), 30).is_aground
+  expect events(boat) == [:ran_aground, :floated_off]
   expect boat.log()[1].position.length().is_near(hull.length, 0.02)
 }
 
@@ -727,14 +696,14 @@ test "the tide sets her sideways onto a rock" {
   var boat = launch_over(rock(10.0), drifting_east(vec2(-10.0, 1.0), 0.5))
   report = boat.advance(set_east(0.5), lowered, 40.0)
   expect report.is_aground and report.motion.position.x.is_near(-0.5, 0.02)
-  expect boat.events() == [:ran_aground]
+  expect events(boat) == [:ran_aground]
 }
 
 test "she drifts past a rock that her stern clears, or over one that the tide covers" {
   (y, tide_height) = each((4.5, 0.0), (1.0, 0.5))
   var boat = launch_over(rock(10.0), drifting_east(vec2(-10.0, y), 0.5))
   report = boat.advance(Conditions { ..set_east(0.5), tide_height }, lowered, 40.0)
-  expect report.motion.position.x.is_near(10.0, 0.02) and boat.events() == []
+  expect report.motion.position.x.is_near(10.0, 0.02) and events(boat) == []
 }
 
 // Her keel would hit only the top centimeter's width of this rock, and she moves 1.5 cm in a step.
@@ -750,7 +719,7 @@ test "striking a steep rock is one grounding" {
   position = vec2(-5.0 - F64(each(0..5)) * 0.003, 0.0)
   var boat = launch_over(rock(0.5), Motion { ..drifting_east(position, 3.0), heading })
   report = boat.advance(set_east(3.0), lowered, 3.0)
-  expect report.is_aground and boat.events() == [:ran_aground]
+  expect report.is_aground and events(boat) == [:ran_aground]
   expect boat.log()[0].speed_over_ground.is_near(3.0, 0.01)
 }
 
@@ -798,15 +767,15 @@ test "shooting into the wind, she falls short, catches the buoy or overruns it" 
   (speed, expected) =
     each<(F64, List<Event>)>((1.2, []), (1.9, [:caught_mooring]), (3.0, [:missed_mooring]))
   var boat = launch(under_way(0.0, speed))
-  _ = boat.steer(0.0, breeze, picking_up(sheets_free), 45)
-  expect boat.events() == expected
+  _ = steer(edit boat, 0.0, breeze, picking_up(sheets_free), 45)
+  expect events(boat) == expected
 }
 
 test "the speed that counts is over the ground, and not through the water" {
   start = Motion { ..under_way(0.0, 1.0), position: vec2(0.0, 23.0) }
   var drifting = launch(start)
   report = drifting.advance(Conditions { current_speed: 1.0 }, picking_up(sheets_free), 10.0)
-  expect report.headway.abs() < 0.1 and drifting.events() == [:missed_mooring]
+  expect report.headway.abs() < 0.1 and events(drifting) == [:missed_mooring]
 
   var stemming = launch(Motion { ..start, position: vec2(0.0, 25.0), velocity: vec2(0.0, 0.2) })
   foul_tide = Conditions { current_toward: 180.0, current_speed: 1.5 }
@@ -818,7 +787,7 @@ test "a crew that tries once, too fast, has missed when the buoy is past" {
   var boat = launch(Motion { ..under_way(0.0, 2.0), position: vec2(0.0, 25.0) })
   _ = boat.advance(calm, picking_up(sheets_free), 0.005)
   _ = boat.advance(calm, lowered, 5.0)
-  expect boat.events() == [:missed_mooring]
+  expect events(boat) == [:missed_mooring]
 }
 
 test "reach is from the bow" {
@@ -858,12 +827,11 @@ test "on the mooring she swings to the tide, and no turn is logged" {
     expect within_half_turn(report.motion.heading - current_toward).abs() > 160.0
   }
 
-  expect boat.events() == [:caught_mooring]
+  expect events(boat) == [:caught_mooring]
 }
 
 test "moored head to wind she isn't in irons, until she casts off" {
-  mooring = Mooring { ..sample_mooring, position: vec2(0.0, 5.0) }
-  var boat = Boat.new(design, Harbor { ..open_sea, mooring }, under_way(0.0, 0.0))
+  var boat = bound_for(0.0, 5.0, under_way(0.0, 0.0))
   held = boat.advance(breeze, picking_up(lowered), 60.0)
   expect held.is_moored and not held.is_in_irons
 
@@ -876,9 +844,9 @@ test "she casts off on either tack without a turn" {
   _ = boat.advance(breeze, picking_up(sheets_free), 120.0)
   trims = [Trim { sheet: 90.0 }, Trim { sheet: 35.0, hold: :to_starboard }]
   _ = boat.advance(breeze, Controls { trims, foredeck: :cast_off }, 30.0)
-  report = boat.steer(280.0, breeze, sheeted(40.0), 60)
+  report = steer(edit boat, 280.0, breeze, sheeted(40.0), 60)
   expect not report.is_moored and report.headway > 2.0
-  expect boat.events() == [:caught_mooring, :cast_off]
+  expect events(boat) == [:caught_mooring, :cast_off]
 }
 
 // The first of these frames is too short to fill a step.
@@ -901,21 +869,21 @@ fn launch_within_reach(start: Motion) -> Boat {
 test "being moored, even for one step, starts the 15 seconds of pinching again" {
   (seconds, turns) = each<(Int, List<Event>)>((10, []), (16, [:tacked(:starboard)]))
   var boat = launch_within_reach(under_way(30.0, 1.8))
-  _ = boat.steer(30.0, breeze, sheeted(8.0), 10)
+  _ = steer(edit boat, 30.0, breeze, sheeted(8.0), 10)
   for foredeck in [Foredeck.pick_up, :cast_off] {
     _ = boat.advance(breeze, Controls { ..sheeted(8.0), foredeck }, 0.005)
   }
 
-  _ = boat.steer(30.0, breeze, sheeted(8.0), seconds)
-  expect boat.steer(300.0, breeze, sheeted(15.0), 90).headway > 2.0
-  expect boat.events() == [:caught_mooring, :cast_off] + turns
+  _ = steer(edit boat, 30.0, breeze, sheeted(8.0), seconds)
+  expect steer(edit boat, 300.0, breeze, sheeted(15.0), 90).headway > 2.0
+  expect events(boat) == [:caught_mooring, :cast_off] + turns
 }
 
 test "a tack that ends in the step when she catches the buoy is logged first" {
   var boat = launch_within_reach(under_way(50.0, 2.0))
   _ = boat.advance(breeze, sheeted(15.0), 1.0)
   _ = boat.advance(breeze_from(100.0), picking_up(sheets_free), 0.005)
-  expect boat.events() == [:tacked(:starboard), :caught_mooring]
+  expect events(boat) == [:tacked(:starboard), :caught_mooring]
 }
 
 // Time
@@ -925,7 +893,7 @@ test "frames too short for a microsecond add up, and 0.3 s fills 60 steps" {
   expect boat.advance(calm, lowered, 0.3).time == 0.3
   for _ in 0..19_990 { expect boat.advance(calm, lowered, 0.25e-6).time == 0.3 }
   for _ in 0..10 { _ = boat.advance(calm, lowered, 0.25e-6) }
-  expect boat.report(calm).time == 0.305
+  expect report_in(boat, calm).time == 0.305
 }
 
 test "a call that takes no step still shows the sails as they're now trimmed" {

@@ -1,7 +1,7 @@
 // Returns the turns of a boat that has headway throughout.
-fn turns(wind_angles: [F64]) -> List<Event> { turns_in(wind_angles.map(moving)) }
+fn turns(wind_angles: [F64]) -> List<Event> { turns_seen(wind_angles.map(moving)) }
 
-fn turns_in(sightings: [Sighting]) -> List<Event> {
+fn turns_seen(sightings: [Sighting]) -> List<Event> {
   var watch = TurnWatch.new(), found = List<Event>()
   for sighting in sightings {
     if watch.observe(sighting) is some(turn) { found.push(turn) }
@@ -94,19 +94,19 @@ fn moving(wind_angle: F64) -> Sighting {
 
 test "in irons, no swing counts until she has headway again" {
   swings = [moving(45.0), stopped(0.0), stopped(-70.0), stopped(70.0), stopped(-70.0)]
-  expect turns_in(swings) == []
-  expect turns_in(swings + [moving(-70.0)]) == [:tacked(:port)]
-  expect turns_in(swings + [stopped(0.0), moving(70.0)]) == [:failed_tack(:starboard)]
+  expect turns_seen(swings) == []
+  expect turns_seen(swings + [moving(-70.0)]) == [:tacked(:port)]
+  expect turns_seen(swings + [stopped(0.0), moving(70.0)]) == [:failed_tack(:starboard)]
 }
 
 test "a gybe without headway is still a gybe, if her bow then wavers across the wind" {
   swings = [170.0, -160.0, -90.0, -10.0, 5.0, -10.0].map(stopped)
-  expect turns_in([moving(150.0)] + swings + [moving(-45.0)]) == [:gybed(:port)]
+  expect turns_seen([moving(150.0)] + swings + [moving(-45.0)]) == [:gybed(:port)]
 }
 
 test "a tack without headway is still a tack, if her stern then swings across the wind and back" {
   swings = [0.0, -90.0, -170.0, 160.0, -160.0].map(stopped)
-  expect turns_in([moving(45.0)] + swings + [moving(-150.0)]) == [:tacked(:port)]
+  expect turns_seen([moving(45.0)] + swings + [moving(-150.0)]) == [:tacked(:port)]
 }
 
 test "a wind that has been right round her since she last sailed counts both stern crossings" {

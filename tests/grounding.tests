@@ -3,22 +3,14 @@
 import random
 import vectors { vec2 }
 
-import ../sloop { Boat, Harbor }
+import ../sloop { Boat }
 import ../src/chart { Chart }
 import ../src/conditions { Conditions }
 import ../src/controls { Controls }
-import ../src/logbook { Event }
 import ../src/motion { Motion, Vector, direction }
 import ../src/sail { Hold, Trim }
-import ./helpers/samples {
-  breeze, calm, deep_water, design, flat, lowered, sample_mooring, sheeted, shoal, under_way,
-}
-
-fn launch_over(chart: Chart, start: Motion) -> Boat {
-  Boat.new(design, Harbor { chart, mooring: sample_mooring }, start)
-}
-
-fn events(boat: Boat) -> List<Event> { boat.log().map(entry => entry.event) }
+import ./helpers/boats { events, launch_over, logged }
+import ./helpers/samples { breeze, calm, deep_water, flat, lowered, sheeted, shoal, under_way }
 
 // Coming off
 
@@ -27,7 +19,7 @@ const jib_sheeted_in = Controls { trims: [Trim { sheet: 90.0 }, Trim { sheet: 15
 fn touching_by_the_stern() -> Boat {
   var boat = launch_over(shoal, Motion { ..under_way(90.0, 0.0), position: vec2(0.0, 19.8) })
   report = boat.advance(breeze, jib_sheeted_in, 2.765)
-  expect boat.log().map(entry => (entry.event, entry.time)) == [(:ran_aground, 2.765)]
+  expect logged(boat) == [(:ran_aground, 2.765)]
   expect report.motion == report.motion.stopped()
   boat
 }

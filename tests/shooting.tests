@@ -9,23 +9,13 @@ import ../src/conditions { Conditions }
 import ../src/controls { Controls }
 import ../src/hull { Hull }
 import ../src/logbook { Event }
-import ../src/mooring { Foredeck, Mooring }
+import ../src/mooring { Foredeck }
 import ../src/motion { Motion, Vector, direction }
 import ../src/shots { Fix, Shot, Verdict, rudder_to_round_up }
+import ./helpers/boats { bound_for, events, logged }
 import ./helpers/samples {
   breeze, breeze_from, calm, deep_water, design, picking_up, sample_mooring, sheeted, sheets_free,
   shoal, under_way,
-}
-
-// Returns a boat at the origin. The reach is 2 m, and the set speed is 0.5 m/s.
-fn bound_for(
-  x: F64,
-  y: F64,
-  start: Motion = under_way(0.0, 2.0),
-  chart: Chart = deep_water,
-) -> Boat {
-  mooring = Mooring { ..sample_mooring, position: vec2(x, y) }
-  Boat.new(design, Harbor { chart, mooring }, start)
 }
 
 // Calls a shot, and sails with the rudder amidships until it has ended.
@@ -45,8 +35,6 @@ fn expect_shot(shot: Shot, verdict: Verdict, end_time: F64, nearest: F64? = none
   expect (shot.verdict, shot.end_time) == (verdict, end_time)
   if nearest is some(distance) { expect shot.nearest.distance.is_near(distance, 0.01) }
 }
-
-fn logged(boat: Boat) -> List<(Event, F64)> { boat.log().map(entry => (entry.event, entry.time)) }
 
 // Verdicts
 
@@ -213,7 +201,7 @@ test "sailing in the step that ends a shot doesn't use up the excuse" {
   expect logged(boat) == []
 
   for wind in [breeze, abeam] { _ = boat.advance(wind, sheets_free, 0.1) }
-  expect boat.log().map(entry => entry.event) == [:failed_tack(:port)]
+  expect events(boat) == [:failed_tack(:port)]
 }
 
 // Forecasts
@@ -425,8 +413,6 @@ test "the time and the order that wait for the next step outlast trying again" {
   boat.try_again()
   expect boat.advance(calm, sheets_free, 0.002).is_moored
 }
-
-fn events(boat: Boat) -> List<Event> { boat.log().map(entry => entry.event) }
 
 const tacking = Controls { ..sheeted(15.0), rudder: -30.0 }
 

@@ -1,44 +1,27 @@
 // Her turns and her booms when she starts over, checked through the public calls alone.
 
 import random
-import vectors { vec2 }
 
-import ../sloop { Boat, Harbor }
+import ../sloop { Boat }
 import ../src/conditions { Conditions }
 import ../src/controls { Controls }
 import ../src/logbook { Event }
-import ../src/mooring { Mooring }
 import ../src/motion { Motion, direction, within_half_turn }
 import ../src/sail { Hold, Trim }
+import ./helpers/boats { booms, bound_for, buoy_at, events, logged, motion_of, sail_on }
 import ./helpers/samples {
-  barge, breeze_from, calm, casting_off, deep_water, design, in_a_tide, lowered, picking_up,
-  sample_mooring, sheets_free, under_way,
+  barge, breeze_from, calm, casting_off, in_a_tide, lowered, picking_up, under_way,
 }
-
-fn buoy_at(y: F64) -> Harbor {
-  mooring = Mooring { ..sample_mooring, position: vec2(0.0, y) }
-  Harbor { chart: deep_water, mooring }
-}
-
-fn launch(heading: F64) -> Boat { Boat.new(design, buoy_at(45.0), under_way(heading, 2.0)) }
-
-fn sail(edit boat: Boat, conditions: Conditions, seconds: F64, rudder: F64 = 0.0) {
-  _ = boat.advance(conditions, Controls { ..sheets_free, rudder }, seconds)
-}
-
-fn logged(boat: Boat) -> List<(Event, F64)> { boat.log().map(entry => (entry.event, entry.time)) }
-
-fn booms(boat: Boat) -> List<F64> { boat.sails().map(state => state.boom_angle) }
 
 // Trying again
 
 // At the call her bow has wavered just past the wind, and she then falls back onto port.
 fn called_in_stays() -> Boat {
-  var boat = launch(45.0)
-  sail(edit boat, breeze_from(0.0), 11.0, rudder: -20.0)
-  sail(edit boat, breeze_from(0.0), 1.5, rudder: 30.0)
+  var boat = bound_for(0.0, 45.0, under_way(45.0, 2.0))
+  sail_on(edit boat, breeze_from(0.0), 11.0, rudder: -20.0)
+  sail_on(edit boat, breeze_from(0.0), 1.5, rudder: 30.0)
   boat.call_shot()
-  sail(edit boat, breeze_from(0.0), 17.5, rudder: 30.0)
+  sail_on(edit boat, breeze_from(0.0), 17.5, rudder: 30.0)
   boat
 }
 
@@ -46,7 +29,7 @@ test "a different wind doesn't finish a tack that her bow had wavered into" {
   var boat = called_in_stays()
   for _ in 0..2 {
     boat.try_again()
-    sail(edit boat, breeze_from(45.0), 1.0, rudder: 30.0)
+    sail_on(edit boat, breeze_from(45.0), 1.0, rudder: 30.0)
   }
 
   expect logged(boat) == []
@@ -55,52 +38,52 @@ test "a different wind doesn't finish a tack that her bow had wavered into" {
 test "a different wind on the side where she last sailed leaves her on that tack" {
   var boat = called_in_stays()
   boat.try_again()
-  for from in [350.0, 45.0] { sail(edit boat, breeze_from(from), 1.0, rudder: 30.0) }
+  for from in [350.0, 45.0] { sail_on(edit boat, breeze_from(from), 1.0, rudder: 30.0) }
   expect logged(boat) == [(:tacked(:starboard), 31.005)]
 }
 
 test "a different wind near her stern puts her booms to leeward, with no gybe" {
-  var boat = launch(270.0)
-  sail(edit boat, breeze_from(0.0), 1.0)
+  var boat = bound_for(0.0, 45.0, under_way(270.0, 2.0))
+  sail_on(edit boat, breeze_from(0.0), 1.0)
   boat.call_shot()
-  sail(edit boat, breeze_from(0.0), 1.0)
+  sail_on(edit boat, breeze_from(0.0), 1.0)
   boat.try_again()
-  sail(edit boat, breeze_from(100.0), 0.005, rudder: -20.0)
+  sail_on(edit boat, breeze_from(100.0), 0.005, rudder: -20.0)
   expect booms(boat) == [90.0, 90.0]
-  sail(edit boat, breeze_from(100.0), 4.995, rudder: -20.0)
+  sail_on(edit boat, breeze_from(100.0), 4.995, rudder: -20.0)
   expect logged(boat) == []
 }
 
 test "in a different wind, she has a new boat's track from her first step" {
-  var boat = launch(270.0)
-  sail(edit boat, breeze_from(0.0), 1.0)
+  var boat = bound_for(0.0, 45.0, under_way(270.0, 2.0))
+  sail_on(edit boat, breeze_from(0.0), 1.0)
   boat.call_shot()
   boat.try_again()
-  var twin = Boat.new(design, buoy_at(45.0), motion_of(edit boat))
-  sail(edit boat, breeze_from(100.0), 1.0)
-  sail(edit twin, breeze_from(100.0), 1.0)
-  expect motion_of(edit boat) == motion_of(edit twin)
+  var twin = bound_for(0.0, 45.0, motion_of(boat))
+  sail_on(edit boat, breeze_from(100.0), 1.0)
+  sail_on(edit twin, breeze_from(100.0), 1.0)
+  expect motion_of(boat) == motion_of(twin)
 }
 
 test "a try that begins in a calm doesn't log a shift again" {
-  var boat = launch(60.0)
-  sail(edit boat, breeze_from(0.0), 1.0)
+  var boat = bound_for(0.0, 45.0, under_way(60.0, 2.0))
+  sail_on(edit boat, breeze_from(0.0), 1.0)
   boat.call_shot()
-  sail(edit boat, breeze_from(0.0), 1.0)
-  sail(edit boat, breeze_from(120.0), 2.0)
+  sail_on(edit boat, breeze_from(0.0), 1.0)
+  sail_on(edit boat, breeze_from(120.0), 2.0)
   boat.try_again()
-  sail(edit boat, calm, 0.02)
-  sail(edit boat, breeze_from(120.0), 2.0)
+  sail_on(edit boat, calm, 0.02)
+  sail_on(edit boat, breeze_from(120.0), 2.0)
   expect logged(boat) == [(:tacked(:starboard), 2.005)]
 }
 
 test "coming about in a calm is a tack in each try, if the same wind comes back" {
-  var boat = launch(45.0)
-  sail(edit boat, breeze_from(0.0), 1.0)
+  var boat = bound_for(0.0, 45.0, under_way(45.0, 2.0))
+  sail_on(edit boat, breeze_from(0.0), 1.0)
   boat.call_shot()
   for _ in 0..2 {
-    sail(edit boat, calm, 20.0, rudder: -20.0)
-    sail(edit boat, breeze_from(0.0), 1.0)
+    sail_on(edit boat, calm, 20.0, rudder: -20.0)
+    sail_on(edit boat, breeze_from(0.0), 1.0)
     boat.try_again()
   }
 
@@ -119,13 +102,13 @@ fn left_stern_to_wind(hold: Hold, rudder: F64, seconds: F64) -> List<Event> {
   }
 
   after = Conditions { ..before, wind_from: 165.0 }
-  var boat = Boat.new(design, buoy_at(5.0), under_way(0.0, 0.0))
+  var boat = bound_for(0.0, 5.0, under_way(0.0, 0.0))
   _ = boat.advance(before, picking_up(lowered), 60.0)
   _ = boat.advance(after, picking_up(lowered), 600.0)
 
   trims = List.filled(2, Trim { sheet: 80.0, hold })
   _ = boat.advance(after, Controls { rudder, trims, foredeck: :cast_off }, seconds)
-  boat.log().map(entry => entry.event)
+  events(boat)
 }
 
 test "a shift across her stern on the mooring isn't a gybe when she leaves" {
@@ -157,14 +140,12 @@ fn any_winds(edit rng: random.Rng, heading: F64) -> List<Conditions> {
   })
 }
 
-fn motion_of(edit boat: Boat) -> Motion { boat.advance(calm, sheets_free, 0.0).motion }
-
 // Takes a step in each wind. Returns what each step logs, and the sides that it leaves her booms
 // on.
-fn turns_in(edit boat: Boat, winds: [Conditions]) -> List<(List<Event>, List<F64>)> {
+fn step_through(edit boat: Boat, winds: [Conditions]) -> List<(List<Event>, List<F64>)> {
   winds.map(conditions => {
     count = boat.log().size
-    sail(edit boat, conditions, 0.005)
+    sail_on(edit boat, conditions, 0.005)
     (boat.log()[count..].map(entry => entry.event), booms(boat).map(angle => angle.sign()))
   })
 }
@@ -172,8 +153,8 @@ fn turns_in(edit boat: Boat, winds: [Conditions]) -> List<(List<Event>, List<F64
 // Returns a new barge that has come to a motion in one step, with the wind at an angle off her bow.
 fn barge_on_a_tack(motion: Motion, wind_angle: F64) -> Boat {
   heading = motion.heading - motion.turn_rate * 0.005
-  var boat = Boat.new(barge, buoy_at(45.0), Motion { ..motion, heading })
-  sail(edit boat, breeze_from(heading + wind_angle), 0.005)
+  var boat = Boat.new(barge, buoy_at(0.0, 45.0), Motion { ..motion, heading })
+  sail_on(edit boat, breeze_from(heading + wind_angle), 0.005)
   boat
 }
 
@@ -185,22 +166,22 @@ test "a new try has the turns and the booms of a boat that was never put back" (
     start = Motion { ..under_way(360.0 * rng.float(), 2.0), turn_rate: 200.0 * rng.float() - 100.0 }
     var boat = barge_on_a_tack(start, -90.0)
     last_wind = any_bearing(edit rng, start.heading)
-    _ = turns_in(edit boat, any_winds(edit rng, start.heading) + [breeze_from(last_wind)])
-    sail(edit boat, calm, 0.005 * F64(rng.below(2)))
+    _ = step_through(edit boat, any_winds(edit rng, start.heading) + [breeze_from(last_wind)])
+    sail_on(edit boat, calm, 0.005 * F64(rng.below(2)))
     turns = boat.log().count(entry => entry.event is :tacked(_) | :gybed(_))
     abeam = if turns % 2 == 0 { -90.0 } else { 90.0 }
 
     boat.call_shot()
     var twin = copy boat
     for _ in 0..=rng.below(2) {
-      _ = turns_in(edit boat, any_winds(edit rng, start.heading))
+      _ = step_through(edit boat, any_winds(edit rng, start.heading))
       boat.try_again()
     }
 
     lull = List.filled(10 * rng.below(3), in_any_tide(edit rng, calm))
-    expect turns_in(edit boat, lull) == turns_in(edit twin, lull)
+    expect step_through(edit boat, lull) == step_through(edit twin, lull)
 
-    now = motion_of(edit boat)
+    now = motion_of(boat)
     first_wind = if rng.below(3) == 0 {
       last_wind + [-5.01, -5.0, 0.0, 5.0, 5.01][rng.below(5)]
     } else {
@@ -212,34 +193,34 @@ test "a new try has the turns and the booms of a boat that was never put back" (
       twin = if wind_angle * abeam > 0.0 {
         barge_on_a_tack(now, abeam)
       } else {
-        Boat.new(barge, buoy_at(45.0), now)
+        Boat.new(barge, buoy_at(0.0, 45.0), now)
       }
 
       twin.call_shot()
     }
 
     winds = [in_any_tide(edit rng, breeze_from(first_wind))] + any_winds(edit rng, now.heading)
-    expect turns_in(edit boat, winds) == turns_in(edit twin, winds)
+    expect step_through(edit boat, winds) == step_through(edit twin, winds)
   }
 }
 
 test "whatever winds she lay in, she leaves a mooring just as a new boat starts" (seed: u32) {
   var rng = random.new(seed)
   for _ in 0..20 {
-    var boat = Boat.new(design, buoy_at(5.0), under_way(0.0, 0.4))
-    _ = turns_in(edit boat, any_winds(edit rng, 0.0))
+    var boat = bound_for(0.0, 5.0, under_way(0.0, 0.4))
+    _ = step_through(edit boat, any_winds(edit rng, 0.0))
     if rng.below(2) == 0 {
       boat.call_shot()
       boat.try_again()
     }
 
     expect boat.advance(calm, picking_up(lowered), 0.005).is_moored
-    _ = turns_in(edit boat, any_winds(edit rng, 0.0))
+    _ = step_through(edit boat, any_winds(edit rng, 0.0))
     report = boat.advance(breeze_from(any_bearing(edit rng, 0.0)), casting_off(lowered), 0.005)
 
-    var twin = Boat.new(design, buoy_at(5.0), report.motion)
+    var twin = bound_for(0.0, 5.0, report.motion)
     winds = any_winds(edit rng, 0.0)
-    expect turns_in(edit boat, winds) == turns_in(edit twin, winds)
-    expect motion_of(edit boat) == motion_of(edit twin)
+    expect step_through(edit boat, winds) == step_through(edit twin, winds)
+    expect motion_of(boat) == motion_of(twin)
   }
 }

@@ -13,6 +13,7 @@ import ../src/mooring { Foredeck, Mooring }
 import ../src/motion { Motion, Vector, within_half_turn }
 import ../src/sail { Hold, Sail, Trim }
 import ../src/turns { Side }
+import ./helpers/boats { events, launch, launch_over, logged }
 import ./helpers/samples {
   barge, breeze, calm, carried, design, energy, in_a_tide, lowered, open_sea, sheeted, under_way,
 }
@@ -83,9 +84,9 @@ test "in any weather, the log agrees with the report" (legs: [Leg; 4]) {
   var boat = Boat.new(design, pool, under_way(0.0, 0.4))
   for leg in legs {
     report = boat.advance(leg.conditions(), leg.controls(), 3.0)
-    events = boat.log().map(entry => entry.event)
-    groundings = events.count(it => it == :ran_aground) - events.count(it => it == :floated_off)
-    catches = events.count(it => it == :caught_mooring) - events.count(it => it == :cast_off)
+    log = events(boat)
+    groundings = log.count(it => it == :ran_aground) - log.count(it => it == :floated_off)
+    catches = log.count(it => it == :caught_mooring) - log.count(it => it == :cast_off)
     expect groundings == if report.is_aground { 1 } else { 0 }
     expect catches == if report.is_moored { 1 } else { 0 }
     expect report.clearance >= 0.0 or report.is_aground
@@ -106,8 +107,8 @@ test "a steady tide carries her along, and changes nothing else" (
   // The fraction keeps her off the exact angles at which a rounding error would swing a boom.
   start = under_way(F64(heading) + 0.37, 1.5)
   current = vec2(F64(east), F64(north)) / 10.0
-  var still = Boat.new(design, open_sea, start)
-  var swept = Boat.new(design, open_sea, carried(start, current))
+  var still = launch(start)
+  var swept = launch(carried(start, current))
   for leg in legs {
     wind = Conditions { wind_from: F64(leg.wind_from), wind_speed: part(leg.wind, 12.0) }
     controls = Controls { ..leg.controls(), foredeck: :stand_by }
@@ -117,7 +118,7 @@ test "a steady tide carries her along, and changes nothing else" (
     expect (b.motion.position - a.motion.position - current * a.time).length() < 1e-6
     expect within_half_turn(b.motion.heading - a.motion.heading).abs() < 1e-6
     expect b.headway.is_near(a.headway, 1e-6) and b.is_in_irons == a.is_in_irons
-    expect swept.log().map(it => (it.time, it.event)) == still.log().map(it => (it.time, it.event))
+    expect logged(swept) == logged(still)
     for i, sail in swept.sails() {
       expect (sail.force - still.sails()[i].force).length() < 1e-3
       expect sail.flapping.is_near(still.sails()[i].flapping, 1e-6)
@@ -145,8 +146,8 @@ fn Leg.mirrored(self) -> (Conditions, Controls) {
 }
 
 test "she sails the same on either tack" (legs: [Leg; 4], heading: Degrees) {
-  var boat = Boat.new(design, open_sea, under_way(F64(heading) + 0.37, 1.5))
-  var image = Boat.new(design, open_sea, under_way(-F64(heading) - 0.37, 1.5))
+  var boat = launch(under_way(F64(heading) + 0.37, 1.5))
+  var image = launch(under_way(-F64(heading) - 0.37, 1.5))
   for leg in legs {
     a = boat.advance(leg.conditions(), leg.controls(), 0.25).motion
     (conditions, controls) = leg.mirrored()
@@ -193,7 +194,7 @@ test "at any frame rates, her clock and her place are within a step of the game'
   rates: [FrameRate; 3],
 ) {
   controls = sheeted(45.0)
-  var framed = Boat.new(design, open_sea, under_way(90.0, 2.0)), whole = copy framed, total = 0.0
+  var framed = launch(under_way(90.0, 2.0)), whole = copy framed, total = 0.0
   for rate in rates {
     for _ in 0..min(5 * rate, 999) {
       total += 1.0 / F64(rate)
@@ -212,7 +213,7 @@ data Order { foredeck: Foredeck, lasts: Milliseconds }
 
 // Returns the log of a boat that lies still beside the buoy. After each 5 ms, the crew casts off if
 // they've been told to in that time, or picks up if that's the last order that they've had.
-fn obeyed(orders: [Order]) -> List<(F64, Event)> {
+fn obeyed(orders: [Order]) -> List<(Event, F64)> {
   var told = List.filled(orders.sum(it => it.lasts) / 5 + 1, List<Foredeck>()), now = 0
   for order in orders {
     for instant in now..now + max(order.lasts, 1) {
@@ -222,12 +223,12 @@ fn obeyed(orders: [Order]) -> List<(F64, Event)> {
     now += order.lasts
   }
 
-  var log = List<(F64, Event)>(), was_moored = false
+  var log = List<(Event, F64)>(), was_moored = false
   for step, heard in told {
     is_moored = if was_moored { not heard.has(:cast_off) } else { heard.last() == :pick_up }
     time = ((step + 1) * 5ms).float_seconds()
     if is_moored != was_moored {
-      log.push((time, if is_moored { :caught_mooring } else { :cast_off }))
+      log.push((if is_moored { :caught_mooring } else { :cast_off }, time))
     }
 
     was_moored = is_moored
@@ -240,7 +241,7 @@ test "however brief an order, and at any frame rate, the crew obeys it in that s
   orders: [Order; 8],
 ) {
   is_cut_into_frames = each(false, true)
-  var boat = Boat.new(design, open_sea, Motion { ..under_way(0.0, 0.0), position: vec2(0.0, 26.0) })
+  var boat = launch(Motion { ..under_way(0.0, 0.0), position: vec2(0.0, 26.0) })
   for order in orders {
     controls = Controls { ..lowered, foredeck: order.foredeck }
     frames = if is_cut_into_frames { max(order.lasts, 1) } else { 1 }
@@ -250,11 +251,11 @@ test "however brief an order, and at any frame rate, the crew obeys it in that s
   }
 
   _ = boat.advance(calm, lowered, 0.02)
-  expect boat.log().map(it => (it.time, it.event)) == obeyed(orders)
+  expect logged(boat) == obeyed(orders)
 }
 
 test "in a flat calm, no work at the sheets or the tiller gets her moving" (legs: List<Leg>) {
-  var boat = Boat.new(design, open_sea, under_way(30.0, 0.0))
+  var boat = launch(under_way(30.0, 0.0))
   for leg in legs {
     expect boat.advance(calm, leg.controls(), 0.1).motion == under_way(30.0, 0.0)
   }
@@ -263,7 +264,7 @@ test "in a flat calm, no work at the sheets or the tiller gets her moving" (legs
 // The count of circles comes from the heading alone, and knows nothing of how turns are detected.
 test "sailing in circles logs a tack and a gybe for each, in turn" {
   rudder = each(-30.0, 30.0)
-  var boat = Boat.new(design, open_sea, under_way(90.0, 2.5)), heading = 90.0, swung = 0.0
+  var boat = launch(under_way(90.0, 2.5)), heading = 90.0, swung = 0.0
   for _ in 0..3000 {
     if swung.abs() >= 3.0 * 360.0 { break }
     sheet = within_half_turn(heading).abs() / 2.0
@@ -292,7 +293,7 @@ fn turns_as_the_wind_goes(angles: [F64], heading: F64, current: Vector) -> List<
     _ = boat.advance(in_a_tide(wind, current), sheeted(45.0), 0.005)
   }
 
-  boat.log().map(entry => entry.event).filter(event => event is :tacked(_) | :gybed(_))
+  events(boat).filter(event => event is :tacked(_) | :gybed(_))
 }
 
 test "a shift of less than a half turn has the same name at once as over a second" (
@@ -446,7 +447,7 @@ test "however she moves, she grounds just when some part of her keel would touch
     velocity = vec2(F64(east), F64(north))
     start = Motion { position, heading: F64(heading), velocity, turn_rate: F64(turn_rate) }
     chart = reef(rocks_ahead.map(ahead => position + start.on_chart(vec2(0.0, ahead))), edit rng)
-    var in_deep_water = Boat.new(design, open_sea, start)
+    var in_deep_water = launch(start)
     next = in_deep_water.advance(calm, lowered, 0.005).motion
 
     // The tide just floats her at both ends of the step, so it's the way between that decides.
@@ -454,7 +455,7 @@ test "however she moves, she grounds just when some part of her keel would touch
       0.03 - min(chart.clearance(design.hull, start, 0.0), chart.clearance(design.hull, next, 0.0))
     least = sounded_on_the_way(chart, start, next, tide_height)
 
-    var boat = Boat.new(design, Harbor { ..open_sea, chart }, start)
+    var boat = launch_over(chart, start)
     report = boat.advance(Conditions { tide_height }, lowered, 0.005)
     expect if report.is_aground { least < 0.02 } else { least > -0.01 and report.motion == next }
     expect sounded_on_the_way(chart, start, report.motion, tide_height) > -0.01
