@@ -8,6 +8,7 @@ import ./src/sail { Hold, Trim }
 import ./tests/helpers/boats {
   bound_for, events, expect_log, launch, launch_hull, launch_over, motion_of, report_in, steer,
 }
+import ./tests/helpers/drawn { Degrees, Percent, Rudder, Setting, Tide }
 import ./tests/helpers/samples {
   breeze, breeze_from, calm, carried, casting_off, cove, design, energy, flat, in_a_tide, lowered,
   open_sea, picking_up, sample_mooring, sheeted, sheets_free, sleek_hull, under_way,
@@ -43,7 +44,6 @@ test "she ends up drifting with the current" {
 
 // Steering
 
-type Rudder = F64 where -90.0 <= it <= 90.0
 type Bearing = F64 where 0.0 <= it <= 360.0
 
 test "the rudder does nothing while she drifts with the tide" (
@@ -120,22 +120,6 @@ test "working the tiller only ever slows her" (rudders: List<Rudder>) {
     report = boat.advance(calm, Controls { ..lowered, rudder }, 0.5)
     expect energy(design.hull, report.motion) < before
   }
-}
-
-type Degrees = Int where 0 <= it <= 359
-type Percent = Int where 0 <= it <= 100
-
-// In tenths of a meter a second.
-type Drift = Int where -50 <= it <= 50
-
-data Tide { east: Drift, north: Drift }
-
-fn Tide.current(self) -> Vector { vec2(F64(@east), F64(@north)) / 10.0 }
-
-data Setting { sheet: Percent, hoist: Percent, hold: Hold }
-
-fn Setting.trim(self) -> Trim {
-  Trim { sheet: F64(@sheet) * 0.9, hoist: F64(@hoist) / 100.0, hold: @hold }
 }
 
 // The air moves with the water, so there's nothing to drive her.

@@ -1,4 +1,5 @@
 import ./motion { direction }
+import ../tests/helpers/drawn { Degrees }
 import ../tests/helpers/samples { under_way }
 
 const small = Chart {
@@ -38,7 +39,6 @@ test "a rock is felt anywhere along the keel" {
 }
 
 type Depth = Int where 0 <= it <= 9
-type Degrees = Int where 0 <= it <= 359
 
 // In hundredths of the spacing. It reaches past each edge of a chart that's 6 by 5.
 type Offset = Int where -100 <= it <= 600

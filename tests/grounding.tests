@@ -8,8 +8,9 @@ import ../src/chart { Chart }
 import ../src/conditions { Conditions }
 import ../src/controls { Controls }
 import ../src/motion { Motion, Vector, direction }
-import ../src/sail { Hold, Trim }
+import ../src/sail { Trim }
 import ./helpers/boats { events, launch_over, logged }
+import ./helpers/drawn { any_helm_and_trims, any_weather }
 import ./helpers/samples { breeze, calm, deep_water, flat, lowered, sheeted, shoal, under_way }
 
 // Coming off
@@ -60,30 +61,13 @@ fn any_stranding(edit rng: random.Rng, seaward: Vector) -> Boat {
   boat
 }
 
-fn any_weather(edit rng: random.Rng) -> Conditions {
-  Conditions {
-    wind_from: 360.0 * rng.float(),
-    wind_speed: 10.0 * rng.float(),
-    current_toward: 360.0 * rng.float(),
-    current_speed: 2.0 * rng.float().powi(3),
-  }
-}
-
-fn any_controls(edit rng: random.Rng) -> Controls {
-  trims = List.filled_by(2, _ => {
-    Trim { sheet: 90.0 * rng.float(), hoist: rng.float(), hold: Hold.all[rng.below(3)] }
-  })
-
-  Controls { rudder: 60.0 * rng.float() - 30.0, trims }
-}
-
 // The same boat, with the tide lifting her clear, shows which way she's pushed.
 test "aground, she goes wherever she's pushed to seaward, and never into the bottom" (seed: u32) {
   var rng = random.new(seed)
   for _ in 0..10 {
     seaward = direction(360.0 * rng.float())
     var boat = any_stranding(edit rng, seaward)
-    (weather, controls) = (any_weather(edit rng), any_controls(edit rng))
+    (weather, controls) = (any_weather(edit rng), any_helm_and_trims(edit rng))
     for _ in 0..100 {
       var lifted = copy boat
       pushed = lifted.advance(Conditions { ..weather, tide_height: 5.0 }, controls, 0.005).motion
@@ -109,7 +93,7 @@ test "under any sail, a wind that's straight off the shore takes her from where 
   var rng = random.new(seed)
   wind = Conditions { wind_from: 360.0 * rng.float(), wind_speed: 10.0 }
   var boat = any_stranding(edit rng, -direction(wind.wind_from))
-  (struck, controls) = (boat.log()[0].position, any_controls(edit rng))
+  (struck, controls) = (boat.log()[0].position, any_helm_and_trims(edit rng))
   var report = boat.advance(wind, controls, 1.0)
   while (report.motion.position - struck).length() < 1.0 {
     expect report.time < 60.0
@@ -146,7 +130,7 @@ test "aground or moored in any weather, no free sail is more than 15 degrees by 
 ) {
   var rng = random.new(seed), boat = held_fast(each(false, true))
   for _ in 0..40 {
-    controls = any_controls(edit rng)
+    controls = any_helm_and_trims(edit rng)
     _ = boat.advance(any_weather(edit rng), controls, 0.02 * rng.float())
     for i, sail in boat.sails() {
       if controls.trims[i].hold == :free and sail.wind_angle.abs() < 165.0 {

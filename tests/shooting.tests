@@ -9,10 +9,10 @@ import ../src/conditions { Conditions }
 import ../src/controls { Controls }
 import ../src/hull { Hull }
 import ../src/logbook { Event }
-import ../src/mooring { Foredeck }
 import ../src/motion { Motion, Vector, direction }
 import ../src/shots { Fix, Shot, Verdict, rudder_to_round_up }
 import ./helpers/boats { bound_for, events, logged }
+import ./helpers/drawn { any_helm_and_order }
 import ./helpers/samples {
   breeze, breeze_from, calm, deep_water, design, picking_up, sample_mooring, sheeted, sheets_free,
   shoal, under_way,
@@ -507,14 +507,6 @@ fn any_outing(edit rng: random.Rng) -> Outing {
 
 fn Outing.launch(self) -> Boat { bound_for(@buoy.x, @buoy.y, @start, shoal) }
 
-fn any_controls(edit rng: random.Rng) -> Controls {
-  Controls {
-    ..sheeted(90.0 * rng.float()),
-    rudder: 60.0 * rng.float() - 30.0,
-    foredeck: Foredeck.all[rng.below(3)],
-  }
-}
-
 // A slow model of the rules. It takes the report at the call and after each step so far, and
 // returns the verdict that's due now, with the report at her nearest.
 fn modeled_end(reports: [Report], buoy: Vector) -> (Verdict?, Report) {
@@ -555,7 +547,7 @@ test "however she's sailed, each shot ends once, when and as the rules say" (see
   for _ in 0..6 {
     if not boat.shots().is_empty() and rng.below(3) == 0 { boat.try_again() }
     var reports: List<Report> = [boat.advance(outing.weather, controls, 0.0)]
-    controls = any_controls(edit rng)
+    controls = any_helm_and_order(edit rng)
     if reports[0].is_moored or reports[0].is_aground {
       expect boat.call_shot() fails :moored_or_aground
       _ = boat.advance(outing.weather, Controls { ..controls, foredeck: :cast_off }, 0.5)
@@ -591,7 +583,7 @@ test "shots change neither her track nor her log, apart from failed tacks" (seed
     }
 
     weather = Conditions { ..outing.weather, wind_from: 360.0 * rng.float() }
-    (controls, seconds) = (any_controls(edit rng), 0.3 * rng.float())
+    (controls, seconds) = (any_helm_and_order(edit rng), 0.3 * rng.float())
     expect Report { ..boat.advance(weather, controls, seconds), is_shooting: false }
       == plain.advance(weather, controls, seconds)
   }
@@ -614,14 +606,14 @@ test "whatever came before, a shot that's sailed as forecast ends as forecast, t
       boat.call_shot() catch :moored_or_aground {}
     }
 
-    _ = boat.advance(outing.weather, any_controls(edit rng), 0.5 * rng.float())
+    _ = boat.advance(outing.weather, any_helm_and_order(edit rng), 0.5 * rng.float())
     if rng.below(3) == 0 {
       boat.try_again() catch :no_shot_called {}
     }
   }
 
   var report = boat.advance(outing.weather, sheets_free, 0.0)
-  var controls = Controls { ..any_controls(edit rng), foredeck: :pick_up }
+  var controls = Controls { ..any_helm_and_order(edit rng), foredeck: :pick_up }
   if report.is_moored or report.is_aground {
     expect boat.forecast(outing.weather, controls.trims) fails :moored_or_aground
     return
@@ -651,7 +643,7 @@ fn sail_about(
   count = boat.log().size
   for leg in 0..8 {
     wind_from = if leg == 0 or leg == 7 { weather.wind_from } else { 360.0 * rng.float() }
-    (controls, seconds) = (any_controls(edit rng), 0.005 * F64(1 + rng.below(100)))
+    (controls, seconds) = (any_helm_and_order(edit rng), 0.005 * F64(1 + rng.below(100)))
     track.push(boat.advance(Conditions { ..weather, wind_from }, controls, seconds).motion)
   }
 
@@ -680,7 +672,7 @@ test "in any weather, trying again puts her back at the latest call and keeps th
   var boat = any_outing(edit rng).launch(), at_call: Motion? = none
   for _ in 0..30 {
     weather = any_outing(edit rng).weather
-    now = boat.advance(weather, any_controls(edit rng), 0.5 * rng.float())
+    now = boat.advance(weather, any_helm_and_order(edit rng), 0.5 * rng.float())
     before = copy boat
     match rng.below(3) {
       0 => {

@@ -3,68 +3,21 @@
 import random
 import vectors { vec2 }
 
-import ../sloop { Boat, Design, Harbor }
+import ../sloop { Boat, Design }
 import ../src/chart { Chart }
 import ../src/conditions { Conditions }
 import ../src/controls { Controls }
 import ../src/hull { Hull, ResistanceRow }
 import ../src/logbook { Event }
-import ../src/mooring { Foredeck, Mooring }
+import ../src/mooring { Foredeck }
 import ../src/motion { Motion, Vector, within_half_turn }
-import ../src/sail { Hold, Sail, Trim }
+import ../src/sail { Sail }
 import ../src/turns { Side }
 import ./helpers/boats { events, launch, launch_over, logged }
+import ./helpers/drawn { Degrees, Helm, Leg, Setting, Tide, percent_of }
 import ./helpers/samples {
-  barge, breeze, calm, carried, design, energy, in_a_tide, lowered, open_sea, sheeted, under_way,
-}
-
-type Degrees = Int where 0 <= it <= 359
-type Percent = Int where 0 <= it <= 100
-type Helm = Int where -90 <= it <= 90
-
-data Setting { sheet: Percent, hoist: Percent, hold: Hold }
-
-data Leg {
-  wind_from: Degrees,
-  wind: Percent,
-  current_toward: Degrees,
-  current: Percent,
-  tide: Percent,
-  rudder: Helm,
-  settings: [Setting; 2],
-  foredeck: Foredeck,
-}
-
-fn part(percent: Percent, whole: F64) -> F64 { F64(percent) / 100.0 * whole }
-
-// Up to a hurricane, against a tide of ten knots.
-fn Leg.conditions(self) -> Conditions {
-  Conditions {
-    wind_from: F64(@wind_from),
-    wind_speed: part(@wind, 50.0),
-    current_toward: F64(@current_toward),
-    current_speed: part(@current, 5.0),
-    tide_height: part(@tide, 3.0),
-  }
-}
-
-fn Setting.trim(self) -> Trim {
-  Trim { sheet: part(@sheet, 90.0), hoist: part(@hoist, 1.0), hold: @hold }
-}
-
-fn Leg.controls(self) -> Controls {
-  Controls { rudder: F64(@rudder), trims: @settings.map(it => it.trim()), foredeck: @foredeck }
-}
-
-// A pool that's small enough for a short voyage to find both the bank and the buoy.
-const pool = Harbor {
-  chart: Chart {
-    southwest: vec2(-20.0, -20.0),
-    spacing: 20.0,
-    columns: 3,
-    depths: [0.0, 0.0, 0.0, 0.0, 5.0, 5.0, 0.0, 0.0, 0.0],
-  },
-  mooring: Mooring { position: vec2(0.0, 6.0), reach: 2.0, speed_limit: 0.5 },
+  barge, breeze, calm, carried, design, energy, in_a_tide, lowered, open_sea, pool, sheeted,
+  under_way,
 }
 
 test "in any weather, the frame rate changes neither the track nor the log" (legs: [Leg; 4]) {
@@ -94,23 +47,19 @@ test "in any weather, the log agrees with the report" (legs: [Leg; 4]) {
   }
 }
 
-// In tenths of a meter a second, so the tide runs at up to 19 knots.
-type Drift = Int where -70 <= it <= 70
-
 // A boat that's afloat can't tell that the water and the air are both moving.
 test "a steady tide carries her along, and changes nothing else" (
   legs: [Leg; 4],
   heading: Degrees,
-  east: Drift,
-  north: Drift,
+  tide: Tide,
 ) {
   // The fraction keeps her off the exact angles at which a rounding error would swing a boom.
   start = under_way(F64(heading) + 0.37, 1.5)
-  current = vec2(F64(east), F64(north)) / 10.0
+  current = tide.current()
   var still = launch(start)
   var swept = launch(carried(start, current))
   for leg in legs {
-    wind = Conditions { wind_from: F64(leg.wind_from), wind_speed: part(leg.wind, 12.0) }
+    wind = Conditions { wind_from: F64(leg.wind_from), wind_speed: percent_of(leg.wind, 12.0) }
     controls = Controls { ..leg.controls(), foredeck: :stand_by }
     a = still.advance(wind, controls, 1.0)
     b = swept.advance(in_a_tide(wind, current), controls, 1.0)
@@ -300,8 +249,7 @@ test "a shift of less than a half turn has the same name at once as over a secon
   before: OffBow,
   after: OffBowOrAhead,
   heading: Degrees,
-  east: Drift,
-  north: Drift,
+  tide: Tide,
 ) {
   // The fractions keep the shift from being just a half turn.
   (side, sign) = each((Side.starboard, 1.0), (Side.port, -1.0))
@@ -312,7 +260,7 @@ test "a shift of less than a half turn has the same name at once as over a secon
   // The wind ends abeam, so that she's sailing even if the shift left her head to wind.
   for steps in [1, 200] {
     angles = List.filled_by(steps + 1, i => from + swing * F64(i) / F64(steps)) + [sign * 90.0]
-    expect turns_as_the_wind_goes(angles, F64(heading), vec2(F64(east), F64(north)) / 10.0)
+    expect turns_as_the_wind_goes(angles, F64(heading), tide.current())
       == [if passes_stern { :gybed(side) } else { :tacked(side) }]
   }
 }
@@ -387,16 +335,16 @@ test "whatever her tables and trim, no step that she takes in still air adds to 
   var rng = random.new(seed)
   current = leg.conditions().current()
   for _ in 0..50 {
-    drawn = any_design(edit rng)
+    tables = any_design(edit rng)
     start = Motion { ..under_way(0.0, any_size(edit rng, 0.001, 10.0)), turn_rate: F64(turn_rate) }
-    var boat = Boat.new(drawn, open_sea, carried(start, current))
-    var before = energy(drawn.hull, start)
+    var boat = Boat.new(tables, open_sea, carried(start, current))
+    var before = energy(tables.hull, start)
     for _ in 0..10 {
       report = boat.advance(in_a_tide(calm, current), leg.controls(), 0.005) catch :runaway {
         break
       }
 
-      after = energy(drawn.hull, report.motion, current)
+      after = energy(tables.hull, report.motion, current)
       expect after <= before + 1e-8
       before = after
     }

@@ -105,6 +105,17 @@ pub const cove = Chart {
 pub const sample_mooring = Mooring { position: vec2(0.0, 30.0), reach: 2.0, speed_limit: 0.5 }
 pub const open_sea = Harbor { chart: deep_water, mooring: sample_mooring }
 
+// A pool that's small enough for a short voyage to find both the bank and the buoy.
+pub const pool = Harbor {
+  chart: Chart {
+    southwest: vec2(-20.0, -20.0),
+    spacing: 20.0,
+    columns: 3,
+    depths: [0.0, 0.0, 0.0, 0.0, 5.0, 5.0, 0.0, 0.0, 0.0],
+  },
+  mooring: Mooring { position: vec2(0.0, 6.0), reach: 2.0, speed_limit: 0.5 },
+}
+
 // Weather
 
 pub fn breeze_from(wind_from: F64) -> Conditions { Conditions { wind_from, wind_speed: 6.0 } }
