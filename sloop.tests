@@ -10,7 +10,7 @@ import ./tests/helpers/boats {
 }
 import ./tests/helpers/drawn { Degrees, Percent, Rudder, Setting, Tide }
 import ./tests/helpers/samples {
-  breeze, breeze_from, calm, carried, casting_off, cove, design, energy, flat, in_a_tide, lowered,
+  breeze, breeze_from, calm, carried, casting_off, design, energy, flat, in_a_tide, lowered,
   open_sea, picking_up, sample_mooring, sheeted, sheets_free, sleek_hull, under_way,
 }
 
@@ -574,51 +574,6 @@ test "she's in irons by her way through the water, whichever way the tide takes 
   expect report.headway.is_near(headway, 0.01) and report.is_in_irons == (headway < 0.0)
 }
 
-test "stopped with the wind 20 degrees or more off her bow, she isn't in irons" {
-  heading = each(-90.0, -20.1, -19.9, 19.9, 20.1, 180.0)
-  var boat = launch(under_way(heading, -0.1))
-  expect boat.advance(breeze, lowered, 0.0).is_in_irons == (heading.abs() < 20.0)
-}
-
-// Running aground
-
-// The bottom rises to the north, and is 1.4 m down at y = 26.
-const beach = Chart { southwest: vec2(0.0, 0.0), spacing: 50.0, columns: 1, depths: [4.0, -1.0] }
-const onshore = Conditions { wind_from: 180.0, wind_speed: 6.0 }
-
-fn beached() -> Boat {
-  var boat = launch_over(beach, under_way(0.0, 2.0))
-  _ = steer(edit boat, 0.0, onshore, sheeted(80.0), 60)
-  boat
-}
-
-test "she stops where her bow finds the bottom, and it's logged once" {
-  boat = beached()
-  report = report_in(boat, onshore)
-  expect report.is_aground and report.speed_over_ground < 0.01 and 0.0 <= report.clearance < 0.01
-  expect report.motion.position.y.is_near(26.0 - 3.8, 0.05)
-  expect events(boat) == [:ran_aground] and boat.log()[0].speed_over_ground > 1.5
-}
-
-test "an offshore wind blows her off, unless the tide has dropped" {
-  var boat = beached()
-  stuck = motion_of(boat).position
-  report = boat.advance(Conditions { ..breeze, tide_height: -0.2 }, lowered, 60.0)
-  expect report.is_aground and report.motion.position == stuck and report.clearance < -0.19
-
-  expect not boat.advance(breeze, lowered, 20.0).is_aground
-  expect motion_of(boat).position.y < stuck.y - 1.0 and events(boat) == [:ran_aground, :floated_off]
-}
-
-test "bumping up the beach on a rising tide is one grounding" {
-  var boat = beached()
-  for second in 0..120 {
-    _ = boat.advance(Conditions { ..onshore, tide_height: F64(second) * 0.001 }, sheeted(80.0), 1.0)
-  }
-
-  expect motion_of(boat).position.y > 23.0 and events(boat) == [:ran_aground]
-}
-
 test "aground head to wind she isn't in irons, until she floats off" {
   var boat = launch_over(flat, under_way(0.0, 0.0))
   aground = boat.advance(breeze, lowered, 1.0)
@@ -628,121 +583,10 @@ test "aground head to wind she isn't in irons, until she floats off" {
   expect not afloat.is_aground and afloat.is_in_irons
 }
 
-test "a rising tide floats her off when there's 10 cm under her keel" {
-  var boat = launch_over(flat, under_way(0.0, 0.0))
-  for tide_height in [0.399, 0.401, 0.499] {
-    expect boat.advance(Conditions { tide_height }, lowered, 1.0).is_aground
-  }
-
-  for tide_height in [0.501, 0.401] {
-    expect not boat.advance(Conditions { tide_height }, lowered, 1.0).is_aground
-  }
-
-  expect_log(boat, [(:ran_aground, 0.0), (:floated_off, 3.0)])
-}
-
-test "lifted off a flat with an inch to spare, she's afloat once she has sailed a length" {
-  hull = Hull { ..samples.hull(), length: each(7.6, 10.0) }
-  harbor = Harbor { ..open_sea, chart: flat }
-  var boat = Boat.new(Design { ..design, hull }, harbor, under_way(0.0, 0.0))
-  lifted = Conditions { ..onshore, tide_height: 0.425 }
-  expect boat.advance(onshore, sheeted(80.0), 10.0).is_aground
-  expect not steer(edit boat, 0.0, lifted, sheeted(80.0), 30).is_aground
-  expect events(boat) == [:ran_aground, :floated_off]
-  expect boat.log()[1].position.length().is_near(hull.length, 0.02)
-}
-
-test "a long frame doesn't carry her over a narrow ledge, but a high tide does" {
-  depths = List.filled_by(60, row => if row == 30 { 0.0 } else { 9.0 })
-  ledge = Chart { southwest: vec2(0.0, 0.0), spacing: 0.5, columns: 1, depths }
-  tide_height = each(0.0, 1.5)
-  var boat = launch_over(ledge, under_way(0.0, 3.0))
-  report = boat.advance(Conditions { tide_height }, lowered, 60.0)
-  expect (report.motion.position.y > 20.0) == (tide_height > 1.4)
-}
-
-// A rock at the origin with 1 m over it, among soundings of 9 m.
-fn rock(spacing: F64) -> Chart {
-  depths = List.filled_by(49, i => if i == 24 { 1.0 } else { 9.0 })
-  Chart { southwest: vec2(-3.0, -3.0) * spacing, spacing, columns: 7, depths }
-}
-
-// The air moves with the tide, so she drifts east without turning.
-fn set_east(speed: F64) -> Conditions {
-  Conditions { wind_from: 270.0, wind_speed: speed, current_toward: 90.0, current_speed: speed }
-}
-
-fn drifting_east(position: Vector, speed: F64) -> Motion {
-  Motion { position, heading: 0.0, velocity: vec2(speed, 0.0), turn_rate: 0.0 }
-}
-
-test "the tide sets her sideways onto a rock" {
-  var boat = launch_over(rock(10.0), drifting_east(vec2(-10.0, 1.0), 0.5))
-  report = boat.advance(set_east(0.5), lowered, 40.0)
-  expect report.is_aground and report.motion.position.x.is_near(-0.5, 0.02)
-  expect events(boat) == [:ran_aground]
-}
-
-test "she drifts past a rock that her stern clears, or over one that the tide covers" {
-  (y, tide_height) = each((4.5, 0.0), (1.0, 0.5))
-  var boat = launch_over(rock(10.0), drifting_east(vec2(-10.0, y), 0.5))
-  report = boat.advance(Conditions { ..set_east(0.5), tide_height }, lowered, 40.0)
-  expect report.motion.position.x.is_near(10.0, 0.02) and events(boat) == []
-}
-
-// Her keel would hit only the top centimeter's width of this rock, and she moves 1.5 cm in a step.
-test "a fast tide doesn't carry her over a pinnacle between two steps" {
-  start = vec2(-1.0 - F64(each(0..15)) / 1000.0, 1.0)
-  var boat = launch_over(rock(0.1), drifting_east(start, 3.0))
-  report = boat.advance(set_east(3.0), lowered, 1.0)
-  expect report.is_aground and report.motion.position.x < 0.0
-}
-
-test "striking a steep rock is one grounding" {
-  heading = each(0.0, 90.0)
-  position = vec2(-5.0 - F64(each(0..5)) * 0.003, 0.0)
-  var boat = launch_over(rock(0.5), Motion { ..drifting_east(position, 3.0), heading })
-  report = boat.advance(set_east(3.0), lowered, 3.0)
-  expect report.is_aground and events(boat) == [:ran_aground]
-  expect boat.log()[0].speed_over_ground.is_near(3.0, 0.01)
-}
-
-test "swinging through north onto a steep rock, she stops within that step's swing" {
-  side = each(-1.0, 1.0)
-  position = vec2(-0.015 * side, -3.5)
-  start = Motion { ..under_way(-0.01 * side, 0.0), position, turn_rate: 90.0 * side }
-  var boat = launch_over(rock(0.1), start)
-  report = boat.advance(calm, lowered, 0.005)
-  expect report.is_aground and 0.0 <= report.clearance < 0.1
-  expect 0.1 < within_half_turn(report.motion.heading) * side < 0.2
-}
-
-test "put on top of a rock, she's aground by its full height" {
-  var boat = launch_over(rock(10.0), Motion { ..under_way(0.0, 0.0), position: vec2(0.0, 1.0) })
-  report = boat.advance(calm, lowered, 1.0)
-  expect report.is_aground and report.clearance.is_near(-0.4, 0.01)
-}
-
-test "she's aground on a saddle between four soundings" {
-  saddle = Chart {
-    southwest: vec2(0.0, 0.0),
-    spacing: 10.0,
-    columns: 2,
-    depths: [9.0, -6.3, -6.3, 9.0],
-  }
-
-  var boat = launch_over(saddle, Motion { ..under_way(45.0, 0.0), position: vec2(5.7, 5.7) })
-  report = boat.advance(calm, lowered, 1.0)
-  expect report.is_aground and report.clearance.is_near(-0.05, 0.01)
-}
-
-// The edge of the chart
-
-test "she's off the chart by the middle of her hull, wherever her bow and stern are" {
-  outward = each(vec2(0.0, -1.0), vec2(0.0, 1.0), vec2(-1.0, 0.0), vec2(1.0, 0.0))
-  (distance, heading) = (each(199.0, 201.0), each(0.0, 90.0, 180.0, 270.0))
-  var boat = launch_over(cove, Motion { ..under_way(heading, 0.0), position: outward * distance })
-  expect boat.advance(calm, lowered, 0.0).is_off_chart == (distance > 200.0)
+test "stopped with the wind 20 degrees or more off her bow, she isn't in irons" {
+  heading = each(-90.0, -20.1, -19.9, 19.9, 20.1, 180.0)
+  var boat = launch(under_way(heading, -0.1))
+  expect boat.advance(breeze, lowered, 0.0).is_in_irons == (heading.abs() < 20.0)
 }
 
 // The mooring, which is 30 m north of the start

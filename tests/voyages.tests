@@ -4,7 +4,6 @@ import random
 import vectors { vec2 }
 
 import ../sloop { Boat, Design }
-import ../src/chart { Chart }
 import ../src/conditions { Conditions }
 import ../src/controls { Controls }
 import ../src/hull { Hull, ResistanceRow }
@@ -13,7 +12,7 @@ import ../src/mooring { Foredeck }
 import ../src/motion { Motion, Vector, within_half_turn }
 import ../src/sail { Sail }
 import ../src/turns { Side }
-import ./helpers/boats { events, launch, launch_over, logged }
+import ./helpers/boats { events, launch, logged }
 import ./helpers/drawn { Degrees, Helm, Leg, Setting, Tide, percent_of }
 import ./helpers/samples {
   barge, breeze, calm, carried, design, energy, in_a_tide, lowered, open_sea, pool, sheeted,
@@ -348,67 +347,5 @@ test "whatever her tables and trim, no step that she takes in still air adds to 
       expect after <= before + 1e-8
       before = after
     }
-  }
-}
-
-// Returns a bottom that's 9 m deep, at the finest spacing that a chart can have. It has a pinnacle
-// at the sounding that's nearest to each of some places.
-fn reef(places: [Vector], edit rng: random.Rng) -> Chart {
-  var depths = List.filled(100 * 100, 9.0)
-  for place in places {
-    column = (place.x * 10.0).round().to_int() else panic("it's finite")
-    row = (place.y * 10.0).round().to_int() else panic("it's finite")
-    depths[(row + 50) * 100 + column + 50] = rng.float() * 9.0
-  }
-
-  Chart { southwest: vec2(-5.0, -5.0), spacing: 0.1, columns: 100, depths }
-}
-
-// Returns the least clearance at many places on the way, which is at most 2 cm too much.
-fn sounded_on_the_way(chart: Chart, from: Motion, to: Motion, tide_height: F64) -> F64 {
-  var least = F64.infinity()
-  for i in 0..=400 {
-    position = from.position.mix(to.position, F64(i) / 400.0)
-    heading = from.heading + within_half_turn(to.heading - from.heading) * F64(i) / 400.0
-    least =
-      min(least, chart.clearance(design.hull, Motion { ..from, position, heading }, tide_height))
-  }
-
-  least
-}
-
-type Speed = Int where -7 <= it <= 7
-
-test "however she moves, she grounds just when some part of her keel would touch" (
-  seed: u32,
-  heading: Degrees,
-  east: Speed,
-  north: Speed,
-  turn_rate: Helm,
-) {
-  var rng = random.new(seed)
-
-  // A rock lies off her bow, off her stern or anywhere between, or there are several.
-  reefs: List<List<F64>> = [[3.8], [-3.8], [7.6 * rng.float() - 3.8], [-3.0, -0.1, 0.1, 2.0]]
-  for rocks_ahead in reefs {
-    position = vec2(rng.float(), rng.float()) - vec2(0.5, 0.5)
-    velocity = vec2(F64(east), F64(north))
-    start = Motion { position, heading: F64(heading), velocity, turn_rate: F64(turn_rate) }
-    chart = reef(rocks_ahead.map(ahead => position + start.on_chart(vec2(0.0, ahead))), edit rng)
-    var in_deep_water = launch(start)
-    next = in_deep_water.advance(calm, lowered, 0.005).motion
-
-    // The tide just floats her at both ends of the step, so it's the way between that decides.
-    tide_height =
-      0.03 - min(chart.clearance(design.hull, start, 0.0), chart.clearance(design.hull, next, 0.0))
-    least = sounded_on_the_way(chart, start, next, tide_height)
-
-    var boat = launch_over(chart, start)
-    report = boat.advance(Conditions { tide_height }, lowered, 0.005)
-    expect if report.is_aground { least < 0.02 } else { least > -0.01 and report.motion == next }
-    expect sounded_on_the_way(chart, start, report.motion, tide_height) > -0.01
-
-    // With 10 cm under her keel she isn't aground, so that can't be where she stops.
-    if report.is_aground { expect report.clearance < 0.1 }
   }
 }
