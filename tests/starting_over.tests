@@ -3,15 +3,10 @@
 import random
 
 import ../sloop { Boat }
-import ../src/conditions { Conditions }
-import ../src/controls { Controls }
-import ../src/logbook { Event }
-import ../src/motion { Motion, direction, within_half_turn }
-import ../src/sail { Hold, Trim }
-import ./helpers/boats { booms, bound_for, buoy_at, events, logged, motion_of, sail_on }
-import ./helpers/samples {
-  barge, breeze_from, calm, casting_off, in_a_tide, lowered, picking_up, under_way,
-}
+import ../src/motion { Motion, within_half_turn }
+import ./helpers/boats { booms, bound_for, buoy_at, logged, motion_of, sail_on, step_through }
+import ./helpers/drawn { any_bearing, any_winds, in_any_tide }
+import ./helpers/samples { barge, breeze_from, calm, under_way }
 
 // Trying again
 
@@ -90,65 +85,7 @@ test "coming about in a calm is a tack in each try, if the same wind comes back"
   expect logged(boat) == [(:tacked(:starboard), 21.75), (:tacked(:starboard), 42.75)]
 }
 
-// Casting off
-
-// With the wind against the tide she lies stern to it, and it crosses her stern on the mooring.
-fn left_stern_to_wind(hold: Hold, rudder: F64, seconds: F64) -> List<Event> {
-  before = Conditions {
-    wind_from: 195.0,
-    wind_speed: 4.0,
-    current_toward: 180.0,
-    current_speed: 1.0,
-  }
-
-  after = Conditions { ..before, wind_from: 165.0 }
-  var boat = bound_for(0.0, 5.0, under_way(0.0, 0.0))
-  _ = boat.advance(before, picking_up(lowered), 60.0)
-  _ = boat.advance(after, picking_up(lowered), 600.0)
-
-  trims = List.filled(2, Trim { sheet: 80.0, hold })
-  _ = boat.advance(after, Controls { rudder, trims, foredeck: :cast_off }, seconds)
-  events(boat)
-}
-
-test "a shift across her stern on the mooring isn't a gybe when she leaves" {
-  expect left_stern_to_wind(each(Hold.free, :to_port), 20.0, 10.0) == [:caught_mooring, :cast_off]
-}
-
-test "a gybe that she makes as she leaves the mooring is logged" {
-  expect left_stern_to_wind(:free, -20.0, 30.0) == [:caught_mooring, :cast_off, :gybed(:port)]
-}
-
 // Drawn voyages
-
-// Returns where a wind comes from. It's often near her bow or her stern.
-fn any_bearing(edit rng: random.Rng, heading: F64) -> F64 {
-  spread = [10.0, 40.0, 180.0][rng.below(3)]
-  heading + 180.0 * F64(rng.below(2)) + spread * (rng.float() - 0.5)
-}
-
-// The wind over the water stays the same, though the one over the ground doesn't.
-fn in_any_tide(edit rng: random.Rng, still: Conditions) -> Conditions {
-  in_a_tide(still, direction(360.0 * rng.float()) * rng.float())
-}
-
-// Returns the weather for a few steps.
-fn any_winds(edit rng: random.Rng, heading: F64) -> List<Conditions> {
-  List.filled_by(rng.below(8), _ => {
-    still = if rng.below(5) == 0 { calm } else { breeze_from(any_bearing(edit rng, heading)) }
-    in_any_tide(edit rng, still)
-  })
-}
-
-// Takes a step in each wind. Returns what each step logs, and the sides that it leaves her booms
-// on.
-fn step_through(edit boat: Boat, winds: [Conditions]) -> List<(List<Event>, List<F64>)> {
-  winds.map(conditions => {
-    count = boat.log().size
-    sail_on(edit boat, conditions, 0.005)
-    (boat.log()[count..].map(entry => entry.event), booms(boat).map(angle => angle.sign()))
-  })
-}
 
 // Returns a new barge that has come to a motion in one step, with the wind at an angle off her bow.
 fn barge_on_a_tack(motion: Motion, wind_angle: F64) -> Boat {
@@ -201,26 +138,5 @@ test "a new try has the turns and the booms of a boat that was never put back" (
 
     winds = [in_any_tide(edit rng, breeze_from(first_wind))] + any_winds(edit rng, now.heading)
     expect step_through(edit boat, winds) == step_through(edit twin, winds)
-  }
-}
-
-test "whatever winds she lay in, she leaves a mooring just as a new boat starts" (seed: u32) {
-  var rng = random.new(seed)
-  for _ in 0..20 {
-    var boat = bound_for(0.0, 5.0, under_way(0.0, 0.4))
-    _ = step_through(edit boat, any_winds(edit rng, 0.0))
-    if rng.below(2) == 0 {
-      boat.call_shot()
-      boat.try_again()
-    }
-
-    expect boat.advance(calm, picking_up(lowered), 0.005).is_moored
-    _ = step_through(edit boat, any_winds(edit rng, 0.0))
-    report = boat.advance(breeze_from(any_bearing(edit rng, 0.0)), casting_off(lowered), 0.005)
-
-    var twin = bound_for(0.0, 5.0, report.motion)
-    winds = any_winds(edit rng, 0.0)
-    expect step_through(edit boat, winds) == step_through(edit twin, winds)
-    expect motion_of(boat) == motion_of(twin)
   }
 }

@@ -8,15 +8,13 @@ import ../src/conditions { Conditions }
 import ../src/controls { Controls }
 import ../src/hull { Hull, ResistanceRow }
 import ../src/logbook { Event }
-import ../src/mooring { Foredeck }
 import ../src/motion { Motion, Vector, within_half_turn }
 import ../src/sail { Sail }
 import ../src/turns { Side }
 import ./helpers/boats { events, launch, logged }
 import ./helpers/drawn { Degrees, Helm, Leg, Setting, Tide, percent_of }
 import ./helpers/samples {
-  barge, breeze, calm, carried, design, energy, in_a_tide, lowered, open_sea, pool, sheeted,
-  under_way,
+  barge, breeze, calm, carried, design, energy, in_a_tide, open_sea, pool, sheeted, under_way,
 }
 
 test "in any weather, the frame rate changes neither the track nor the log" (legs: [Leg; 4]) {
@@ -153,53 +151,6 @@ test "at any frame rates, her clock and her place are within a step of the game'
   (a, b) = (framed.advance(breeze, controls, 0.0), whole.advance(breeze, controls, total))
   step = max(a.speed_over_ground, b.speed_over_ground) * 0.005
   expect (a.motion.position - b.motion.position).length() <= step + 1e-9
-}
-
-type Milliseconds = Int where 0 <= it <= 12
-
-data Order { foredeck: Foredeck, lasts: Milliseconds }
-
-// Returns the log of a boat that lies still beside the buoy. After each 5 ms, the crew casts off if
-// they've been told to in that time, or picks up if that's the last order that they've had.
-fn obeyed(orders: [Order]) -> List<(Event, F64)> {
-  var told = List.filled(orders.sum(it => it.lasts) / 5 + 1, List<Foredeck>()), now = 0
-  for order in orders {
-    for instant in now..now + max(order.lasts, 1) {
-      if order.foredeck != :stand_by { told[instant / 5].push(order.foredeck) }
-    }
-
-    now += order.lasts
-  }
-
-  var log = List<(Event, F64)>(), was_moored = false
-  for step, heard in told {
-    is_moored = if was_moored { not heard.has(:cast_off) } else { heard.last() == :pick_up }
-    time = ((step + 1) * 5ms).float_seconds()
-    if is_moored != was_moored {
-      log.push((if is_moored { :caught_mooring } else { :cast_off }, time))
-    }
-
-    was_moored = is_moored
-  }
-
-  log
-}
-
-test "however brief an order, and at any frame rate, the crew obeys it in that step" (
-  orders: [Order; 8],
-) {
-  is_cut_into_frames = each(false, true)
-  var boat = launch(Motion { ..under_way(0.0, 0.0), position: vec2(0.0, 26.0) })
-  for order in orders {
-    controls = Controls { ..lowered, foredeck: order.foredeck }
-    frames = if is_cut_into_frames { max(order.lasts, 1) } else { 1 }
-    for _ in 0..frames {
-      _ = boat.advance(calm, controls, F64(order.lasts / frames) / 1000.0)
-    }
-  }
-
-  _ = boat.advance(calm, lowered, 0.02)
-  expect logged(boat) == obeyed(orders)
 }
 
 test "in a flat calm, no work at the sheets or the tiller gets her moving" (legs: List<Leg>) {

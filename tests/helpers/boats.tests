@@ -66,6 +66,16 @@ pub fn steer(
   report
 }
 
+// Takes a step in each wind. Returns what each step logs, and the sides that it leaves her booms
+// on.
+pub fn step_through(edit boat: Boat, winds: [Conditions]) -> List<(List<Event>, List<F64>)> {
+  winds.map(conditions => {
+    count = boat.log().size
+    sail_on(edit boat, conditions, 0.005)
+    (boat.log()[count..].map(entry => entry.event), booms(boat).map(angle => angle.sign()))
+  })
+}
+
 // Reading
 
 // Returns what a call of 0 seconds would report of a boat with two sails.

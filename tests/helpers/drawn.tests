@@ -6,9 +6,9 @@ import vectors { vec2 }
 import ../../src/conditions { Conditions }
 import ../../src/controls { Controls }
 import ../../src/mooring { Foredeck }
-import ../../src/motion { Vector }
+import ../../src/motion { Vector, direction }
 import ../../src/sail { Hold, Trim }
-import ./samples { sheeted }
+import ./samples { breeze_from, calm, in_a_tide, sheeted }
 
 pub type Degrees = Int where 0 <= it <= 359
 pub type Percent = Int where 0 <= it <= 100
@@ -79,4 +79,23 @@ pub fn any_helm_and_order(edit rng: random.Rng) -> Controls {
     rudder: 60.0 * rng.float() - 30.0,
     foredeck: Foredeck.all[rng.below(3)],
   }
+}
+
+// Returns where a wind comes from. It's often near her bow or her stern.
+pub fn any_bearing(edit rng: random.Rng, heading: F64) -> F64 {
+  spread = [10.0, 40.0, 180.0][rng.below(3)]
+  heading + 180.0 * F64(rng.below(2)) + spread * (rng.float() - 0.5)
+}
+
+// The wind over the water stays the same, though the one over the ground doesn't.
+pub fn in_any_tide(edit rng: random.Rng, still: Conditions) -> Conditions {
+  in_a_tide(still, direction(360.0 * rng.float()) * rng.float())
+}
+
+// Returns the weather for a few steps.
+pub fn any_winds(edit rng: random.Rng, heading: F64) -> List<Conditions> {
+  List.filled_by(rng.below(8), _ => {
+    still = if rng.below(5) == 0 { calm } else { breeze_from(any_bearing(edit rng, heading)) }
+    in_any_tide(edit rng, still)
+  })
 }
