@@ -1,40 +1,21 @@
-// Shots at the mooring, checked through the public calls alone.
+// Shots at the mooring: their verdicts, and the failed tacks that they excuse.
 
 import random
 import vectors { vec2 }
 
-import ../sloop { Boat, Design, Harbor, Report }
+import ../sloop { Boat, Report }
 import ../src/chart { Chart }
 import ../src/conditions { Conditions }
 import ../src/controls { Controls }
-import ../src/hull { Hull }
 import ../src/logbook { Event }
 import ../src/motion { Motion, Vector, direction }
-import ../src/shots { Fix, Shot, Verdict, rudder_to_round_up }
+import ../src/shots { Fix, Verdict }
 import ./helpers/boats { bound_for, events, logged }
-import ./helpers/drawn { any_helm_and_order }
+import ./helpers/drawn { any_helm_and_order, any_outing }
 import ./helpers/samples {
-  breeze, breeze_from, calm, deep_water, design, picking_up, sample_mooring, sheeted, sheets_free,
-  shoal, under_way,
+  breeze, breeze_from, calm, deep_water, picking_up, sheeted, sheets_free, shoal, under_way,
 }
-
-// Calls a shot, and sails with the rudder amidships until it has ended.
-fn shoot(
-  edit boat: Boat,
-  conditions: Conditions = breeze,
-  controls: Controls = picking_up(sheets_free),
-) -> Shot {
-  count = boat.shots().size
-  boat.call_shot()
-  while boat.advance(conditions, controls, 1.0).is_shooting { expect boat.shots().size == count }
-  expect boat.shots().size == count + 1
-  boat.shots()[count]
-}
-
-fn expect_shot(shot: Shot, verdict: Verdict, end_time: F64, nearest: F64? = none) {
-  expect (shot.verdict, shot.end_time) == (verdict, end_time)
-  if nearest is some(distance) { expect shot.nearest.distance.is_near(distance, 0.01) }
-}
+import ./helpers/shooting { after_shifts, expect_shot, shoot }
 
 // Verdicts
 
@@ -148,22 +129,6 @@ test "a shot is given up at once, and a catch after that doesn't change it" {
 
 // Failed tacks
 
-// Returns her after a second of the wind from each bearing. A shot is called and given up at the
-// two seconds in `shot`.
-fn after_shifts(winds_from: [F64], shot: (Int, Int)?) -> Boat {
-  var boat = bound_for(0.0, 100.0)
-  for second, wind_from in winds_from {
-    if shot is some((called, given_up)) {
-      if second == called { boat.call_shot() }
-      if second == given_up { boat.give_up_shot() }
-    }
-
-    _ = boat.advance(breeze_from(wind_from), picking_up(sheets_free), 1.0)
-  }
-
-  boat
-}
-
 const two_luffs = [315.0, 0.0, 315.0, 0.0, 315.0]
 
 test "sailing off after a shot isn't a failed tack, but the next luff is" {
@@ -202,102 +167,6 @@ test "sailing in the step that ends a shot doesn't use up the excuse" {
 
   for wind in [breeze, abeam] { _ = boat.advance(wind, sheets_free, 0.1) }
   expect events(boat) == [:failed_tack(:port)]
-}
-
-// Forecasts
-
-// Sails as a forecast supposes, until the shot has ended or she has taken some steps. The helm is
-// worked out here as a game might do it, so it rounds differently from the library's.
-fn round_up(
-  edit boat: Boat,
-  buoy: (F64, F64),
-  conditions: Conditions,
-  controls: Controls = picking_up(sheets_free),
-  steps: Int = 60_000,
-) {
-  var report = boat.advance(conditions, controls, 0.0)
-  for _ in 0..steps {
-    if not report.is_shooting { return }
-    line = vec2(buoy.0, buoy.1) - report.motion.position
-    var error = line.x.atan2(line.y).to_degrees() - report.motion.heading
-    if error < -180.0 { error += 360.0 } else if error >= 180.0 { error -= 360.0 }
-    rudder = (3.0 * (error - report.motion.turn_rate)).clamp(-30.0, 30.0)
-    report = boat.advance(conditions, Controls { ..controls, rudder }, 0.005)
-  }
-}
-
-test "a forecast says how a shot called now would end, and leaves her as she was" {
-  (y, verdict, end_time, nearest) = each<(F64, Verdict, F64, F64)>(
-    (20.0, :too_fast, 22.77, 0.21),
-    (25.0, :caught, 23.29, 2.0),
-    (30.0, :short, 50.37, 3.24),
-  )
-
-  var boat = bound_for(12.0, y, under_way(60.0, 2.0))
-  forecast = boat.forecast(breeze, sheets_free.trims)
-  expect_shot(forecast, verdict, end_time, nearest)
-  if verdict == :too_fast {
-    expect forecast.nearest.speed_over_ground.is_near(0.69, 0.01)
-  }
-
-  report = boat.advance(breeze, picking_up(sheets_free), 0.0)
-  expect report.time == 0.0 and report.motion == under_way(60.0, 2.0) and not report.is_shooting
-  expect boat.shots().is_empty() and boat.log().is_empty()
-}
-
-test "a forecast gives her room to round up, and stays the same as she follows it" {
-  light_air = Conditions { ..breeze, wind_speed: 3.0 }
-  var boat = bound_for(0.0, 20.0, under_way(110.0, 2.5))
-  first = boat.forecast(light_air, sheets_free.trims)
-  expect_shot(first, :caught, 63.745)
-
-  boat.call_shot()
-  var farthest = 0.0
-  for _ in 0..400 {
-    round_up(edit boat, (0.0, 20.0), light_air, steps: 10)
-    farthest = max(farthest, boat.advance(light_air, picking_up(sheets_free), 0.0).distance_to_buoy)
-  }
-
-  expect (farthest - first.call.distance).is_near(2.01, 0.01)
-  second = boat.forecast(light_air, sheets_free.trims)
-  round_up(edit boat, (0.0, 20.0), light_air)
-  for shot in [second, boat.shots()[0]] {
-    expect_shot(shot, :caught, 63.745)
-    expect shot.call == first.call and shot.call.time == 0.0
-    expect shot.nearest.distance.is_near(first.nearest.distance, 1e-9)
-  }
-}
-
-test "a forecast goes by the chart and the tide" {
-  boat = bound_for(0.0, 36.0, chart: shoal)
-  expect_shot(boat.forecast(breeze, sheets_free.trims), :aground, 10.755, nearest: 16.0)
-  expect_shot(
-    boat.forecast(Conditions { ..breeze, tide_height: 2.0 }, sheets_free.trims),
-    :caught,
-    31.715,
-  )
-}
-
-test "a forecast is refused for bad numbers, before it's refused for being moored" {
-  var boat = bound_for(0.0, 5.0, under_way(0.0, 0.0))
-  if each(false, true) {
-    expect boat.advance(calm, picking_up(sheets_free), 0.005).is_moored
-  }
-
-  expect boat.forecast(Conditions { wind_speed: F64.nan() }, []) fails :out_of_range(:wind_speed)
-  expect boat.forecast(breeze, []) fails :wrong_trim_count
-  expect boat.forecast(breeze, sheeted(91.0).trims) fails :out_of_range(:sail_angle)
-}
-
-test "a runaway leaves her and her shot as they were, in a forecast or in earnest" {
-  hull = Hull { ..samples.hull(), mass: 50.0, windage_area: 1e4 }
-  harbor = Harbor { chart: deep_water, mooring: sample_mooring }
-  var boat = Boat.new(Design { ..design, hull }, harbor, under_way(0.0, 0.0))
-  if each(false, true) { boat.call_shot() }
-  before = copy boat
-  expect boat.forecast(breeze, sheets_free.trims) fails :runaway
-  expect boat.advance(breeze, picking_up(sheets_free), 1.0) fails :runaway
-  expect boat == before
 }
 
 // Trying again
@@ -486,27 +355,6 @@ test "a miss that she was in the middle of at the call is logged in the try that
 
 // Drawn voyages
 
-// A buoy that's ahead of her or close by, in shifty light air and a tide, over the foot of the
-// shoal.
-data Outing { buoy: Vector, start: Motion, weather: Conditions }
-
-fn any_outing(edit rng: random.Rng) -> Outing {
-  start = under_way(360.0 * rng.float(), 0.2 + 1.8 * rng.float())
-  buoy = direction(start.heading) * (12.0 * rng.float())
-    + direction(360.0 * rng.float()) * (5.0 * rng.float())
-  weather = Conditions {
-    wind_from: 360.0 * rng.float(),
-    wind_speed: 3.0 + 6.0 * rng.float(),
-    current_toward: 360.0 * rng.float(),
-    current_speed: 0.3 * rng.float(),
-    tide_height: -rng.float(),
-  }
-
-  Outing { buoy, start, weather }
-}
-
-fn Outing.launch(self) -> Boat { bound_for(@buoy.x, @buoy.y, @start, shoal) }
-
 // A slow model of the rules. It takes the report at the call and after each step so far, and
 // returns the verdict that's due now, with the report at her nearest.
 fn modeled_end(reports: [Report], buoy: Vector) -> (Verdict?, Report) {
@@ -590,46 +438,6 @@ test "shots change neither her track nor her log, apart from failed tacks" (seed
 
   expect boat.log()
     == plain.log().filter(entry => entry.event is not :failed_tack(_) or boat.log().has(entry))
-}
-
-test "whatever came before, a shot that's sailed as forecast ends as forecast, to the bit" (
-  seed: u32,
-) {
-  var rng = random.new(seed)
-  outing = any_outing(edit rng)
-  var boat = outing.launch()
-
-  // These leave part of a step and an order waiting, and often a shot ended or under way.
-  for _ in 0..3 {
-    if rng.below(3) == 0 { boat.give_up_shot() }
-    if rng.below(2) == 0 {
-      boat.call_shot() catch :moored_or_aground {}
-    }
-
-    _ = boat.advance(outing.weather, any_helm_and_order(edit rng), 0.5 * rng.float())
-    if rng.below(3) == 0 {
-      boat.try_again() catch :no_shot_called {}
-    }
-  }
-
-  var report = boat.advance(outing.weather, sheets_free, 0.0)
-  var controls = Controls { ..any_helm_and_order(edit rng), foredeck: :pick_up }
-  if report.is_moored or report.is_aground {
-    expect boat.forecast(outing.weather, controls.trims) fails :moored_or_aground
-    return
-  }
-
-  before = copy boat
-  forecast = boat.forecast(outing.weather, controls.trims)
-  expect boat == before
-
-  boat.call_shot()
-  while boat.shots().size == before.shots().size {
-    controls.rudder = rudder_to_round_up(report.motion, outing.buoy)
-    report = boat.advance(outing.weather, controls, 0.005)
-  }
-
-  expect boat.shots() == before.shots() + [forecast]
 }
 
 // Sails for some whole steps in each of several winds. Returns her motion after each wind, and what

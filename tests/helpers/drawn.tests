@@ -3,12 +3,14 @@
 import random
 import vectors { vec2 }
 
+import ../../sloop { Boat }
 import ../../src/conditions { Conditions }
 import ../../src/controls { Controls }
 import ../../src/mooring { Foredeck }
-import ../../src/motion { Vector, direction }
+import ../../src/motion { Motion, Vector, direction }
 import ../../src/sail { Hold, Trim }
-import ./samples { breeze_from, calm, in_a_tide, sheeted }
+import ./boats { bound_for }
+import ./samples { breeze_from, calm, in_a_tide, sheeted, shoal, under_way }
 
 pub type Degrees = Int where 0 <= it <= 359
 pub type Percent = Int where 0 <= it <= 100
@@ -99,3 +101,24 @@ pub fn any_winds(edit rng: random.Rng, heading: F64) -> List<Conditions> {
     in_any_tide(edit rng, still)
   })
 }
+
+// A buoy that's ahead of her or close by, in shifty light air and a tide, over the foot of the
+// shoal.
+pub data Outing { buoy: Vector, start: Motion, weather: Conditions }
+
+pub fn any_outing(edit rng: random.Rng) -> Outing {
+  start = under_way(360.0 * rng.float(), 0.2 + 1.8 * rng.float())
+  buoy = direction(start.heading) * (12.0 * rng.float())
+    + direction(360.0 * rng.float()) * (5.0 * rng.float())
+  weather = Conditions {
+    wind_from: 360.0 * rng.float(),
+    wind_speed: 3.0 + 6.0 * rng.float(),
+    current_toward: 360.0 * rng.float(),
+    current_speed: 0.3 * rng.float(),
+    tide_height: -rng.float(),
+  }
+
+  Outing { buoy, start, weather }
+}
+
+pub fn Outing.launch(self) -> Boat { bound_for(@buoy.x, @buoy.y, @start, shoal) }
