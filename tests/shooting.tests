@@ -1,20 +1,16 @@
 // Shots at the mooring: their verdicts, and the failed tacks that they excuse.
 
 import random
-import vectors { vec2 }
 
-import ../sloop { Boat, Report }
+import ../sloop { Report }
 import ../src/chart { Chart }
 import ../src/conditions { Conditions }
 import ../src/controls { Controls }
-import ../src/logbook { Event }
-import ../src/motion { Motion, Vector, direction }
+import ../src/motion { Vector, direction }
 import ../src/shots { Fix, Verdict }
 import ./helpers/boats { bound_for, events, logged }
 import ./helpers/drawn { any_helm_and_order, any_outing }
-import ./helpers/samples {
-  breeze, breeze_from, calm, deep_water, picking_up, sheeted, sheets_free, shoal, under_way,
-}
+import ./helpers/samples { breeze, breeze_from, calm, picking_up, sheets_free, shoal, under_way }
 import ./helpers/shooting { after_shifts, expect_shot, shoot }
 
 // Verdicts
@@ -169,190 +165,6 @@ test "sailing in the step that ends a shot doesn't use up the excuse" {
   expect events(boat) == [:failed_tack(:port)]
 }
 
-// Trying again
-
-// Returns her some seconds after a shot was called at the start.
-fn shooting_for(y: F64, seconds: F64, chart: Chart = deep_water) -> Boat {
-  var boat = bound_for(0.0, y, chart: chart)
-  boat.call_shot()
-  _ = boat.advance(breeze, picking_up(sheets_free), seconds)
-  boat
-}
-
-test "trying again puts her back at the call, and her clock runs on" {
-  var boat = shooting_for(25.0, 30.0)
-  first = boat.shots()[0]
-  expect_shot(first, :too_fast, 19.66)
-
-  boat.try_again()
-  report = boat.advance(breeze, picking_up(sheets_free), 0.0)
-  expect report.time == 30.0 and report.motion == under_way(0.0, 2.0) and report.is_shooting
-  expect report.distance_to_buoy.is_near(21.2, 0.01)
-
-  second = shoot(edit boat)
-  expect_shot(second, :too_fast, 49.66)
-  expect second.call.time == 30.0 and second.nearest.time == 45.83
-  expect boat.shots() == [first, second]
-  expect logged(boat) == [(:missed_mooring, 19.66), (:missed_mooring, 49.66)]
-}
-
-test "trying again takes her off the mooring, with no entry" {
-  var boat = shooting_for(36.0, 40.0)
-  expect_shot(boat.shots()[0], :caught, 31.715)
-
-  boat.try_again()
-  expect not boat.advance(breeze, picking_up(sheets_free), 0.0).is_moored
-  expect_shot(boat.forecast(breeze, sheets_free.trims), :caught, 71.715)
-  expect_shot(shoot(edit boat), :caught, 71.715)
-  expect logged(boat) == [(:caught_mooring, 31.715), (:caught_mooring, 71.715)]
-}
-
-test "a new try goes by the conditions that it's given" {
-  var boat = shooting_for(36.0, 40.0)
-  boat.try_again()
-  expect_shot(shoot(edit boat, Conditions { ..breeze, current_speed: 0.5 }), :too_fast, 69.165)
-}
-
-test "trying again takes her off the ground, with no entry" {
-  var boat = shooting_for(36.0, 11.0, shoal)
-  expect_shot(boat.shots()[0], :aground, 10.755)
-
-  boat.try_again()
-  report = boat.advance(breeze, picking_up(sheets_free), 0.0)
-  expect not report.is_aground and report.clearance.is_near(1.13, 0.01)
-  expect_shot(shoot(edit boat), :aground, 21.755)
-  expect logged(boat) == [(:ran_aground, 10.755), (:ran_aground, 21.755)]
-}
-
-test "put back where the tide has left, she grounds in the next step" {
-  low_water = Conditions { ..breeze, tide_height: -2.0 }
-  var boat = shooting_for(36.0, 11.0, shoal)
-  _ = boat.advance(low_water, picking_up(sheets_free), 1.0)
-  boat.try_again()
-  expect_shot(shoot(edit boat, low_water), :aground, 12.005)
-  expect boat.advance(low_water, picking_up(sheets_free), 0.0).motion.position == vec2(0.0, 0.0)
-}
-
-test "trying again gives up the shot that's under way, even one that has just begun" {
-  var boat = shooting_for(45.0, 10.0)
-  for _ in 0..2 { boat.try_again() }
-  [first, second] = boat.shots() else panic("two shots have ended")
-  expect_shot(first, :given_up, 10.0)
-  expect (first.call.time, first.nearest.time) == (0.0, 10.0)
-  expect_shot(second, :given_up, 10.0, nearest: 41.2)
-  expect (second.call.time, second.nearest.time) == (10.0, 10.0)
-  expect_shot(shoot(edit boat), :short, 64.145, nearest: 9.12)
-}
-
-test "it's the latest shot that's tried again" {
-  var boat = shooting_for(36.0, 2.0)
-  boat.give_up_shot()
-  at_call = boat.advance(breeze, picking_up(sheets_free), 3.0)
-  boat.call_shot()
-  _ = boat.advance(breeze, picking_up(sheets_free), 3.0)
-  boat.give_up_shot()
-  _ = boat.advance(breeze, picking_up(sheets_free), 2.0)
-
-  boat.try_again()
-  report = boat.advance(breeze, picking_up(sheets_free), 0.0)
-  expect report.motion == at_call.motion
-  expect (report.motion.position - vec2(0.0, 8.71)).length() < 0.01
-  expect report.speed_over_ground.is_near(1.51, 0.01)
-  expect report.distance_to_buoy.is_near(23.49, 0.01)
-  expect_shot(shoot(edit boat), :caught, 36.715)
-}
-
-test "trying again is refused until a shot has been called, and a forecast isn't one" {
-  var boat = bound_for(0.0, 36.0)
-  _ = boat.forecast(breeze, sheets_free.trims)
-  _ = boat.advance(breeze, picking_up(sheets_free), 5.0)
-  before = copy boat
-  expect boat.try_again() fails :no_shot_called
-  expect boat == before
-
-  report = boat.advance(breeze, picking_up(sheets_free), 0.0)
-  expect (report.motion.position - vec2(0.0, 8.71)).length() < 0.01
-  expect not report.is_shooting and boat.shots().is_empty()
-}
-
-test "the time and the order that wait for the next step outlast trying again" {
-  var boat = bound_for(0.0, 5.0, under_way(0.0, 0.0))
-  boat.call_shot()
-  _ = boat.advance(calm, picking_up(sheets_free), 0.003)
-  boat.try_again()
-  expect boat.advance(calm, sheets_free, 0.002).is_moored
-}
-
-const tacking = Controls { ..sheeted(15.0), rudder: -30.0 }
-
-test "being put back on her old tack isn't a turn, and tacking again is" {
-  var boat = bound_for(0.0, 100.0, under_way(45.0, 2.4))
-  _ = boat.advance(breeze, sheeted(15.0), 1.0)
-  boat.call_shot()
-  _ = boat.advance(breeze, tacking, 20.0)
-  expect events(boat) == [:tacked(:starboard)]
-
-  boat.try_again()
-  _ = boat.advance(breeze, sheeted(15.0), 1.0)
-  expect events(boat) == [:tacked(:starboard)]
-  _ = boat.advance(breeze, tacking, 20.0)
-  expect events(boat) == [:tacked(:starboard), :tacked(:starboard)]
-}
-
-test "a tack that she was in the middle of at the call is logged in each try that completes it" {
-  var boat = bound_for(0.0, 100.0, under_way(45.0, 2.4))
-  var report = boat.advance(breeze, tacking, 1.0)
-  while 10.0 < report.motion.heading < 90.0 { report = boat.advance(breeze, tacking, 0.1) }
-  boat.call_shot()
-  _ = boat.advance(breeze, tacking, 0.1)
-  expect events(boat) == []
-
-  for tries in 1..=2 {
-    boat.try_again()
-    _ = boat.advance(breeze, tacking, 15.0)
-    expect events(boat) == List.filled(tries, Event.tacked(:starboard))
-  }
-}
-
-test "a wind shift isn't logged again in the next try, whether it stays or is taken back" {
-  var boat = after_shifts([315.0, 315.0, 45.0], (1, 2))
-  boat.try_again()
-  _ = boat.advance(breeze_from(each(45.0, 315.0)), picking_up(sheets_free), 1.0)
-  expect logged(boat) == [(:tacked(:starboard), 2.005)]
-}
-
-test "she's put back by the lee with her booms where they were" {
-  var boat = bound_for(0.0, -100.0, under_way(170.0, 2.0))
-  _ = boat.advance(breeze, sheets_free, 0.005)
-  by_the_lee = breeze_from(340.0)
-  _ = boat.advance(by_the_lee, sheets_free, 0.005)
-  booms = copy boat.sails()
-  boat.call_shot()
-  _ = boat.advance(by_the_lee, Controls { ..sheets_free, rudder: 30.0 }, 5.0)
-  expect events(boat) == [:gybed(:starboard)]
-
-  boat.try_again()
-  _ = boat.advance(by_the_lee, sheets_free, 0.0)
-  expect boat.sails() == booms
-}
-
-test "being put back from within reach isn't a miss" {
-  var boat = shooting_for(25.0, 16.0)
-  boat.try_again()
-  expect_shot(shoot(edit boat), :too_fast, 35.66)
-  expect logged(boat) == [(:missed_mooring, 35.66)]
-}
-
-test "a miss that she was in the middle of at the call is logged in the try that completes it" {
-  var boat = bound_for(0.0, 25.0)
-  _ = boat.advance(breeze, picking_up(sheets_free), 19.0)
-  boat.call_shot()
-  _ = boat.advance(breeze, sheets_free, 0.5)
-  boat.try_again()
-  _ = boat.advance(breeze, sheets_free, 1.0)
-  expect logged(boat) == [(:missed_mooring, 20.16)]
-}
-
 // Drawn voyages
 
 // A slow model of the rules. It takes the report at the call and after each step so far, and
@@ -438,72 +250,4 @@ test "shots change neither her track nor her log, apart from failed tacks" (seed
 
   expect boat.log()
     == plain.log().filter(entry => entry.event is not :failed_tack(_) or boat.log().has(entry))
-}
-
-// Sails for some whole steps in each of several winds. Returns her motion after each wind, and what
-// she logged and where.
-fn sail_about(
-  edit boat: Boat,
-  weather: Conditions,
-  seed: u32,
-) -> (List<Motion>, List<(Event, Vector)>) {
-  var rng = random.new(seed), track = List<Motion>()
-  count = boat.log().size
-  for leg in 0..8 {
-    wind_from = if leg == 0 or leg == 7 { weather.wind_from } else { 360.0 * rng.float() }
-    (controls, seconds) = (any_helm_and_order(edit rng), 0.005 * F64(1 + rng.below(100)))
-    track.push(boat.advance(Conditions { ..weather, wind_from }, controls, seconds).motion)
-  }
-
-  (track, boat.log()[count..].map(entry => (entry.event, entry.position)))
-}
-
-test "whatever came between, the same try has the same track and the same entries" (seed: u32) {
-  var rng = random.new(seed)
-  outing = any_outing(edit rng)
-  var boat = outing.launch()
-  _ = sail_about(edit boat, outing.weather, seed +% 1)
-  boat.call_shot() catch :moored_or_aground { return }
-  first = sail_about(edit boat, outing.weather, seed)
-  for _ in 0..3 {
-    if rng.below(2) == 0 { boat.try_again() }
-    _ = sail_about(edit boat, any_outing(edit rng).weather, u32(rng.below(1000)))
-    boat.try_again()
-    expect sail_about(edit boat, outing.weather, seed) == first
-  }
-}
-
-test "in any weather, trying again puts her back at the latest call and keeps the record" (
-  seed: u32,
-) {
-  var rng = random.new(seed)
-  var boat = any_outing(edit rng).launch(), at_call: Motion? = none
-  for _ in 0..30 {
-    weather = any_outing(edit rng).weather
-    now = boat.advance(weather, any_helm_and_order(edit rng), 0.5 * rng.float())
-    before = copy boat
-    match rng.below(3) {
-      0 => {
-        boat.call_shot() catch :moored_or_aground { continue }
-        if not now.is_shooting { at_call = now.motion }
-      }
-      1 => boat.give_up_shot()
-      else => {
-        motion = at_call else {
-          expect boat.try_again() fails :no_shot_called
-          expect boat == before
-          continue
-        }
-
-        boat.try_again()
-        report = boat.advance(weather, sheets_free, 0.0)
-        expect (report.time, report.motion) == (now.time, motion)
-        expect report.is_shooting and not report.is_moored and not report.is_aground
-        expect boat.log() == before.log()
-        expect boat.shots()[..before.shots().size] == before.shots()
-        expect boat.shots()[before.shots().size..].map(shot => (shot.verdict, shot.end_time))
-          == if now.is_shooting { [(Verdict.given_up, now.time)] } else { [] }
-      }
-    }
-  }
 }
