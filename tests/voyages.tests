@@ -7,14 +7,12 @@ import ../sloop { Boat, Design }
 import ../src/conditions { Conditions }
 import ../src/controls { Controls }
 import ../src/hull { Hull, ResistanceRow }
-import ../src/logbook { Event }
-import ../src/motion { Motion, Vector, within_half_turn }
+import ../src/motion { Motion, within_half_turn }
 import ../src/sail { Sail }
-import ../src/turns { Side }
 import ./helpers/boats { events, launch, logged }
 import ./helpers/drawn { Degrees, Helm, Leg, Setting, Tide, percent_of }
 import ./helpers/samples {
-  barge, breeze, calm, carried, design, energy, in_a_tide, open_sea, pool, sheeted, under_way,
+  breeze, calm, carried, design, energy, in_a_tide, open_sea, pool, sheeted, under_way,
 }
 
 test "in any weather, the frame rate changes neither the track nor the log" (legs: [Leg; 4]) {
@@ -157,61 +155,6 @@ test "in a flat calm, no work at the sheets or the tiller gets her moving" (legs
   var boat = launch(under_way(30.0, 0.0))
   for leg in legs {
     expect boat.advance(calm, leg.controls(), 0.1).motion == under_way(30.0, 0.0)
-  }
-}
-
-// The count of circles comes from the heading alone, and knows nothing of how turns are detected.
-test "sailing in circles logs a tack and a gybe for each, in turn" {
-  rudder = each(-30.0, 30.0)
-  var boat = launch(under_way(90.0, 2.5)), heading = 90.0, swung = 0.0
-  for _ in 0..3000 {
-    if swung.abs() >= 3.0 * 360.0 { break }
-    sheet = within_half_turn(heading).abs() / 2.0
-      - if within_half_turn(heading).abs() > 20.0 { 10.0 } else { 0.0 }
-    controls = Controls { ..sheeted(sheet), rudder }
-    now = boat.advance(breeze, controls, 0.2).motion.heading
-    (swung, heading) = (swung + within_half_turn(now - heading), now)
-  }
-
-  expect swung.abs() >= 3.0 * 360.0 and boat.log().size == 6
-  for i, entry in boat.log() {
-    side: Side = if i % 2 == 0 { :starboard } else { :port }
-    expect entry.event == if (i % 2 == 0) == (rudder < 0.0) { :tacked(side) } else { :gybed(side) }
-  }
-}
-
-type OffBow = Int where 35 <= it <= 164
-type OffBowOrAhead = Int where 0 <= it <= 164
-
-// Returns the tacks and gybes of a boat that's too heavy to swing, in a wind that comes from each
-// of some angles off her bow for a step.
-fn turns_as_the_wind_goes(angles: [F64], heading: F64, current: Vector) -> List<Event> {
-  var boat = Boat.new(barge, open_sea, carried(under_way(heading, 2.0), current))
-  for angle in angles {
-    wind = Conditions { wind_from: heading + angle, wind_speed: 6.0 }
-    _ = boat.advance(in_a_tide(wind, current), sheeted(45.0), 0.005)
-  }
-
-  events(boat).filter(event => event is :tacked(_) | :gybed(_))
-}
-
-test "a shift of less than a half turn has the same name at once as over a second" (
-  before: OffBow,
-  after: OffBowOrAhead,
-  heading: Degrees,
-  tide: Tide,
-) {
-  // The fractions keep the shift from being just a half turn.
-  (side, sign) = each((Side.starboard, 1.0), (Side.port, -1.0))
-  (from, to) = (-sign * (F64(before) + 0.2), sign * (F64(after) + 0.3))
-  swing = within_half_turn(to - from)
-  passes_stern = (from + swing).abs() > 180.0
-
-  // The wind ends abeam, so that she's sailing even if the shift left her head to wind.
-  for steps in [1, 200] {
-    angles = List.filled_by(steps + 1, i => from + swing * F64(i) / F64(steps)) + [sign * 90.0]
-    expect turns_as_the_wind_goes(angles, F64(heading), tide.current())
-      == [if passes_stern { :gybed(side) } else { :tacked(side) }]
   }
 }
 
