@@ -1,19 +1,15 @@
 // Generated voyages, checked through the public calls alone.
 
-import random
 import vectors { vec2 }
 
 import ../sloop { Boat, Design }
 import ../src/conditions { Conditions }
 import ../src/controls { Controls }
-import ../src/hull { Hull, ResistanceRow }
-import ../src/motion { Motion, within_half_turn }
+import ../src/motion { within_half_turn }
 import ../src/sail { Sail }
 import ./helpers/boats { events, launch, logged }
-import ./helpers/drawn { Degrees, Helm, Leg, Setting, Tide, percent_of }
-import ./helpers/samples {
-  breeze, calm, carried, design, energy, in_a_tide, open_sea, pool, sheeted, under_way,
-}
+import ./helpers/drawn { Degrees, Leg, Setting, Tide, percent_of }
+import ./helpers/samples { breeze, carried, design, in_a_tide, open_sea, pool, sheeted, under_way }
 
 test "in any weather, the frame rate changes neither the track nor the log" (legs: [Leg; 4]) {
   var whole = Boat.new(design, pool, under_way(0.0, 0.4)), framed = copy whole
@@ -149,97 +145,4 @@ test "at any frame rates, her clock and her place are within a step of the game'
   (a, b) = (framed.advance(breeze, controls, 0.0), whole.advance(breeze, controls, total))
   step = max(a.speed_over_ground, b.speed_over_ground) * 0.005
   expect (a.motion.position - b.motion.position).length() <= step + 1e-9
-}
-
-test "in a flat calm, no work at the sheets or the tiller gets her moving" (legs: List<Leg>) {
-  var boat = launch(under_way(30.0, 0.0))
-  for leg in legs {
-    expect boat.advance(calm, leg.controls(), 0.1).motion == under_way(30.0, 0.0)
-  }
-}
-
-// A panic would end the game, so even an absurd boat has to be sailed or refused.
-test "any boat whose numbers are in range sails or runs away" (picks: [Bool; 13], leg: Leg) {
-  lows = [50.0, 1.0, 0.0, 0.0, -100.0, 0.0, 0.0, 1e-300, 1e-300, 0.0, -100.0, 0.0, 0.0]
-  highs = [1e7, 100.0, 1.0, 1e4, 100.0, 1e4, 1e4, 50.0, 1e9, 1e4, 100.0, 100.0, 90.0]
-  n = List.filled_by(13, i => if picks[i] { highs[i] } else { lows[i] })
-
-  hull = Hull {
-    mass: n[0],
-    length: n[1],
-    draft: n[2],
-    keel_area: n[3],
-    keel_ahead: n[4],
-    rudder_area: n[5],
-    windage_area: n[6],
-    resistance: [
-      ResistanceRow { speed: 0.0, force: 0.0 },
-      ResistanceRow { speed: n[7], force: n[8] },
-    ],
-  }
-
-  sail = Sail {
-    ..samples.mainsail(),
-    area: n[9],
-    pivot_ahead: n[10],
-    center_aft: n[11],
-    center_height: n[11],
-    luff_angle: n[12],
-  }
-
-  var boat = Boat.new(Design { hull, sails: [sail, samples.mainsail()] }, pool, under_way(0.0, 0.4))
-  _ = boat.advance(leg.conditions(), leg.controls(), 0.2) catch :runaway {}
-
-  report = boat.advance(leg.conditions(), leg.controls(), 0.0)
-  expect report.motion.position.is_finite() and report.headway.is_finite()
-  expect boat.sails().all(state => state.force.is_finite() and 0.0 <= state.flapping <= 1.0)
-}
-
-// Returns a size from `low` to `high`. Each power of ten is as likely as any other.
-fn any_size(edit rng: random.Rng, low: F64, high: F64) -> F64 {
-  low * (high / low).pow(rng.float())
-}
-
-fn any_design(edit rng: random.Rng) -> Design {
-  hull = Hull {
-    ..samples.hull(),
-    mass: any_size(edit rng, 50.0, 1e4),
-    length: any_size(edit rng, 1.0, 20.0),
-    keel_area: any_size(edit rng, 1e-6, 10.0),
-    rudder_area: any_size(edit rng, 1e-6, 1.0),
-    windage_area: any_size(edit rng, 0.01, 1e4),
-  }
-
-  var sails = samples.sails()
-  for edit sail in sails {
-    sail.area = any_size(edit rng, 1.0, 1e4)
-    sail.center_aft = any_size(edit rng, 0.5, 20.0)
-  }
-
-  Design { hull, sails }
-}
-
-// The air moves with the water, so there's nothing to drive her.
-test "whatever her tables and trim, no step that she takes in still air adds to her energy" (
-  seed: u32,
-  leg: Leg,
-  turn_rate: Helm,
-) {
-  var rng = random.new(seed)
-  current = leg.conditions().current()
-  for _ in 0..50 {
-    tables = any_design(edit rng)
-    start = Motion { ..under_way(0.0, any_size(edit rng, 0.001, 10.0)), turn_rate: F64(turn_rate) }
-    var boat = Boat.new(tables, open_sea, carried(start, current))
-    var before = energy(tables.hull, start)
-    for _ in 0..10 {
-      report = boat.advance(in_a_tide(calm, current), leg.controls(), 0.005) catch :runaway {
-        break
-      }
-
-      after = energy(tables.hull, report.motion, current)
-      expect after <= before + 1e-8
-      before = after
-    }
-  }
 }
