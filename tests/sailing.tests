@@ -1,15 +1,21 @@
-// Coasting and drifting
+// How she coasts, steers and sails, and when she's in irons.
 
 import vectors { vec2 }
 
-import ./src/hull { ResistanceRow }
-import ./src/motion { within_half_turn }
-import ./src/sail { Trim }
-import ./tests/helpers/boats { bound_for, launch, launch_hull, launch_over, report_in, steer }
-import ./tests/helpers/drawn { Rudder }
-import ./tests/helpers/samples {
-  breeze, calm, casting_off, flat, in_a_tide, lowered, picking_up, sheeted, sleek_hull, under_way,
+import ../sloop { Boat, Design }
+import ../src/conditions { Conditions }
+import ../src/controls { Controls }
+import ../src/hull { Hull, ResistanceRow }
+import ../src/motion { Motion, within_half_turn }
+import ../src/sail { Sail, Trim }
+import ./helpers/boats { bound_for, launch, launch_hull, launch_over, logged, steer }
+import ./helpers/drawn { Degrees, Leg, Rudder, Setting, Tide, percent_of }
+import ./helpers/samples {
+  breeze, calm, carried, casting_off, design, flat, in_a_tide, lowered, open_sea, picking_up,
+  sheeted, sleek_hull, under_way,
 }
+
+// Coasting and drifting
 
 test "she coasts as the equation for a drag in proportion to speed says" {
   resistance = [
@@ -140,6 +146,96 @@ test "a backed jib pushes her bow off when she's stopped head to wind" {
   expect 40.0 < boat.advance(breeze, Controls { trims }, 15.0).motion.heading < 120.0
 }
 
+// A boat that's afloat can't tell that the water and the air are both moving.
+test "a steady tide carries her along, and changes nothing else" (
+  legs: [Leg; 4],
+  heading: Degrees,
+  tide: Tide,
+) {
+  // The fraction keeps her off the exact angles at which a rounding error would swing a boom.
+  start = under_way(F64(heading) + 0.37, 1.5)
+  current = tide.current()
+  var still = launch(start)
+  var swept = launch(carried(start, current))
+  for leg in legs {
+    wind = Conditions { wind_from: F64(leg.wind_from), wind_speed: percent_of(leg.wind, 12.0) }
+    controls = Controls { ..leg.controls(), foredeck: :stand_by }
+    a = still.advance(wind, controls, 1.0)
+    b = swept.advance(in_a_tide(wind, current), controls, 1.0)
+
+    expect (b.motion.position - a.motion.position - current * a.time).length() < 1e-6
+    expect within_half_turn(b.motion.heading - a.motion.heading).abs() < 1e-6
+    expect b.headway.is_near(a.headway, 1e-6) and b.is_in_irons == a.is_in_irons
+    expect logged(swept) == logged(still)
+    for i, sail in swept.sails() {
+      expect (sail.force - still.sails()[i].force).length() < 1e-3
+      expect sail.flapping.is_near(still.sails()[i].flapping, 1e-6)
+    }
+  }
+}
+
+fn Leg.mirrored(self) -> (Conditions, Controls) {
+  conditions = Conditions {
+    ..@conditions(),
+    wind_from: -F64(@wind_from),
+    current_toward: -F64(@current_toward),
+  }
+
+  var controls = Controls { ..@controls(), rudder: -F64(@rudder) }
+  for edit trim in controls.trims {
+    trim.hold = match trim.hold {
+      :free => :free
+      :to_port => :to_starboard
+      :to_starboard => :to_port
+    }
+  }
+
+  (conditions, controls)
+}
+
+test "she sails the same on either tack" (legs: [Leg; 4], heading: Degrees) {
+  var boat = launch(under_way(F64(heading) + 0.37, 1.5))
+  var image = launch(under_way(-F64(heading) - 0.37, 1.5))
+  for leg in legs {
+    a = boat.advance(leg.conditions(), leg.controls(), 0.25).motion
+    (conditions, controls) = leg.mirrored()
+    b = image.advance(conditions, controls, 0.25).motion
+    expect (a.position - vec2(-b.position.x, b.position.y)).length() < 1e-6
+    expect within_half_turn(a.heading + b.heading).abs() < 1e-6
+  }
+}
+
+// A main, a staysail and a jib, which share no number and no table.
+fn cutter_rig() -> List<Sail> {
+  var sails = samples.sails()
+  sails.push(Sail { ..sails[1], area: 5.0, pivot_ahead: 5.5, center_aft: 0.9, center_height: 5.0 })
+  for i, edit sail in sails {
+    sail.luff_angle += 4.0 * F64(i)
+    for edit row in sail.coefficients { row.drag += 0.1 * F64(i) }
+  }
+
+  sails
+}
+
+test "each sail goes by its own table and trim, in whatever order they're listed" (
+  leg: Leg,
+  settings: [Setting; 3],
+  heading: Degrees,
+) {
+  (conditions, trims) = (leg.conditions(), settings.map(it => it.trim()))
+  start = under_way(F64(heading) + 0.37, 1.5)
+  var boat = Boat.new(Design { ..design, sails: cutter_rig() }, open_sea, start)
+  var other = Boat.new(Design { ..design, sails: cutter_rig().reversed() }, open_sea, start)
+  a = boat.advance(conditions, Controls { trims }, 0.1).motion
+  b = other.advance(conditions, Controls { trims: trims.reversed() }, 0.1).motion
+
+  expect (a.velocity - b.velocity).length() < 1e-9 and a.turn_rate.is_near(b.turn_rate, 1e-9)
+  for i, sail in other.sails().reversed() {
+    expect (sail.force - boat.sails()[i].force).length() < 1e-6
+    expect sail.flapping.is_near(boat.sails()[i].flapping, 1e-9)
+  }
+}
+
 // In irons
 
 test "she's in irons by her way through the water, whichever way the tide takes her" {
@@ -171,45 +267,4 @@ test "stopped with the wind 20 degrees or more off her bow, she isn't in irons" 
   heading = each(-90.0, -20.1, -19.9, 19.9, 20.1, 180.0)
   var boat = launch(under_way(heading, -0.1))
   expect boat.advance(breeze, lowered, 0.0).is_in_irons == (heading.abs() < 20.0)
-}
-
-// Time
-
-test "frames too short for a microsecond add up, and 0.3 s fills 60 steps" {
-  var boat = launch(under_way(0.0, 2.0))
-  expect boat.advance(calm, lowered, 0.3).time == 0.3
-  for _ in 0..19_990 { expect boat.advance(calm, lowered, 0.25e-6).time == 0.3 }
-  for _ in 0..10 { _ = boat.advance(calm, lowered, 0.25e-6) }
-  expect report_in(boat, calm).time == 0.305
-}
-
-test "a call that takes no step still shows the sails as they're now trimmed" {
-  var boat = launch(under_way(60.0, 2.0))
-  for (sheet, flapping) in [(20.0, 0.0), (90.0, 1.0)] {
-    _ = boat.advance(breeze, sheeted(sheet), 0.0)
-    expect boat.sails().map(sail => sail.flapping) == [flapping, flapping]
-  }
-}
-
-// Bad input
-
-test "a bad number is refused, and the boat is left as she was" {
-  var boat = launch(under_way(0.0, 2.0))
-  before = copy boat
-  current_speed = each(F64.nan(), F64.infinity(), -0.1, 10.1)
-  expect boat.advance(Conditions { current_speed }, lowered, 1.0) fails :out_of_range(
-    :current_speed
-  )
-  expect boat.advance(calm, lowered, each(-0.001, 3601.0, F64.nan())) fails :out_of_range(
-    :elapsed_time
-  )
-  expect boat.advance(calm, Controls { ..lowered, rudder: 91.0 }, 1.0) fails :out_of_range(
-    :rudder_angle
-  )
-  expect boat.advance(Conditions { wind_speed: -1.0 }, lowered, 1.0) fails :out_of_range(
-    :wind_speed
-  )
-  expect boat.advance(calm, sheeted(F64.nan()), 1.0) fails :out_of_range(:sail_angle)
-  expect boat.advance(calm, Controls { trims: [] }, 1.0) fails :wrong_trim_count
-  expect boat == before
 }
