@@ -32,3 +32,22 @@ for line in Forecast Debrief; do
   lesson 10 1 "$line: too fast at 126 s"
   lesson 30 1 "$line: short at 145 s"
 done
+
+# With no argument, the room is 20 m.
+dist/lesson 20 > dist/lesson.txt
+dist/lesson > dist/default.txt
+diff dist/lesson.txt dist/default.txt
+
+# Checks that the lesson refuses some arguments, and prints nothing but its usage.
+refuses() {
+  status=0
+  dist/lesson "$@" > dist/lesson.txt 2> dist/usage.txt || status=$?
+  [ "$status" = 2 ]
+  diff /dev/null dist/lesson.txt
+  echo 'usage: lesson [METERS, up to 100]' | diff - dist/usage.txt
+}
+
+refuses 0
+refuses 101
+refuses 20m
+refuses 20 20

@@ -11,11 +11,11 @@ import ../src/hull { Hull }
 import ../src/motion { Motion, Vector, direction, within_half_turn }
 import ../src/sail { Trim }
 import ./helpers/boats {
-  events, expect_log, launch, launch_over, logged, motion_of, report_in, steer,
+  bound_for, events, expect_log, launch, launch_over, logged, motion_of, report_in, sail_on, steer,
 }
 import ./helpers/drawn { Degrees, Helm, any_helm_and_trims, any_weather }
 import ./helpers/samples {
-  breeze, calm, cove, design, flat, lowered, open_sea, sheeted, shoal, under_way,
+  breeze, calm, cove, design, flat, lowered, open_sea, sheeted, sheets_free, shoal, under_way,
 }
 
 // Running aground
@@ -194,6 +194,17 @@ test "an offshore wind blows her off, unless the tide has dropped" {
 
   expect not boat.advance(breeze, lowered, 20.0).is_aground
   expect motion_of(boat).position.y < stuck.y - 1.0 and events(boat) == [:ran_aground, :floated_off]
+}
+
+test "a millimeter of ebb holds her in a gale, until the tide is back" {
+  gale = Conditions { ..breeze, wind_speed: 25.0 }
+  var boat = bound_for(0.0, 45.0, chart: shoal)
+  struck = boat.advance(breeze, sheets_free, 11.0).motion.position
+  held = boat.advance(Conditions { ..gale, tide_height: -0.001 }, sheets_free, 60.0).motion.position
+  expect held == struck and (held - vec2(0.0, 16.2)).length() < 0.01
+
+  sail_on(edit boat, gale, 10.0)
+  expect logged(boat) == [(:ran_aground, 10.755), (:floated_off, 73.8)]
 }
 
 test "bumping up the beach on a rising tide is one grounding" {

@@ -11,11 +11,12 @@ import ../src/logbook { Event }
 import ../src/motion { Motion, Vector, within_half_turn }
 import ../src/shots { Verdict }
 import ./helpers/boats {
-  booms, bound_for, buoy_at, events, logged, motion_of, sail_on, step_through,
+  booms, bound_for, buoy_at, events, logged, motion_of, report_in, sail_on, step_through,
 }
 import ./helpers/drawn { any_bearing, any_helm_and_order, any_outing, any_winds, in_any_tide }
 import ./helpers/samples {
-  barge, breeze, breeze_from, calm, deep_water, picking_up, sheeted, sheets_free, shoal, under_way,
+  barge, breeze, breeze_from, calm, casting_off, deep_water, picking_up, sheeted, sheets_free,
+  shoal, under_way,
 }
 import ./helpers/shooting { after_shifts, expect_shot, shoot }
 
@@ -72,6 +73,25 @@ test "trying again takes her off the ground, with no entry" {
   expect not report.is_aground and report.clearance.is_near(1.13, 0.01)
   expect_shot(shoot(edit boat), :aground, 21.755)
   expect logged(boat) == [(:ran_aground, 10.755), (:ran_aground, 21.755)]
+}
+
+test "striking within reach catches the buoy, and casting off leaves her aground until a new try" {
+  var boat = bound_for(0.0, 21.5, under_way(0.0, 3.0), shoal)
+  boat.call_shot()
+  struck = boat.advance(breeze, picking_up(sheets_free), 20.0)
+  expect struck.is_moored and struck.is_aground
+  expect_shot(boat.shots()[0], :caught, 7.08)
+  expect logged(boat) == [(:ran_aground, 7.08), (:caught_mooring, 7.08)]
+  expect boat.log()[0].speed_over_ground.is_near(1.82, 0.01)
+  expect boat.log()[1].speed_over_ground == 0.0
+
+  expect boat.advance(breeze, casting_off(sheets_free), 0.005).is_aground
+  expect boat.call_shot() fails :moored_or_aground
+
+  boat.try_again()
+  back = report_in(boat, breeze)
+  expect back.is_shooting and not back.is_aground and not back.is_moored
+  expect logged(boat) == [(:ran_aground, 7.08), (:caught_mooring, 7.08), (:cast_off, 20.005)]
 }
 
 test "put back where the tide has left, she grounds in the next step" {
@@ -280,6 +300,39 @@ test "coming about in a calm is a tack in each try, if the same wind comes back"
   }
 
   expect logged(boat) == [(:tacked(:starboard), 21.75), (:tacked(:starboard), 42.75)]
+}
+
+test "a call of 0 seconds shows her booms in a different wind, but only a step starts her over" {
+  (seconds, boom_angle, log) = each<(F64, F64, List<(Event, F64)>)>(
+    (0.0, 90.0, [(:gybed(:starboard), 3.005)]),
+    (0.005, -90.0, []),
+  )
+
+  var boat = bound_for(0.0, 45.0)
+  for from in [200.0, 170.0] { sail_on(edit boat, breeze_from(from), 1.0) }
+  expect booms(boat) == [90.0, 90.0]
+
+  boat.call_shot()
+  boat.try_again()
+  sail_on(edit boat, breeze_from(150.0), seconds)
+  expect booms(boat) == [-90.0, -90.0]
+  sail_on(edit boat, breeze_from(170.0), 1.0)
+  expect booms(boat) == [boom_angle, boom_angle]
+  sail_on(edit boat, breeze_from(150.0), 1.0)
+  expect logged(boat) == log
+}
+
+// These currents move the wind over the water by 4.76 and 5.71 degrees.
+test "a change of current alone can make a different wind" {
+  (current_speed, times) = each<(F64, List<F64>)>((0.5, [22.03, 39.715]), (0.6, [22.03]))
+  controls = Controls { ..sheeted(15.0), rudder: -20.0 }
+  var boat = bound_for(0.0, 45.0, under_way(45.0, 2.0))
+  _ = boat.advance(breeze, controls, 9.0)
+  boat.call_shot()
+  _ = boat.advance(breeze, controls, 20.0)
+  boat.try_again()
+  _ = boat.advance(Conditions { ..breeze, current_toward: 90.0, current_speed }, controls, 20.0)
+  expect logged(boat) == times.map(time => (Event.tacked(:starboard), time))
 }
 
 // Drawn voyages
