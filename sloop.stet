@@ -80,7 +80,6 @@ pub type Boat {
 }
   claim @hull.is_valid() and @chart.is_valid() and @mooring.is_valid()
   claim 0s <= @spare_time < 5ms and 0.0 <= @spare_microsecond <= 1.0
-  claim if @pickup == :moored { @turns.last_tack is none }
   claim @pickup_at_call != :moored
 
 // Puts a boat on the water. She keeps her own copy of the tables.
@@ -433,7 +432,7 @@ inline fn Boat.step(edit self, conditions: Conditions, controls: Controls) fails
   claim if succeeds {
     (watch, turn) = @watched_since(old self, conditions, controls.trims)
     has_cast_off = old @pickup == :moored and @pickup != :moored
-    kept = if has_cast_off { TurnWatch.new() } else { watch.forgotten_if(@pickup == :moored) }
+    kept = if has_cast_off { TurnWatch.new() } else { watch }
     maneuvers_in(@entries) == maneuvers_in(old @entries) + listed(turn)
       and identical(@turns, kept.excused_if(old @approach is not none))
   }
@@ -600,7 +599,6 @@ fn Boat.tend_mooring(edit self, order: Foredeck) {
 
   (pickup, event) = @mooring.tend(@pickup, order, @distance_to_buoy(), @motion.speed())
   @pickup = pickup
-  if pickup == :moored { @turns.forget_tack() }
   if event == :cast_off { @turns = TurnWatch.new() }
   if event is some(happened) { @record(happened) }
 }

@@ -53,7 +53,7 @@ pub type TurnWatch {
   // Where it came from then, by the compass.
   wind_from: F64? = none,
   // The side that it came over when she was last sailing.
-  pub readonly last_tack: Side? = none,
+  last_tack: Side? = none,
   // Whether the wind has crossed her stern since she was last sailing, and hasn't crossed it back.
   crossed_astern: Bool = false,
   // Whether she has been head to wind since she was last sailing.
@@ -67,14 +67,9 @@ pub type TurnWatch {
 }
   claim 0s <= @drawing_time <= pinching_time
 
+// She gets a new watch whenever she starts over: at launching, on casting off, and when a new try
+// has a different wind. It's on no tack, so the first side that she sails on isn't a turn.
 pub fn TurnWatch.new() -> TurnWatch { TurnWatch {} }
-
-// The next side that she sails on won't be a turn.
-pub fn TurnWatch.forget_tack(edit self) { @last_tack = none }
-
-pub spec fn TurnWatch.forgotten_if(self, is_on_no_tack: Bool) -> TurnWatch {
-  TurnWatch { ..self, last_tack: if is_on_no_tack { none } else { @last_tack } }
-}
 
 // A shot at the mooring is a luff that she means. So when she's next sailing, it's no failed tack.
 pub fn TurnWatch.excuse_luff(edit self) { @is_excused = true }
@@ -135,7 +130,7 @@ pub fn TurnWatch.observe(edit self, seen: Sighting?) -> Event? {
     return none
   }
 
-  if @is_different_wind(sighting) { @start_over_on(side_of(sighting.wind_angle)) }
+  if @is_different_wind(sighting) { self = @started_over_on(side_of(sighting.wind_angle)) }
   (@wind_from, @is_put_back) = (sighting.wind_from, false)
 
   side = windward_side(@windward, sighting.wind_angle)
@@ -162,11 +157,14 @@ pub fn TurnWatch.observe(edit self, seen: Sighting?) -> Event? {
   turn
 }
 
-// A different wind isn't a shift, so it has crossed neither her bow nor her stern.
-fn TurnWatch.start_over_on(edit self, side: Side) {
-  if @last_tack != side { @forget_tack() }
-  if @last_tack != side or @windward != side { @drawing_time = 0s }
-  (@windward, @crossed_astern, @has_luffed) = (side, false, false)
+// Returns the new watch for a different wind. That isn't a shift, so it has crossed neither her bow
+// nor her stern. She keeps her tack only if it's on the side where she last sailed.
+fn TurnWatch.started_over_on(self, side: Side) -> TurnWatch {
+  fresh = TurnWatch { windward: side, is_excused: @is_excused }
+  if @last_tack != side { return fresh }
+
+  drawing_time = if @windward == side { @drawing_time } else { 0s }
+  TurnWatch { ..fresh, last_tack: side, drawing_time }
 }
 
 // The same call, in a form that a claim can make.
