@@ -5,7 +5,7 @@ part src/rules, src/forecast_rules
 import vectors { vec2 }
 
 import ./src/chart { Chart }
-import ./src/conditions { Conditions, least_wind }
+import ./src/conditions { Conditions, source_of }
 import ./src/controls { Controls }
 import ./src/hull { Hull, wind_fraction_on_deck }
 import ./src/logbook { Entry, Event }
@@ -15,9 +15,9 @@ import ./src/motion {
 }
 import ./src/problems { Problem, check }
 import ./src/rig { Rig }
-import ./src/sail { Sail, SailState, Trim, are_to_leeward }
+import ./src/sail { BoomSide, Sail, SailState, Trim, are_to_leeward }
 import ./src/shots { Approach, Fix, Shot, Verdict, rudder_to_round_up }
-import ./src/turns { Side, Sighting, TurnWatch }
+import ./src/turns { Sighting, TurnWatch, gybing_angle }
 
 // She's aground until she has this many meters under her keel, or is a length from where she last
 // touched. So bumping along the bottom is one grounding.
@@ -581,13 +581,13 @@ inline fn Boat.sighting(self, conditions: Conditions, sail_load: Load) -> Sighti
   claim identical(result, how_she_lies(@motion, conditions, is_free, sail_load))
 
   wind = conditions.wind_over_water()
-  if wind.length() < least_wind { return none }
+  wind_from = try source_of(wind)
 
   // A current can run past a boat that's aground or moored, but she isn't sailing.
   has_headway = @is_afloat_and_free() and @headway(conditions) > 0.0
   Sighting {
     wind_angle: angle_from(@motion.aboard(wind)),
-    wind_from: angle_from(wind),
+    wind_from,
     has_headway,
     is_pulled_ahead: sail_load.force.y > 0.0,
   }
@@ -717,16 +717,15 @@ inline fn Boat.next_motion(
 }
 
 fn Boat.set_sails(self, conditions: Conditions, trims: [Trim]) -> List<SailState> {
-  @rig.set(@motion, conditions, trims, @windward(conditions), @is_afloat_and_free())
+  @rig.set(@motion, conditions, trims, @boom_side(conditions))
 }
 
-// Returns the side that her booms keep away from. There's none until a new boat has had a wind, or
-// as a new try begins in a different one.
-fn Boat.windward(self, conditions: Conditions) -> Side? {
-  is_starting_over = @turns.is_put_back
-    and @sighting(conditions, no_load) is some(seen)
-    and @turns.is_different_wind(seen)
-  if is_starting_over { none } else { @turns.windward }
+// Afloat, her booms keep to their side whenever the wind is aft of her beam. If she's held against
+// a tide, the wind over the water can be far from the one that her sails feel. So then they only
+// keep to it with the wind near her stern.
+fn Boat.boom_side(self, conditions: Conditions) -> BoomSide? {
+  windward = try @turns.windward_in(conditions)
+  BoomSide { windward, aft_of: if @is_afloat_and_free() { 90.0 } else { gybing_angle } }
 }
 
 fn Boat.headway(self, conditions: Conditions) -> F64 {

@@ -1,12 +1,17 @@
 // The wind and the tide.
 
-import ./motion { Vector, direction }
+import ./motion { Vector, angle_from, direction }
 import ./problems { check }
 
 pub const air_density = 1.225
 
 // In meters a second. Less wind than this is a calm, which has no direction and stirs no sail.
 pub const least_wind = 0.1
+
+// Returns where a wind comes from, from -180 to 180 degrees by the compass, or none in a calm.
+pub fn source_of(wind: Vector) -> F64? {
+  if wind.length() < least_wind { none } else { angle_from(wind) }
+}
 
 // The wind and the tide where the boat is now.
 pub data Conditions {

@@ -3,8 +3,7 @@
 import ./conditions { Conditions }
 import ./motion { Load, Motion, no_load }
 import ./problems { Problem }
-import ./sail { Sail, SailState, Trim, are_to_leeward }
-import ./turns { Side }
+import ./sail { BoomSide, Sail, SailState, Trim, are_to_leeward, is_only_kept_astern }
 
 pub type Rig { sails: List<Rigged> }
 
@@ -40,25 +39,22 @@ pub fn Rig.set(
   motion: Motion,
   conditions: Conditions,
   trims: [Trim],
-  windward: Side? = none,
-  is_afloat_and_free: Bool = true,
+  boom_side: BoomSide?,
 ) -> List<SailState> {
   spec are_trims_valid = trims.size == @sail_count() and every trim in trims { trim.is_valid() }
-  claim if are_trims_valid and not is_afloat_and_free { are_to_leeward(result, trims) }
+  claim if are_trims_valid and is_only_kept_astern(boom_side) { are_to_leeward(result, trims) }
 
   flows = @sails.map(rigged => {
     motion.stream(conditions.slowed_wind(rigged.wind_fraction)).at(rigged.sail.middle())
   })
 
-  var states = List.filled_by(@sails.size, i => {
-    @sails[i].sail.set_in(flows[i], trims[i], windward, is_afloat_and_free)
-  })
+  var states =
+    List.filled_by(@sails.size, i => { @sails[i].sail.set_in(flows[i], trims[i], boom_side) })
 
   for i, rigged in @sails {
     shadow = @shadow_on(i, states, trims)
     if shadow > 0.0 {
-      states[i] =
-        rigged.sail.set_in(flows[i] * (1.0 - shadow), trims[i], windward, is_afloat_and_free)
+      states[i] = rigged.sail.set_in(flows[i] * (1.0 - shadow), trims[i], boom_side)
     }
   }
 

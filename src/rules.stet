@@ -18,8 +18,7 @@ spec fn listed(event: Event?) -> [Event] {
 }
 
 spec fn Boat.sail_load(self, conditions: Conditions, trims: [Trim]) -> Load {
-  is_free = @touched_at is none and @pickup != :moored
-  @rig.load(@rig.set(@motion, conditions, trims, @windward(conditions), is_free))
+  @rig.load(@rig.set(@motion, conditions, trims, @boom_side(conditions)))
 }
 
 // Returns her motion after a step in deep water. The rudder's angle only goes to `water_load`.

@@ -7,7 +7,7 @@ import vectors { vec2 }
 import ./conditions { air_density, least_wind }
 import ./motion { Load, Vector, angle_from, direction, is_within, within_half_turn }
 import ./problems { Problem, check }
-import ./turns { Side, gybing_angle }
+import ./turns { Side }
 
 // A sail's coefficients of lift and drag at an angle of attack in degrees.
 pub data SailRow { attack: F64, lift: F64, drag: F64 }
@@ -38,6 +38,15 @@ pub data Trim {
   // How much of the sail is set, from 0 when it's lowered to 1.
   hoist: F64 = 1.0,
   hold: Hold = :free,
+}
+
+// Which side her free booms are on. Each keeps away from `windward`, even by the lee, while the
+// wind that it feels is more than `aft_of` degrees off the bow. With no side, they just blow out.
+pub data BoomSide { windward: Side, aft_of: F64 }
+
+// Whether a boom keeps to a side, if at all, only with the wind within 15 degrees of the stern.
+pub spec fn is_only_kept_astern(boom_side: BoomSide?) -> Bool {
+  boom_side is not some(side) or side.aft_of >= 165.0
 }
 
 // What a sail feels and does. Angles are in degrees, and are positive to starboard.
@@ -132,14 +141,15 @@ fn Sail.coefficients_at(self, attack: F64) -> (F64, F64) {
 }
 
 // A sheet can only pull, so a free sail streams with the wind until the sheet stops it. With the
-// wind aft it stays to leeward, even a little by the lee, until the boat gybes. But if she's held
-// against a tide, the wind over the water can be far from the one that the sail feels.
-fn Trim.boom_angle(self, wind_angle: F64, windward: Side?, is_afloat_and_free: Bool) -> F64 {
-  is_wind_aft = wind_angle.abs() > if is_afloat_and_free { 90.0 } else { gybing_angle }
-
+// wind aft it stays out on its side, until the boat gybes.
+fn Trim.boom_angle(self, wind_angle: F64, boom_side: BoomSide?) -> F64 {
   match @hold {
-    :free if is_wind_aft and windward == :port => @sheet
-    :free if is_wind_aft and windward == :starboard => -@sheet
+    :free if boom_side is some(side) and wind_angle.abs() > side.aft_of => if side.windward
+        == :port {
+      @sheet
+    } else {
+      -@sheet
+    }
     :free => (-wind_angle).clamp(-@sheet, @sheet)
     :to_port => -@sheet
     :to_starboard => @sheet
@@ -152,25 +162,19 @@ fn Sail.flapping(self, attack: F64) -> F64 {
 }
 
 // Returns how the sail sets when the air flows past it like this.
-pub fn Sail.set_in(
-  self,
-  flow: Vector,
-  trim: Trim,
-  windward: Side? = none,
-  is_afloat_and_free: Bool = true,
-) -> SailState {
+pub fn Sail.set_in(self, flow: Vector, trim: Trim, boom_side: BoomSide?) -> SailState {
   // **No engine.** However it's trimmed, it never pulls toward the wind that it feels.
   claim if @is_valid() and trim.is_valid() and is_within(flow, 200.0) {
     result.force.dot(flow) >= -0.1
   }
 
-  claim if trim.is_valid() and trim.hold == :free and not is_afloat_and_free {
+  claim if trim.is_valid() and trim.hold == :free and is_only_kept_astern(boom_side) {
     not result.is_to_windward()
   }
 
   wind_angle = angle_from(flow)
   wind_speed = flow.length()
-  boom_angle = trim.boom_angle(wind_angle, windward, is_afloat_and_free)
+  boom_angle = trim.boom_angle(wind_angle, boom_side)
   attack = within_half_turn(wind_angle + boom_angle)
 
   (lift, drag) = @coefficients_at(attack.abs())

@@ -2,7 +2,7 @@ import ../tests/helpers/samples
 
 // Sets the mainsail in a wind of 5 m/s that comes from an angle off the bow.
 fn main_in(wind_angle: F64, trim: Trim) -> SailState {
-  samples.mainsail().set_in(direction(wind_angle) * -5.0, trim)
+  samples.mainsail().set_in(direction(wind_angle) * -5.0, trim, boom_side: none)
 }
 
 test "on a beam wind, lift drives her ahead and drag pushes her to leeward" {
@@ -23,7 +23,8 @@ test "a sail that's eased too far flaps, and then streams without driving" {
 test "a sail flaps by its own luff angle" {
   (luff_angle, flapping) = each((0.0, 0.0), (5.0, 0.0), (24.0, 0.75))
   sail = Sail { ..samples.mainsail(), luff_angle }
-  expect sail.set_in(direction(50.0) * -5.0, Trim { sheet: 44.0 }).flapping.is_near(flapping, 1e-9)
+  state = sail.set_in(direction(50.0) * -5.0, Trim { sheet: 44.0 }, boom_side: none)
+  expect state.flapping.is_near(flapping, 1e-9)
 }
 
 test "no sheet can stop a sail from flapping head to wind" {
@@ -32,13 +33,13 @@ test "no sheet can stop a sail from flapping head to wind" {
 
 test "a sail that's lowered or becalmed neither flaps nor pulls" {
   lowered = main_in(0.0, Trim { sheet: 20.0, hoist: 0.0 })
-  becalmed = samples.mainsail().set_in(vec2(0.0, 0.0), Trim { sheet: 20.0 })
+  becalmed = samples.mainsail().set_in(vec2(0.0, 0.0), Trim { sheet: 20.0 }, boom_side: none)
   for state in [lowered, becalmed] { expect state.flapping == 0.0 and state.force.length() == 0.0 }
 }
 
 test "any scrap of sail flaps in 0.1 m/s of wind, and none does in less" {
   (speed, hoist) = (each(0.099, 0.101), each(0.01, 1.0))
-  state = samples.mainsail().set_in(vec2(0.0, -speed), Trim { sheet: 20.0, hoist })
+  state = samples.mainsail().set_in(vec2(0.0, -speed), Trim { sheet: 20.0, hoist }, boom_side: none)
   expect state.flapping == if speed > 0.1 { 1.0 } else { 0.0 }
 }
 

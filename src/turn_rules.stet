@@ -140,7 +140,7 @@ spec fn TurnWatch.has_followed(self, voyage: Voyage, end: Int) -> Bool {
 pub proof fn new_try_goes_on_from(call: TurnWatch, seen: Sighting?) {
   spec tried = call.put_back().after(seen)
   spec sailed_on = TurnWatch { ..call, is_put_back: false }.after(seen)
-  spec is_different = tried.0.has_new_wind_since(call.put_back())
+  spec is_different = tried.0.has_different_wind_since(call.put_back())
 
   claim if seen is none {
     tried.1 is none and identical(tried.0, sailed_on.0.put_back())

@@ -5,6 +5,7 @@
 
 part turn_rules
 
+import ./conditions { Conditions, source_of }
 import ./logbook { Event }
 import ./motion { step_time }
 
@@ -46,7 +47,7 @@ fn Sighting.is_drawing(self) -> Bool {
 
 pub type TurnWatch {
   // The side that the wind comes over, away from the booms.
-  pub readonly windward: Side? = none,
+  windward: Side? = none,
   // How far round that side from the bow it was, at the last step that had a wind. By the lee,
   // that's more than 180 degrees.
   off_bow: F64 = 0.0,
@@ -59,11 +60,11 @@ pub type TurnWatch {
   // Whether she has been head to wind since she was last sailing.
   has_luffed: Bool = false,
   // Whether a shot at the mooring has been under way since she was last sailing.
-  pub readonly is_excused: Bool = false,
+  is_excused: Bool = false,
   // How long her sails have drawn on this side without a break, up to `pinching_time`.
   drawing_time: Duration = 0s,
   // Whether she has been put back for another try, and has had no wind since.
-  pub readonly is_put_back: Bool = false,
+  is_put_back: Bool = false,
 }
   claim 0s <= @drawing_time <= pinching_time
 
@@ -77,11 +78,18 @@ pub fn TurnWatch.excuse_luff(edit self) { @is_excused = true }
 // Returns the watch for another try from here, which may be in a different wind.
 pub fn TurnWatch.put_back(self) -> TurnWatch { TurnWatch { ..self, is_put_back: true } }
 
-// Whether this is a new try's first wind, and isn't the one that she last had before the call.
-pub fn TurnWatch.is_different_wind(self, sighting: Sighting) -> Bool {
-  @is_put_back
-    and @wind_from is some(before)
-    and same_wind_angle < (sighting.wind_from - before).abs() < 360.0 - same_wind_angle
+// Whether a new try's first wind isn't the one that she last had before the call.
+fn TurnWatch.is_different_wind(self, wind_from: F64?) -> Bool {
+  @wind_from is some(before)
+    and wind_from is some(now)
+    and same_wind_angle < (now - before).abs() < 360.0 - same_wind_angle
+}
+
+// Returns the side that her booms keep away from. There's none until a new boat has had a wind, or
+// as a new try begins in a different one.
+pub fn TurnWatch.windward_in(self, conditions: Conditions) -> Side? {
+  if @is_put_back and @is_different_wind(source_of(conditions.wind_over_water())) { return none }
+  @windward
 }
 
 pub spec fn TurnWatch.excused_if(self, is_shooting: Bool) -> TurnWatch {
@@ -97,11 +105,11 @@ pub spec fn TurnWatch.has_turned_since(self, before: TurnWatch) -> Bool {
   before.last_tack is some(was)
     and @last_tack is some(now)
     and was != now
-    and not @has_new_wind_since(before)
+    and not @has_different_wind_since(before)
 }
 
 // Whether a new try has just had its first wind, more than 5 degrees from the last before the call.
-spec fn TurnWatch.has_new_wind_since(self, call: TurnWatch) -> Bool {
+spec fn TurnWatch.has_different_wind_since(self, call: TurnWatch) -> Bool {
   call.is_put_back
     and call.wind_from is some(was)
     and @wind_from is some(now)
@@ -120,7 +128,7 @@ pub fn TurnWatch.observe(edit self, seen: Sighting?) -> Event? {
   // Wavering within 15 degrees of dead downwind doesn't take her off the tack that she's on.
   claim if seen is some(it)
       and it.wind_angle.abs() > 165.0
-      and not @has_new_wind_since(old self)
+      and not @has_different_wind_since(old self)
       and old (@last_tack is not none and @windward == @last_tack) {
     @last_tack == old @last_tack and @windward == old @windward
   }
@@ -130,7 +138,10 @@ pub fn TurnWatch.observe(edit self, seen: Sighting?) -> Event? {
     return none
   }
 
-  if @is_different_wind(sighting) { self = @started_over_on(side_of(sighting.wind_angle)) }
+  if @is_put_back and @is_different_wind(sighting.wind_from) {
+    self = @started_over_on(side_of(sighting.wind_angle))
+  }
+
   (@wind_from, @is_put_back) = (sighting.wind_from, false)
 
   side = windward_side(@windward, sighting.wind_angle)
