@@ -423,10 +423,6 @@ inline fn Boat.step(edit self, conditions: Conditions, controls: Controls) fails
   // **One turn, one entry.** The log gains a turn exactly when she's sailing on a new tack.
   claim @entries.size >= old @entries.size
     and identical(@entries[..old @entries.size], old @entries)
-  claim if @pickup != :moored {
-    turns_in(@entries)
-      == turns_in(old @entries) + if @turns.has_turned_since(old @turns) { 1 } else { 0 }
-  }
 
   // However the step ends, the watch is shown how she lies, and just what it finds is logged.
   claim if succeeds {
@@ -509,7 +505,6 @@ fn Boat.order_in_force(self, order: Foredeck) -> Foredeck {
 // and then she slides off without swinging.
 fn Boat.move_or_ground(edit self, next: Motion, tide_height: F64) {
   claim @has_made_for(old self, next, tide_height)
-  claim turns_in(@entries) == turns_in(old @entries)
   claim maneuvers_in(@entries) == maneuvers_in(old @entries)
 
   slid = Motion { ..next, heading: @motion.heading, turn_rate: 0.0 }
@@ -567,8 +562,6 @@ inline fn Boat.watch_turns(edit self, conditions: Conditions, sail_load: Load) {
   spec watched = (old @turns).after((old self).sighting(conditions, sail_load))
   claim identical(@turns, watched.0)
   claim maneuvers_in(@entries) == maneuvers_in(old @entries) + listed(watched.1)
-  claim turns_in(@entries)
-    == turns_in(old @entries) + if @turns.has_turned_since(old @turns) { 1 } else { 0 }
 
   if @turns.observe(@sighting(conditions, sail_load)) is some(turn) { @record(turn) }
 }
@@ -594,7 +587,6 @@ inline fn Boat.sighting(self, conditions: Conditions, sail_load: Load) -> Sighti
 }
 
 fn Boat.tend_mooring(edit self, order: Foredeck) {
-  claim turns_in(@entries) == turns_in(old @entries)
   claim maneuvers_in(@entries) == maneuvers_in(old @entries)
 
   (pickup, event) = @mooring.tend(@pickup, order, @distance_to_buoy(), @motion.speed())

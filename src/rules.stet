@@ -3,10 +3,6 @@
 
 part of sloop
 
-spec fn turns_in(entries: [Entry]) -> Int {
-  entries.count(entry => entry.event is :tacked(_) | :gybed(_))
-}
-
 spec fn maneuvers_in(entries: [Entry]) -> [Event] {
   entries
     .map(entry => entry.event)

@@ -101,7 +101,7 @@ pub spec fn TurnWatch.is_fresh(self) -> Bool {
   identical(self, TurnWatch { is_excused: @is_excused })
 }
 
-pub spec fn TurnWatch.has_turned_since(self, before: TurnWatch) -> Bool {
+spec fn TurnWatch.has_turned_since(self, before: TurnWatch) -> Bool {
   before.last_tack is some(was)
     and @last_tack is some(now)
     and was != now
