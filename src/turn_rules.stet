@@ -5,6 +5,30 @@
 
 part of turns
 
+pub spec fn TurnWatch.excused_if(self, is_shooting: Bool) -> TurnWatch {
+  TurnWatch { ..self, is_excused: @is_excused or is_shooting }
+}
+
+// Whether she's as a new boat is, with no wind yet and no tack. A shot may have excused a luff.
+pub spec fn TurnWatch.is_fresh(self) -> Bool {
+  identical(self, TurnWatch { is_excused: @is_excused })
+}
+
+spec fn TurnWatch.has_turned_since(self, before: TurnWatch) -> Bool {
+  before.last_tack is some(was)
+    and @last_tack is some(now)
+    and was != now
+    and not @has_different_wind_since(before)
+}
+
+// Whether a new try has just had its first wind, more than 5 degrees from the last before the call.
+spec fn TurnWatch.has_different_wind_since(self, call: TurnWatch) -> Bool {
+  call.is_put_back
+    and call.wind_from is some(was)
+    and @wind_from is some(now)
+    and 5.000000001 < (now - was).abs() < 354.999999999
+}
+
 // `shooting` has each step that's part of a shot, or is the first after one has ended.
 spec data Voyage { steps: [Sighting?], shooting: [Int] }
 
@@ -33,8 +57,8 @@ spec fn Voyage.windward_at(self, at: Int) -> Side? {
   if at < 0 { return none }
   before = @windward_at(at - 1)
   seen = @seen(at) else return before
-  if before is not none and not -165.0 <= seen.wind_angle <= 165.0 { return before }
-  if seen.wind_angle >= 0.0 { :starboard } else { :port }
+  if before is not none and seen.wind_angle.abs() > 165.0 { return before }
+  if seen.wind_angle < 0.0 { :port } else { :starboard }
 }
 
 spec fn Voyage.is_head_to_wind(self, at: Int) -> Bool {
@@ -54,9 +78,21 @@ spec fn Voyage.steps_drawn(self, at: Int) -> Int {
   if @windward_at(at) == @windward_at(at - 1) { @steps_drawn(at - 1) + 1 } else { 1 }
 }
 
+spec fn Voyage.is_plainly_sailing(self, at: Int) -> Bool {
+  @seen(at) is some(seen) and seen.has_headway and seen.wind_angle.abs() >= 35.0
+}
+
 spec fn Voyage.is_sailing(self, at: Int) -> Bool {
-  @seen(at) is some(seen) and seen.has_headway and not -35.0 < seen.wind_angle < 35.0
-    or @steps_drawn(at) >= 3000
+  @is_plainly_sailing(at) or @steps_drawn(at) >= 3000
+}
+
+spec fn Voyage.is_sailing_on(self, side: Side, at: Int) -> Bool {
+  @is_sailing(at) and @windward_at(at) == side
+}
+
+// Whether she has sailed on a side, after one step and before another.
+spec fn Voyage.has_sailed_on(self, side: Side, after: Int, end: Int) -> Bool {
+  any at in after + 1..end { @is_sailing_on(side, at) }
 }
 
 // Returns -1 if she hasn't sailed yet.
@@ -132,6 +168,60 @@ spec fn TurnWatch.has_followed(self, voyage: Voyage, end: Int) -> Bool {
     and @crossed_astern == (voyage.stern_crossings(sailed, end - 1) % 2 == 1)
     and @is_excused == (any step in sailed + 1..end { voyage.shooting.has(step) })
     and @has_luffed == any step in sailed + 1..end { voyage.is_head_to_wind(step) }
+}
+
+// **One turn, one entry,** from any watch. At the step `start` she's sailing on one side, pinched
+// or not. Then she wavers for any length of time, before and after any spells of sailing on the
+// other. That's one turn if she ever sailed on the other side, and none if she didn't.
+pub fn wavering_is_one_turn(
+  edit watch: TurnWatch,
+  from: Side,
+  steps: [Sighting?],
+  start: Size,
+) -> Int {
+  spec voyage = Voyage { steps, shooting: [] }
+  spec to = if from == :port { Side.starboard } else { Side.port }
+  proved require voyage.is_sailing_on(from, start)
+  proved require every at in start + 1..steps.size {
+    not (voyage.is_sailing_on(from, at) and voyage.has_sailed_on(to, start, at))
+  }
+
+  // Nearer her stern than this, the wind's side would depend on what the watch had seen before.
+  spec began = if voyage.is_plainly_sailing(start) { start } else { start - 2999 }
+  proved require voyage.seen(began) is some(seen) and seen.wind_angle.abs() <= 165.0
+
+  claim result == if voyage.has_sailed_on(to, start, steps.size) { 1 } else { 0 }
+
+  var turns = 0
+  for at, step in steps {
+    invariant at <= began or watch.has_followed_since(voyage, began, at)
+    invariant if voyage.has_sailed_on(to, start, at) {
+      turns == 1 and watch.last_tack == to
+    } else {
+      turns == 0 and (at <= start or watch.last_tack == from)
+    }
+
+    invariant if at > start and voyage.steps_drawn(at - 1) >= at - began {
+      watch.windward == from and turns == 0
+    }
+
+    if watch.observe(step) is some(:tacked(_) | :gybed(_)) and at > start { turns += 1 }
+  }
+
+  turns
+}
+
+// Whether the watch has the wind's side and her time of drawing, for the steps from `began` until
+// `end`. Until her sails first stop drawing, that time may include some from before.
+spec fn TurnWatch.has_followed_since(self, voyage: Voyage, began: Int, end: Int) -> Bool {
+  drawn = voyage.steps_drawn(end - 1)
+  not @is_put_back
+    and @windward == voyage.windward_at(end - 1)
+    and if drawn < end - began {
+      @drawing_time.micros() == 5000 * min(drawn, 3000)
+    } else {
+      @drawing_time.micros() >= 5000 * min(end - began, 3000)
+    }
 }
 
 // **No false turn.** A new try waits out any calm. In the same wind, the watch is then just as if

@@ -92,30 +92,6 @@ pub fn TurnWatch.windward_in(self, conditions: Conditions) -> Side? {
   @windward
 }
 
-pub spec fn TurnWatch.excused_if(self, is_shooting: Bool) -> TurnWatch {
-  TurnWatch { ..self, is_excused: @is_excused or is_shooting }
-}
-
-// Whether she's as a new boat is, with no wind yet and no tack. A shot may have excused a luff.
-pub spec fn TurnWatch.is_fresh(self) -> Bool {
-  identical(self, TurnWatch { is_excused: @is_excused })
-}
-
-spec fn TurnWatch.has_turned_since(self, before: TurnWatch) -> Bool {
-  before.last_tack is some(was)
-    and @last_tack is some(now)
-    and was != now
-    and not @has_different_wind_since(before)
-}
-
-// Whether a new try has just had its first wind, more than 5 degrees from the last before the call.
-spec fn TurnWatch.has_different_wind_since(self, call: TurnWatch) -> Bool {
-  call.is_put_back
-    and call.wind_from is some(was)
-    and @wind_from is some(now)
-    and 5.000000001 < (now - was).abs() < 354.999999999
-}
-
 // Takes each step's sighting, which is none in a calm. Returns the turn that has just ended, if
 // any.
 pub fn TurnWatch.observe(edit self, seen: Sighting?) -> Event? {
@@ -206,95 +182,4 @@ fn side_of(wind_angle: F64) -> Side {
 // Returns how far the wind is from the bow, going round by one side, from 0 to 360 degrees.
 fn angle_round(side: Side, wind_angle: F64) -> F64 {
   if side_of(wind_angle) == side { wind_angle.abs() } else { 360.0 - wind_angle.abs() }
-}
-
-// The rest is for proofs. It spells the angles and the time out, so that it doesn't share the
-// code's slips. A voyage has a sighting for each 5 ms step, which is none in a calm.
-
-// Whether she has headway, with the wind at least this far off the bow on a side.
-spec fn has_way_on(side: Side, least_angle: F64, sighting: Sighting?) -> Bool {
-  seen = sighting else return false
-  off_bow = if side == :starboard { seen.wind_angle } else { -seen.wind_angle }
-  seen.has_headway and least_angle <= off_bow <= 165.0
-}
-
-spec fn is_drawing_on(side: Side, sighting: Sighting?) -> Bool {
-  has_way_on(side, 20.0, sighting) and sighting is some(seen) and seen.is_pulled_ahead
-}
-
-// Whether her sails have drawn on a side for the 15 seconds that end with a step.
-spec fn has_drawn_on(side: Side, voyage: [Sighting?], at: Int) -> Bool {
-  2999 <= at < voyage.size and every step in at - 2999..=at { is_drawing_on(side, voyage[step]) }
-}
-
-spec fn is_sailing_on(side: Side, voyage: [Sighting?], at: Int) -> Bool {
-  0 <= at < voyage.size and has_way_on(side, 35.0, voyage[at]) or has_drawn_on(side, voyage, at)
-}
-
-// Whether she's becalmed, too slow or too near the wind, and hasn't drawn for long on either side.
-spec fn is_wavering(voyage: [Sighting?], at: Int) -> Bool {
-  if has_drawn_on(:port, voyage, at) or has_drawn_on(:starboard, voyage, at) { return false }
-  if not 0 <= at < voyage.size { return false }
-  seen = voyage[at] else return true
-  not seen.has_headway or -35.0 < seen.wind_angle < 35.0
-}
-
-// **One turn, one entry.** At the step `start` she's sailing on one side, pinched or not. Then she
-// wavers for any length of time, before and after any spells of sailing on the other. That's one
-// turn if she ever sailed on the other side, and none if she didn't.
-pub fn wavering_is_one_turn(
-  edit watch: TurnWatch,
-  from: Side,
-  voyage: [Sighting?],
-  start: Size,
-) -> Int {
-  spec to = if from == :port { Side.starboard } else { Side.port }
-  proved require is_sailing_on(from, voyage, start)
-  proved require every at in start + 1..voyage.size {
-    is_wavering(voyage, at) or is_sailing_on(to, voyage, at)
-  }
-
-  claim result
-    == if (any at in start + 1..voyage.size { is_sailing_on(to, voyage, at) }) { 1 } else { 0 }
-
-  var turns = 0
-  for at, sighting in voyage {
-    invariant if watch.is_put_back { at <= start and (at == 0 or voyage[at - 1] is none) }
-
-    // The watch has counted every step of drawing. Once she's been on the other side, it has also
-    // forgotten whatever came before the voyage.
-    invariant has_counted(watch, :port, voyage, at) and has_counted(watch, :starboard, voyage, at)
-    invariant if at > start and (watch.windward != from or watch.last_tack != from) {
-      watch.windward is some(side)
-        and watch.drawing_time.micros() <= 5000 * steps_drawing_on(side, voyage, at)
-    }
-
-    invariant if (any done in start + 1..at { is_sailing_on(to, voyage, done) }) {
-      turns == 1 and watch.last_tack == to
-    } else {
-      turns == 0 and (at <= start or watch.last_tack == from)
-    }
-
-    if watch.observe(sighting) is some(:tacked(_) | :gybed(_)) and at > start { turns += 1 }
-  }
-
-  turns
-}
-
-// Returns for how many steps in a row her sails have drawn on a side, before the step `end`.
-spec fn steps_drawing_on(side: Side, voyage: [Sighting?], end: Int) -> Int {
-  claim 0 <= result <= max(end, 0)
-  claim if end <= voyage.size {
-    every step in end - result..end { is_drawing_on(side, voyage[step]) }
-  }
-
-  claim if result < end <= voyage.size { not is_drawing_on(side, voyage[end - result - 1]) }
-
-  if not 0 < end <= voyage.size or not is_drawing_on(side, voyage[end - 1]) { return 0 }
-  steps_drawing_on(side, voyage, end - 1) + 1
-}
-
-spec fn has_counted(watch: TurnWatch, side: Side, voyage: [Sighting?], end: Int) -> Bool {
-  steps = steps_drawing_on(side, voyage, end)
-  steps == 0 or watch.windward == side and watch.drawing_time.micros() >= 5000 * min(steps, 3000)
 }
