@@ -51,6 +51,9 @@ pub data Report {
   is_shooting: Bool,
 }
 
+// What she goes back to when a shot is tried again.
+data Call { motion: Motion, turns: TurnWatch, pickup: Pickup }
+
 pub type Boat {
   hull: Hull,
   rig: Rig,
@@ -67,9 +70,8 @@ pub type Boat {
   // The shot that's under way, if there is one.
   approach: Approach? = none,
   ended_shots: List<Shot> = [],
-  // How her turns and the pickup stood at the call of the latest shot, for trying it again.
-  turns_at_call: TurnWatch = TurnWatch.new(),
-  pickup_at_call: Pickup = :free,
+  // How she stood at the call of the latest shot, or none until there has been one.
+  latest_call: Call? = none,
   time: Duration = 0s,
   // Time that the game has passed in, and that didn't fill a step.
   spare_time: Duration = 0s,
@@ -80,7 +82,8 @@ pub type Boat {
 }
   claim @hull.is_valid() and @chart.is_valid() and @mooring.is_valid()
   claim 0s <= @spare_time < 5ms and 0.0 <= @spare_microsecond <= 1.0
-  claim @pickup_at_call != :moored
+  claim identical(@latest_call?.motion, @start_of_latest_shot())
+  claim @latest_call?.pickup != :moored
 
 // Puts a boat on the water. She keeps her own copy of the tables.
 export fn Boat.new(design: Design, harbor: Harbor, start: Motion) -> Boat fails Problem {
@@ -163,7 +166,7 @@ export fn Boat.advance(
     }
   }
 
-  claim identical(@latest_call(), old @latest_call())
+  claim identical(@latest_call, old @latest_call)
 
   // The game is told what the rules went by.
   claim if succeeds {
@@ -195,7 +198,7 @@ export fn Boat.advance(
   spec var steps = 0
   var remaining = @spare_time + microseconds * 1us
   while remaining >= step_time {
-    invariant remaining >= 0s and steps >= 0 and identical(@latest_call(), old @latest_call())
+    invariant remaining >= 0s and steps >= 0 and identical(@latest_call, old @latest_call)
     invariant (old self).after_steps(conditions, controls, steps) is some(boat)
       and identical(self, boat)
     invariant if steps > 0 { @spare_order == :stand_by } else { identical(self, old self) }
@@ -252,7 +255,7 @@ export fn Boat.call_shot(edit self) fails Problem {
     @approach is some(approach)
       and identical(approach, Approach.new(@fix()))
       and approach.lasted == 0s
-      and identical(@latest_call(), some(@call_here()))
+      and identical(@latest_call, some(@call_here()))
   } else {
     identical(self, old self)
   }
@@ -261,14 +264,14 @@ export fn Boat.call_shot(edit self) fails Problem {
   if @approach is not none { return }
 
   @turns.excuse_luff()
-  (@turns_at_call, @pickup_at_call) = (@turns, @pickup)
   @approach = Approach.new(@fix())
+  @latest_call = Call { motion: @motion, turns: @turns, pickup: @pickup }
 }
 
 // Ends the shot that's under way as `given_up`, if there is one.
 export fn Boat.give_up_shot(edit self) {
   claim @differs_only_in_shots(old self, is_excused: false)
-  claim identical(@latest_call(), old @latest_call())
+  claim identical(@latest_call, old @latest_call)
   claim if old @approach is some(approach) {
     @has_ended(approach, :given_up, old @ended_shots)
   } else {
@@ -288,11 +291,11 @@ export fn Boat.try_again(edit self) fails Problem {
   }
 
   // **Back at the call.** The new shot is called just there, so it can be tried again in its turn.
-  claim if old @latest_call() is some(call) {
+  claim if old @latest_call is some(call) {
     identical(@motion, call.motion)
       and identical(@turns, call.turns.put_back().excused_if(true))
       and @pickup == call.pickup
-      and identical(@latest_call(), some(@call_here()))
+      and identical(@latest_call, some(@call_here()))
   }
 
   claim if succeeds {
@@ -313,12 +316,12 @@ export fn Boat.try_again(edit self) fails Problem {
     old (@time, @spare_time, @spare_microsecond, @spare_order),
   )
 
+  call = @latest_call else fail :no_shot_called
   @give_up_shot()
-  latest = @ended_shots.last() else fail :no_shot_called
-  (@motion, @touched_at) = (latest.call.motion, none)
+  (@motion, @touched_at) = (call.motion, none)
 
   // These go back with her, or the jump would be logged as a turn or a miss.
-  (@turns, @pickup) = (@turns_at_call.put_back(), @pickup_at_call)
+  (@turns, @pickup) = (call.turns.put_back(), call.pickup)
   @call_shot()
 }
 
@@ -347,7 +350,7 @@ export fn Boat.forecast(self, conditions: Conditions, trims: [Trim]) -> Shot fai
   conditions.check()
   @rig.check_trims(trims)
 
-  var boat = Boat { ..self, entries: [], ended_shots: [] }
+  var boat = @without_past()
   var controls = Controls { trims, foredeck: :pick_up }
   boat.call_shot()
   spec var steps = 0
@@ -474,7 +477,7 @@ inline fn Boat.step(edit self, conditions: Conditions, controls: Controls) fails
   }
 
   claim identical((@hull, @rig, @chart, @mooring), old (@hull, @rig, @chart, @mooring))
-  claim identical(@latest_call(), old @latest_call())
+  claim identical(@latest_call, old @latest_call)
   claim if succeeds { @time == old @time + 5ms }
   claim if fails { identical(self, old self) }
 
@@ -598,7 +601,7 @@ fn Boat.tend_mooring(edit self, order: Foredeck) {
 fn Boat.judge_shot(edit self) {
   // A shot does nothing to her but excuse a luff.
   claim @differs_only_in_shots(old self, is_excused: old @approach is not none)
-  claim identical(@latest_call(), old @latest_call())
+  claim identical(@latest_call, old @latest_call)
 
   if @approach is none { return }
 
@@ -617,6 +620,12 @@ fn Boat.end_shot(edit self, verdict: Verdict) {
   if @approach.take() is some(approach) {
     @ended_shots.push(approach.ended(verdict, @time.float_seconds()))
   }
+}
+
+// Returns a copy of her with no log and nothing of her ended shots, so its cost doesn't grow.
+fn Boat.without_past(self) -> Boat {
+  latest_call = if @approach is none { none } else { @latest_call }
+  Boat { ..self, entries: [], ended_shots: [], latest_call }
 }
 
 fn Boat.fix(self) -> Fix {

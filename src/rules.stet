@@ -126,18 +126,13 @@ spec fn Boat.differs_only_in_shots(self, before: Boat, is_excused: Bool) -> Bool
     turns: before.turns.excused_if(is_excused),
     approach: @approach,
     ended_shots: @ended_shots,
-    turns_at_call: @turns_at_call,
-    pickup_at_call: @pickup_at_call,
+    latest_call: @latest_call,
   })
 }
 
-// What there is to go back to from the call of a shot.
-spec data Call { motion: Motion, turns: TurnWatch, pickup: Pickup }
-
-// Returns the call of the shot that's under way, or else of the last that ended.
-spec fn Boat.latest_call(self) -> Call? {
-  fix = try (@approach?.call else @ended_shots.last()?.call)
-  Call { motion: fix.motion, turns: @turns_at_call, pickup: @pickup_at_call }
+// Returns her motion at the call of the shot that's under way, or else of the last that ended.
+spec fn Boat.start_of_latest_shot(self) -> Motion? {
+  (@approach?.call else @ended_shots.last()?.call)?.motion
 }
 
 // Returns the call of a shot that begins now.
