@@ -5,14 +5,13 @@ part src/rules, src/forecast_rules
 import vectors { vec2 }
 
 import ./src/chart { Chart }
+import ./src/clock { SpareTime, step_time }
 import ./src/conditions { Conditions, source_of }
 import ./src/controls { Controls }
 import ./src/hull { Hull, wind_fraction_on_deck }
 import ./src/logbook { Entry, Event }
 import ./src/mooring { Foredeck, Mooring, Pickup }
-import ./src/motion {
-  Load, Motion, Vector, angle_from, bearing_of, direction, is_within, no_load, step_time,
-}
+import ./src/motion { Load, Motion, Vector, angle_from, bearing_of, direction, is_within, no_load }
 import ./src/problems { Problem, check }
 import ./src/rig { Rig }
 import ./src/sail { BoomSide, Sail, SailState, Trim, are_to_leeward }
@@ -73,15 +72,11 @@ pub type Boat {
   // How she stood at the call of the latest shot, or none until there has been one.
   latest_call: Call? = none,
   time: Duration = 0s,
-  // Time that the game has passed in, and that didn't fill a step.
-  spare_time: Duration = 0s,
-  // The part of a microsecond that's left over. Starting at a half rounds the total to the nearest.
-  spare_microsecond: F64 = 0.5,
+  spare_time: SpareTime = SpareTime.new(),
   // What the crew has been told since the last step, and will do in the next.
   spare_order: Foredeck = :stand_by,
 }
   claim @hull.is_valid() and @chart.is_valid() and @mooring.is_valid()
-  claim 0s <= @spare_time < 5ms and 0.0 <= @spare_microsecond <= 1.0
   claim identical(@latest_call?.motion, @start_of_latest_shot())
   claim @latest_call?.pickup != :moored
 
@@ -99,7 +94,7 @@ export fn Boat.new(design: Design, harbor: Harbor, start: Motion) -> Boat fails 
       and identical(result.mooring, harbor.mooring)
   }
 
-  claim if succeeds { result.time == 0s and result.spare_time == 0s }
+  claim if succeeds { result.time == 0s and result.spare_time.whole == 0s }
 
   // She starts where she's put, free and on no tack, with an empty log and no shot.
   claim if succeeds {
@@ -150,8 +145,7 @@ export fn Boat.advance(
   // limit of a million hours keeps her clock within a Duration's range.
   spec is_clock_in_range = 0s <= old @time <= 1_000_000h
   claim if succeeds and is_clock_in_range {
-    given = @microseconds_given() - (old self).microseconds_given()
-    adds_up(given, @spare_microsecond, seconds, old @spare_microsecond)
+    @spare_time.is_rest_of(old @spare_time, seconds, @time.micros() - (old @time).micros())
   }
 
   // A call does nothing to her but take whole steps.
@@ -162,7 +156,7 @@ export fn Boat.advance(
     if @time == old @time {
       @spare_order == (old self).order_in_force(controls.foredeck)
     } else {
-      @spare_order == if @spare_time == 0s { Foredeck.stand_by } else { controls.foredeck }
+      @spare_order == if @spare_time.whole == 0s { Foredeck.stand_by } else { controls.foredeck }
     }
   }
 
@@ -194,42 +188,23 @@ export fn Boat.advance(
   @rig.check_trims(controls.trims)
   check(:elapsed_time, seconds)
 
-  (microseconds, fraction) = in_microseconds(seconds, @spare_microsecond)
-  spec var steps = 0
-  var remaining = @spare_time + microseconds * 1us
-  while remaining >= step_time {
-    invariant remaining >= 0s and steps >= 0 and identical(@latest_call, old @latest_call)
-    invariant (old self).after_steps(conditions, controls, steps) is some(boat)
+  (steps, spare_time) = @spare_time.plus(seconds)
+  for taken in 0..steps {
+    invariant identical(@latest_call, old @latest_call)
+    invariant (old self).after_steps(conditions, controls, taken) is some(boat)
       and identical(self, boat)
-    invariant if steps > 0 { @spare_order == :stand_by } else { identical(self, old self) }
-    invariant if is_clock_in_range {
-      @time.micros() == (old @time).micros() + 5000 * steps
-        and @time.micros() + remaining.micros() == (old self).microseconds_given() + microseconds
-    }
+    invariant if taken > 0 { @spare_order == :stand_by } else { identical(self, old self) }
+    invariant if is_clock_in_range { @time.micros() == (old @time).micros() + 5000 * taken }
 
     @step(conditions, controls)
-    remaining -= step_time
-    spec steps += 1
   }
 
-  (@spare_time, @spare_microsecond) = (remaining, fraction)
+  @spare_time = spare_time
 
   // The order was given in the next step's time too, unless this call sailed right up to its start.
-  if remaining > 0s or microseconds == 0 { @spare_order = @order_in_force(controls.foredeck) }
+  if spare_time.whole > 0s or steps == 0 { @spare_order = @order_in_force(controls.foredeck) }
   @sail_states = @set_sails(conditions, controls.trims)
   @report(conditions)
-}
-
-// Returns some seconds and a carried fraction as whole microseconds, and the fraction that's left.
-// Rounding lets 0.3 s fill 60 steps, though its float is a little short. What's rounded off is
-// carried, or it would add up over many frames.
-fn in_microseconds(seconds: F64, carried: F64) -> (Int, F64) {
-  proved require 0.0 <= seconds <= 3600.0 and 0.0 <= carried <= 1.0
-  claim 0.0 <= result.1 <= 1.0 and adds_up(result.0, result.1, seconds, carried)
-
-  exact = seconds * 1e6 + carried
-  whole = exact.floor().to_int() else panic("the time was just checked")
-  (whole, exact - exact.floor())
 }
 
 // Returns each sail as the last `advance` left it, or nothing before the first. The slice lasts
@@ -311,10 +286,7 @@ export fn Boat.try_again(edit self) fails Problem {
   }
 
   claim identical((@hull, @rig, @chart, @mooring), old (@hull, @rig, @chart, @mooring))
-  claim identical(
-    (@time, @spare_time, @spare_microsecond, @spare_order),
-    old (@time, @spare_time, @spare_microsecond, @spare_order),
-  )
+  claim identical((@time, @spare_time, @spare_order), old (@time, @spare_time, @spare_order))
 
   call = @latest_call else fail :no_shot_called
   @give_up_shot()

@@ -57,6 +57,7 @@ proof fn step_ignores_past(a: Boat, b: Boat, conditions: Conditions, controls: C
 
   next = a.after_step(conditions, controls) else return
   other = b.after_step(conditions, controls) else return
+  prove identical(a.driven_motion(conditions, controls), b.driven_motion(conditions, controls))
   prove identical(next.motion, other.motion)
   prove identical(next.touched_at, other.touched_at)
   prove identical(next.turns, other.turns)

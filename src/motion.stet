@@ -7,9 +7,6 @@ import vectors { Vec2, vec2 }
 
 import ./problems { check }
 
-// The boat always moves in steps of this size, so the game's frame rate can't change her track.
-pub const step_time = 5ms
-
 pub type Vector = Vec2<F64>
 
 // Where a boat is, and how she's moving.

@@ -75,15 +75,6 @@ spec fn is_stopped_head_to_wind(motion: Motion, conditions: Conditions) -> Bool 
   -20.0 < seen.wind_angle < 20.0 and not seen.has_headway
 }
 
-// Returns the whole microseconds that she has sailed, or is holding for the next call.
-spec fn Boat.microseconds_given(self) -> Int { @time.micros() + @spare_time.micros() }
-
-// Whether some microseconds and a fraction of one are some seconds and the fraction before them.
-spec fn adds_up(microseconds: Int, fraction: F64, seconds: F64, fraction_before: F64) -> Bool {
-  0 <= microseconds <= 3_600_000_002
-    and (F64(microseconds) + fraction).is_near(seconds * 1e6 + fraction_before, 1e-5)
-}
-
 // Returns her after a step, or none if she runs away.
 fn Boat.after_step(self, conditions: Conditions, controls: Controls) -> Boat? {
   conditions.check() catch _ { return none }
@@ -104,7 +95,6 @@ spec fn Boat.sails_as(self, other: Boat) -> Bool {
   identical(self, Boat {
     ..other,
     spare_time: @spare_time,
-    spare_microsecond: @spare_microsecond,
     spare_order: @spare_order,
     sail_states: @sail_states,
   })

@@ -2,8 +2,9 @@
 
 part shot_rules
 
+import ./clock { step_time }
 import ./mooring { Mooring }
-import ./motion { Motion, Vector, bearing_of, step_time, within_half_turn }
+import ./motion { Motion, Vector, bearing_of, within_half_turn }
 
 // She has left the buoy behind once her bow is this many meters beyond both the reach and her
 // nearest.

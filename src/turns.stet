@@ -5,9 +5,9 @@
 
 part turn_rules
 
+import ./clock { step_time }
 import ./conditions { Conditions, source_of }
 import ./logbook { Event }
-import ./motion { step_time }
 
 // In degrees off the wind. Between these two she's either wavering or pinching. It's pinching, and
 // so she's sailing, once her sails have drawn for this long on one side.
