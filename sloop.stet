@@ -8,6 +8,7 @@ import ./src/chart { Chart }
 import ./src/clock { SpareTime, step_time }
 import ./src/conditions { Conditions, source_of }
 import ./src/controls { Controls }
+import ./src/grounding { make_for }
 import ./src/hull { Hull, wind_fraction_on_deck }
 import ./src/logbook { Entry, Event }
 import ./src/mooring { Foredeck, Mooring, Pickup }
@@ -17,10 +18,6 @@ import ./src/rig { Rig }
 import ./src/sail { BoomSide, Sail, SailState, Trim, are_to_leeward }
 import ./src/shots { Approach, Fix, Shot, Verdict, rudder_to_round_up }
 import ./src/turns { Sighting, TurnWatch, gybing_angle }
-
-// She's aground until she has this many meters under her keel, or is a length from where she last
-// touched. So bumping along the bottom is one grounding.
-const clearance_to_float_off = 0.1
 
 // What a boat is built of.
 pub data Design { hull: Hull, sails: List<Sail> }
@@ -475,62 +472,17 @@ fn Boat.order_in_force(self, order: Foredeck) -> Foredeck {
   if order == :stand_by or is_casting_off { @spare_order } else { order }
 }
 
-// The bottom stops her dead, just short of where she'd touch. So she can be backed off again, but
-// not once the tide has dropped. What pushes her off may also swing an end of her into the bottom,
-// and then she slides off without swinging.
 fn Boat.move_or_ground(edit self, next: Motion, tide_height: F64) {
   claim @has_made_for(old self, next, tide_height)
   claim maneuvers_in(@entries) == maneuvers_in(old @entries)
 
-  slid = Motion { ..next, heading: @motion.heading, turn_rate: 0.0 }
-  if @chart.is_passable(@hull, @motion, next, tide_height) {
-    @motion = next
-  } else if @touched_at is not none and @chart.is_passable(@hull, @motion, slid, tide_height) {
-    (@motion, @touched_at) = (slid, slid.position)
-  } else {
-    // The entry comes first, so that it has the speed at which she struck.
-    if @touched_at is none { @record(:ran_aground) }
-    @motion = stopped_short_of(@chart.value, @hull, @motion, next, tide_height)
-    @touched_at = @motion.position
-    return
-  }
+  (motion, touched_at) = make_for(@chart.value, @hull, @motion, next, @touched_at, tide_height)
+  (was_aground, is_aground) = (@touched_at is not none, touched_at is not none)
 
-  if @touched_at is some(place) and @is_clear_of(place, tide_height) {
-    @touched_at = none
-    @record(:floated_off)
-  }
-}
-
-// Returns where the bottom stops her on the way to `next`. On a steep rock the step can begin with
-// plenty under her keel. Then she goes part of the way, or she'd count as floating off at once.
-fn stopped_short_of(
-  chart: Chart,
-  hull: Hull,
-  from: Motion,
-  next: Motion,
-  tide_height: F64,
-) -> Motion {
-  claim identical(result, from.stopped()) or chart.is_passable(hull, from, result, tide_height)
-  claim result.velocity == vec2(0.0, 0.0) and result.turn_rate == 0.0
-
-  var stop = from.stopped(), reached = 0.0, blocked = 1.0
-  for _ in 0..40 {
-    if chart.clearance(hull, stop, tide_height) < clearance_to_float_off { break }
-    halfway = (reached + blocked) / 2.0
-    nearer = from.stopped_part_way(next, halfway)
-    if chart.is_passable(hull, from, nearer, tide_height) {
-      (stop, reached) = (nearer, halfway)
-    } else {
-      blocked = halfway
-    }
-  }
-
-  stop
-}
-
-fn Boat.is_clear_of(self, touched_at: Vector, tide_height: F64) -> Bool {
-  @chart.clearance(@hull, @motion, tide_height) >= clearance_to_float_off
-    or (@motion.position - touched_at).length() >= @hull.length
+  // This entry comes before she stops, so that it has the speed at which she struck.
+  if is_aground and not was_aground { @record(:ran_aground) }
+  (@motion, @touched_at) = (motion, touched_at)
+  if was_aground and not is_aground { @record(:floated_off) }
 }
 
 inline fn Boat.watch_turns(edit self, conditions: Conditions, sail_load: Load) {
