@@ -1,7 +1,12 @@
 // Sails a heavy wooden sloop through wind and tide, for a game that's written in C.
+//
+// This file has the game's calls. It sails a Boat by `new` and `advance`, reads her by `sails`,
+// `log` and `shots`, and teaches by `call_shot`, `give_up_shot`, `try_again` and `forecast`. The
+// rest of the boat is in src/boat/. Wherever a rule of NOTES.md is claimed, its name is given in
+// bold.
 
 part src/boat/step, src/boat/forces, src/boat/runaway, src/boat/readings
-part src/boat/rules, src/boat/forecast_rules
+part src/boat/rules, src/boat/step_rules, src/boat/forecast_rules
 
 import vectors { vec2 }
 
@@ -304,7 +309,7 @@ export fn Boat.shots(self) -> [Shot] { @ended_shots }
 // rudder is set to 3 * (E - her turn rate), at most 30 degrees either way. E is the bearing from
 // her middle to the buoy less her heading, from -180 up to but not including 180.
 export fn Boat.forecast(self, conditions: Conditions, trims: [Trim]) -> Shot fails Problem {
-  // **A forecast comes true.**
+  // **Asking is free** needs no claim, since this can't edit her. **A forecast comes true.**
   claim if succeeds and @steps_return(conditions, trims) {
     any steps in 0..=60_000 { @ends_shot_in(steps, conditions, trims, result) }
   }

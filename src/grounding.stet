@@ -29,6 +29,9 @@ pub fn make_for(
   touched_at: Vector?,
   tide_height: F64,
 ) -> (Motion, Vector?) {
+  // **The bottom is solid.**
+  claim identical(result.0, from.stopped()) or chart.is_passable(hull, from, result.0, tide_height)
+
   slid = Motion { ..next, heading: from.heading, turn_rate: 0.0 }
   (motion, last_touch) = if chart.is_passable(hull, from, next, tide_height) {
     (next, touched_at)

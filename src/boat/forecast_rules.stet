@@ -49,6 +49,16 @@ spec fn Boat.differs_only_in_past(self, other: Boat) -> Bool {
   identical(self, Boat { ..other, entries: @entries, ended_shots: @ended_shots })
 }
 
+// Returns her motion after a step, and where she has then last touched the bottom.
+spec fn Boat.place_after_step(
+  self,
+  conditions: Conditions,
+  controls: Controls,
+) -> (Motion, Vector?) {
+  next = @driven_motion(conditions, controls)
+  make_for(@chart.value, @hull, @motion, next, @touched_at, conditions.tide_height)
+}
+
 proof fn step_ignores_past(a: Boat, b: Boat, conditions: Conditions, controls: Controls) {
   require a.differs_only_in_past(b), b.after_step(conditions, controls) returns _
   claim if a.after_step(conditions, controls) is some(next) {
@@ -58,6 +68,8 @@ proof fn step_ignores_past(a: Boat, b: Boat, conditions: Conditions, controls: C
   next = a.after_step(conditions, controls) else return
   other = b.after_step(conditions, controls) else return
   prove identical(a.driven_motion(conditions, controls), b.driven_motion(conditions, controls))
+  prove identical((next.motion, next.touched_at), a.place_after_step(conditions, controls))
+  prove identical((other.motion, other.touched_at), b.place_after_step(conditions, controls))
   prove identical(next.motion, other.motion)
   prove identical(next.touched_at, other.touched_at)
   prove identical(next.turns, other.turns)

@@ -3,53 +3,6 @@
 
 part of sloop
 
-spec fn maneuvers_in(entries: [Entry]) -> [Event] {
-  entries
-    .map(entry => entry.event)
-    .filter(event => event is :tacked(_) | :gybed(_) | :failed_tack(_))
-}
-
-spec fn listed(event: Event?) -> [Event] {
-  if event is some(it) { [it] } else { [] }
-}
-
-spec fn Boat.sail_load(self, conditions: Conditions, trims: [Trim]) -> Load {
-  @rig.load(@rig.set(@motion, conditions, trims, @boom_side(conditions)))
-}
-
-// Returns her motion after a step in deep water. The rudder's angle only goes to `water_load`.
-spec fn Boat.driven_motion(self, conditions: Conditions, controls: Controls) -> Motion {
-  air_load = @windage_load(conditions) + @sail_load(conditions, controls.trims)
-  load = @water_load(conditions, controls.rudder) + (air_load + @pennant_load())
-  @motion.after(5ms.float_seconds(), load, @hull.mass, @hull.inertia())
-}
-
-// Whether she has taken a step to `next`, so far as the bottom allows.
-spec fn Boat.has_made_for(self, before: Boat, next: Motion, tide_height: F64) -> Bool {
-  (chart, hull, from) = (before.chart, before.hull, before.motion)
-  if chart.is_passable(hull, from, next, tide_height) { return identical(@motion, next) }
-
-  unswung = Motion { ..next, heading: from.heading, turn_rate: 0.0 }
-  if before.touched_at is not none and chart.is_passable(hull, from, unswung, tide_height) {
-    return identical(@motion, unswung)
-  }
-
-  @touched_at is not none and @motion.velocity == vec2(0.0, 0.0) and @motion.turn_rate == 0.0
-}
-
-// Returns what her watch makes of the step that she has just taken, and the turn that it finds.
-spec fn Boat.watched_since(
-  self,
-  before: Boat,
-  conditions: Conditions,
-  trims: [Trim],
-) -> (TurnWatch, Event?) {
-  is_free = @touched_at is none and before.pickup != :moored
-  before.turns.after(
-    how_she_lies(@motion, conditions, is_free, before.sail_load(conditions, trims))
-  )
-}
-
 // Both the wind and her way are taken over the water, and not over the ground.
 spec fn how_she_lies(
   motion: Motion,

@@ -1,4 +1,4 @@
-// One 5 ms step of sailing.
+// One 5 ms step of sailing. The rules that it claims to keep are in step_rules.stet.
 
 part of sloop
 
@@ -7,100 +7,27 @@ part of sloop
 inline fn Boat.step(edit self, conditions: Conditions, controls: Controls) fails Problem {
   proved require conditions.is_valid()
 
-  // **Pickup.**
-  spec is_trying =
-    controls.foredeck == :pick_up or controls.foredeck == :stand_by and old @spare_order == :pick_up
-  claim if succeeds and old @pickup != :moored {
-    (@pickup == :moored)
-      == (is_trying
-        and @meters_from_bow_to_buoy() <= @mooring.reach
-        and @speed_over_ground() < @mooring.speed_limit)
-  }
-
-  claim if succeeds and old @pickup == :moored {
-    (@pickup != :moored) == (controls.foredeck == :cast_off or old @spare_order == :cast_off)
-  }
-
+  claim if succeeds { @keeps_pickup(old self, controls.foredeck) }
+  claim if succeeds { @comes_off(old self, conditions, controls) }
+  claim @keeps_bottom_solid(old self, conditions.tide_height)
   claim if succeeds {
-    order = (old self).order_in_force(controls.foredeck)
-    @pickup == @mooring.tend(old @pickup, order, @distance_to_buoy(), @motion.speed()).0
+    @keeps_one_turn_one_entry(old self, conditions, controls.trims)
   }
 
-  claim if succeeds { @spare_order == :stand_by }
-
-  // **She comes off.** She goes where her loads take her, unless the bottom is in the way. That
-  // stops her dead, or just stops her swing if she's aground and they drive her off.
-  claim if succeeds {
-    @has_made_for(old self, (old self).driven_motion(conditions, controls), conditions.tide_height)
-  }
-
-  // **The bottom is solid.**
-  claim identical(@motion.position, old @motion.position)
-      and identical(@motion.heading, old @motion.heading)
-    or @chart.clearance(@hull, @motion, conditions.tide_height) >= 0.0
-      and @chart.is_passable(@hull, old @motion, @motion, conditions.tide_height)
-
-  claim identical(@motion.position, old @motion.position)
-      and identical(@motion.heading, old @motion.heading)
-    or @chart.floats_both_ends(@hull, @motion, conditions.tide_height)
-
-  // **One turn, one entry.** The log gains a turn exactly when she's sailing on a new tack.
-  claim @entries.size >= old @entries.size
-    and identical(@entries[..old @entries.size], old @entries)
-
-  // However the step ends, the watch is shown how she lies, and just what it finds is logged.
-  claim if succeeds {
-    (watch, turn) = @watched_since(old self, conditions, controls.trims)
-    has_cast_off = old @pickup == :moored and @pickup != :moored
-    kept = if has_cast_off { TurnWatch.new() } else { watch }
-    maneuvers_in(@entries) == maneuvers_in(old @entries) + listed(turn)
-      and identical(@turns, kept.excused_if(old @approach is not none))
-  }
-
-  claim every entry in @entries[old @entries.size..] {
-    identical(entry.time, @time.float_seconds())
-  }
-
-  // No turn is logged while she's aground or moored.
-  claim if @touched_at is not none or old @pickup == :moored {
-    maneuvers_in(@entries) == maneuvers_in(old @entries)
-  }
-
-  // **No false turn.** She leaves a mooring as a new boat starts.
-  claim if old @pickup == :moored and @pickup != :moored { @turns.is_fresh() }
-
-  // A shot that's under way is shown where the step left her, and ends just when it's judged to.
-  claim if succeeds and old @approach is some(before) {
-    (approach, due) = before.after(@fix(), @mooring, @pickup == :moored, @touched_at is not none)
-    if due is some(verdict) {
-      @has_ended(approach, verdict, old @ended_shots)
-    } else {
-      identical(@approach, some(approach))
-    }
-  }
-
-  // **One shot, one verdict.**
-  claim if old @approach is none {
-    @approach is none and identical(@ended_shots, old @ended_shots)
-  }
-
-  claim if succeeds and old @approach is some(before) {
-    if @approach is some(now) {
-      now.lasted == before.lasted + 5ms
-        and now.lasted < 300s
-        and @pickup != :moored
-        and identical(@ended_shots, old @ended_shots)
-    } else {
-      @ended_shots.last() is some(shot)
-        and identical(@ended_shots, old @ended_shots + [shot])
-        and (shot.verdict == :caught) == (@pickup == :moored)
-    }
-  }
+  claim @logs_no_false_turn(old self)
+  claim @only_adds_to_log(old self)
+  claim if succeeds { @has_judged_shot(old self) }
+  claim if succeeds { @keeps_one_shot_one_verdict(old self) }
 
   claim identical((@hull, @rig, @chart, @mooring), old (@hull, @rig, @chart, @mooring))
   claim identical(@latest_call, old @latest_call)
-  claim if succeeds { @time == old @time + 5ms }
+  claim if succeeds { @time == old @time + 5ms and @spare_order == :stand_by }
   claim if fails { identical(self, old self) }
+
+  // `step_ignores_past` goes by this.
+  claim if succeeds {
+    identical((@motion, @touched_at), old @place_after_step(conditions, controls))
+  }
 
   sails = @set_sails(conditions, controls.trims)
   sail_load = @rig.load(sails)
@@ -125,7 +52,9 @@ fn Boat.order_in_force(self, order: Foredeck) -> Foredeck {
 }
 
 fn Boat.move_or_ground(edit self, next: Motion, tide_height: F64) {
+  proved require -50.0 <= tide_height <= 50.0
   claim @has_made_for(old self, next, tide_height)
+  claim @keeps_bottom_solid(old self, tide_height)
   claim maneuvers_in(@entries) == maneuvers_in(old @entries)
 
   (motion, touched_at) = make_for(@chart.value, @hull, @motion, next, @touched_at, tide_height)
