@@ -82,7 +82,7 @@ pub fn Chart.clearance(self, hull: Hull, motion: Motion, tide_height: F64) -> F6
   (stern, bow) = @keel_on_grid(hull, motion)
   least = @least_depth_along(stern, bow)
   proof is_deep_enough(least, @bottom_at(stern), tide_height, hull.draft)
-  proof is_deep_enough(least, @bottom_at(stern + (bow - stern) * 1.0), tide_height, hull.draft)
+  proof is_deep_enough(least, @bottom_at(stern + (bow - stern)), tide_height, hull.draft)
   clearance_over(least, hull, tide_height)
 }
 
@@ -150,8 +150,7 @@ fn first_line_from(at: F64, count: Int) -> Int { at.ceil().to_int_clamped(0, cou
 // bottom under the line is a parabola, so the line is cut at each grid line that it crosses.
 fn Chart.least_depth_along(self, from: Vector, to: Vector) -> F64 {
   claim if @is_valid() {
-    is_at_most(result, @bottom_at(from))
-      and is_at_most(result, @bottom_at(from + (to - from) * 1.0))
+    is_at_most(result, @bottom_at(from)) and is_at_most(result, @bottom_at(from + (to - from)))
   }
 
   run = to - from
@@ -167,13 +166,14 @@ fn Chart.least_depth_along(self, from: Vector, to: Vector) -> F64 {
       start_depth.abs() <= 2e5 and is_at_most(least, @bottom_at(from))
     }
 
-    invariant if @is_valid() and not start < 1.0 { is_at_most(least, @bottom_at(from + run * 1.0)) }
+    invariant if @is_valid() and not start < 1.0 { is_at_most(least, @bottom_at(from + run)) }
 
     end = min(min(next_column, next_row), 1.0)
     middle_depth = @depth_on_grid(from + run * ((start + end) / 2.0))
     end_depth = @depth_on_grid(from + run * end)
     least = min(least, least_of_parabola(start_depth, middle_depth, end_depth))
     proof stays_at_most(least, end_depth, @bottom_at(from + run * end))
+    proof is_whole_run(run, end)
 
     if end == next_column { next_column += 1.0 / run.x.abs() }
     if end == next_row { next_row += 1.0 / run.y.abs() }

@@ -9,7 +9,7 @@ pub spec fn Chart.floats_both_ends(self, hull: Hull, motion: Motion, tide_height
   stern = (motion.position - half - @southwest) / @spacing
   keel = (motion.position + half - @southwest) / @spacing - stern
   @bottom_at(stern) + tide_height >= hull.draft - 0.001
-    and @bottom_at(stern + keel * 1.0) + tide_height >= hull.draft - 0.001
+    and @bottom_at(stern + keel) + tide_height >= hull.draft - 0.001
 }
 
 // Returns the depth at a place on the grid. Each of the four soundings around it counts by how near
@@ -124,6 +124,13 @@ proof fn stays_at_most(least: F64, found: F64, bottom: F64) {
   claim if is_same_depth(found, bottom) and (least <= found or least <= found + 1e-4) {
     is_at_most(least, bottom)
   }
+}
+
+proof fn is_whole_run(run: Vector, fraction: F64) {
+  claim if fraction == 1.0 { identical(run * fraction, run) }
+
+  // The prover only sees this when the 1 is written out.
+  prove identical(run * 1.0, run)
 }
 
 proof fn is_deep_enough(least: F64, bottom: F64, tide_height: F64, draft: F64) {
