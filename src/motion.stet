@@ -37,7 +37,7 @@ pub fn direction(angle: F64) -> Vector { vec2(angle.to_radians().sin(), angle.to
 pub fn within_half_turn(angle: F64) -> F64 { angle - 360.0 * (angle / 360.0).round() }
 
 // Returns the compass bearing of a line on the chart, from 0 up to 360. It's 0 at no distance.
-pub fn bearing_of(line: Vector) -> F64 {
+pub inline fn bearing_of(line: Vector) -> F64 {
   if line.length() == 0.0 { 0.0 } else { line.x.atan2(line.y).to_degrees().floor_mod(360.0) }
 }
 
@@ -74,8 +74,9 @@ pub fn Motion.stopped_part_way(self, next: Motion, fraction: F64) -> Motion {
   Motion { ..@stopped(), position: @position.mix(next.position, fraction), heading }
 }
 
-// Turns a vector from the chart's directions into the boat's.
-pub fn Motion.aboard(self, vector: Vector) -> Vector {
+// Turns a vector from the chart's directions into the boat's. It's inline, so that several calls
+// can share the sine of her heading.
+pub inline fn Motion.aboard(self, vector: Vector) -> Vector {
   ahead = direction(@heading)
   vec2(vector.cross(ahead), vector.dot(ahead))
 }

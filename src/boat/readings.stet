@@ -39,7 +39,7 @@ inline fn Boat.sighting(self, conditions: Conditions, sail_load: Load) -> Sighti
   }
 }
 
-fn Boat.fix(self) -> Fix {
+inline fn Boat.fix(self) -> Fix {
   claim identical((result.time, result.motion), (@time.float_seconds(), @motion))
     and identical(result.speed_over_ground, @speed_over_ground())
     and identical(result.distance, @meters_from_bow_to_buoy())
@@ -60,7 +60,7 @@ fn Boat.distance_to_buoy(self) -> F64 {
   @mooring.from_bow(@hull, @motion).length()
 }
 
-fn Boat.headway(self, conditions: Conditions) -> F64 {
+inline fn Boat.headway(self, conditions: Conditions) -> F64 {
   @motion.aboard(@motion.velocity - conditions.current()).y
 }
 
