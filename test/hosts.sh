@@ -51,3 +51,14 @@ refuses 0
 refuses 101
 refuses 20m
 refuses 20 20
+
+# Prints what README.md has in its blocks of one kind.
+shown() {
+  awk -v opening="\`\`\`$1" '/^```/ { is_inside = ($0 == opening); next } is_inside' README.md
+}
+
+compile example
+shown c | diff - hosts/c/example.c
+dist/lesson 20 > dist/printed.txt
+dist/example >> dist/printed.txt
+shown text | diff - dist/printed.txt
