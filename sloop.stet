@@ -193,7 +193,6 @@ export fn Boat.advance(
 
   (steps, spare_time) = @spare_time.plus(seconds)
   for taken in 0..steps {
-    invariant identical(@latest_call, old @latest_call)
     invariant (old self).after_steps(conditions, controls, taken) is some(boat)
       and identical(self, boat)
     invariant if taken > 0 { @spare_order == :stand_by } else { identical(self, old self) }

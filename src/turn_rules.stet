@@ -144,6 +144,7 @@ pub fn entries_on(edit watch: TurnWatch, steps: [Sighting?], shooting: [Int]) ->
 
   var entries = List<Event?>()
   for at, step in steps {
+    // Each entry so far was the one that was due, since the watch has kept up with the voyage.
     invariant entries.size == at and every i, entry in entries { entry == voyage.entry_at(i) }
     invariant watch.has_followed(voyage, at)
 

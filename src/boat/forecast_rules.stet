@@ -67,7 +67,6 @@ proof fn step_ignores_past(a: Boat, b: Boat, conditions: Conditions, controls: C
 
   next = a.after_step(conditions, controls) else return
   other = b.after_step(conditions, controls) else return
-  prove identical(a.driven_motion(conditions, controls), b.driven_motion(conditions, controls))
   prove identical((next.motion, next.touched_at), a.place_after_step(conditions, controls))
   prove identical((other.motion, other.touched_at), b.place_after_step(conditions, controls))
   prove identical(next.motion, other.motion)

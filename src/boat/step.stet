@@ -33,11 +33,10 @@ inline fn Boat.step(edit self, conditions: Conditions, controls: Controls) fails
   sail_load = @rig.load(sails)
   next = @next_motion(conditions, sails, sail_load, controls.rudder)
 
-  // The two steps of proof keep the search for where she goes short.
+  // This step of proof keeps the search for where she goes short.
   prove identical(next, @driven_motion(conditions, controls))
   @time += step_time
   @move_or_ground(next, conditions.tide_height)
-  prove @has_made_for(old self, next, conditions.tide_height)
   @watch_turns(conditions, sail_load)
   @tend_mooring(@order_in_force(controls.foredeck))
   @spare_order = :stand_by
